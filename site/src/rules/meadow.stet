@@ -1,0 +1,140 @@
+// One summer's flowers and bees, and all that passes between them. Other modules can only change a
+// Meadow through these methods, so the rules here hold whatever the bees and the viewer do.
+import ./bee { Bee, Visit }
+import ./flower { Depth, Flower, Side }
+
+pub const plot_count = 90
+
+pub type Plot = Int where 0 <= it < plot_count
+
+// Pollen from the flower at `plot`.
+pub data Pollen { plot: Plot, depth: Depth }
+
+// A seed that was set at `plot`, and the depths of its parents.
+pub data Seed { plot: Plot, mother: Depth, father: Depth }
+
+// A bee, with the drops that she has drunk by each route, and the pollen on her coat.
+pub data Guest { bee: Bee, sipped: Size = 0, stolen: Size = 0, pollen: Pollen? = none }
+
+pub fn Guest.harvest(self) -> Int { @sipped + @stolen }
+
+fn nectar_in(place: Flower?) -> Size { place?.nectar else 0 }
+
+// `seeds` are those of the flowers that have died, and `dried` is the nectar that died with them.
+pub type Meadow {
+  pub readonly flowers: List<Flower?>,
+  pub readonly guests: List<Guest>,
+  pub readonly seeds: List<Seed> = [],
+  pub readonly made: Int = 0,
+  pub readonly dried: Int = 0,
+} where flowers.size == plot_count
+  // Every drop that was made is in a flower, was drunk by one route or the other, or has dried up.
+  claim @made == @flowers.sum(nectar_in) + @guests.sum(Guest.harvest) + @dried
+
+// A meadow with no flowers yet.
+pub fn Meadow.new(bees: [Bee]) -> Meadow {
+  claim result.guests.size == bees.size and result.seeds.is_empty()
+
+  Meadow { flowers: List.filled(plot_count, none), guests: bees.map(bee => Guest { bee }) }
+}
+
+// Whether every flower of `before` is still alive in `after`, with every hole that it had.
+spec fn keeps_holes(before: Meadow, after: Meadow) -> Bool {
+  every plot: Plot {
+    if before.flowers[plot] is some(was) {
+      after.flowers[plot] is some(now)
+        and every side: Side { now.has_hole(side) or not was.has_hole(side) }
+    }
+  }
+}
+
+// Opens a flower, unless there's one there already.
+pub fn Meadow.bloom(edit self, plot: Plot, depth: Depth) {
+  claim keeps_holes(old self, self) and @seeds == old @seeds
+  claim if old @flowers[plot] is none { @flowers[plot] == Flower.new(depth) }
+
+  if @flowers[plot] is none { @flowers[plot] = Flower(depth) }
+}
+
+pub fn Meadow.secrete(edit self, plot: Plot) {
+  claim keeps_holes(old self, self) and @seeds == old @seeds
+
+  if edit @flowers[plot] is some(blossom) { @made += blossom.secrete() }
+}
+
+// Cuts a hole, as the viewer can with no bee's help.
+pub fn Meadow.snip(edit self, plot: Plot, side: Side) {
+  claim keeps_holes(old self, self) and @seeds == old @seeds
+  claim if @flowers[plot] is some(blossom) { blossom.has_hole(side) }
+
+  if edit @flowers[plot] is some(blossom) { blossom.pierce(side) }
+}
+
+// The flower dies. Its holes and its nectar go with it, and its seeds are left.
+pub fn Meadow.wither(edit self, plot: Plot) {
+  spec dying = old @flowers[plot]
+  claim @flowers[plot] is none
+  claim every other: Plot { other == plot or @flowers[other] == (old @flowers)[other] }
+  claim match dying {
+    none => @seeds == old @seeds
+    some(mother) => @seeds == old @seeds + seeds_of(mother, plot)
+  }
+
+  blossom = replace(edit @flowers[plot], none) else return
+  @dried += blossom.nectar
+  @seeds.append(seeds_of(blossom, plot))
+}
+
+fn seeds_of(blossom: Flower, plot: Plot) -> List<Seed> {
+  claim result.size == blossom.fathers.size
+  claim every i, seed in result {
+    seed.plot == plot and seed.mother == blossom.depth and seed.father == blossom.fathers[i]
+  }
+
+  blossom.fathers.map(father => Seed { plot, mother: blossom.depth, father })
+}
+
+// The bee numbered `who` finishes a visit, and this returns the drops that she got. Nothing happens
+// if the flower has died.
+pub fn Meadow.visit(edit self, who: Size, plot: Plot, visit: Visit) -> Size {
+  require who < @guests.size
+
+  claim keeps_holes(old self, self) and @seeds == old @seeds
+  claim every other: Plot { other == plot or @flowers[other] == (old @flowers)[other] }
+
+  // What the bee gains is just what the flower loses, by either route.
+  claim nectar_in(@flowers[plot]) == nectar_in(old @flowers[plot]) - result
+  claim @guests.size == old @guests.size
+  claim @guests[who].harvest() == old @guests[who].harvest() + result
+
+  // A side visit neither leaves pollen nor picks it up.
+  claim if visit != :enter {
+    @flowers[plot]?.fathers == old @flowers[plot]?.fathers
+      and @flowers[plot]?.entries == old @flowers[plot]?.entries
+      and @guests[who].pollen == old @guests[who].pollen
+  }
+
+  if edit @flowers[plot] is some(blossom) {
+    @guests[who].call_at(edit blossom, plot, visit)
+  } else {
+    0
+  }
+}
+
+fn Guest.call_at(edit self, edit blossom: Flower, plot: Plot, visit: Visit) -> Size {
+  @bee.learn(visit, blossom.depth)
+  if visit == :enter {
+    // A plant can't pollinate itself.
+    father = if @pollen is some(pollen) and pollen.plot != plot { some(pollen.depth) } else { none }
+    drops = blossom.enter(@bee.tongue, father)
+    @sipped += drops
+    @pollen = Pollen { plot, depth: blossom.depth }
+    return drops
+  }
+
+  side = visit.side_door() else return 0
+  if visit is :cut(_) { blossom.pierce(side) }
+  drops = blossom.rob(side)
+  @stolen += drops
+  drops
+}

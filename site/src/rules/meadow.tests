@@ -1,0 +1,63 @@
+import ./habits { Times }
+
+const robber = 0
+const honest = 1
+
+// Two bees, and a full, deep flower at each of the first three plots.
+fn three_flowers() -> Meadow {
+  hunches = Times { enter: 100, search: 160, cut: 300 }
+  var meadow = Meadow([Bee(6, hunches), Bee(14, hunches)])
+  for plot in 0..3 {
+    meadow.bloom(plot, 10 + plot)
+    for _ in 0..9 { meadow.secrete(plot) }
+  }
+
+  meadow
+}
+
+test "pollen goes from one flower to the next by the front, and the seed is left when it dies" {
+  var meadow = three_flowers()
+  expect meadow.visit(honest, 0, :enter) == 5
+  expect meadow.visit(honest, 2, :enter) == 6
+  for plot in 0..3 { meadow.wither(plot) }
+  expect meadow.seeds == [Seed { plot: 2, mother: 12, father: 10 }]
+  expect (meadow.made, meadow.dried, meadow.guests[honest].sipped) == (17, 6, 11)
+}
+
+test "a bee covered in pollen leaves none by a side door" {
+  var meadow = three_flowers()
+  _ = meadow.visit(honest, 0, :enter)
+  expect meadow.visit(robber, 1, :cut(:left)) == 6
+  meadow.secrete(1)
+  expect meadow.visit(honest, 1, :find(:left, false)) == 1
+  meadow.wither(1)
+  expect meadow.seeds.is_empty()
+  expect meadow.guests.map(guest => guest.stolen) == [6, 1]
+}
+
+test "a plant can't pollinate itself" {
+  var meadow = three_flowers()
+  for _ in 0..2 { _ = meadow.visit(honest, 0, :enter) }
+  meadow.wither(0)
+  expect meadow.seeds.is_empty()
+}
+
+test "a hole goes with its flower, and the next flower is whole" {
+  var meadow = three_flowers()
+  meadow.snip(0, :right)
+  meadow.wither(0)
+  expect meadow.visit(robber, 0, :find(:right, false)) == 0
+  meadow.bloom(0, 12)
+  meadow.secrete(0)
+  expect meadow.visit(robber, 0, :find(:right, false)) == 0
+}
+
+test "two bees who set out for the same nectar don't both get it" {
+  var meadow = three_flowers()
+  meadow.snip(0, :left)
+  blossom = meadow.flowers[0] else panic("it's in bloom")
+  plans = meadow.guests.map(guest => guest.bee.plan(blossom, :left))
+  expect plans == [:find(:left, false), :enter]
+  expect meadow.visit(robber, 0, plans[robber]) == 5
+  expect meadow.visit(honest, 0, plans[honest]) == 0
+}
