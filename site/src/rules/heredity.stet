@@ -1,0 +1,63 @@
+// What one summer hands on to the next: seedlings, and the sizes of the two bee colonies.
+import random { Rng }
+import ./flower { Depth, max_depth, min_depth }
+import ./meadow { Plot, Seed, plot_count }
+
+pub const bee_count = 26
+pub const smallest_colony = 6
+
+// How many of the bees belong to one colony. The rest belong to the other, so neither can die out.
+pub type ColonySize = Int where smallest_colony <= it <= bee_count - smallest_colony
+
+// A plant for next summer, whose mother stood at `from`.
+pub data Seedling { from: Plot, depth: Depth }
+
+// A child is within a millimeter and a half of the depth that's midway between its parents'.
+spec fn is_child(seedling: Seedling, seed: Seed) -> Bool {
+  seedling.from == seed.plot and (2 * seedling.depth - seed.mother - seed.father).abs() <= 3
+}
+
+fn germinate(seed: Seed, edit rng: Rng) -> Seedling {
+  claim is_child(result, seed)
+
+  // A coin decides which way a half is rounded, so that chance favors neither shape.
+  midway = (seed.mother + seed.father + rng.below(2)) / 2
+  Seedling { from: seed.plot, depth: (midway + rng.between(-1, 1)).clamp(min_depth, max_depth) }
+}
+
+// A seed that the wind has put down on a plot.
+pub data Landing { seed: Seed, on: Plot }
+
+// What comes up on each plot. Where several seeds have landed, each has the same chance.
+pub fn sprout(landings: [Landing], edit rng: Rng) -> List<Seedling?> {
+  claim result.size == plot_count
+  claim every plot, place in result {
+    match place {
+      none => every landing in landings { landing.on != plot }
+      some(child) => any landing in landings {
+        landing.on == plot and is_child(child, landing.seed)
+      }
+    }
+  }
+
+  var seedlings = List<Seedling?>()
+  for plot in 0..plot_count { seedlings.push(winner_at(plot, landings, edit rng)) }
+  seedlings
+}
+
+fn winner_at(plot: Plot, landings: [Landing], edit rng: Rng) -> Seedling? {
+  rivals = landings.filter(landing => landing.on == plot)
+  if rivals.is_empty() { return none }
+  germinate(rivals[rng.below(rivals.size)].seed, edit rng)
+}
+
+// A colony's share of next summer's bees is its share of this summer's nectar, to the nearest bee.
+pub fn next_colony(size: ColonySize, harvest: Size, rival_harvest: Size) -> ColonySize {
+  claim if harvest + rival_harvest == 0 { result == size }
+  claim if harvest > rival_harvest { 2 * result >= bee_count }
+  claim if harvest < rival_harvest { 2 * result <= bee_count }
+
+  total = harvest + rival_harvest
+  if total == 0 { return size }
+  ((bee_count * harvest + total / 2) / total).clamp(smallest_colony, bee_count - smallest_colony)
+}
