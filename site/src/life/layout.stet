@@ -1,0 +1,51 @@
+// Where the plots are. The meadow is seen from the side, in rows that get larger toward the viewer.
+// x runs right and y runs down, and a landscape window shows about all of `size`.
+import shading as s { Vec2, vec2 }
+import ../rules/meadow { Plot, plot_count }
+
+pub const size: Vec2 = vec2(176, 110)
+pub const horizon: F32 = 41
+
+// `bloom_y` is about where the row's blossoms sit on their stems.
+pub data Row { plots: Size, bloom_y: F32, scale: F32 }
+
+pub const rows = [
+  Row { plots: 19, bloom_y: 44, scale: 0.64 },
+  Row { plots: 17, bloom_y: 52, scale: 0.73 },
+  Row { plots: 15, bloom_y: 61, scale: 0.83 },
+  Row { plots: 14, bloom_y: 71, scale: 0.94 },
+  Row { plots: 13, bloom_y: 82.5, scale: 1.06 },
+  Row { plots: 12, bloom_y: 95, scale: 1.2 },
+]
+
+pub fn Row.ground_y(self) -> F32 { @bloom_y + 13 * @scale }
+
+// `base` is the bottom of the blossom's tube, and `tilt` is how far that leans to the right.
+pub data Spot { row: Size, root: Vec2, base: Vec2, tilt: F32, scale: F32 }
+
+pub const spots: List<Spot> = lay_out()
+
+fn lay_out() -> List<Spot> {
+  var laid = List<Spot>()
+  for number, row in rows {
+    for place in 0..row.plots { laid.push(spot_in(number, place, 7 * laid.size)) }
+  }
+
+  laid
+}
+
+fn spot_in(number: Size, place: Size, seed: Int) -> Spot {
+  row = rows[number]
+  spacing = (size.x - 8) / F32(row.plots)
+  x = 4 + (F32(place) + 0.5 + (s.random(seed) - 0.5) * 0.5) * spacing
+  tilt = (s.random(seed + 1) - 0.5) * 0.5
+  Spot {
+    row: number,
+    root: vec2(x - tilt * 7 * row.scale, row.ground_y()),
+    base: vec2(x, row.bloom_y + (s.random(seed + 2) - 0.5) * 6 * row.scale),
+    tilt,
+    scale: row.scale,
+  }
+}
+
+expect spots.size == plot_count
