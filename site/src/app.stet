@@ -4,8 +4,8 @@ import gpu
 import graphics
 import shading { Camera2d, vec2 }
 import ./draw/scene { Scene }
-import ./life/calendar
 import ./life/layout
+import ./session
 
 var screen: HTMLCanvasElement? = none
 var has_gpu: Bool? = none
@@ -27,13 +27,15 @@ task play {
   run while @has_gpu == true and @screen is some(canvas)
 
   scene = Scene()
+  var last_frame = await Window.next_frame()
   loop {
-    seconds = await Window.next_frame() / 1000.0
+    now = await Window.next_frame()
+    session.pass_time((now - last_frame) / 1000.0)
+    last_frame = now
     graphics.resize_to_display(canvas)
     size = vec2(F32(canvas.width) / F32(max(canvas.height, 1)), 1) * layout.size.y
     camera = Camera2d { top_left: (layout.size - size) / 2, size }
-    tick = ((seconds + 10) * 60).to_int_clamped() % calendar.year
-    scene.draw(canvas, camera, tick, F32(seconds))
+    scene.draw(canvas, camera, session.world, F32(session.clock))
   }
 }
 

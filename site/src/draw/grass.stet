@@ -17,7 +17,7 @@ pub data Blade { root: Vec2, height: F32, width: F32, lean: F32, shade: F32 }
 
 // The band behind each row of flowers, and then one in front of them all.
 pub fn bands() -> List<gpu.Buffer<Blade>> {
-  edges = [layout.horizon + 3] + layout.rows.map(row => row.ground_y()) + [layout.size.y + 6]
+  edges = [layout.horizon + 4] + layout.rows.map(row => row.ground_y()) + [layout.size.y + 6]
   List.filled_by(edges.size - 1, k => gpu.Buffer.of(band(edges[k], edges[k + 1], k)))
 }
 

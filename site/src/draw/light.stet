@@ -71,7 +71,7 @@ pub fn Light.new(tick: Int, time: F32, pixel: F32) -> Light {
   course = second / winter
   Light {
     sky: sky_at(second),
-    sun: vec2(14 + course * 148, 33 - sin(course * 3.1416) * 26),
+    sun: vec2(14 + course * 148, 23 - sin(course * 3.1416).abs().sqrt() * 18),
     time,
     dry: smoothstep(autumn - 8, autumn + 7, second),
     snow: max(smoothstep(winter - 1, winter + 3, second), smoothstep(3, 0, second)),
@@ -88,5 +88,5 @@ pub fn Light.wind(self, at: Vec2) -> F32 {
 
 // How a thing of this color looks at this height in the picture. The far rows are a little hazy.
 pub fn Light.shade(self, color: Rgb, y: F32) -> Rgb {
-  (color * @sky.tint).mix(@sky.low, smoothstep(75, 35, y) * 0.13)
+  (color * @sky.tint).mix(@sky.low, smoothstep(70, 30, y) * 0.09)
 }

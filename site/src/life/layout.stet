@@ -4,7 +4,11 @@ import shading as s { Vec2, vec2 }
 import ../rules/meadow { Plot, plot_count }
 
 pub const size: Vec2 = vec2(176, 110)
-pub const horizon: F32 = 41
+pub const horizon: F32 = 35
+
+// The length of a millimeter of tube or tongue, and how far up a tube a hole is, at a scale of 1.
+pub const millimeter: F32 = 0.62
+pub const hole_height: F32 = 1.1
 
 // `bloom_y` is about where the row's blossoms sit on their stems.
 pub data Row { plots: Size, bloom_y: F32, scale: F32 }
@@ -22,6 +26,11 @@ pub fn Row.ground_y(self) -> F32 { @bloom_y + 13 * @scale }
 
 // `base` is the bottom of the blossom's tube, and `tilt` is how far that leans to the right.
 pub data Spot { row: Size, root: Vec2, base: Vec2, tilt: F32, scale: F32 }
+
+// The place that's `across` to the right of the tube's axis and `up` from its base, before scaling.
+pub fn Spot.point(self, across: F32, up: F32) -> Vec2 {
+  @base + vec2(across, -up).rotate(s.direction(@tilt)) * @scale
+}
 
 pub const spots: List<Spot> = lay_out()
 

@@ -1,0 +1,71 @@
+// Turns the world's plants into the stems and blossoms that are drawn.
+import shading { Vec2, mix, smoothstep, vec2 }
+import ../life/layout { Spot, millimeter }
+import ../life/plant { Plant }
+import ../life/world { World }
+import ../rules/flower { Flower }
+import ./blossoms { Blossom }
+import ./colors
+import ./light { Light }
+import ./stems { Stem }
+
+pub data Flora { stems: List<Stem> = [], blossoms: List<Blossom> = [] }
+
+pub fn in_row(row: Size, world: World, light: Light) -> Flora {
+  var flora = Flora {}
+  for plot, place in world.plants {
+    plant = place else continue
+    if layout.spots[plot].row != row or plant.stage == :seed { continue }
+
+    spot = swayed(layout.spots[plot], light)
+    bloom = world.meadow.flowers[plot]
+    flora.stems.push(stem_of(plant, spot, plant.seeds + (bloom?.fathers.size else 0), light))
+    if plant.stage is :budding | :open | :wilting {
+      flora.blossoms.push(blossom_of(plant, spot, bloom))
+    }
+  }
+
+  flora
+}
+
+// The spot as the wind has moved it.
+pub fn swayed(spot: Spot, light: Light) -> Spot {
+  wind = light.wind(spot.root)
+  Spot { ..spot, base: spot.base + vec2(wind * spot.scale, 0), tilt: spot.tilt + wind * 0.1 }
+}
+
+fn stem_of(plant: Plant, spot: Spot, pods: Size, light: Light) -> Stem {
+  // Last year's stalks sink under the snow.
+  grown = match plant.stage {
+    :rising => smoothstep(0, 1, plant.progress())
+    :spent => 1 - light.snow
+    else => 1
+  }
+
+  Stem {
+    root: spot.root,
+    tip: spot.root.mix(spot.base, max(grown, 0.01)),
+    scale: spot.scale,
+    grown,
+    dry: light.dry,
+    pods: F32(pods),
+    hand: if spot.root.x < spot.base.x { -1 } else { 1 },
+  }
+}
+
+fn blossom_of(plant: Plant, spot: Spot, bloom: Flower?) -> Blossom {
+  swell = if plant.stage == :budding { plant.progress() } else { 1 }
+  wilt = if plant.stage == :wilting { plant.progress() } else { 0 }
+  Blossom {
+    base: spot.base,
+    tilt: spot.tilt + wilt * wilt * (if spot.tilt < 0 { -1.6 } else { 1.6 }),
+    scale: spot.scale * mix(0.15, 1, smoothstep(0, 0.8, swell)) * (1 - wilt * 0.25),
+    color: colors.of_depth(plant.depth),
+    length: F32(plant.depth) * millimeter,
+    nectar: plant.level * millimeter,
+    spread: smoothstep(0.55, 1, swell),
+    wilt,
+    left_hole: if bloom?.has_left_hole == true { 1 } else { 0 },
+    right_hole: if bloom?.has_right_hole == true { 1 } else { 0 },
+  }
+}
