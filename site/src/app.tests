@@ -1,9 +1,14 @@
-import shading { Vec2, vec2 }
+import shading { Vec2, direction, vec2 }
 import test_tabs { BrowserTab, TestColor, css, open_blank_tab, open_tab, wait }
+import ./draw/fauna
 import ./draw/flora
 import ./draw/light { Light }
+import ./life/calendar
+import ./life/colony { Colony }
+import ./life/forager { Forager }
 import ./life/layout { Spot, millimeter }
 import ./life/world { World }
+import ./rules/habits { Method }
 
 with test_tabs
 
@@ -18,6 +23,16 @@ fn open_meadow() -> BrowserTab {
   tab.visit("/?seed={seed}")
   wait(50ms)
   tab
+}
+
+// Lets time pass for the page and its twin, and only draws the end of it.
+fn let_pass(tab: BrowserTab, edit twin: World, seconds: Int) {
+  tab.set_gpu_drawing(false)
+  tab.set_frame_rate(5)
+  wait(1s * seconds - 200ms)
+  tab.set_gpu_drawing(true)
+  wait(200ms)
+  twin.run(seconds * calendar.second)
 }
 
 fn color_at(tab: BrowserTab, at: Vec2) -> TestColor {
@@ -53,6 +68,44 @@ test "a deep flower is a blue tube with nectar at the bottom, and a shallow one 
 
   petal = color_at(tab, spot_at(plot_of(twin, 5), 0).point(0.5, 5 * millimeter + 2.6))
   expect petal.r > 200 and petal.g > 170 and petal.b < 140
+}
+
+// The nearest bee of a colony who's in the thick of a visit by this method.
+fn busy_bee(twin: World, kind: Colony, method: Method) -> Forager {
+  twin.foragers
+      .filter(
+        forager => colony.of(twin.meadow.guests[forager.who].bee) == kind
+          and forager.task is :working(job)
+          and job.visit.method() == method
+          and job.progress() > 0.7
+      )
+      .max_by(forager => forager.body.pose.scale)
+    else panic("no such bee")
+}
+
+fn tail_of(forager: Forager, seconds: F32) -> Vec2 {
+  pose = forager.body.pose
+  backward = direction(pose.pitch) * vec2(pose.facing, 1) * -2.3
+  fauna.place_of(forager, Light(0, seconds, 1)) + backward * pose.scale
+}
+
+test "red-tailed bees cut holes on the summer's side, and white-tailed ones go in head first" {
+  set_time_limit(120s)
+  var twin = World(seed)
+  tab = open_meadow()
+  let_pass(tab, edit twin, 20)
+
+  cutter = color_at(tab, tail_of(busy_bee(twin, :short, :cut), 20))
+  expect cutter.r > 170 and cutter.g < 120 and cutter.b < 80
+  visitor = color_at(tab, tail_of(busy_bee(twin, :long, :enter), 20))
+  expect visitor.r > 190 and visitor.g > 190 and visitor.b > 180
+
+  plot = twin.meadow.flowers.find_last_where(place => place?.has_right_hole == true)
+    else panic("no hole")
+  hole = color_at(tab, spot_at(plot, 20).point(0.85, layout.hole_height))
+  expect hole.r + hole.g + hole.b < 120
+  whole = color_at(tab, spot_at(plot, 20).point(-0.6, layout.hole_height))
+  expect whole.r + whole.g + whole.b > 300
 }
 
 test "a browser without WebGPU is told so" {

@@ -11,12 +11,14 @@ import ./light { Light }
 
 const sepal_green = srgb(0x5fa04a)
 const withered = srgb(0x9a6a3c)
+const tongue_red = srgb(0x5c1420)
 const hole_black = srgb(0x1d0d12)
 
 // Half the width of the widest blossom.
 const reach: F32 = 5
 
-// `length` and `nectar` are measured up the tube from `base`, before they're scaled. `spread` and
+// `length` and `nectar` are measured up the tube from `base`, and `tongue` down it from the mouth,
+// before they're scaled. `spread` and
 // `wilt` run from 0 to 1, and each hole is 0 or 1.
 pub data Blossom {
   base: Vec2,
@@ -25,6 +27,7 @@ pub data Blossom {
   color: Rgb,
   length: F32,
   nectar: F32,
+  tongue: F32,
   spread: F32,
   wilt: F32,
   left_hole: F32,
@@ -105,6 +108,7 @@ pub fn Blossom.front_at(self, pixel: g.Fragment, light: Light) -> Rgba? {
   at = @place_of(pixel)
   var brush = Brush { blur: light.pixel / @scale }
   @paint_tube(edit brush, at)
+  @paint_tongue(edit brush, at, light.time)
   sepal = vec2(abs(at.x) - 0.55, at.y).rotate(direction(0.75))
   brush.outline(ellipse(sepal, vec2(0, -0.1), vec2(0.36, 0.85)), sepal_green.mix(withered, @wilt))
   for angle in [-0.62, 3.76] { @paint_petal(edit brush, at, F32(angle)) }
@@ -131,6 +135,14 @@ fn Blossom.paint_tube(self, edit brush: Brush, at: Vec2) {
     colors.nectar.mix(colors.pollen * 1.3, gleam),
     saturate(@nectar * 4) * (1 - @wilt),
   )
+}
+
+// The tongue of a bee who has come in by the front shows through the wall, as she laps.
+fn Blossom.paint_tongue(self, edit brush: Brush, at: Vec2, time: F32) {
+  tip = max(@length - @tongue, 0.5) + (sin(time * 14) + 1) * 0.2
+  wavy = vec2(at.x + sin(at.y * 1.6 + time * 9) * 0.08, at.y)
+  distance = stroke(wavy, vec2(0, @length - 0.7), vec2(0, tip), 0.14)
+  brush.fill(distance, tongue_red, saturate(@tongue - 0.5) * 0.9)
 }
 
 // A hole is ringed with its side's color, so that a meadow's handedness shows from afar.

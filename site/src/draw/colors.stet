@@ -6,7 +6,7 @@ pub const nectar = srgb(0xffa812)
 pub const pollen = srgb(0xffe95c)
 
 const left = srgb(0x45e6e0)
-const right = srgb(0xff5340)
+const right = srgb(0xff3d94)
 
 pub fn of_side(side: Side) -> Rgb {
   if side == :left { left } else { right }

@@ -21,7 +21,7 @@ pub fn in_row(row: Size, world: World, light: Light) -> Flora {
     bloom = world.meadow.flowers[plot]
     flora.stems.push(stem_of(plant, spot, plant.seeds + (bloom?.fathers.size else 0), light))
     if plant.stage is :budding | :open | :wilting {
-      flora.blossoms.push(blossom_of(plant, spot, bloom))
+      flora.blossoms.push(blossom_of(plant, spot, bloom, tongue_in(plot, world)))
     }
   }
 
@@ -53,7 +53,18 @@ fn stem_of(plant: Plant, spot: Spot, pods: Size, light: Light) -> Stem {
   }
 }
 
-fn blossom_of(plant: Plant, spot: Spot, bloom: Flower?) -> Blossom {
+// How far a bee has put her tongue down this plot's flower, in millimeters.
+fn tongue_in(plot: Size, world: World) -> F32 {
+  for forager in world.foragers {
+    if forager.task is :working(job) and job.plot == plot and job.visit == :enter {
+      return F32(world.meadow.guests[forager.who].bee.tongue) * smoothstep(0.2, 0.9, job.progress())
+    }
+  }
+
+  0
+}
+
+fn blossom_of(plant: Plant, spot: Spot, bloom: Flower?, tongue: F32) -> Blossom {
   swell = if plant.stage == :budding { plant.progress() } else { 1 }
   wilt = if plant.stage == :wilting { plant.progress() } else { 0 }
   Blossom {
@@ -63,6 +74,7 @@ fn blossom_of(plant: Plant, spot: Spot, bloom: Flower?) -> Blossom {
     color: colors.of_depth(plant.depth),
     length: F32(plant.depth) * millimeter,
     nectar: plant.level * millimeter,
+    tongue: tongue * millimeter,
     spread: smoothstep(0.55, 1, swell),
     wilt,
     left_hole: if bloom?.has_left_hole == true { 1 } else { 0 },

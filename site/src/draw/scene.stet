@@ -6,7 +6,9 @@ import shading { Camera2d, black }
 import ../life/layout
 import ../life/world { World }
 import ./backdrop
-import ./flora { Flora }
+import ./bees { BeeSprite }
+import ./fauna
+import ./flora
 import ./grass { Blade }
 import ./light { Light }
 
@@ -23,10 +25,10 @@ pub fn Scene.draw(self, canvas: HTMLCanvasElement, camera: Camera2d, world: Worl
     pass.fill(pixel => backdrop.color_at(pixel.position_2d(), light))
     for row, band in @grass {
       draw_grass(edit pass, band, light)
-      if row < layout.rows.size {
-        draw_plants(edit pass, flora.in_row(row, world, light), light)
-      }
+      if row < layout.rows.size { draw_row(edit pass, row, world, light) }
     }
+
+    draw_bees(edit pass, fauna.in_flight(world, light), light)
   })
 }
 
@@ -39,7 +41,9 @@ fn draw_grass(edit pass: g.RenderPass, band: gpu.Buffer<Blade>, light: Light) {
   )
 }
 
-fn draw_plants(edit pass: g.RenderPass, plants: Flora, light: Light) {
+// A bee goes between the back of her flower and its front, so that her head is inside it.
+fn draw_row(edit pass: g.RenderPass, row: Size, world: World, light: Light) {
+  plants = flora.in_row(row, world, light)
   pass.draw_quads(
     gpu.Buffer.of(plants.stems),
     :premultiplied,
@@ -53,10 +57,20 @@ fn draw_plants(edit pass: g.RenderPass, plants: Flora, light: Light) {
     blossom => blossom.quad(),
     (pixel, blossom) => blossom.back_at(pixel, light),
   )
+  draw_bees(edit pass, fauna.in_row(row, world, light), light)
   pass.draw_quads(
     blossoms,
     :premultiplied,
     blossom => blossom.quad(),
     (pixel, blossom) => blossom.front_at(pixel, light),
+  )
+}
+
+fn draw_bees(edit pass: g.RenderPass, sprites: [BeeSprite], light: Light) {
+  pass.draw_quads(
+    gpu.Buffer.of(sprites),
+    :premultiplied,
+    bee => bee.quad(),
+    (pixel, bee) => bee.color_at(pixel, light),
   )
 }

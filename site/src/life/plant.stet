@@ -8,8 +8,11 @@ import ./calendar { second }
 
 pub type Stage = seed | rising | budding | open | wilting | spent
 
-// Every flower takes this long to fill, so a deep one makes nectar faster than a shallow one.
-const filling_ticks = 12 * second
+// The ticks between one drop and the next. A deep flower makes nectar about twice as fast.
+fn dripping_ticks(depth: Depth) -> Int { 290 - 12 * depth }
+
+// A bee leaves her scent on a flower, and the others pass it by until that has faded.
+const scent_ticks = 2 * second
 
 // A stage `lasts` for a number of ticks, of which `age` have gone. `level` follows the nectar
 // smoothly, and `seeds` counts those of the plant's earlier blossoms.
@@ -20,6 +23,7 @@ pub type Plant {
   pub readonly seeds: Size = 0,
   age: Int = 0,
   lasts: Int,
+  scent: Size = 0,
 }
 
 // A seed that will come up after this many ticks.
@@ -28,12 +32,15 @@ pub fn Plant.new(depth: Depth, delay: Int) -> Plant { Plant { depth, lasts: dela
 // How far it is through its stage, from 0 to 1.
 pub fn Plant.progress(self) -> F32 { min(F32(@age) / F32(max(@lasts, 1)), 1) }
 
+pub fn Plant.mark(edit self) { @scent = scent_ticks }
+
+pub fn Plant.is_inviting(self) -> Bool { @stage == :open and @scent == 0 }
+
 // Moves on by a tick. `tick` is the time of year.
 pub fn Plant.grow(edit self, plot: Plot, tick: Int, edit meadow: Meadow, edit rng: Rng) {
   @age += 1
-  if @stage == :open and @age % (filling_ticks / flower.capacity(@depth)) == 0 {
-    meadow.secrete(plot)
-  }
+  @scent = max(@scent - 1, 0)
+  if @stage == :open and @age % dripping_ticks(@depth) == 0 { meadow.secrete(plot) }
 
   @level = mix(@level, F32(meadow.flowers[plot]?.nectar else 0), 0.1)
   if @age < @lasts { return }
@@ -60,5 +67,5 @@ fn Plant.open(edit self, plot: Plot, tick: Int, edit meadow: Meadow, edit rng: R
   meadow.bloom(plot, @depth)
   for _ in 0..flower.capacity(@depth) / 2 { meadow.secrete(plot) }
   until_autumn = calendar.autumn_begins + rng.below(2 * second) - tick
-  @begin(:open, min(rng.between(20 * second, 44 * second), until_autumn))
+  @begin(:open, min(rng.between(26 * second, 50 * second), until_autumn))
 }

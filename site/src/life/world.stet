@@ -1,8 +1,11 @@
 // The whole living world, which moves on a tick at a time. The page only draws it and pokes it.
 import random { Rng }
 import ../rules/flower { Depth }
+import ../rules/heredity
 import ../rules/meadow { Meadow, plot_count }
 import ./calendar { second }
+import ./colony
+import ./forager { Forager }
 import ./layout
 import ./plant { Plant }
 
@@ -14,6 +17,7 @@ pub type World {
   pub readonly tick: Int = 0,
   pub readonly meadow: Meadow,
   pub readonly plants: List<Plant?>,
+  pub readonly foragers: List<Forager>,
   rng: Rng,
 } where plants.size == plot_count
 
@@ -21,7 +25,9 @@ pub type World {
 pub fn World.new(seed: Int) -> World {
   var rng = random.new(seed)
   plants = List.filled_by(plot_count, plot => first_plant(layout.spots[plot].base.x, edit rng))
-  var world = World { meadow: Meadow([]), plants, rng }
+  bees = colony.hatch(heredity.bee_count / 2, edit rng)
+  foragers = List.filled_by(bees.size, who => Forager(who, bees[who], edit rng))
+  var world = World { meadow: Meadow(bees), plants, foragers, rng }
   world.run(8 * second)
   world
 }
@@ -41,5 +47,9 @@ fn World.step(edit self) {
   @tick += 1
   for plot in 0..plot_count {
     if edit @plants[plot] is some(plant) { plant.grow(plot, @tick, edit @meadow, edit @rng) }
+  }
+
+  for edit forager in @foragers {
+    _ = forager.step(@tick, edit @plants, edit @meadow, edit @rng)
   }
 }

@@ -1,13 +1,37 @@
 fn run_until(edit world: World, tick: Int) { world.run(tick - world.tick) }
 
-test "every plant is in bloom when the world begins, and its flower fills with nectar" {
+test "every plant is in bloom when the world begins, and every bee is out" {
+  world = World(1)
+  expect world.plants.count(plant => plant?.stage == :open) > 70
+  expect world.plants.all(plant => plant is none or plant?.stage == :open)
+  expect world.foragers.all(forager => forager.task is not :resting(_))
+}
+
+test "a flower that no bee visits fills with nectar" {
   var world = World(1)
-  expect world.plants.count(plant => plant?.stage == :open)
-    == world.plants.count(p => p is not none)
-  world.run(10 * second)
+  world.foragers.clear()
+  world.run(16 * second)
   blossoms = world.meadow.flowers.filter_map(place => place)
   expect blossoms.size > 70
   expect blossoms.all(blossom => blossom.nectar == flower.capacity(blossom.depth))
+}
+
+test "no two bees are ever after the same flower" {
+  var world = World(1)
+  for _ in 0..30 * second {
+    world.step()
+    plots = world.foragers.filter_map(forager => forager.job()?.plot)
+    expect Set.of(plots).size == plots.size
+  }
+}
+
+test "in one summer, every bee feeds, and short tongues steal the most" {
+  var world = World(each(1, 2, 3))
+  run_until(edit world, calendar.autumn_begins)
+  guests = world.meadow.guests
+  expect guests.all(guest => guest.harvest() > 10)
+  short = guests.filter(guest => colony.of(guest.bee) == :short).sum(guest => guest.stolen)
+  expect short > guests.sum(guest => guest.stolen) / 2
 }
 
 test "every flower has died by the time that the seeds fly" {
@@ -15,4 +39,18 @@ test "every flower has died by the time that the seeds fly" {
   run_until(edit world, calendar.seeds_fly - 1)
   expect world.meadow.flowers.all(place => place is none)
   expect world.plants.all(plant => plant is none or plant?.stage == :spent)
+}
+
+test "a summer's holes mostly come to be on one side, which may be either" {
+  var lefts = 0, rights = 0
+  for seed in 1..=8 {
+    var world = World(seed)
+    run_until(edit world, 70 * second)
+    blossoms = world.meadow.flowers.filter_map(place => place)
+    (left, right) = (blossoms.count(b => b.has_left_hole), blossoms.count(b => b.has_right_hole))
+    if left > 2 * right + 5 { lefts += 1 }
+    if right > 2 * left + 5 { rights += 1 }
+  }
+
+  expect lefts >= 2 and rights >= 2 and lefts + rights >= 6
 }

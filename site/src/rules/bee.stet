@@ -3,10 +3,10 @@ import ./flower { Depth, Flower, Side, Tongue }
 import ./habits { Habit, Method, Ticks, Times }
 
 // The time that it takes to clamber from one side of a flower to the other.
-pub const detour_ticks = 50
+pub const detour_ticks = 40
 
 // A search that finds nothing is remembered as this many times as long as it was.
-const disappointment = 2
+const disappointment = 3
 
 pub const max_lean = 3
 
@@ -57,27 +57,26 @@ pub fn Bee.favorite_side(self) -> Side? {
   if @lean < 0 { :left } else if @lean > 0 { :right } else { none }
 }
 
-// What she'll do at this flower. If she has no favorite side, she tries `toss` first.
-pub fn Bee.plan(self, blossom: Flower, toss: Side) -> Visit {
+// What she'll do at this flower. If she has no favorite side, she tries `whim` first.
+pub fn Bee.plan(self, blossom: Flower, whim: Side) -> Visit {
   spec chosen = habits.choose(@tongue, @times(), blossom.depth)
-  spec tried = if @lean == 0 { toss } else if @lean < 0 { Side.left } else { Side.right }
+  spec tried = if @lean == 0 { whim } else if @lean < 0 { Side.left } else { Side.right }
 
-  // She keeps to her choice, unless she comes to cut and there's a hole right in front of her.
-  claim result.method()
-    == (if chosen == :cut and blossom.has_hole(tried) { :search } else { chosen })
+  // She keeps to her choice, unless she comes to cut and the work has been done for her.
+  claim result.method() == (if chosen == :cut and blossom.is_holed() { :search } else { chosen })
   claim match result {
     :enter => true
-    :cut(side) => side == tried and not blossom.has_hole(side)
+    :cut(side) => side == tried and not blossom.is_holed()
     :find(side, went_round) => blossom.has_hole(side) and went_round == (side != tried)
     :miss(_) => not blossom.is_holed()
   }
 
   method = habits.choose(@tongue, @times(), blossom.depth)
-  first = @favorite_side() else toss
+  first = @favorite_side() else whim
   if method == :enter { return :enter }
   if blossom.has_hole(first) { return :find(first, false) }
-  if method == :cut { return :cut(first) }
-  if blossom.has_hole(first.opposite()) { :find(first.opposite(), true) } else { :miss(first) }
+  if blossom.has_hole(first.opposite()) { return :find(first.opposite(), true) }
+  if method == :cut { :cut(first) } else { :miss(first) }
 }
 
 // How long the visit takes her, with the practice that she's had.

@@ -5,8 +5,8 @@ import ./flower { Depth, Tongue }
 // A novice takes `novice_ticks`, and saves `gain` of them with each try until she's a master.
 pub table Method | novice_ticks: Size | gain: Size {
   enter          | 76                 | 5
-  search         | 100                | 6
-  cut            | 300                | 20
+  search         | 80                 | 6
+  cut            | 220                | 16
 }
 
 pub const mastery = 8
@@ -75,7 +75,7 @@ spec fn prize(method: Method, tongue: Tongue, depth: Depth) -> Int {
 }
 
 // She picks the method that promises the most nectar for her time, and the gentler one in a tie.
-// She can't see the nectar or the holes from the air, so they have no part in it.
+// The flower's nectar and holes have no part in it.
 pub fn choose(tongue: Tongue, times: Times, depth: Depth) -> Method {
   claim every other: Method {
     (other == :cut and tongue >= depth)

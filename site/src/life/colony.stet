@@ -1,0 +1,39 @@
+// The two kinds of bumblebee, and how a summer's bees are born.
+import random { Rng }
+import shading { Vec2, vec2 }
+import ../rules/bee { Bee }
+import ../rules/flower { Tongue }
+import ../rules/habits { Times }
+import ../rules/heredity { ColonySize, bee_count }
+
+pub table Colony | shortest: Tongue | longest: Tongue {
+  short          | 5                | 7
+  long           | 11               | 14
+}
+
+pub fn of(bee: Bee) -> Colony {
+  if bee.tongue <= Colony.short.longest { :short } else { :long }
+}
+
+// Each colony nests in its own grove at the back of the meadow.
+pub fn Colony.nest(self) -> Vec2 {
+  vec2(if self == :short { 28 } else { 126 }, 33)
+}
+
+// A summer's bees, of which `short_count` have short tongues. They inherit no skill and no side.
+pub fn hatch(short_count: ColonySize, edit rng: Rng) -> List<Bee> {
+  List.filled_by(bee_count, k => {
+    colony: Colony = if k < short_count { :short } else { :long }
+    Bee(rng.between(colony.shortest, colony.longest), hunches(k == 0, edit rng))
+  })
+}
+
+// Most bees expect cutting to be hard, and only try it after searching in vain. The firstborn is
+// bolder, so the summer's first hole is usually hers.
+fn hunches(is_firstborn: Bool, edit rng: Rng) -> Times {
+  Times {
+    enter: rng.between(90, 120),
+    search: rng.between(115, 190),
+    cut: if is_firstborn { 110 } else { rng.between(250, 370) },
+  }
+}

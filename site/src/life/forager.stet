@@ -1,0 +1,120 @@
+// A bee's working day: she picks a flower, flies to it, handles it and drinks.
+import random { Rng }
+import shading { Vec2, mix, vec2 }
+import ../rules/bee { Bee, Visit }
+import ../rules/flower { Depth, shape_of }
+import ../rules/meadow { Meadow, Plot }
+import ./body { Body, Pose }
+import ./calendar { second }
+import ./colony
+import ./layout
+import ./plant { Plant }
+import ./taste { Taste }
+
+// Once she's in, she stays this long to drink.
+const drinking_ticks = 24
+
+// Handling the flower takes `ticks`, of which `elapsed` have gone.
+pub data Job { plot: Plot, depth: Depth, visit: Visit, ticks: Int, elapsed: Int = 0 }
+
+pub fn Job.progress(self) -> F32 { min(F32(@elapsed) / F32(@ticks), 1) }
+
+fn Job.perch(self) -> Pose { body.perch(@visit, @progress(), layout.spots[@plot], @depth) }
+
+pub type Task = resting(until: Int) | roaming(goal: Vec2) | approaching(Job) | working(Job) | homing
+
+// A visit that has just been made. `set_seed` says whether it pollinated the flower.
+pub data Outcome { who: Size, plot: Plot, depth: Depth, visit: Visit, drops: Size, set_seed: Bool }
+
+// `who` is her number among the meadow's guests.
+pub type Forager {
+  pub readonly who: Size,
+  pub readonly body: Body,
+  pub readonly task: Task,
+  nest: Vec2,
+  taste: Taste = Taste(),
+}
+
+pub fn Forager.new(who: Size, bee: Bee, edit rng: Rng) -> Forager {
+  nest = colony.of(bee).nest()
+  wakes = calendar.summer_begins + rng.between(-second, 2 * second)
+  Forager { who, body: Body { pose: Pose { at: nest, scale: 0 } }, task: :resting(wakes), nest }
+}
+
+// The flower that she's on or is making for.
+pub fn Forager.job(self) -> Job? {
+  match @task {
+    :approaching(job) | :working(job) => job
+    :resting(_) | :roaming(_) | :homing => none
+  }
+}
+
+// Moves on by a tick, and returns the visit if she has just made one.
+pub fn Forager.step(
+  edit self,
+  tick: Int,
+  edit plants: [Plant?],
+  edit meadow: Meadow,
+  edit rng: Rng,
+) -> Outcome? {
+  has_lost_flower = @job() is some(job) and plants[job.plot]?.stage != :open
+  if has_lost_flower or @carry_on(tick) { @task = @next_task(tick, plants, meadow, edit rng) }
+
+  job = try @job()
+  if edit plants[job.plot] is some(plant) { plant.mark() }
+  if job.elapsed == job.ticks { @finish(job, edit meadow) } else { none }
+}
+
+// Spends a tick on her task, and returns whether that's over.
+fn Forager.carry_on(edit self, tick: Int) -> Bool {
+  wobble = F32(tick) * (0.07 + F32(@who % 5) * 0.012) + F32(@who)
+  match @task {
+    :resting(until) => return tick >= until
+    :roaming(goal) => return @body.fly_to(goal, goal.y / 85, wobble)
+    :homing => _ = @body.fly_to(@nest, min((@nest - @body.pose.at).length() / 40, 0.8), wobble)
+    :approaching(job) => {
+      perch = job.perch()
+      if @body.fly_to(perch.at, perch.scale, wobble) { @task = :working(job) }
+    }
+    :working(job) => {
+      @body.cling_to(job.perch())
+      @task = :working(Job { ..job, elapsed: job.elapsed + 1 })
+      return job.elapsed >= job.ticks + (if job.visit is :miss(_) { 0 } else { drinking_ticks })
+    }
+  }
+
+  false
+}
+
+fn Forager.finish(edit self, job: Job, edit meadow: Meadow) -> Outcome {
+  seeds_before = meadow.flowers[job.plot]?.fathers.size
+  drops = meadow.visit(@who, job.plot, job.visit)
+  set_seed = meadow.flowers[job.plot]?.fathers.size != seeds_before
+  if job.visit is not :miss(_) { @taste.record(shape_of(job.depth), drops) }
+  Outcome { who: @who, plot: job.plot, depth: job.depth, visit: job.visit, drops, set_seed }
+}
+
+fn Forager.next_task(self, tick: Int, plants: [Plant?], meadow: Meadow, edit rng: Rng) -> Task {
+  if tick >= calendar.autumn_begins { return :homing }
+
+  // After a vain search she thinks again, and stays if she has now had enough of searching.
+  if @task is :working(job) and job.visit is :miss(_) and plants[job.plot]?.stage == :open {
+    if @plan(job.plot, meadow, edit rng) is some(again) and again.visit is not :miss(_) {
+      return :working(again)
+    }
+  }
+
+  choice = @taste.pick(meadow.guests[@who].bee, @body.pose.at, plants, meadow, edit rng)
+  if choice is some(plot) and @plan(plot, meadow, edit rng) is some(job) {
+    return :approaching(job)
+  }
+
+  (across, down) = rng.float32_pair()
+  :roaming(vec2(mix(@body.pose.at.x, across * layout.size.x, 0.4), mix(35, 85, down)))
+}
+
+fn Forager.plan(self, plot: Plot, meadow: Meadow, edit rng: Rng) -> Job? {
+  (bee, blossom) = (meadow.guests[@who].bee, try meadow.flowers[plot])
+  visit = bee.plan(blossom, taste.side_to_try(plot, meadow, edit rng))
+  Job { plot, depth: blossom.depth, visit, ticks: bee.ticks_for(visit, blossom.depth) }
+}
