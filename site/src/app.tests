@@ -25,14 +25,24 @@ fn open_meadow() -> BrowserTab {
   tab
 }
 
-// Lets time pass for the page and its twin, and only draws the end of it.
-fn let_pass(tab: BrowserTab, edit twin: World, seconds: Int) {
+// The twin at the first whole second when there's something to see, and how many seconds that took.
+fn twin_when(is_ready: fn(World) -> Bool) -> (World, Int) {
+  var twin = World(seed)
+  for seconds in 1..90 {
+    twin.run(calendar.second)
+    if is_ready(twin) { return (twin, seconds) }
+  }
+
+  panic("it didn't happen in a whole year")
+}
+
+// Lets time pass on the page, and only draws the end of it.
+fn let_pass(tab: BrowserTab, seconds: Int) {
   tab.set_gpu_drawing(false)
   tab.set_frame_rate(5)
   wait(1s * seconds - 200ms)
   tab.set_gpu_drawing(true)
   wait(200ms)
-  twin.run(seconds * calendar.second)
 }
 
 fn color_at(tab: BrowserTab, at: Vec2) -> TestColor {
@@ -70,17 +80,15 @@ test "a deep flower is a blue tube with nectar at the bottom, and a shallow one 
   expect petal.r > 200 and petal.g > 170 and petal.b < 140
 }
 
-// The nearest bee of a colony who's in the thick of a visit by this method.
-fn busy_bee(twin: World, kind: Colony, method: Method) -> Forager {
-  twin.foragers
-      .filter(
-        forager => colony.of(twin.meadow.guests[forager.who].bee) == kind
-          and forager.task is :working(job)
-          and job.visit.method() == method
-          and job.progress() > 0.7
-      )
-      .max_by(forager => forager.body.pose.scale)
-    else panic("no such bee")
+// A bee near the front who's in the thick of a visit by this method.
+fn busy_bee(twin: World, kind: Colony, method: Method) -> Forager? {
+  twin.foragers.first_where(forager => {
+    :working(job) = forager.task else return false
+    colony.of(twin.meadow.guests[forager.who].bee) == kind
+      and job.visit.method() == method
+      and 0.7 < job.progress() < 1
+      and forager.body.pose.scale > 0.9
+  })
 }
 
 fn tail_of(forager: Forager, seconds: F32) -> Vec2 {
@@ -89,22 +97,34 @@ fn tail_of(forager: Forager, seconds: F32) -> Vec2 {
   fauna.place_of(forager, Light(0, seconds, 1)) + backward * pose.scale
 }
 
+// A plot in the front row whose flower has a hole on the left alone.
+fn holed_plot(twin: World) -> Int? {
+  plot = try twin.meadow.flowers.find_last_where(
+    place => place is some(blossom) and blossom.has_left_hole and not blossom.has_right_hole
+  )
+  if layout.spots[plot].row == layout.rows.size - 1 { plot } else { none }
+}
+
 test "red-tailed bees cut holes on the summer's side, and white-tailed ones go in head first" {
   set_time_limit(120s)
-  var twin = World(seed)
+  (twin, seconds) = twin_when(
+    world => busy_bee(world, :short, :cut) is not none
+      and busy_bee(world, :long, :enter) is not none
+      and holed_plot(world) is not none
+  )
   tab = open_meadow()
-  let_pass(tab, edit twin, 20)
+  let_pass(tab, seconds)
 
-  cutter = color_at(tab, tail_of(busy_bee(twin, :short, :cut), 20))
+  time = F32(seconds)
+  cutter = color_at(tab, tail_of(busy_bee(twin, :short, :cut) else panic("she's there"), time))
   expect cutter.r > 170 and cutter.g < 120 and cutter.b < 80
-  visitor = color_at(tab, tail_of(busy_bee(twin, :long, :enter), 20))
+  visitor = color_at(tab, tail_of(busy_bee(twin, :long, :enter) else panic("she's there"), time))
   expect visitor.r > 190 and visitor.g > 190 and visitor.b > 180
 
-  plot = twin.meadow.flowers.find_last_where(place => place?.has_right_hole == true)
-    else panic("no hole")
-  hole = color_at(tab, spot_at(plot, 20).point(0.85, layout.hole_height))
+  spot = spot_at(holed_plot(twin) else panic("it's there"), time)
+  hole = color_at(tab, spot.point(-0.85, layout.hole_height))
   expect hole.r + hole.g + hole.b < 120
-  whole = color_at(tab, spot_at(plot, 20).point(-0.6, layout.hole_height))
+  whole = color_at(tab, spot.point(0.6, layout.hole_height))
   expect whole.r + whole.g + whole.b > 300
 }
 

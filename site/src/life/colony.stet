@@ -5,10 +5,12 @@ import ../rules/bee { Bee }
 import ../rules/flower { Tongue }
 import ../rules/habits { Times }
 import ../rules/heredity { ColonySize, bee_count }
+import ../rules/meadow { Meadow }
 
-pub table Colony | shortest: Tongue | longest: Tongue {
-  short          | 5                | 7
-  long           | 11               | 14
+// `cost` is the drops that it takes to rear a bee. The long-tongued ones are dearer.
+pub table Colony | shortest: Tongue | longest: Tongue | cost: Size {
+  short          | 5                | 7               | 10
+  long           | 11               | 14              | 14
 }
 
 pub fn of(bee: Bee) -> Colony {
@@ -33,7 +35,13 @@ pub fn hatch(short_count: ColonySize, edit rng: Rng) -> List<Bee> {
 fn hunches(is_firstborn: Bool, edit rng: Rng) -> Times {
   Times {
     enter: rng.between(90, 120),
-    search: rng.between(115, 190),
-    cut: if is_firstborn { 110 } else { rng.between(250, 370) },
+    search: rng.between(100, 150),
+    cut: if is_firstborn { 95 } else { rng.between(200, 320) },
   }
+}
+
+// The young that a colony could rear on all that its bees have drunk this summer.
+pub fn brood(meadow: Meadow, colony: Colony) -> Size {
+  meadow.guests.sum(guest => if of(guest.bee) == colony { guest.harvest() } else { 0 })
+    / colony.cost
 }

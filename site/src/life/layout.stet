@@ -58,3 +58,15 @@ fn spot_in(number: Size, place: Size, seed: Int) -> Spot {
 }
 
 expect spots.size == plot_count
+
+// The plot whose blossom is nearest to a place.
+pub fn nearest_plot(at: Vec2) -> Plot {
+  var nearest: Plot = 0
+  for plot in 1..plot_count {
+    if (spots[plot].base - at).length_squared() < (spots[nearest].base - at).length_squared() {
+      nearest = plot
+    }
+  }
+
+  nearest
+}

@@ -4,13 +4,13 @@ import random { Rng }
 import shading { Vec2, mix }
 import ../rules/bee { Bee }
 import ../rules/flower { Flower, Shape, Side, shape_of }
-import ../rules/habits
+import ../rules/habits { Method }
 import ../rules/meadow { Meadow, Plot }
 import ./layout
 import ./plant { Plant }
 
 // The drops that a new bee expects of a shallow, a middling and a deep flower.
-const first_hopes: [F32; 3] = [1.5, 3, 5.5]
+const first_hopes: [F32; 3] = [2, 3, 4.5]
 
 // How much she minds flying one of the meadow's units, in ticks.
 const ticks_per_unit = 1.5
@@ -28,7 +28,7 @@ pub fn Taste.record(edit self, shape: Shape, drops: Size) {
     @hopes[k] = max(@hopes[k], mix(@hopes[k], first_hopes[k], 0.03))
   }
 
-  @hopes[Int(shape)] = mix(@hopes[Int(shape)], F32(drops), 0.2)
+  @hopes[Int(shape)] = mix(@hopes[Int(shape)], F32(drops), 0.35)
   @last_shape = shape
 }
 
@@ -63,9 +63,17 @@ fn Taste.appeal(self, bee: Bee, blossom: Flower, distance: F32) -> F32 {
   // Like a real bumblebee, she's inclined to keep to one shape.
   constancy: F32 = if @last_shape == shape { 1.5 } else { 1 }
 
-  // With practice at searching, she comes to know the look of a bitten flower.
-  is_clue = method == :search and blossom.is_holed()
-  rate * constancy * (if is_clue { 1 + F32(bee.habit(:search).practice) * 0.1 } else { 1 })
+  rate * constancy * (if blossom.is_holed() { lure_of_a_hole(bee, method) } else { 1 })
+}
+
+// A bitten flower puts off a bee who means to go in by the front. It draws one who's searching, and
+// all the more as practice teaches her the look of it.
+fn lure_of_a_hole(bee: Bee, method: Method) -> F32 {
+  match method {
+    :enter => 0.7
+    :search => 1 + F32(bee.habit(:search).practice) * 0.2
+    :cut => 1
+  }
 }
 
 // The side that a bee with no favorite tries first. It's the one where she can see more holes from

@@ -1,23 +1,37 @@
 // The whole living world, which moves on a tick at a time. The page only draws it and pokes it.
 import random { Rng }
-import ../rules/flower { Depth }
-import ../rules/heredity
+import ../rules/flower { Depth, Side }
+import ../rules/heredity { ColonySize, Seedling }
 import ../rules/meadow { Meadow, plot_count }
+import ./almanac { Holes, Summer }
 import ./calendar { second }
 import ./colony
-import ./forager { Forager }
+import ./forager { Forager, Outcome }
 import ./layout
 import ./plant { Plant }
+import ./wind
 
 pub const shallow_seed: Depth = 4
 pub const deep_seed: Depth = 13
 
-// `tick` is the time of year, and there's a place in `plants` for each plot.
+// Each spring, this many seeds blow in from beyond the meadow, so it's never bare for good.
+const strays = 3
+
+// The almanac goes back this many summers.
+const remembered_summers = 200
+
+// `tick` is the time of year. There's a place for each plot in `plants`, and also in `seedlings`
+// from when the seeds fly until spring.
 pub type World {
+  pub readonly year: Int = 1,
   pub readonly tick: Int = 0,
-  pub readonly meadow: Meadow,
+  pub readonly meadow: Meadow = Meadow([]),
   pub readonly plants: List<Plant?>,
-  pub readonly foragers: List<Forager>,
+  pub readonly foragers: List<Forager> = [],
+  pub readonly seedlings: List<Seedling?> = [],
+  pub readonly history: List<Summer> = [],
+  short_bees: ColonySize = heredity.bee_count / 2,
+  holes: Holes = Holes {},
   rng: Rng,
 } where plants.size == plot_count
 
@@ -25,9 +39,8 @@ pub type World {
 pub fn World.new(seed: Int) -> World {
   var rng = random.new(seed)
   plants = List.filled_by(plot_count, plot => first_plant(layout.spots[plot].base.x, edit rng))
-  bees = colony.hatch(heredity.bee_count / 2, edit rng)
-  foragers = List.filled_by(bees.size, who => Forager(who, bees[who], edit rng))
-  var world = World { meadow: Meadow(bees), plants, foragers, rng }
+  var world = World { plants, rng }
+  world.hatch()
   world.run(8 * second)
   world
 }
@@ -36,8 +49,14 @@ pub fn World.new(seed: Int) -> World {
 fn first_plant(x: F32, edit rng: Rng) -> Plant? {
   if rng.chance(0.1) { return none }
   stock = if rng.chance(0.25 + 0.6 * F64(x / layout.size.x)) { deep_seed } else { shallow_seed }
-  Plant(stock + rng.between(-1, 1), rng.below(4 * second))
+  spring_seed(stock + rng.between(-1, 1), edit rng)
 }
+
+fn spring_seed(depth: Depth, edit rng: Rng) -> Plant {
+  Plant(depth, rng.between(second, 4 * second))
+}
+
+pub fn World.this_summer(self) -> Summer { Summer.of(@year, @plants, @meadow, @holes) }
 
 pub fn World.run(edit self, ticks: Int) {
   for _ in 0..ticks { @step() }
@@ -45,11 +64,55 @@ pub fn World.run(edit self, ticks: Int) {
 
 fn World.step(edit self) {
   @tick += 1
+  if @tick == calendar.seeds_fly { @go_to_seed() }
+  if @tick == calendar.year { @thaw() }
+
   for plot in 0..plot_count {
     if edit @plants[plot] is some(plant) { plant.grow(plot, @tick, edit @meadow, edit @rng) }
   }
 
-  for edit forager in @foragers {
-    _ = forager.step(@tick, edit @plants, edit @meadow, edit @rng)
+  for who in 0..@foragers.size {
+    if @foragers[who].step(@tick, edit @plants, edit @meadow, edit @rng) is some(outcome) {
+      @record(outcome)
+    }
   }
+}
+
+fn World.record(edit self, outcome: Outcome) {
+  if outcome.visit is :cut(side) { @count_hole(side) }
+}
+
+fn World.count_hole(edit self, side: Side) {
+  if side == :left { @holes.left += 1 } else { @holes.right += 1 }
+}
+
+// ## From one year to the next
+
+fn World.go_to_seed(edit self) {
+  @history.push(@this_summer())
+  if @history.size > remembered_summers { _ = @history.remove(0) }
+  @seedlings = heredity.sprout(wind.scatter(@meadow.seeds, edit @rng), edit @rng)
+}
+
+fn World.thaw(edit self) {
+  for plot, seedling in replace(edit @seedlings, []) {
+    @plants[plot] = seedling.map(child => spring_seed(child.depth, edit @rng))
+  }
+
+  for _ in 0..strays {
+    depth = if @rng.chance(0.5) { shallow_seed } else { deep_seed }
+    plot = @rng.below(plot_count)
+    if @plants[plot] is none { @plants[plot] = spring_seed(depth, edit @rng) }
+  }
+
+  (short, long) = (colony.brood(@meadow, :short), colony.brood(@meadow, :long))
+  @short_bees = heredity.next_colony(@short_bees, short, long)
+  (@year, @tick, @holes) = (@year + 1, 0, Holes {})
+  @hatch()
+}
+
+fn World.hatch(edit self) {
+  bees = colony.hatch(@short_bees, edit @rng)
+  @meadow = Meadow(bees)
+  @foragers = List.filled_by(bees.size, who => Forager(who, bees[who], edit @rng))
 }

@@ -43,7 +43,7 @@ test "every flower has died by the time that the seeds fly" {
 
 test "a summer's holes mostly come to be on one side, which may be either" {
   var lefts = 0, rights = 0
-  for seed in 1..=8 {
+  for seed in 1..=24 {
     var world = World(seed)
     run_until(edit world, 70 * second)
     blossoms = world.meadow.flowers.filter_map(place => place)
@@ -52,5 +52,48 @@ test "a summer's holes mostly come to be on one side, which may be either" {
     if right > 2 * left + 5 { rights += 1 }
   }
 
-  expect lefts >= 2 and rights >= 2 and lefts + rights >= 6
+  expect lefts >= 6 and rights >= 6 and lefts + rights >= 18
+}
+
+// A world whose first summer has only the bees of one colony, carried into the next year.
+fn summer_after_only(kind: colony.Colony, seed: Int) -> Summer {
+  var world = World(seed)
+  world.foragers =
+    world.foragers.filter(forager => colony.of(world.meadow.guests[forager.who].bee) == kind)
+  world.run(calendar.year)
+  world.this_summer()
+}
+
+test "robbers alone leave a meadow of shallow flowers, and long tongues alone one of deep" {
+  seed = each(1, 2, 3)
+  (robbed, served) = (summer_after_only(:short, seed), summer_after_only(:long, seed))
+  expect robbed.year == 2 and robbed.deep < 12 and robbed.shallow > 25
+  expect served.deep > 55 and served.shallow < 25
+  expect (robbed.short_bees, served.short_bees) == (20, 6)
+}
+
+test "a summer with no bees leaves only the seeds that blow in" {
+  var world = World(1)
+  world.foragers.clear()
+  world.meadow = Meadow([])
+  world.run(calendar.year)
+  expect 1 <= world.plants.count(plant => plant is not none) <= strays
+}
+
+test "each summer starts with no holes and with bees who know nothing" {
+  var world = World(1)
+  run_until(edit world, calendar.year)
+  expect (world.year, world.history.size, world.holes) == (2, 1, Holes {})
+  expect world.history[0].left_holes + world.history[0].right_holes > 10
+  expect world.meadow.guests.all(guest => guest.bee.lean == 0 and guest.harvest() == 0)
+}
+
+test "left to itself for ten years, the meadow keeps both shapes and both trades" {
+  var world = World(each(1, 2, 3))
+  world.run(10 * calendar.year)
+  expect world.history.size == 10
+  for summer in world.history {
+    expect summer.shallow > 10 and summer.deep > 10
+    expect summer.sipped > 200 and summer.stolen > 200
+  }
 }

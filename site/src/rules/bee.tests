@@ -19,9 +19,9 @@ test "a bold bee who finds no holes starts to cut them, and gets quicker" {
   var bee = short_tongued(300)
   expect call_at(edit bee, Flower(12)) == :miss(:right)
   expect call_at(edit bee, Flower(12)) == :miss(:right)
-  expect bee.ticks_for(:cut(:right), 12) == 262
+  expect bee.ticks_for(:cut(:right), 12) == 256
   expect call_at(edit bee, Flower(12)) == :cut(:right)
-  expect bee.ticks_for(:cut(:right), 12) == 246
+  expect bee.ticks_for(:cut(:right), 12) == 240
   expect bee.favorite_side() == :right
 }
 
@@ -32,7 +32,7 @@ test "a timid bee never cuts, but uses the holes that others leave" {
 }
 
 test "a side passes from a hole to the bee who finds it, and on to the holes that she cuts" {
-  var bee = short_tongued(300)
+  var bee = short_tongued(280)
   expect call_at(edit bee, holed(:left)) == :find(:left, true)
   expect call_at(edit bee, holed(:left)) == :find(:left, false)
   for _ in 0..2 { expect call_at(edit bee, Flower(12)) == :miss(:left) }
@@ -50,8 +50,8 @@ test "enough holes on the other side change her mind" {
 
 test "going round a flower costs time" {
   bee = short_tongued(600)
-  expect bee.ticks_for(:find(:left, false), 12) == 122
-  expect bee.ticks_for(:find(:left, true), 12) == 162
+  expect bee.ticks_for(:find(:left, false), 12) == 116
+  expect bee.ticks_for(:find(:left, true), 12) == 156
 }
 
 test "a bee who comes to cut uses a hole that's there, even on her wrong side" {

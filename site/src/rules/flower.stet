@@ -5,7 +5,7 @@ pub const min_depth = 3
 pub const max_depth = 15
 
 // A blossom sets no more seeds than this, however many bees come.
-pub const ovules = 4
+pub const ovules = 6
 
 // Pollen only takes on a flower whose depth is this close to its own flower's.
 pub const kinship = 3
@@ -112,7 +112,7 @@ pub fn Flower.enter(edit self, tongue: Tongue, pollen: Depth?) -> Size {
   drops
 }
 
-fn is_snug(depth: Depth, tongue: Tongue) -> Bool { tongue <= depth + 1 }
+fn is_snug(depth: Depth, tongue: Tongue) -> Bool { tongue <= depth + 3 }
 
 fn Flower.set_seed(edit self, father: Depth) {
   require @entries > 0

@@ -26,15 +26,14 @@ test "pollen takes only on a flower of about the same depth" {
   _ = flower.enter(15, 8)
   expect flower.fathers.is_empty()
   _ = flower.enter(15, 9)
-  expect flower.fathers == [9]
+  expect flower.fathers == [9, 9]
 }
 
 test "a snug fit sets two seeds, until the ovules run out" {
-  var flower = full(12)
-  _ = flower.enter(14, 10)
-  _ = flower.enter(13, 11)
-  _ = flower.enter(13, 12)
-  expect flower.fathers == [10, 11, 11, 12]
+  var flower = full(10)
+  _ = flower.enter(14, 9)
+  for father in 10..=13 { _ = flower.enter(13, father) }
+  expect flower.fathers == [9, 10, 10, 11, 11, 12]
 }
 
 expect [3, 6, 7, 9, 10, 15].map(depth => shape_of(depth).name)

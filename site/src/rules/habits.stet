@@ -44,9 +44,9 @@ pub fn Habit.fade(edit self) {
 }
 
 // How long a method really takes. It's a long way down a deep tube, and a long tongue is in the way
-// both in a shallow cup and at a hole.
+// in a shallow cup, and a little at a hole.
 pub fn handling_ticks(method: Method, practice: Practice, tongue: Tongue, depth: Depth) -> Ticks {
-  awkwardness = if method == :enter { 4 * depth + 8 * max(tongue - depth, 0) } else { 7 * tongue }
+  awkwardness = if method == :enter { 8 * depth + 8 * max(tongue - depth, 0) } else { 30 + tongue }
   method.novice_ticks - method.gain * practice + awkwardness
 }
 

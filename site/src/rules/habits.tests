@@ -17,8 +17,8 @@ test "a long tongue takes to holes that have proved quicker, but never cuts one"
 }
 
 test "cutting takes a master about half as long as a novice" {
-  expect handling_ticks(:cut, 0, 6, 12) == 262
-  expect handling_ticks(:cut, mastery, 6, 12) == 134
+  expect handling_ticks(:cut, 0, 6, 12) == 256
+  expect handling_ticks(:cut, mastery, 6, 12) == 128
 }
 
 test "a bad memory fades, and a good one stays" {

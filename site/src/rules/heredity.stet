@@ -51,13 +51,13 @@ fn winner_at(plot: Plot, landings: [Landing], edit rng: Rng) -> Seedling? {
   germinate(rivals[rng.below(rivals.size)].seed, edit rng)
 }
 
-// A colony's share of next summer's bees is its share of this summer's nectar, to the nearest bee.
-pub fn next_colony(size: ColonySize, harvest: Size, rival_harvest: Size) -> ColonySize {
-  claim if harvest + rival_harvest == 0 { result == size }
-  claim if harvest > rival_harvest { 2 * result >= bee_count }
-  claim if harvest < rival_harvest { 2 * result <= bee_count }
+// A colony's share of next summer's bees is its share of this summer's brood, to the nearest bee.
+pub fn next_colony(size: ColonySize, brood: Size, rival_brood: Size) -> ColonySize {
+  claim if brood + rival_brood == 0 { result == size }
+  claim if brood > rival_brood { 2 * result >= bee_count }
+  claim if brood < rival_brood { 2 * result <= bee_count }
 
-  total = harvest + rival_harvest
+  total = brood + rival_brood
   if total == 0 { return size }
-  ((bee_count * harvest + total / 2) / total).clamp(smallest_colony, bee_count - smallest_colony)
+  ((bee_count * brood + total / 2) / total).clamp(smallest_colony, bee_count - smallest_colony)
 }

@@ -1,0 +1,47 @@
+// The figures of one summer, as the page shows them.
+import ../rules/flower { Shape, shape_of }
+import ../rules/meadow { Meadow }
+import ./colony { Colony }
+import ./plant { Plant }
+
+// The first three count plants. `sipped` and `stolen` are drops that were drunk by the front and by
+// the side, and the holes are all those that were cut, whether or not their flowers still live.
+pub data Summer {
+  year: Int,
+  shallow: Size,
+  middling: Size,
+  deep: Size,
+  short_bees: Size,
+  long_bees: Size,
+  sipped: Int,
+  stolen: Int,
+  left_holes: Size,
+  right_holes: Size,
+  seeds: Int,
+}
+
+pub data Holes { left: Size = 0, right: Size = 0 }
+
+pub fn Summer.of(year: Int, plants: [Plant?], meadow: Meadow, holes: Holes) -> Summer {
+  Summer {
+    year,
+    shallow: count_plants(plants, :shallow),
+    middling: count_plants(plants, :middling),
+    deep: count_plants(plants, :deep),
+    short_bees: count_bees(meadow, :short),
+    long_bees: count_bees(meadow, :long),
+    sipped: meadow.guests.sum(guest => guest.sipped),
+    stolen: meadow.guests.sum(guest => guest.stolen),
+    left_holes: holes.left,
+    right_holes: holes.right,
+    seeds: meadow.seeds.size + meadow.flowers.sum(place => place?.fathers.size else 0),
+  }
+}
+
+fn count_plants(plants: [Plant?], shape: Shape) -> Size {
+  plants.count(place => place is some(plant) and shape_of(plant.depth) == shape)
+}
+
+fn count_bees(meadow: Meadow, kind: Colony) -> Size {
+  meadow.guests.count(guest => colony.of(guest.bee) == kind)
+}
