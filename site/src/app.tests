@@ -99,9 +99,14 @@ fn tail_of(forager: Forager, seconds: F32) -> Vec2 {
 
 // A plot in the front row whose flower has a hole on the left alone.
 fn holed_plot(twin: World) -> Int? {
-  plot = try twin.meadow.flowers.find_last_where(
-    place => place is some(blossom) and blossom.has_left_hole and not blossom.has_right_hole
+  in_front(
+    try twin.meadow.flowers.find_last_where(
+      place => place is some(blossom) and blossom.has_left_hole and not blossom.has_right_hole
+    )
   )
+}
+
+fn in_front(plot: Int) -> Int? {
   if layout.spots[plot].row == layout.rows.size - 1 { plot } else { none }
 }
 
@@ -126,6 +131,57 @@ test "red-tailed bees cut holes on the summer's side, and white-tailed ones go i
   expect hole.r + hole.g + hole.b < 120
   whole = color_at(tab, spot.point(0.6, layout.hole_height))
   expect whole.r + whole.g + whole.b > 300
+}
+
+test "a pollinated plant has pods, and a flying robber trails her side's color" {
+  set_time_limit(120s)
+  (twin, seconds) =
+    twin_when(world => podded_plot(world) is not none and left_trail(world) is not none)
+  tab = open_meadow()
+  let_pass(tab, seconds)
+
+  spot = spot_at(podded_plot(twin) else panic("it's there"), F32(seconds))
+  pod = color_at(tab, spot.base + vec2(0.62 - spot.tilt, 1.6) * spot.scale)
+  expect pod.r > 170 and pod.g > 200
+  speck = color_at(tab, left_trail(twin) else panic("it's there"))
+  expect speck.b > 150 and speck.g > 170 and speck.r < 110
+}
+
+// The last plot in the front row whose flower has set seed.
+fn podded_plot(twin: World) -> Int? {
+  in_front(
+    try twin.meadow.flowers.find_last_where(
+      place => place is some(blossom) and blossom.fathers.size >= 2
+    )
+  )
+}
+
+// A fresh point on the trail of a near bee who likes the left, far enough back to be clear of her.
+fn left_trail(twin: World) -> Vec2? {
+  flier = try twin.foragers.first_where(
+    forager => twin.meadow.guests[forager.who].bee.lean < 0
+      and forager.body.pose.scale > 1
+      and forager.task is :approaching(_)
+      and forager.trail.size > 9
+  )
+  flier.trail[flier.trail.size - 7].at
+}
+
+test "in winter the seeds lie on the snow, each in the color of next summer's flower" {
+  set_time_limit(120s)
+  (twin, seconds) = twin_when(world => world.tick == 86 * calendar.second)
+  tab = open_meadow()
+  let_pass(tab, seconds)
+
+  snow = color_at(tab, vec2(1, 70))
+  expect snow.b > 160 and snow.b > snow.g > snow.r > 90
+  for (depth, is_blue) in [(5, false), (13, true)] {
+    plot =
+      twin.seedlings.find_last_where(seedling => seedling?.depth == depth) else panic("no seed")
+    spot = layout.spots[plot]
+    grain = color_at(tab, spot.seedbed() + vec2(0, 1.4 * spot.scale))
+    expect if is_blue { grain.b > 220 and grain.g < 140 } else { grain.r > 200 and grain.b < 150 }
+  }
 }
 
 test "a browser without WebGPU is told so" {

@@ -64,8 +64,8 @@ fn mountains(behind: Rgb, at: Vec2, light: Light) -> Rgb {
   // The faces that look toward the sun are lit, and the ridges between them wander downhill.
   wander = at.x + (noise(at * vec2(0.1, 0.55)) - 0.5) * min(at.y - top, 4) * 0.8
   facing = (skyline(wander + 1.5) - skyline(wander - 1.5)) * (light.sun.x - at.x + 0.1)
-  sunny = mix(smoothstep(-6, 6, facing), 0.5, smoothstep(17, 29, at.y))
-  snow_line = 16 + noise(at * vec2(0.55, 0.2)) * 5 + light.snow * 14
+  sunny = mix(smoothstep(-6, 6, facing), 0.5, max(smoothstep(17, 29, at.y), light.dark))
+  snow_line = 16 + noise(at * vec2(0.55, 0.2)) * 5 + light.snow * 22
   face = snow_white.mix(rock, smoothstep(-0.2, 0.2, at.y - snow_line))
   lit = (face * light.sky.tint).mix(face * light.sky.high, 0.55 - sunny * 0.5)
   behind.mix(lit.mix(light.sky.low, smoothstep(10, 38, at.y) * 0.7), below(at, top, light))
@@ -103,7 +103,10 @@ pub fn turf(at: Vec2, light: Light) -> Rgb {
 
 fn ground(at: Vec2, light: Light) -> Rgb {
   drifts = noise(at * vec2(0.06, 0.25))
-  snow = snow_white * (0.8 + drifts * 0.2)
+
+  // Each ridge of snow is bright along its crest, and in shadow just behind the next.
+  ridge = fract((at.y - horizon + 3).abs().sqrt() * 0.9 + noise(at * vec2(0.025, 0.05)) * 1.6)
+  snow = snow_white * (1.15 - ridge * smoothstep(1, 0.96, ridge) * 0.35)
   cover = smoothstep(-0.08, 0.08, light.snow * 1.2 - 0.1 - drifts)
 
   // Flowers that are too far away to matter speckle the back of the meadow.

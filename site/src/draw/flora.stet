@@ -15,7 +15,8 @@ pub fn in_row(row: Size, world: World, light: Light) -> Flora {
   var flora = Flora {}
   for plot, place in world.plants {
     plant = place else continue
-    if layout.spots[plot].row != row or plant.stage == :seed { continue }
+    is_hidden = plant.stage == :seed or (plant.stage == :spent and light.snow > 0.9)
+    if layout.spots[plot].row != row or is_hidden { continue }
 
     spot = swayed(layout.spots[plot], light)
     bloom = world.meadow.flowers[plot]

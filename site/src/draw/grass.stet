@@ -36,7 +36,7 @@ fn band(far: F32, near: F32, number: Int) -> List<Blade> {
   })
 }
 
-// Snow presses the grass down.
+// Snow presses the grass down, and then hides it.
 fn Blade.tip(self, light: Light) -> Vec2 {
   @root + vec2(@lean + light.wind(@root) * @height * 0.22, -@height) * (1 - light.snow * 0.8)
 }
@@ -58,6 +58,10 @@ pub fn Blade.color_at(self, pixel: g.Fragment, light: Light) -> Rgba? {
   sunlit = rgb(0.5, 0.62, 0.72).mix(rgb(2.5, 2, 1.1), up * @shade)
   color = (backdrop.turf(@root, light) * sunlit).mix(backdrop.snow_white * 0.75, light.snow * 0.8)
   var blade = Brush { blur: light.pixel }
-  blade.fill(distance, light.shade(color, @root.y), s.smoothstep(0, 0.2, up))
+  blade.fill(
+    distance,
+    light.shade(color, @root.y),
+    s.smoothstep(0, 0.2, up) * s.smoothstep(1, 0.6, light.snow),
+  )
   blade.paint
 }

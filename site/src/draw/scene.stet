@@ -7,10 +7,12 @@ import ../life/layout
 import ../life/world { World }
 import ./backdrop
 import ./bees { BeeSprite }
+import ./effects
 import ./fauna
 import ./flora
 import ./grass { Blade }
 import ./light { Light }
+import ./motes { Mote }
 
 // What stays on the GPU from one frame to the next.
 pub type Scene { grass: List<gpu.Buffer<Blade>> }
@@ -28,6 +30,7 @@ pub fn Scene.draw(self, canvas: HTMLCanvasElement, camera: Camera2d, world: Worl
       if row < layout.rows.size { draw_row(edit pass, row, world, light) }
     }
 
+    draw_motes(edit pass, effects.in_the_air(world, light), light)
     draw_bees(edit pass, fauna.in_flight(world, light), light)
   })
 }
@@ -72,5 +75,14 @@ fn draw_bees(edit pass: g.RenderPass, sprites: [BeeSprite], light: Light) {
     :premultiplied,
     bee => bee.quad(),
     (pixel, bee) => bee.color_at(pixel, light),
+  )
+}
+
+fn draw_motes(edit pass: g.RenderPass, motes: [Mote], light: Light) {
+  pass.draw_quads(
+    gpu.Buffer.of(motes),
+    :premultiplied,
+    mote => mote.quad(),
+    (pixel, mote) => mote.color_at(pixel, light.pixel),
   )
 }

@@ -14,6 +14,8 @@ import ./taste { Taste }
 // Once she's in, she stays this long to drink.
 const drinking_ticks = 24
 
+pub const trail_ticks = 70
+
 // Handling the flower takes `ticks`, of which `elapsed` have gone.
 pub data Job { plot: Plot, depth: Depth, visit: Visit, ticks: Int, elapsed: Int = 0 }
 
@@ -24,13 +26,25 @@ fn Job.perch(self) -> Pose { body.perch(@visit, @progress(), layout.spots[@plot]
 pub type Task = resting(until: Int) | roaming(goal: Vec2) | approaching(Job) | working(Job) | homing
 
 // A visit that has just been made. `set_seed` says whether it pollinated the flower.
-pub data Outcome { who: Size, plot: Plot, depth: Depth, visit: Visit, drops: Size, set_seed: Bool }
+pub data Outcome {
+  tick: Int,
+  who: Size,
+  plot: Plot,
+  depth: Depth,
+  visit: Visit,
+  drops: Size,
+  set_seed: Bool,
+}
+
+// A place that she has flown through in the last `trail_ticks`.
+pub data Waypoint { at: Vec2, tick: Int }
 
 // `who` is her number among the meadow's guests.
 pub type Forager {
   pub readonly who: Size,
   pub readonly body: Body,
   pub readonly task: Task,
+  pub readonly trail: List<Waypoint> = [],
   nest: Vec2,
   taste: Taste = Taste(),
 }
@@ -59,10 +73,11 @@ pub fn Forager.step(
 ) -> Outcome? {
   has_lost_flower = @job() is some(job) and plants[job.plot]?.stage != :open
   if has_lost_flower or @carry_on(tick) { @task = @next_task(tick, plants, meadow, edit rng) }
+  @leave_trail(tick)
 
   job = try @job()
   if edit plants[job.plot] is some(plant) { plant.mark() }
-  if job.elapsed == job.ticks { @finish(job, edit meadow) } else { none }
+  if job.elapsed == job.ticks { @finish(job, tick, edit meadow) } else { none }
 }
 
 // Spends a tick on her task, and returns whether that's over.
@@ -86,12 +101,18 @@ fn Forager.carry_on(edit self, tick: Int) -> Bool {
   false
 }
 
-fn Forager.finish(edit self, job: Job, edit meadow: Meadow) -> Outcome {
+fn Forager.leave_trail(edit self, tick: Int) {
+  if tick % 3 != 0 { return }
+  @trail.retain(point => tick - point.tick < trail_ticks)
+  if @task is not :working(_) { @trail.push(Waypoint { at: @body.pose.at, tick }) }
+}
+
+fn Forager.finish(edit self, job: Job, tick: Int, edit meadow: Meadow) -> Outcome {
   seeds_before = meadow.flowers[job.plot]?.fathers.size
   drops = meadow.visit(@who, job.plot, job.visit)
   set_seed = meadow.flowers[job.plot]?.fathers.size != seeds_before
   if job.visit is not :miss(_) { @taste.record(shape_of(job.depth), drops) }
-  Outcome { who: @who, plot: job.plot, depth: job.depth, visit: job.visit, drops, set_seed }
+  Outcome { tick, who: @who, plot: job.plot, depth: job.depth, visit: job.visit, drops, set_seed }
 }
 
 fn Forager.next_task(self, tick: Int, plants: [Plant?], meadow: Meadow, edit rng: Rng) -> Task {

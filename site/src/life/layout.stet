@@ -1,6 +1,7 @@
 // Where the plots are. The meadow is seen from the side, in rows that get larger toward the viewer.
 // x runs right and y runs down, and a landscape window shows about all of `size`.
 import shading as s { Vec2, vec2 }
+import ../rules/flower { Side }
 import ../rules/meadow { Plot, plot_count }
 
 pub const size: Vec2 = vec2(176, 110)
@@ -30,6 +31,13 @@ pub data Spot { row: Size, root: Vec2, base: Vec2, tilt: F32, scale: F32 }
 // The place that's `across` to the right of the tube's axis and `up` from its base, before scaling.
 pub fn Spot.point(self, across: F32, up: F32) -> Vec2 {
   @base + vec2(across, -up).rotate(s.direction(@tilt)) * @scale
+}
+
+// Where a seed lies. It's a little behind the root, by an amount that breaks up the rows.
+pub fn Spot.seedbed(self) -> Vec2 { vec2(@root.x, @base.y + (7 + @tilt * 9) * @scale) }
+
+pub fn Spot.hole(self, side: Side) -> Vec2 {
+  @point(if side == :left { -0.85 } else { 0.85 }, hole_height)
 }
 
 pub const spots: List<Spot> = lay_out()

@@ -20,6 +20,9 @@ const strays = 3
 // The almanac goes back this many summers.
 const remembered_summers = 200
 
+// A visit stays in the news for this long, which is as long as it makes a splash.
+pub const news_ticks = second
+
 // `tick` is the time of year. There's a place for each plot in `plants`, and also in `seedlings`
 // from when the seeds fly until spring.
 pub type World {
@@ -30,6 +33,7 @@ pub type World {
   pub readonly foragers: List<Forager> = [],
   pub readonly seedlings: List<Seedling?> = [],
   pub readonly history: List<Summer> = [],
+  pub readonly news: List<Outcome> = [],
   short_bees: ColonySize = heredity.bee_count / 2,
   holes: Holes = Holes {},
   rng: Rng,
@@ -71,6 +75,7 @@ fn World.step(edit self) {
     if edit @plants[plot] is some(plant) { plant.grow(plot, @tick, edit @meadow, edit @rng) }
   }
 
+  @news.retain(outcome => 0 <= @tick - outcome.tick < news_ticks)
   for who in 0..@foragers.size {
     if @foragers[who].step(@tick, edit @plants, edit @meadow, edit @rng) is some(outcome) {
       @record(outcome)
@@ -79,6 +84,7 @@ fn World.step(edit self) {
 }
 
 fn World.record(edit self, outcome: Outcome) {
+  @news.push(outcome)
   if outcome.visit is :cut(side) { @count_hole(side) }
 }
 
