@@ -1,58 +1,16 @@
 import shading { Vec2, direction, vec2 }
-import test_tabs { BrowserTab, TestColor, css, open_blank_tab, open_tab, wait }
+import test_tabs { css, open_tab }
 import ./draw/fauna
-import ./draw/flora
 import ./draw/light { Light }
+import ./helpers { color_at, let_pass, look, open_meadow, seed, spot_at, twin_when }
 import ./life/calendar
 import ./life/colony { Colony }
 import ./life/forager { Forager }
-import ./life/layout { Spot, millimeter }
+import ./life/layout { millimeter }
 import ./life/world { World }
 import ./rules/habits { Method }
 
 with test_tabs
-
-// The tests run a twin of the page's world, from the same seed, to learn where to look.
-const seed = 7
-
-// A window that shows just the whole meadow, at five pixels to each of its units.
-fn open_meadow() -> BrowserTab {
-  tab = open_blank_tab()
-  tab.add_gpu()
-  tab.resize(880, 550)
-  tab.visit("/?seed={seed}")
-  wait(50ms)
-  tab
-}
-
-// The twin at the first whole second when there's something to see, and how many seconds that took.
-fn twin_when(is_ready: fn(World) -> Bool) -> (World, Int) {
-  var twin = World(seed)
-  for seconds in 1..90 {
-    twin.run(calendar.second)
-    if is_ready(twin) { return (twin, seconds) }
-  }
-
-  panic("it didn't happen in a whole year")
-}
-
-// Lets time pass on the page, and only draws the end of it.
-fn let_pass(tab: BrowserTab, seconds: Int) {
-  tab.set_gpu_drawing(false)
-  tab.set_frame_rate(5)
-  wait(1s * seconds - 200ms)
-  tab.set_gpu_drawing(true)
-  wait(200ms)
-}
-
-fn color_at(tab: BrowserTab, at: Vec2) -> TestColor {
-  tab.color_at(css("canvas"), F64(at.x) * 5.0, F64(at.y) * 5.0)
-}
-
-// Where the wind has put a plot's flower, this many seconds after the page was opened.
-fn spot_at(plot: Int, seconds: F32) -> Spot {
-  flora.swayed(layout.spots[plot], Light(0, seconds, 1))
-}
 
 // The last plot whose plant is of this depth. It's near the front, where nothing hides it.
 fn plot_of(twin: World, depth: Int) -> Int {
@@ -62,6 +20,7 @@ fn plot_of(twin: World, depth: Int) -> Int {
 test "the meadow is green, under a blue sky" {
   set_time_limit(120s)
   tab = open_meadow()
+  look(tab)
   (sky, grass) = (color_at(tab, vec2(110, 6)), color_at(tab, vec2(1, 70)))
   expect sky.b > 200 and sky.b > sky.r + 40
   expect grass.g > grass.r + 15 and grass.g > grass.b + 15
@@ -70,6 +29,7 @@ test "the meadow is green, under a blue sky" {
 test "a deep flower is a blue tube with nectar at the bottom, and a shallow one is a yellow cup" {
   set_time_limit(120s)
   (tab, twin) = (open_meadow(), World(seed))
+  look(tab)
   deep = spot_at(plot_of(twin, 14), 0)
   (wall, nectar) =
     (color_at(tab, deep.point(0, 10 * millimeter)), color_at(tab, deep.point(0.3, 1.2)))
@@ -182,6 +142,25 @@ test "in winter the seeds lie on the snow, each in the color of next summer's fl
     grain = color_at(tab, spot.seedbed() + vec2(0, 1.4 * spot.scale))
     expect if is_blue { grain.b > 220 and grain.g < 140 } else { grain.r > 200 and grain.b < 150 }
   }
+}
+
+test "the wheel zooms in on what's under the pointer, and a drag moves the view" {
+  set_time_limit(120s)
+  tab = open_meadow()
+  for _ in 0..8 { tab.scroll_by(css("canvas"), 0.0, -200.0) }
+  look(tab)
+  top = color_at(tab, vec2(110, 1))
+  expect top.g > top.b
+
+  for _ in 0..4 {
+    tab.point_at(css("canvas"), 400.0, 180.0)
+    tab.pointer_down()
+    tab.point_at(css("canvas"), 400.0, 540.0)
+    tab.pointer_up()
+  }
+
+  look(tab)
+  expect color_at(tab, vec2(110, 1)).b > 200
 }
 
 test "a browser without WebGPU is told so" {

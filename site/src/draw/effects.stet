@@ -11,7 +11,7 @@ import ./flora
 import ./light { Light }
 import ./motes { Mote }
 
-const snowflakes = 700
+const snowflakes = 900
 
 pub fn in_the_air(world: World, light: Light) -> List<Mote> {
   var motes = List<Mote>()
@@ -108,7 +108,7 @@ fn add_snow(edit motes: List<Mote>, light: Light) {
   for k in 0..snowflakes {
     nearness = 0.3 + s.random(3 * k).powi(3)
     x = s.random(3 * k + 1) * 320 - 72 + sin(light.time + F32(k)) * 2 * nearness
-    y = s.fract(s.random(3 * k + 2) + light.time * 0.14 * nearness) * layout.size.y
+    y = s.fract(s.random(3 * k + 2) + light.time * 0.1 * nearness) * 160 - 50
     motes.push(Mote {
       form: :speck,
       at: vec2(x, y),

@@ -1,7 +1,7 @@
 // The world that's on the page, and how its time passes. It's all kept on the CPU, so nothing is
 // lost if the browser takes its GPU away.
-import ./life/calendar
-import ./life/world { World }
+import ../life/calendar
+import ../life/world { World }
 
 // A hidden tab gets no frames, so a longer gap than this isn't made up.
 const longest_frame = 0.25

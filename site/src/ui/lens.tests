@@ -1,0 +1,39 @@
+fn lens_for(width: F64, height: F64) -> Lens {
+  var lens = Lens()
+  lens.resize(width, height)
+  lens
+}
+
+fn is_near(a: Vec2, b: Vec2) -> Bool { (a - b).length() < 0.01 }
+
+test "a landscape window opens on the whole meadow" {
+  lens = lens_for(each(1024.0, 1280.0, 2000.0), 800.0)
+  camera = lens.camera()
+  expect camera.top_left.x < 0.01 and camera.top_left.y < 0.01
+  expect is_near(camera.top_left + camera.size * vec2(0.5, 1), vec2(88, 110))
+}
+
+test "zooming keeps the place that's under the pointer" {
+  var lens = lens_for(880.0, 550.0)
+  lens.follow(Motion { x: 200.0, y: 400.0, scale: 2.0 })
+  expect is_near(lens.place_at(200.0, 400.0), vec2(40, 80))
+  expect is_near(lens.place_at(300.0, 400.0), vec2(50, 80))
+}
+
+test "no gestures can lose the meadow" (width: u8, height: u8, moves: List<(i8, i8, u8)>) {
+  var lens = lens_for(F64(width) * 10.0, F64(height) * 10.0)
+  for (dx, dy, scale) in moves {
+    lens.follow(Motion {
+      x: 9.0,
+      y: 9.0,
+      dx: F64(dx) * 9.0,
+      dy: F64(dy) * 9.0,
+      scale: F64(scale) / 64.0,
+    })
+
+    camera = lens.camera()
+    expect camera.top_left.x > -grass.margin - 0.1
+    expect camera.top_left.x + camera.size.x < layout.size.x + grass.margin + 0.1
+    expect 0 < camera.top_left.y + camera.size.y < layout.size.y + 0.1
+  }
+}
