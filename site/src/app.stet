@@ -1,6 +1,10 @@
 // The page.
 import ./ui/stage { Stage }
+import ./ui/toolbar { Toolbar }
 
 view Page() {
-  <main><Stage/></main>
+  <main class="dark">
+    <Stage/>
+    <Toolbar/>
+  </main>
 }

@@ -11,13 +11,15 @@ import ./flora
 import ./light { Light }
 import ./motes { Mote }
 
+const seed_radius: F32 = 2.3
 const snowflakes = 900
 
 pub fn in_the_air(world: World, light: Light) -> List<Mote> {
   var motes = List<Mote>()
   for forager in world.foragers { add_trail(edit motes, forager, world) }
   for outcome in world.news { add_splash(edit motes, outcome, world.tick, light) }
-  add_seeds(edit motes, world)
+  add_flying_seeds(edit motes, world)
+  add_lying_seeds(edit motes, world)
   add_snow(edit motes, light)
   motes
 }
@@ -83,10 +85,12 @@ fn add_ripple(edit motes: List<Mote>, spot: Spot, side: Side, age: F32, size: F3
   })
 }
 
-// Each seed that will come up floats from its mother to its own plot, where the snow buries it.
-fn add_seeds(edit motes: List<Mote>, world: World) {
+// Each seed that will come up floats from its mother to its own plot.
+fn add_flying_seeds(edit motes: List<Mote>, world: World) {
   for plot, place in world.seedlings {
     seedling = place else continue
+    if world.waiting_seed(plot) is not none { continue }
+
     (from, to) = (layout.spots[seedling.from], layout.spots[plot])
     seconds = calendar.seconds(world.tick - calendar.seeds_fly) - s.random(plot) * 1.5
     flown = smoothstep(0, 5.5, seconds)
@@ -95,10 +99,22 @@ fn add_seeds(edit motes: List<Mote>, world: World) {
     motes.push(Mote {
       form: :seed,
       at: from.base.mix(to.seedbed(), flown) + vec2(drift * 4, -rise),
-      radius: 2.3 * s.mix(from.scale, to.scale, flown),
+      radius: seed_radius * s.mix(from.scale, to.scale, flown),
       color: colors.of_depth(seedling.depth),
-      opacity: smoothstep(0, 0.5, seconds) * smoothstep(11, 8, seconds),
+      opacity: smoothstep(0, 0.5, seconds),
       turn: drift * 0.5,
+    })
+  }
+}
+
+fn add_lying_seeds(edit motes: List<Mote>, world: World) {
+  for plot, spot in layout.spots {
+    depth = world.waiting_seed(plot) else continue
+    motes.push(Mote {
+      form: :seed,
+      at: spot.seedbed(),
+      radius: seed_radius * spot.scale,
+      color: colors.of_depth(depth),
     })
   }
 }

@@ -19,10 +19,16 @@ pub type Scene { grass: List<gpu.Buffer<Blade>> }
 
 pub fn Scene.new() -> Scene { Scene { grass: grass.bands() } }
 
-pub fn Scene.draw(self, canvas: HTMLCanvasElement, camera: Camera2d, world: World, time: F32) {
-  frame = g.Frame.new(canvas)
-  light = Light(world.tick, time, camera.size.y / F32(frame.height))
-  frame.render_to_screen(black, (edit pass) => {
+// `marks` go over everything else.
+pub fn Scene.draw(
+  self,
+  canvas: HTMLCanvasElement,
+  camera: Camera2d,
+  world: World,
+  light: Light,
+  marks: [Mote],
+) {
+  g.Frame.new(canvas).render_to_screen(black, (edit pass) => {
     pass.camera = camera
     pass.fill(pixel => backdrop.color_at(pixel.position_2d(), light))
     for row, band in @grass {
@@ -32,6 +38,7 @@ pub fn Scene.draw(self, canvas: HTMLCanvasElement, camera: Camera2d, world: Worl
 
     draw_motes(edit pass, effects.in_the_air(world, light), light)
     draw_bees(edit pass, fauna.in_flight(world, light), light)
+    draw_motes(edit pass, marks, light)
   })
 }
 

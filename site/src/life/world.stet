@@ -2,7 +2,7 @@
 import random { Rng }
 import ../rules/flower { Depth, Side }
 import ../rules/heredity { ColonySize, Seedling }
-import ../rules/meadow { Meadow, plot_count }
+import ../rules/meadow { Meadow, Plot, plot_count }
 import ./almanac { Holes, Summer }
 import ./calendar { second }
 import ./colony
@@ -92,7 +92,31 @@ fn World.count_hole(edit self, side: Side) {
   if side == :left { @holes.left += 1 } else { @holes.right += 1 }
 }
 
+// ## What the viewer can do
+
+// Whatever grew on the plot dies, and the seed takes its place. One that's sown too late to flower
+// this year waits for the spring.
+pub fn World.sow(edit self, plot: Plot, depth: Depth) {
+  is_sown_already = @plants[plot] is some(plant)
+    and plant.depth == depth
+    and plant.stage is :seed | :rising | :budding
+  if is_sown_already { return }
+  @meadow.wither(plot)
+  @plants[plot] = Plant(depth, second / 3)
+}
+
+pub fn World.snip(edit self, plot: Plot, side: Side) {
+  if @meadow.flowers[plot]?.has_hole(side) != false { return }
+  @meadow.snip(plot, side)
+  @count_hole(side)
+}
+
 // ## From one year to the next
+
+// The depth of the seed that's lying on a plot, if there is one.
+pub fn World.waiting_seed(self, plot: Plot) -> Depth? {
+  if @plants[plot] is some(plant) and plant.stage == :seed { plant.depth } else { none }
+}
 
 fn World.go_to_seed(edit self) {
   @history.push(@this_summer())
@@ -102,7 +126,8 @@ fn World.go_to_seed(edit self) {
 
 fn World.thaw(edit self) {
   for plot, seedling in replace(edit @seedlings, []) {
-    @plants[plot] = seedling.map(child => spring_seed(child.depth, edit @rng))
+    depth = if @waiting_seed(plot) is some(sown) { some(sown) } else { seedling?.depth }
+    @plants[plot] = depth.map(chosen => spring_seed(chosen, edit @rng))
   }
 
   for _ in 0..strays {

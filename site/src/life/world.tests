@@ -97,3 +97,53 @@ test "left to itself for ten years, the meadow keeps both shapes and both trades
     expect summer.sipped > 200 and summer.stolen > 200
   }
 }
+
+test "a sown seed replaces the flower that was there, holes and all, and soon blooms" {
+  var world = World(1)
+  plot = world.plants.find_where(plant => plant?.depth == 13) else panic("no deep flower")
+  for _ in 0..2 { world.snip(plot, :left) }
+  expect world.this_summer().left_holes == 1
+
+  world.sow(plot, 4)
+  world.run(3 * second)
+  expect world.meadow.flowers[plot] is some(blossom)
+    and blossom.depth == 4
+    and not blossom.is_holed()
+}
+
+test "a seed that's sown in autumn or winter comes up in spring, in place of the wild ones" {
+  var world = World(1)
+  run_until(edit world, each(72, 80, 89) * second)
+  for plot in 0..plot_count { world.sow(plot, 9) }
+  run_until(edit world, calendar.year + 8 * second)
+  expect world.year == 2 and world.this_summer().middling == plot_count
+}
+
+test "a bee leaves a flower that's dug up under her" {
+  var world = World(1)
+  run_until(edit world, 20 * second)
+  for plot in 0..plot_count { world.sow(plot, 9) }
+  world.step()
+  expect world.foragers.all(forager => forager.task is :roaming(_))
+}
+
+type Meddling = sow(Plot, Depth) | snip(Plot, Side) | wait(u8)
+
+// The proofs are about a Meadow. This checks that the world drives it as the rules intend.
+test "whatever the viewer does, a blossom is shown just where the meadow has a flower" (
+  steps: List<Meddling>,
+) {
+  var world = World(1)
+  for step in steps {
+    match step {
+      :sow(plot, depth) => world.sow(plot, depth)
+      :snip(plot, side) => world.snip(plot, side)
+      :wait(time) => world.run(Int(time) * 4)
+    }
+
+    for plot, plant in world.plants {
+      shown = if plant?.stage is some(:open | :wilting) { plant?.depth } else { none }
+      expect world.meadow.flowers[plot]?.depth == shown
+    }
+  }
+}

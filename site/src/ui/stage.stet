@@ -3,7 +3,10 @@ import browser
 import gpu
 import graphics
 import extra/gestures
+import ../draw/light { Light }
+import ../draw/motes { Mote }
 import ../draw/scene { Scene }
+import ./aim { Aim }
 import ./lens { Lens }
 import ./session
 
@@ -11,6 +14,9 @@ var screen: HTMLCanvasElement? = none
 var has_gpu: Bool? = none
 var lens = Lens()
 var pointers = gestures.Pointers.new()
+
+// Where the mouse is, while it's over the meadow.
+var hover: (F64, F64)? = none
 
 // A browser may take its GPU away, as after a long sleep, and then have none for a while.
 task find_gpu {
@@ -36,7 +42,44 @@ task play {
     last_frame = now
     graphics.resize_to_display(canvas)
     @lens.resize(F64(canvas.client_width), F64(canvas.client_height))
-    scene.draw(canvas, @lens.camera(), session.world, F32(session.clock))
+    draw(scene, canvas)
+  }
+}
+
+fn draw(scene: Scene, canvas: HTMLCanvasElement) {
+  camera = @lens.camera()
+  light = light_now(camera.size.y / F32(max(canvas.height, 1)))
+  var marks = List<Mote>()
+  if @hover is some((x, y)) and aim_at(x, y) is some(target) { marks.push(target.mark(light)) }
+  scene.draw(canvas, camera, session.world, light, marks)
+}
+
+fn light_now(pixel: F32) -> Light { Light(session.world.tick, F32(session.clock), pixel) }
+
+fn aim_at(x: F64, y: F64) -> Aim? {
+  aim.of(session.tool, @lens.place_at(x, y), session.world, light_now(1))
+}
+
+fn use_tool(x: F64, y: F64) {
+  if aim_at(x, y) is some(target) { session.carry_out(target) }
+}
+
+// With seed in hand, one pointer scatters it. Any other drag or pinch moves the view.
+fn move_pointer(event: PointerEvent) {
+  @hover = if event.touch { none } else { (event.x, event.y) }
+  motion = @pointers.move(event) else return
+  if motion.pointer_count == 1 and session.tool is :sow_shallow | :sow_deep {
+    scatter_along(motion)
+  } else {
+    @lens.follow(motion)
+  }
+}
+
+// A quick drag comes in long strides, so this fills in between them.
+fn scatter_along(motion: gestures.Motion) {
+  for k in 0..=12 {
+    back = F64(k) / 12.0
+    use_tool(motion.x - motion.dx * back, motion.y - motion.dy * back)
   }
 }
 
@@ -46,8 +89,9 @@ pub view Stage() {
     aria-label="A mountain meadow, where bumblebees visit shallow and deep flowers"
     on.mount={@screen = element}
     on.pointerdown={@pointers.press(event)}
-    on.pointermove={if @pointers.move(event) is some(motion) { @lens.follow(motion) }}
-    on.pointerup={@pointers.lift(event)}
+    on.pointermove={move_pointer(event)}
+    on.pointerup={if @pointers.lift(event) { use_tool(event.x, event.y) }}
+    on.pointerleave={@hover = none}
     on.pointercancel={@pointers.cancel(event)}
     on.wheel.prevent={@lens.follow(gestures.wheel(event, always_zooms: true))}
   ></canvas>

@@ -1,0 +1,67 @@
+// What a tool would do at a place in the meadow, and the mark that shows it.
+import shading { Vec2, vec2, white }
+import ../draw/colors
+import ../draw/flora
+import ../draw/light { Light }
+import ../draw/motes { Mote }
+import ../life/layout
+import ../life/world { World, deep_seed, shallow_seed }
+import ../rules/flower { Depth, Side }
+import ../rules/meadow { Plot }
+
+pub table Tool | label: Str    | hint: Str {
+  sow_shallow  | "Sow shallow" | "Tap or drag to sow open cups, which any tongue can empty."
+  sow_deep     | "Sow deep"    | "Tap or drag to sow trumpets: rich, but out of a short tongue's reach."
+  snip         | "Snip"        | "Tap one side of a flower to cut a hole, and see if the bees copy you."
+}
+
+pub type Aim = sow(plot: Plot, depth: Depth) | snip(plot: Plot, side: Side)
+
+// A tool does nothing to a flower that's farther away than this.
+const reach: F32 = 14
+
+pub fn of(tool: Tool, at: Vec2, world: World, light: Light) -> Aim? {
+  match tool {
+    :sow_shallow => :sow(try plot_under(at), shallow_seed)
+    :sow_deep => :sow(try plot_under(at), deep_seed)
+    :snip => side_under(at, world, light)
+  }
+}
+
+// People point at the middle of a blossom, which is a little above its base.
+fn plot_under(at: Vec2) -> Plot? {
+  base = at + vec2(0, 3)
+  plot = layout.nearest_plot(base)
+  if (layout.spots[plot].base - base).length() < reach { plot } else { none }
+}
+
+fn side_under(at: Vec2, world: World, light: Light) -> Aim? {
+  plot = try plot_under(at)
+  if world.plants[plot]?.stage != :open { return none }
+  spot = flora.swayed(layout.spots[plot], light)
+  is_left = (spot.hole(:left) - at).length() < (spot.hole(:right) - at).length()
+  :snip(plot, if is_left { :left } else { :right })
+}
+
+pub fn Aim.mark(self, light: Light) -> Mote {
+  match self {
+    :sow(plot, depth) => {
+      spot = layout.spots[plot]
+      Mote {
+        form: :ring,
+        at: spot.point(0, 3),
+        radius: 6 * spot.scale,
+        color: colors.of_depth(depth).mix(white, 0.3),
+      }
+    }
+    :snip(plot, side) => {
+      spot = flora.swayed(layout.spots[plot], light)
+      Mote {
+        form: :ring,
+        at: spot.hole(side),
+        radius: 1.6 * spot.scale,
+        color: colors.of_side(side),
+      }
+    }
+  }
+}

@@ -1,0 +1,52 @@
+import shading { Vec2, vec2 }
+import test_tabs { BrowserTab, css }
+import ../helpers { color_at, let_pass, look, open_meadow, seed, spot_at }
+import ../life/layout { millimeter }
+import ../life/world { World }
+
+with test_tabs
+
+fn point_at(tab: BrowserTab, at: Vec2) {
+  tab.point_at(css("canvas"), F64(at.x) * 5.0, F64(at.y) * 5.0)
+}
+
+fn tap(tab: BrowserTab, at: Vec2) {
+  point_at(tab, at)
+  tab.pointer_down()
+  tab.pointer_up()
+}
+
+test "a drag sows a line of deep flowers, and a tap sows a shallow one" {
+  set_time_limit(120s)
+  tab = open_meadow()
+  plots = [65, 66, 67, 68]
+  tab.click("Sow deep")
+  point_at(tab, layout.spots[65].point(0, 3))
+  tab.pointer_down()
+  point_at(tab, layout.spots[68].point(0, 3))
+  tab.pointer_up()
+  tab.click("Sow shallow")
+  tap(tab, layout.spots[78].point(0, 3))
+  tab.click("Snip")
+
+  let_pass(tab, 3)
+  for plot in plots {
+    wall = color_at(tab, spot_at(plot, 3).point(0.6, 9 * millimeter))
+    expect wall.b > 180 and wall.b > wall.g + 40
+  }
+
+  petal = color_at(tab, spot_at(78, 3).point(2.6, 4 * millimeter + 1.6))
+  expect petal.r > 200 and petal.g > 180 and petal.b < 170
+}
+
+test "the scissors cut a hole on the side that's tapped" {
+  set_time_limit(120s)
+  tab = open_meadow()
+  plot = World(seed).plants.find_last_where(plant => plant?.depth == 14) else panic("no such plant")
+  tab.click("Snip")
+  tap(tab, spot_at(plot, 0).point(2, 2))
+  look(tab)
+  (left, right) =
+    (color_at(tab, spot_at(plot, 0.2).hole(:left)), color_at(tab, spot_at(plot, 0.2).hole(:right)))
+  expect right.r + right.g + right.b < 120 and left.r + left.g + left.b > 200
+}

@@ -1,0 +1,30 @@
+// The bar along the bottom of the window.
+import icons { Icon }
+import ./aim { Tool }
+import ./session
+
+pub view Toolbar() {
+  <footer class="toolbar">
+    <p class="hint">{session.tool.hint}</p>
+    <div class="panel controls">
+      <div class="segmented tools" role="group" aria-label="Tool">
+        for tool in Tool.all {
+          <button
+            class="tool-{tool.name}"
+            aria-pressed={session.tool == tool}
+            on.click={session.take_up(tool)}
+          >
+            <Icon name={icon_of(tool)}/>
+            <span>{tool.label}</span>
+          </button>
+        }
+      </div>
+    </div>
+  </footer>
+}
+
+table icon_of(tool: Tool) -> icons.Drawing {
+  :sow_shallow => icons.flower
+  :sow_deep    => icons.flower_2
+  :snip        => icons.scissors
+}
