@@ -9,7 +9,7 @@
   --deep: #8f84ff;
   --left: #45e6e0;
   --right: #ff3d94;
-  --glass: rgb(16 32 30 / 0.8);
+  --glass: rgb(16 32 30 / 0.88);
   --radius: 10px;
   --font-size: 14px;
   --font-heading: "Iowan Old Style", Palatino, Georgia, serif;
@@ -27,3 +27,16 @@ canvas { position: fixed; inset: 0; width: 100%; height: 100%; touch-action: non
 .tool-sow_shallow svg { color: var(--shallow); }
 .tool-sow_deep svg { color: var(--deep); }
 .tool-snip svg { color: var(--left); }
+
+.top { position: fixed; inset: 10px 10px auto; display: flex; align-items: start; justify-content: space-between; gap: 10px; pointer-events: none; }
+.corner { display: grid; justify-items: start; gap: 8px; }
+
+.shallow { color: var(--shallow); }
+.middling { color: var(--middling); }
+.deep { color: var(--deep); }
+.short { color: #ff7a45; }
+.long { color: #fff3d0; }
+.sipped { color: #a9dd6e; }
+.stolen { color: #ffa812; }
+.left { color: var(--left); }
+.right { color: var(--right); }

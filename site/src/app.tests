@@ -152,7 +152,6 @@ test "the wheel zooms in on what's under the pointer, and a drag moves the view"
   top = color_at(tab, vec2(110, 1))
   expect top.g > top.b
 
-  tab.click("Snip")
   for _ in 0..4 {
     tab.point_at(css("canvas"), 400.0, 180.0)
     tab.pointer_down()

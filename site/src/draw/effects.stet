@@ -2,7 +2,7 @@
 // happened says where its motes are.
 import shading as s { Rgb, Vec2, direction, sin, smoothstep, vec2, white }
 import ../life/calendar
-import ../life/forager { Forager, Outcome, trail_ticks }
+import ../life/forager { Forager, Job, Outcome, trail_ticks }
 import ../life/layout { Spot, millimeter }
 import ../life/world { World, news_ticks }
 import ../rules/flower { Side }
@@ -16,7 +16,11 @@ const snowflakes = 900
 
 pub fn in_the_air(world: World, light: Light) -> List<Mote> {
   var motes = List<Mote>()
-  for forager in world.foragers { add_trail(edit motes, forager, world) }
+  for forager in world.foragers {
+    add_trail(edit motes, forager, world)
+    if forager.task is :working(job) { add_crumbs(edit motes, job, light) }
+  }
+
   for outcome in world.news { add_splash(edit motes, outcome, world.tick, light) }
   add_flying_seeds(edit motes, world)
   add_lying_seeds(edit motes, world)
@@ -32,9 +36,25 @@ fn add_trail(edit motes: List<Mote>, forager: Forager, world: World) {
 
   color = side.map(colors.of_side) else colors.pollen
   for point in forager.trail {
+    if (point.at - forager.body.pose.at).length() < 3 * forager.body.pose.scale { continue }
+
     fresh = 1 - F32(world.tick - point.tick) / F32(trail_ticks)
     radius = (0.1 + fresh * 0.22) * forager.body.pose.scale + 0.01
     motes.push(Mote { form: :speck, at: point.at, radius, color, opacity: s.saturate(fresh * 1.5) })
+  }
+}
+
+// Crumbs of petal fall from the jaws of a bee who's cutting.
+fn add_crumbs(edit motes: List<Mote>, job: Job, light: Light) {
+  :cut(side) = job.visit else return
+  if job.elapsed < 20 or job.elapsed > job.ticks { return }
+
+  spot = flora.swayed(layout.spots[job.plot], light)
+  color = colors.of_depth(job.depth).mix(white, 0.4)
+  for k in 0..5 {
+    age = s.fract(calendar.seconds(job.elapsed) * 1.3 + F32(k) / 5)
+    at = spot.hole(side) + vec2((s.random(k) - 0.5) * age * 5, age * age * 6) * spot.scale
+    motes.push(Mote { form: :speck, at, radius: 0.22 * spot.scale, color, opacity: 1 - age * age })
   }
 }
 

@@ -19,7 +19,7 @@ pub fn in_row(row: Size, world: World, light: Light) -> List<BeeSprite> {
 // The bees who are flying, from far to near.
 pub fn in_flight(world: World, light: Light) -> List<BeeSprite> {
   world.foragers
-    .filter(forager => forager.task is not :working(_) and forager.body.pose.scale > 0.02)
+    .filter(forager => forager.task is not :working(_) and forager.is_out())
     .map(forager => sprite_of(forager, world, light))
     .sorted_by(sprite => sprite.pose.scale)
 }

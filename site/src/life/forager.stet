@@ -55,6 +55,9 @@ pub fn Forager.new(who: Size, bee: Bee, edit rng: Rng) -> Forager {
   Forager { who, body: Body { pose: Pose { at: nest, scale: 0 } }, task: :resting(wakes), nest }
 }
 
+// Whether she has left the nest and not yet got back to it.
+pub fn Forager.is_out(self) -> Bool { @body.pose.scale > 0.05 }
+
 // The flower that she's on or is making for.
 pub fn Forager.job(self) -> Job? {
   match @task {

@@ -1,6 +1,7 @@
 // What a tool would do at a place in the meadow, and the mark that shows it.
 import shading { Vec2, vec2, white }
 import ../draw/colors
+import ../draw/fauna
 import ../draw/flora
 import ../draw/light { Light }
 import ../draw/motes { Mote }
@@ -10,22 +11,30 @@ import ../rules/flower { Depth, Side }
 import ../rules/meadow { Plot }
 
 pub table Tool | label: Str    | hint: Str {
+  watch        | "Watch"       | "Tap a bee to follow her and see what she has learned. Scroll or pinch to zoom."
   sow_shallow  | "Sow shallow" | "Tap or drag to sow open cups, which any tongue can empty."
   sow_deep     | "Sow deep"    | "Tap or drag to sow trumpets: rich, but out of a short tongue's reach."
   snip         | "Snip"        | "Tap one side of a flower to cut a hole, and see if the bees copy you."
 }
 
-pub type Aim = sow(plot: Plot, depth: Depth) | snip(plot: Plot, side: Side)
+pub type Aim = watch(who: Size) | sow(plot: Plot, depth: Depth) | snip(plot: Plot, side: Side)
 
 // A tool does nothing to a flower that's farther away than this.
 const reach: F32 = 14
 
 pub fn of(tool: Tool, at: Vec2, world: World, light: Light) -> Aim? {
   match tool {
+    :watch => :watch(try nearest_bee(at, world))
     :sow_shallow => :sow(try plot_under(at), shallow_seed)
     :sow_deep => :sow(try plot_under(at), deep_seed)
     :snip => side_under(at, world, light)
   }
+}
+
+// Bees are small and quick, so the nearest one is taken, however far off she is.
+fn nearest_bee(at: Vec2, world: World) -> Size? {
+  out = world.foragers.filter(forager => forager.is_out())
+  out.min_by(forager => (forager.body.pose.at - at).length())?.who
 }
 
 // People point at the middle of a blossom, which is a little above its base.
@@ -43,8 +52,18 @@ fn side_under(at: Vec2, world: World, light: Light) -> Aim? {
   :snip(plot, if is_left { :left } else { :right })
 }
 
-pub fn Aim.mark(self, light: Light) -> Mote {
+pub fn Aim.mark(self, world: World, light: Light) -> Mote {
   match self {
+    :watch(who) => {
+      forager = world.foragers[who]
+      Mote {
+        form: :ring,
+        at: fauna.place_of(forager, light),
+        radius: 0.5 + 4.2 * forager.body.pose.scale,
+        color: white,
+        opacity: 0.8,
+      }
+    }
     :sow(plot, depth) => {
       spot = layout.spots[plot]
       Mote {

@@ -1,13 +1,22 @@
 // The part of the meadow that the window shows.
-import shading { Camera2d, Vec2, clamp, vec2 }
+import shading { Camera2d, Vec2, clamp, mix, vec2 }
 import extra/gestures { Motion }
 import ../draw/grass
 import ../life/layout
 
 const closest: F32 = 5
 
-// At a `zoom` of 1 the window is as high as the meadow. `window` is its size in CSS pixels.
-pub type Lens { center: Vec2 = layout.size / 2, zoom: F32 = 0, window: Vec2 = vec2(1280, 800) }
+// How far the view closes in on a bee, unless it's already closer.
+const chasing_zoom: F32 = 2.2
+
+// At a `zoom` of 1 the window is as high as the meadow, and `window` is its size in CSS pixels. The
+// zoom is gliding toward `goal`, if there is one.
+pub type Lens {
+  center: Vec2 = layout.size / 2,
+  zoom: F32 = 0,
+  goal: F32? = none,
+  window: Vec2 = vec2(1280, 800),
+}
 
 pub fn Lens.new() -> Lens { Lens {} }
 
@@ -38,9 +47,22 @@ pub fn Lens.place_at(self, x: F64, y: F64) -> Vec2 {
 
 // Pans and zooms, so that what was under the gesture stays under it.
 pub fn Lens.follow(edit self, motion: Motion) {
+  @goal = none
   held = @place_at(motion.x - motion.dx, motion.y - motion.dy)
   @zoom = clamp(@zoom * F32(motion.scale), @widest(), closest)
   @center += held - @place_at(motion.x, motion.y)
+  @settle()
+}
+
+pub fn Lens.close_in(edit self) { @goal = max(@zoom, chasing_zoom) }
+
+pub fn Lens.draw_back(edit self) { @goal = 0 }
+
+// Spends this many seconds gliding toward the goal, and after a subject if there is one.
+pub fn Lens.glide(edit self, subject: Vec2?, seconds: F32) {
+  ease = min(seconds * 2.5, 1)
+  if @goal is some(zoom) { @zoom = mix(@zoom, max(zoom, @widest() * 0.99), ease) }
+  if subject is some(at) { @center = @center.mix(at, ease) }
   @settle()
 }
 

@@ -7,9 +7,20 @@ import ./aim { Aim, Tool }
 // A hidden tab gets no frames, so a longer gap than this isn't made up.
 const longest_frame = 0.25
 
+pub table Pace | label: Str | speed: F64 {
+  paused       | "Pause"    | 0.0
+  easy         | "1×"       | 1.0
+  brisk        | "3×"       | 3.0
+  racing       | "10×"      | 10.0
+}
+
 pub var world = World(first_seed())
 
-pub var tool = Tool.sow_deep
+pub var tool = Tool.watch
+pub var pace = Pace.easy
+
+// The bee whom the view follows.
+pub var watched: Size? = none
 
 // The viewer's own seconds, by which the wind blows.
 pub var clock = 0.0
@@ -18,18 +29,30 @@ pub var clock = 0.0
 var spare_ticks = 0.5
 
 pub fn pass_time(gap: F64) {
+  if @pace == :paused { return }
+
   seconds = min(gap, longest_frame)
   @clock += seconds
-  @spare_ticks += seconds * F64(calendar.second)
+  @spare_ticks += seconds * @pace.speed * F64(calendar.second)
   ticks = @spare_ticks.floor()
   @spare_ticks -= ticks
   @world.run(ticks.to_int_clamped())
+  if @world.tick >= calendar.seeds_fly { stop_watching() }
 }
 
-pub fn take_up(tool: Tool) { @tool = tool }
+// It's hard to aim any other tool while the view is chasing a bee.
+pub fn take_up(tool: Tool) {
+  @tool = tool
+  if tool != :watch { stop_watching() }
+}
+
+pub fn set_pace(pace: Pace) { @pace = pace }
+
+pub fn stop_watching() { @watched = none }
 
 pub fn carry_out(target: Aim) {
   match target {
+    :watch(who) => @watched = who
     :sow(plot, depth) => @world.sow(plot, depth)
     :snip(plot, side) => @world.snip(plot, side)
   }

@@ -18,6 +18,8 @@ var pointers = gestures.Pointers.new()
 // Where the mouse is, while it's over the meadow.
 var hover: (F64, F64)? = none
 
+live is_watching = session.watched is not none
+
 // A browser may take its GPU away, as after a long sleep, and then have none for a while.
 task find_gpu {
   loop {
@@ -38,20 +40,34 @@ task play {
   var last_frame = await Window.next_frame()
   loop {
     now = await Window.next_frame()
-    session.pass_time((now - last_frame) / 1000.0)
+    seconds = (now - last_frame) / 1000.0
     last_frame = now
+    session.pass_time(seconds)
+    @lens.glide(session.watched.map(who => session.world.foragers[who].body.pose.at), F32(seconds))
     graphics.resize_to_display(canvas)
     @lens.resize(F64(canvas.client_width), F64(canvas.client_height))
     draw(scene, canvas)
   }
 }
 
+task frame_the_bee {
+  restart on @is_watching
+
+  if @is_watching { @lens.close_in() } else { @lens.draw_back() }
+}
+
 fn draw(scene: Scene, canvas: HTMLCanvasElement) {
   camera = @lens.camera()
   light = light_now(camera.size.y / F32(max(canvas.height, 1)))
-  var marks = List<Mote>()
-  if @hover is some((x, y)) and aim_at(x, y) is some(target) { marks.push(target.mark(light)) }
+  marks = if marked() is some(target) { [target.mark(session.world, light)] } else { List<Mote>() }
   scene.draw(canvas, camera, session.world, light, marks)
+}
+
+// The bee who's being watched, or else whatever is under the mouse.
+fn marked() -> Aim? {
+  if session.watched is some(who) { return :watch(who) }
+  (x, y) = try @hover
+  aim_at(x, y)
 }
 
 fn light_now(pixel: F32) -> Light { Light(session.world.tick, F32(session.clock), pixel) }

@@ -1,6 +1,6 @@
 import shading { Vec2, vec2 }
 import test_tabs { BrowserTab, css }
-import ../helpers { color_at, let_pass, look, open_meadow, seed, spot_at }
+import ../helpers { color_at, let_pass, look, open_meadow, seed, spot_at, twin_when }
 import ../life/layout { millimeter }
 import ../life/world { World }
 
@@ -49,4 +49,40 @@ test "the scissors cut a hole on the side that's tapped" {
   (left, right) =
     (color_at(tab, spot_at(plot, 0.2).hole(:left)), color_at(tab, spot_at(plot, 0.2).hole(:right)))
   expect right.r + right.g + right.b < 120 and left.r + left.g + left.b > 200
+}
+
+test "tapping a bee shows her mind and closes in on her, until she's let go" {
+  set_time_limit(120s)
+  (twin, seconds) = twin_when(
+    world => world.foragers[0].task is :working(job)
+      and job.visit is :cut(_)
+      and 0.1 < job.progress() < 0.3
+  )
+  tab = open_meadow()
+  let_pass(tab, seconds)
+  tap(tab, twin.foragers[0].body.pose.at)
+
+  bee = twin.meadow.guests[0].bee
+  expect tab.texts(css(".bee-card h2")) == ["Bramble"]
+  expect tab.texts(css(".tongue")) == ["short tongue, {bee.tongue} mm"]
+  expect tab.texts(css(".doing")) == ["Cutting a hole on the left"]
+  expect tab.texts(css(".choice")) == ["At a deep flower she'd choose cutting."]
+  expect tab.texts(css(".chosen")) == ["Cutting 1.6 s"]
+  expect tab.texts(css(".leaning")) == ["No favorite side yet"]
+
+  // By now she has finished, and has found cutting slower than she'd expected.
+  let_pass(tab, 4)
+  expect tab.texts(css(".memory")).last() == "Cutting 2.5 s"
+  expect tab.texts(css(".leaning")) == ["Favors the left"]
+  expect tab.count(css(".memory .lit")) == 1
+
+  // The view has closed in, so there's green where the blue mountains were.
+  near = color_at(tab, vec2(88, 20))
+  expect near.g > near.b + 15
+
+  tab.click("Stop watching")
+  let_pass(tab, 3)
+  expect tab.count(css(".bee-card")) == 0
+  far = color_at(tab, vec2(88, 20))
+  expect far.b > far.g + 15
 }

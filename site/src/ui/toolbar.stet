@@ -1,7 +1,7 @@
 // The bar along the bottom of the window.
 import icons { Icon }
 import ./aim { Tool }
-import ./session
+import ./session { Pace }
 
 pub view Toolbar() {
   <footer class="toolbar">
@@ -19,11 +19,23 @@ pub view Toolbar() {
           </button>
         }
       </div>
+      <div class="segmented" role="group" aria-label="Speed">
+        for pace in Pace.all {
+          <button
+            aria-label={pace.label}
+            aria-pressed={session.pace == pace}
+            on.click={session.set_pace(pace)}
+          >
+            if pace == :paused { <Icon name={icons.pause}/> } else { {pace.label} }
+          </button>
+        }
+      </div>
     </div>
   </footer>
 }
 
 table icon_of(tool: Tool) -> icons.Drawing {
+  :watch       => icons.eye
   :sow_shallow => icons.flower
   :sow_deep    => icons.flower_2
   :snip        => icons.scissors
