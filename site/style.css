@@ -30,6 +30,8 @@ canvas { position: fixed; inset: 0; width: 100%; height: 100%; touch-action: non
 
 .top { position: fixed; inset: 10px 10px auto; display: flex; align-items: start; justify-content: space-between; gap: 10px; pointer-events: none; }
 .corner { display: grid; justify-items: start; gap: 8px; }
+.records { display: flex; align-items: start; gap: 8px; }
+.glance { width: 16rem; padding: 10px 10px 6px; }
 
 .shallow { color: var(--shallow); }
 .middling { color: var(--middling); }

@@ -1,9 +1,13 @@
 // The page.
+import icons { Icon }
 import ./ui/bee_card { BeeCard }
 import ./ui/figures { Figures, Heading }
+import ./ui/history { Almanac, Chart }
 import ./ui/session
 import ./ui/stage { Stage }
 import ./ui/toolbar { Toolbar }
+
+var shows_almanac = false
 
 view Page() {
   <main class="dark">
@@ -13,8 +17,24 @@ view Page() {
         <Heading/>
         if session.watched is some(who) { <BeeCard who={who}/> }
       </div>
-      <Figures/>
+      <div class="records">
+        if not session.world.history.is_empty() {
+          <button
+            class="plain panel glance"
+            aria-label="Open the chart"
+            on.click={@shows_almanac = true}
+          >
+            <Chart/>
+          </button>
+        }
+        <Figures/>
+      </div>
     </div>
-    <Toolbar/>
+    <Toolbar>
+      <button class="ghost" on.click={@shows_almanac = true}>
+        <Icon name={icons.book_open}/><span>"Almanac"</span>
+      </button>
+    </Toolbar>
+    if @shows_almanac { <Almanac on.close={@shows_almanac = false}/> }
   </main>
 }

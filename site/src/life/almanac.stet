@@ -1,5 +1,5 @@
 // The figures of one summer, as the page shows them.
-import ../rules/flower { Shape, shape_of }
+import ../rules/flower { Shape, Side, shape_of }
 import ../rules/meadow { Meadow }
 import ./colony { Colony }
 import ./plant { Plant }
@@ -47,4 +47,17 @@ fn count_plants(plants: [Plant?], shape: Shape) -> Size {
 
 fn count_bees(meadow: Meadow, kind: Colony) -> Size {
   meadow.guests.count(guest => colony.of(guest.bee) == kind)
+}
+
+// The share of the nectar that was drunk by the side, to the nearest percent.
+pub fn Summer.percent_stolen(self) -> Int {
+  drunk = @sipped + @stolen
+  if drunk == 0 { 0 } else { (100 * @stolen + drunk / 2) / drunk }
+}
+
+// The side that has at least two holes in every three, once there are enough to tell.
+pub fn Summer.hand(self) -> Side? {
+  if @left_holes + @right_holes < 8 { return none }
+  if @left_holes >= 2 * @right_holes { return :left }
+  if @right_holes >= 2 * @left_holes { :right } else { none }
 }

@@ -1,9 +1,9 @@
-// The bar along the bottom of the window.
+// The bar along the bottom of the window. Its children go after the tools and the speeds.
 import icons { Icon }
 import ./aim { Tool }
 import ./session { Pace }
 
-pub view Toolbar() {
+pub view Toolbar(children: view()) {
   <footer class="toolbar">
     <p class="hint">{session.tool.hint}</p>
     <div class="panel controls">
@@ -30,6 +30,7 @@ pub view Toolbar() {
           </button>
         }
       </div>
+      children()
     </div>
   </footer>
 }
