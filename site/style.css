@@ -33,6 +33,9 @@ canvas { position: fixed; inset: 0; width: 100%; height: 100%; touch-action: non
 .records { display: flex; align-items: start; gap: 8px; }
 .glance { width: 16rem; padding: 10px 10px 6px; }
 
+.toasts { --toasts-inset: 138px 10px auto auto; width: 20.5rem; gap: 6px; font-size: 13px; }
+.toast { padding: 6px 6px 6px 12px; border: 0; background: var(--glass); }
+
 .shallow { color: var(--shallow); }
 .middling { color: var(--middling); }
 .deep { color: var(--deep); }

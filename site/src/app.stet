@@ -3,6 +3,7 @@ import icons { Icon }
 import ./ui/bee_card { BeeCard }
 import ./ui/figures { Figures, Heading }
 import ./ui/history { Almanac, Chart }
+import ./ui/notes { Notes }
 import ./ui/session
 import ./ui/stage { Stage }
 import ./ui/toolbar { Toolbar }
@@ -35,6 +36,7 @@ view Page() {
         <Icon name={icons.book_open}/><span>"Almanac"</span>
       </button>
     </Toolbar>
+    <Notes/>
     if @shows_almanac { <Almanac on.close={@shows_almanac = false}/> }
   </main>
 }

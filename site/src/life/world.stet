@@ -8,6 +8,7 @@ import ./calendar { second }
 import ./colony
 import ./forager { Forager, Outcome }
 import ./layout
+import ./milestones { Milestone }
 import ./plant { Plant }
 import ./wind
 
@@ -34,6 +35,7 @@ pub type World {
   pub readonly seedlings: List<Seedling?> = [],
   pub readonly history: List<Summer> = [],
   pub readonly news: List<Outcome> = [],
+  pub readonly milestones: List<Milestone> = [],
   short_bees: ColonySize = heredity.bee_count / 2,
   holes: Holes = Holes {},
   rng: Rng,
@@ -86,6 +88,9 @@ fn World.step(edit self) {
 fn World.record(edit self, outcome: Outcome) {
   @news.push(outcome)
   if outcome.visit is :cut(side) { @count_hole(side) }
+
+  milestone = milestones.of(outcome, @meadow.guests[outcome.who].bee) else return
+  if @milestones.all(earlier => earlier.kind != milestone.kind) { @milestones.push(milestone) }
 }
 
 fn World.count_hole(edit self, side: Side) {
@@ -139,6 +144,7 @@ fn World.thaw(edit self) {
   (short, long) = (colony.brood(@meadow, :short), colony.brood(@meadow, :long))
   @short_bees = heredity.next_colony(@short_bees, short, long)
   (@year, @tick, @holes) = (@year + 1, 0, Holes {})
+  @milestones.clear()
   @hatch()
 }
 
