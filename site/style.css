@@ -45,3 +45,25 @@ canvas { position: fixed; inset: 0; width: 100%; height: 100%; touch-action: non
 .stolen { color: #ffa812; }
 .left { color: var(--left); }
 .right { color: var(--right); }
+
+@media (max-width: 960px) {
+  .glance { display: none; }
+}
+
+/* On a phone the toolbar goes below the meadow, and the figures make way for a bee's card. */
+@media (max-width: 680px) {
+  canvas { height: calc(100% - 5.6rem); }
+  .toolbar { bottom: 0; }
+  .hint { margin: 0 8px; font-size: 12px; }
+  .controls { width: 100%; height: 5.6rem; align-content: center; gap: 4px 8px; border-radius: 0; }
+  .controls button { padding-inline: 8px; gap: 4px; font-size: 13px; }
+  .top { flex-direction: column; align-items: stretch; gap: 6px; }
+  main:has(.bee-card) :is(.records, .toasts) { display: none; }
+  .corner { justify-items: stretch; gap: 6px; }
+  .toasts { --toasts-inset: 180px 10px auto 10px; width: auto; }
+  .toast:not(:last-child) { display: none; }
+}
+
+@media (max-height: 480px) {
+  .records, .hint, .toasts { display: none; }
+}

@@ -1,42 +1,52 @@
-// The page.
+// The page: the meadow fills the window, and the panels float over it.
 import icons { Icon }
 import ./ui/bee_card { BeeCard }
 import ./ui/figures { Figures, Heading }
+import ./ui/guide { Guide }
 import ./ui/history { Almanac, Chart }
+import ./ui/keys
 import ./ui/notes { Notes }
 import ./ui/session
 import ./ui/stage { Stage }
 import ./ui/toolbar { Toolbar }
 
-var shows_almanac = false
+type Book = almanac | guide
+
+var open_book: Book? = none
 
 view Page() {
-  <main class="dark">
+  <main class="dark" on.keydown={keys.press(event)}>
     <Stage/>
-    <div class="top">
-      <div class="corner">
-        <Heading/>
-        if session.watched is some(who) { <BeeCard who={who}/> }
-      </div>
-      <div class="records">
-        if not session.world.history.is_empty() {
-          <button
-            class="plain panel glance"
-            aria-label="Open the chart"
-            on.click={@shows_almanac = true}
-          >
-            <Chart/>
-          </button>
-        }
-        <Figures/>
-      </div>
-    </div>
+    <Panels/>
     <Toolbar>
-      <button class="ghost" on.click={@shows_almanac = true}>
-        <Icon name={icons.book_open}/><span>"Almanac"</span>
+      <button class="ghost" on.click={@open_book = :almanac}>
+        <Icon name={icons.book_open}/>"Almanac"
       </button>
+      <button class="ghost" on.click={@open_book = :guide}><Icon name={icons.info}/>"Guide"</button>
     </Toolbar>
     <Notes/>
-    if @shows_almanac { <Almanac on.close={@shows_almanac = false}/> }
+    if @open_book == :almanac { <Almanac on.close={@open_book = none}/> }
+    if @open_book == :guide { <Guide on.close={@open_book = none}/> }
   </main>
+}
+
+view Panels() {
+  <div class="top">
+    <div class="corner">
+      <Heading/>
+      if session.watched is some(who) { <BeeCard who={who}/> }
+    </div>
+    <div class="records">
+      if not session.world.history.is_empty() {
+        <button
+          class="plain panel glance"
+          aria-label="Open the chart"
+          on.click={@open_book = :almanac}
+        >
+          <Chart/>
+        </button>
+      }
+      <Figures/>
+    </div>
+  </div>
 }

@@ -166,3 +166,45 @@ test "the wheel zooms in on what's under the pointer, and a drag moves the view"
 test "a browser without WebGPU is told so" {
   expect open_tab("/").is_visible("This page needs WebGPU.")
 }
+
+test "the field guide opens and closes" {
+  tab = open_tab("/")
+  tab.click("Guide")
+  expect tab.has_text(css("dialog"), "Red tails have short tongues")
+  tab.press("escape")
+  expect tab.count(css("dialog")) == 0
+}
+
+test "keys choose a tool, a speed and a bee" {
+  tab = open_tab("/")
+  for key in ["3", "f", "f"] { tab.press(key) }
+  expect tab.texts(css("[aria-pressed=true]")) == ["Sow deep", "10×"]
+  expect tab.has_text(css(".hint"), "sow trumpets")
+  for key in ["p", "p", "b", "b"] { tab.press(key) }
+  expect tab.texts(css("[aria-pressed=true]")) == ["Watch", "1×"]
+  expect tab.texts(css(".bee-card h2")) == ["Sorrel"]
+  tab.press("escape")
+  expect tab.count(css(".bee-card")) == 0
+}
+
+test "on a phone, every control is on the screen and below the meadow" {
+  tab = open_tab("/")
+  tab.resize(360, 740)
+  meadow = tab.bounding_box(css("canvas"))
+  for box in tab.bounding_boxes(css(".controls button")) {
+    expect box.x >= 0.0 and box.x + box.width <= 360.0
+    expect box.y >= meadow.height and box.y + box.height <= 740.0
+  }
+}
+
+test "the meadow carries on where it was when the GPU is lost and found" {
+  set_time_limit(120s)
+  tab = open_meadow()
+  tab.click("10×")
+  let_pass(tab, 9)
+  tab.click("Pause")
+  tab.lose_gpu(missing_for: 1s)
+  let_pass(tab, 4)
+  expect tab.texts(css(".date")) == ["Year 2, summer"]
+  expect color_at(tab, vec2(110, 6)).b > 200
+}

@@ -147,3 +147,14 @@ test "whatever the viewer does, a blossom is shown just where the meadow has a f
     }
   }
 }
+
+test "a dozen snips in early summer decide which side the bees take up" {
+  var world = World(each(1, 2, 3, 4))
+  side = each(Side.left, Side.right)
+  deep =
+    List.filled_by(plot_count, plot => plot).filter(plot => (world.plants[plot]?.depth else 0) > 9)
+  for k in 0..12 { world.snip(deep[k * deep.size / 12], side) }
+  run_until(edit world, calendar.autumn_begins)
+  expect world.this_summer().hand() == side
+  expect world.meadow.guests.count(guest => guest.bee.favorite_side() == side) >= 9
+}

@@ -19,3 +19,7 @@ i { width: 5px; height: 9px; border-radius: 2px; background: rgb(255 255 255 / 0
 .lit { background: white; }
 .left { background: var(--left); }
 .right { background: var(--right); }
+
+@media (max-width: 680px) {
+  .bee-card { width: auto; }
+}

@@ -13,3 +13,10 @@ h2 { grid-row: span 2; margin: 0; font: inherit; line-height: 1; color: var(--mu
 .bar { display: flex; height: 5px; border-radius: 3px; overflow: hidden; background: rgb(255 255 255 / 0.14); }
 .bar div { background: currentColor; }
 .amounts span { color: var(--foreground); }
+
+@media (max-width: 680px) {
+  .heading { display: grid; grid-template-columns: 1fr auto; align-items: baseline; padding: 4px 12px 8px; }
+  h1 { font-size: 1.2rem; }
+  .year { grid-column: span 2; }
+  .figures { width: 100%; }
+}

@@ -36,10 +36,7 @@ action tell(milestone: Milestone, year: Int) {
   is_wanted = await toasts.show_with_button(story(milestone, year), "Watch her", duration: 7s)
 
   // A note stays while the pointer is on it, so her summer may be over by now.
-  if is_wanted and session.world.year == year {
-    session.take_up(:watch)
-    session.carry_out(:watch(milestone.who))
-  }
+  if is_wanted and session.world.year == year { session.watch(milestone.who) }
 }
 
 fn story(milestone: Milestone, year: Int) -> Text {

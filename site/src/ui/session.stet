@@ -48,11 +48,13 @@ pub fn take_up(tool: Tool) {
 
 pub fn set_pace(pace: Pace) { @pace = pace }
 
+pub fn watch(who: Size) { (@tool, @watched) = (:watch, who) }
+
 pub fn stop_watching() { @watched = none }
 
 pub fn carry_out(target: Aim) {
   match target {
-    :watch(who) => @watched = who
+    :watch(who) => watch(who)
     :sow(plot, depth) => @world.sow(plot, depth)
     :snip(plot, side) => @world.snip(plot, side)
   }

@@ -5,7 +5,7 @@ import ./session { Pace }
 
 pub view Toolbar(children: view()) {
   <footer class="toolbar">
-    <p class="hint">{session.tool.hint}</p>
+    if session.watched is none { <p class="hint">{session.tool.hint}</p> }
     <div class="panel controls">
       <div class="segmented tools" role="group" aria-label="Tool">
         for tool in Tool.all {

@@ -1,0 +1,47 @@
+// A short guide to what's on the screen.
+import widgets/dialog
+import widgets/shortcuts
+import ./keys
+
+pub view Guide(on.close) {
+  <dialog.Dialog class="guide" aria-label="Field guide" on.close={on.close()}>
+    <h2>"Field guide"</h2>
+    <p>
+      "A flower pays in nectar for carrying its pollen. A bumblebee whose tongue is too short can "
+      "bite through its side, take the pay and skip the work."
+    </p>
+    <dl class="key">
+      <dt class="deep">"Flowers"</dt>
+      <dd>
+        "Shallow ones are white or yellow, middling ones pink, and deep ones violet or blue. The "
+        "gold in a tube is nectar, and the pods on a stem are its seed."
+      </dd>
+      <dt class="short">"Bees"</dt>
+      <dd>
+        "Red tails have short tongues, and white tails long ones. Each goes in, searches for a hole "
+        "or cuts one, by her tongue and the times that she remembers. She gets quicker with practice."
+      </dd>
+      <dt class="left">"Holes"</dt>
+      <dd>
+        "A hole is ringed in " <b class="left">"turquoise"</b> " on the left and "
+        <b class="right">"pink"</b> " on the right. Bees pick up a side from the holes that they "
+        "meet, and then trail its color."
+      </dd>
+      <dt class="sipped">"Years"</dt>
+      <dd>
+        "Only a visit by the front sets seed, and next summer grows from that seed. The colony that "
+        "feeds better rears more bees. Skills and sides are forgotten each winter."
+      </dd>
+      <dt class="shallow">"Try"</dt>
+      <dd>
+        "Pause in early summer, and snip a dozen trumpets on one side. Sow nothing but trumpets. "
+        "Or let fifteen years race by, and see what new shapes turn up."
+      </dd>
+    </dl>
+    <details class="wide-only">
+      <summary>"Keys"</summary>
+      <shortcuts.Sheet commands={keys.commands}/>
+    </details>
+    <footer><button class="primary" autofocus on.click={on.close()}>"Close"</button></footer>
+  </dialog.Dialog>
+}
