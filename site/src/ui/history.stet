@@ -14,9 +14,9 @@ const fewest_columns = 10
 // stolen, and a dot beneath for the side that the holes were on.
 pub view Chart() {
   live summers = session.world.history[max(session.world.history.size - most_columns, 0)..].list()
-  live width = 300.0 / F64(max(@summers.size, fewest_columns))
-  live thefts =
-    List.filled_by(@summers.size, k => "{(F64(k) + 0.5) * @width},{height_of(@summers[k])}")
+  live columns = max(@summers.size, fewest_columns)
+  live width = 300.0 / F64(@columns)
+  live thefts = List.filled_by(@summers.size, k => theft_points(@summers[k], k, @width))
 
   <svg
     class="chart"
@@ -27,12 +27,19 @@ pub view Chart() {
     for k, summer in @summers key summer.year {
       <Column summer={summer} x={F64(k) * @width} width={@width}/>
     }
+    for k in @summers.size..@columns {
+      <rect class="to-come" x={F64(k) * @width + 0.5} width={@width - 1.0} height={plot_count}/>
+    }
     <polyline class="casing" points={@thefts.join(" ")}/>
     <polyline class="stolen" points={@thefts.join(" ")}/>
   </svg>
 }
 
-fn height_of(summer: Summer) -> F64 { F64(plot_count * (100 - summer.percent_stolen())) / 100.0 }
+// The line is level across the middle of each column, so that even a single summer's shows.
+fn theft_points(summer: Summer, column: Int, width: F64) -> Text {
+  y = F64(plot_count * (100 - summer.percent_stolen())) / 100.0
+  "{(F64(column) + 0.25) * width},{y} {(F64(column) + 0.75) * width},{y}"
+}
 
 view Column(summer: Summer, x: F64, width: F64) {
   deep_top = plot_count - summer.deep

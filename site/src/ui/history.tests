@@ -33,5 +33,7 @@ test "the almanac has a row and a column for each summer, with the latest row fi
   expect tab.attribute(css("dialog rect:nth-of-type(1)"), "height") == "{first.deep}"
   expect tab.attribute(css("dialog rect:nth-of-type(3)"), "y")
     == "{90 - first.deep - first.shallow}"
+  line = tab.attribute(css("dialog polyline.stolen"), "points") else ""
+  expect first.percent_stolen() == 33 and line.starts_with("7.5,60.3 22.5,60.3 ")
   expect tab.count(css("dialog circle.left:nth-of-type(1)")) == 1
 }
