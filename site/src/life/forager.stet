@@ -32,7 +32,7 @@ pub data Outcome {
   plot: Plot,
   depth: Depth,
   visit: Visit,
-  drops: Size,
+  made_hole: Bool,
   set_seed: Bool,
 }
 
@@ -111,11 +111,15 @@ fn Forager.leave_trail(edit self, tick: Int) {
 }
 
 fn Forager.finish(edit self, job: Job, tick: Int, edit meadow: Meadow) -> Outcome {
-  seeds_before = meadow.flowers[job.plot]?.fathers.size
-  drops = meadow.visit(@who, job.plot, job.visit)
-  set_seed = meadow.flowers[job.plot]?.fathers.size != seeds_before
-  if job.visit is not :miss(_) { @taste.record(shape_of(job.depth), drops) }
-  Outcome { tick, who: @who, plot: job.plot, depth: job.depth, visit: job.visit, drops, set_seed }
+  Job { plot, depth, visit, .. } = job
+  seeds_before = meadow.flowers[plot]?.fathers.size
+
+  // The viewer may have snipped the very hole that she was chewing.
+  made_hole = visit is :cut(side) and meadow.flowers[plot]?.has_hole(side) == false
+  drops = meadow.visit(@who, plot, visit)
+  set_seed = meadow.flowers[plot]?.fathers.size != seeds_before
+  if visit is not :miss(_) { @taste.record(shape_of(depth), drops) }
+  Outcome { tick, who: @who, plot, depth, visit, made_hole, set_seed }
 }
 
 fn Forager.next_task(self, tick: Int, plants: [Plant?], meadow: Meadow, edit rng: Rng) -> Task {

@@ -158,3 +158,12 @@ test "a dozen snips in early summer decide which side the bees take up" {
   expect world.this_summer().hand() == side
   expect world.meadow.guests.count(guest => guest.bee.favorite_side() == side) >= 9
 }
+
+test "a hole that the viewer snips while a bee is chewing it is counted once" {
+  var world = World(7)
+  job = world.foragers[0].job() else panic("the firstborn is at work")
+  :cut(side) = job.visit else panic("she starts by cutting")
+  world.snip(job.plot, side)
+  while world.milestones.is_empty() { world.step() }
+  expect world.holes.left + world.holes.right == 1
+}

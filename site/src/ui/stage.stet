@@ -104,7 +104,7 @@ pub view Stage() {
     role="img"
     aria-label="A mountain meadow, where bumblebees visit shallow and deep flowers"
     on.mount={@screen = element}
-    on.pointerdown={@pointers.press(event)}
+    on.pointerdown={if event.button == 0 { @pointers.press(event) }}
     on.pointermove={move_pointer(event)}
     on.pointerup={if @pointers.lift(event) { use_tool(event.x, event.y) }}
     on.pointerleave={@hover = none}
