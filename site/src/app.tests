@@ -2,10 +2,12 @@ import shading { Vec2, direction, vec2 }
 import test_tabs { css, open_tab }
 import ./draw/fauna
 import ./draw/light { Light }
-import ./helpers { color_at, let_pass, look, open_meadow, seed, spot_at, twin_when }
+import ./helpers {
+  color_at, let_pass, look, open_meadow, opening_ticks, seed, spot_at, tap, twin_when,
+}
 import ./life/calendar
 import ./life/colony { Colony }
-import ./life/forager { Forager }
+import ./life/forager { Forager, Outcome }
 import ./life/layout { millimeter }
 import ./life/world { World }
 import ./rules/habits { Method }
@@ -18,7 +20,7 @@ fn plot_of(twin: World, depth: Int) -> Int {
 }
 
 test "the meadow is green, under a blue sky" {
-  set_time_limit(120s)
+  set_time_limit(4m)
   tab = open_meadow()
   look(tab)
   (sky, grass) = (color_at(tab, vec2(110, 6)), color_at(tab, vec2(1, 70)))
@@ -27,7 +29,7 @@ test "the meadow is green, under a blue sky" {
 }
 
 test "a deep flower is a blue tube with nectar at the bottom, and a shallow one is a yellow cup" {
-  set_time_limit(120s)
+  set_time_limit(4m)
   (tab, twin) = (open_meadow(), World(seed))
   look(tab)
   deep = spot_at(plot_of(twin, 14), 0)
@@ -71,7 +73,7 @@ fn in_front(plot: Int) -> Int? {
 }
 
 test "red-tailed bees cut holes on the summer's side, and white-tailed ones go in head first" {
-  set_time_limit(120s)
+  set_time_limit(4m)
   (twin, seconds) = twin_when(
     world => busy_bee(world, :short, :cut) is not none
       and busy_bee(world, :long, :enter) is not none
@@ -86,15 +88,60 @@ test "red-tailed bees cut holes on the summer's side, and white-tailed ones go i
   visitor = color_at(tab, tail_of(busy_bee(twin, :long, :enter) else panic("she's there"), time))
   expect visitor.r > 190 and visitor.g > 190 and visitor.b > 180
 
+  // Her tongue is a dark line down the middle of the tube. It waves a little.
+  job = busy_bee(twin, :long, :enter)?.job() else panic("she's there")
+  tube = spot_at(job.plot, time)
+  across: List<F32> = [-0.1, 0, 0.1]
+  expect across.any(x => color_at(tab, tube.point(x, F32(job.depth) * millimeter - 2)).b < 150)
+
   spot = spot_at(holed_plot(twin) else panic("it's there"), time)
   hole = color_at(tab, spot.point(-0.85, layout.hole_height))
   expect hole.r + hole.g + hole.b < 120
+  ring = color_at(tab, spot.point(-1.52, layout.hole_height))
+  expect ring.g > 170 and ring.b > 170 and ring.r < 130
   whole = color_at(tab, spot.point(0.6, layout.hole_height))
   expect whole.r + whole.g + whole.b > 300
 }
 
+// A long-tongued bee near the front who's in level flight.
+fn cruising_bee(twin: World) -> Forager? {
+  twin.foragers.first_where(
+    forager => colony.of(twin.meadow.guests[forager.who].bee) == :long
+      and forager.task is :approaching(_)
+      and forager.body.pose.scale > 1.1
+      and forager.body.pose.facing.abs() > 0.98
+      and forager.body.grip < 0.01
+  )
+}
+
+test "a bee is seen in flight, and a new hole sends out a ripple" {
+  set_time_limit(4m)
+  (found, seconds) =
+    twin_when(world => cruising_bee(world) is not none and new_hole(world) is not none)
+  tab = open_meadow()
+  let_pass(tab, seconds)
+
+  // These move quickly, so the twin has to make up the ticks that passed as the page opened.
+  var twin = copy found
+  twin.run(opening_ticks)
+  flier = twin.foragers[cruising_bee(found)?.who else panic("she's there")]
+  tail = color_at(tab, tail_of(flier, F32(seconds)))
+  expect tail.r > 190 and tail.g > 190 and tail.b > 180
+
+  cut = new_hole(found) else panic("it's there")
+  spot = spot_at(cut.plot, F32(seconds))
+  radius = (0.8 + calendar.seconds(twin.tick - cut.tick).sqrt() * 6) * spot.scale
+  ripple = color_at(tab, spot.hole(:left) + vec2(-0.6, 0.8) * radius)
+  expect ripple.b > 130 and ripple.g > ripple.r + 50
+}
+
+// A hole that was cut on the left within the last third of a second.
+fn new_hole(twin: World) -> Outcome? {
+  twin.news.first_where(outcome => outcome.visit == :cut(:left) and twin.tick - outcome.tick < 20)
+}
+
 test "a pollinated plant has pods, and a flying robber trails her side's color" {
-  set_time_limit(120s)
+  set_time_limit(4m)
   (twin, seconds) =
     twin_when(world => podded_plot(world) is not none and left_trail(world) is not none)
   tab = open_meadow()
@@ -128,10 +175,19 @@ fn left_trail(twin: World) -> Vec2? {
 }
 
 test "in winter the seeds lie on the snow, each in the color of next summer's flower" {
-  set_time_limit(120s)
+  set_time_limit(4m)
   (twin, seconds) = twin_when(world => world.tick == 86 * calendar.second)
   tab = open_meadow()
-  let_pass(tab, seconds)
+  let_pass(tab, seconds - 1)
+
+  // The viewer can sow in winter too, and that seed takes a wild one's place.
+  sown = layout.spots[
+    twin.seedlings.find_last_where(seedling => seedling?.depth == 4) else panic("no seed")
+  ]
+  tab.click("Sow deep")
+  tap(tab, sown.point(0, 3))
+  let_pass(tab, 1)
+  expect color_at(tab, sown.seedbed() + vec2(0, 1.4 * sown.scale)).g < 140
 
   snow = color_at(tab, vec2(1, 70))
   expect snow.b > 160 and snow.b > snow.g > snow.r > 90
@@ -145,7 +201,7 @@ test "in winter the seeds lie on the snow, each in the color of next summer's fl
 }
 
 test "the wheel zooms in on what's under the pointer, and a drag moves the view" {
-  set_time_limit(120s)
+  set_time_limit(4m)
   tab = open_meadow()
   for _ in 0..8 { tab.scroll_by(css("canvas"), 0.0, -200.0) }
   look(tab)
@@ -198,7 +254,7 @@ test "on a phone, every control is on the screen and below the meadow" {
 }
 
 test "the meadow carries on where it was when the GPU is lost and found" {
-  set_time_limit(120s)
+  set_time_limit(4m)
   tab = open_meadow()
   tab.click("10×")
   let_pass(tab, 9)

@@ -10,6 +10,9 @@ import ./life/world { World }
 // The tests run a twin of the page's world, from the same seed, to learn where to look.
 pub const seed = 7
 
+// The page is this far ahead of the twin by the time that `open_meadow` returns.
+pub const opening_ticks = 3
+
 // A window that shows just the whole meadow, at five pixels to each of its units. Drawing in
 // software is slow, so nothing is drawn until `look` or `let_pass` asks for it.
 pub fn open_meadow() -> BrowserTab {
@@ -55,4 +58,14 @@ pub fn color_at(tab: BrowserTab, at: Vec2) -> TestColor {
 // Where the wind has put a plot's flower, this many seconds after the page was opened.
 pub fn spot_at(plot: Int, seconds: F32) -> Spot {
   flora.swayed(layout.spots[plot], Light(0, seconds, 1))
+}
+
+pub fn point_at(tab: BrowserTab, at: Vec2) {
+  tab.point_at(css("canvas"), F64(at.x) * 5.0, F64(at.y) * 5.0)
+}
+
+pub fn tap(tab: BrowserTab, at: Vec2) {
+  point_at(tab, at)
+  tab.pointer_down()
+  tab.pointer_up()
 }

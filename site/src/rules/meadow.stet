@@ -108,6 +108,7 @@ pub fn Meadow.visit(edit self, who: Size, plot: Plot, visit: Visit) -> Size {
   claim @guests[who].harvest() == old @guests[who].harvest() + result
 
   claim every other in 0..@guests.size { other == who or @guests[other] == (old @guests)[other] }
+
   // A hole gives her all that there is, and the front gives her all that she can reach.
   claim if old @flowers[plot] is some(was) {
     result == match visit {
@@ -117,6 +118,7 @@ pub fn Meadow.visit(edit self, who: Size, plot: Plot, visit: Visit) -> Size {
       :miss(_) => 0
     }
   }
+
   // A side visit neither leaves pollen nor picks it up.
   claim if visit != :enter {
     @flowers[plot]?.fathers == old @flowers[plot]?.fathers

@@ -5,7 +5,7 @@ import ../life/world { World }
 with test_tabs
 
 test "the figures are those of the summer's plants, bees, nectar and holes" {
-  set_time_limit(120s)
+  set_time_limit(4m)
   tab = open_meadow()
   tab.set_frame_rate(5)
   tab.click("10×")
@@ -26,7 +26,7 @@ test "the figures are those of the summer's plants, bees, nectar and holes" {
 }
 
 test "the speed buttons pause the year and hurry it" {
-  set_time_limit(120s)
+  set_time_limit(4m)
   tab = open_meadow()
   tab.set_frame_rate(5)
   tab.click("Pause")

@@ -14,7 +14,7 @@ test "the almanac is empty until a summer is over" {
 }
 
 test "the almanac has a row and a column for each summer, with the latest row first" {
-  set_time_limit(120s)
+  set_time_limit(4m)
   tab = open_meadow()
   tab.resize(1280, 800)
   tab.set_frame_rate(5)

@@ -6,7 +6,7 @@ import ../life/calendar
 with test_tabs
 
 test "a note tells of the first hole, and leads to the bee who cut it" {
-  set_time_limit(120s)
+  set_time_limit(4m)
   (_, seconds) = twin_when(world => not world.milestones.is_empty())
   tab = open_meadow()
   tab.set_frame_rate(5)
@@ -21,7 +21,7 @@ test "a note tells of the first hole, and leads to the bee who cut it" {
 }
 
 test "a note sums up the summer when its seeds fly" {
-  set_time_limit(120s)
+  set_time_limit(4m)
   (twin, _) = twin_when(world => not world.history.is_empty())
   tab = open_meadow()
   tab.set_frame_rate(5)

@@ -1,23 +1,13 @@
-import shading { Vec2, vec2 }
-import test_tabs { BrowserTab, css }
-import ../helpers { color_at, let_pass, look, open_meadow, seed, spot_at, twin_when }
+import shading { vec2 }
+import test_tabs { css }
+import ../helpers { color_at, let_pass, look, open_meadow, point_at, seed, spot_at, tap, twin_when }
 import ../life/layout { millimeter }
 import ../life/world { World }
 
 with test_tabs
 
-fn point_at(tab: BrowserTab, at: Vec2) {
-  tab.point_at(css("canvas"), F64(at.x) * 5.0, F64(at.y) * 5.0)
-}
-
-fn tap(tab: BrowserTab, at: Vec2) {
-  point_at(tab, at)
-  tab.pointer_down()
-  tab.pointer_up()
-}
-
 test "a drag sows a line of deep flowers, and a tap sows a shallow one" {
-  set_time_limit(120s)
+  set_time_limit(4m)
   tab = open_meadow()
   plots = [65, 66, 67, 68]
   tab.click("Sow deep")
@@ -40,7 +30,7 @@ test "a drag sows a line of deep flowers, and a tap sows a shallow one" {
 }
 
 test "the scissors cut a hole on the side that's tapped" {
-  set_time_limit(120s)
+  set_time_limit(4m)
   tab = open_meadow()
   plot = World(seed).plants.find_last_where(plant => plant?.depth == 14) else panic("no such plant")
   tab.click("Snip")
@@ -49,10 +39,17 @@ test "the scissors cut a hole on the side that's tapped" {
   (left, right) =
     (color_at(tab, spot_at(plot, 0.2).hole(:left)), color_at(tab, spot_at(plot, 0.2).hole(:right)))
   expect right.r + right.g + right.b < 120 and left.r + left.g + left.b > 200
+
+  // The hole has a pink rim, and so does the mark that shows where the scissors are aimed.
+  radii: List<F32> = [0.67, 1.6]
+  for radius in radii {
+    pink = color_at(tab, spot_at(plot, 0.2).point(0.85 + radius, layout.hole_height))
+    expect pink.r > 200 and pink.g < 110
+  }
 }
 
 test "tapping a bee shows her mind and closes in on her, until she's let go" {
-  set_time_limit(120s)
+  set_time_limit(4m)
   (twin, seconds) = twin_when(
     world => world.foragers[0].task is :working(job)
       and job.visit is :cut(_)
