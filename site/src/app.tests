@@ -38,6 +38,10 @@ test "a deep flower is a blue tube with nectar at the bottom, and a shallow one 
   expect wall.b > 200 and wall.b > wall.r + 60
   expect nectar.r > 240 and 140 < nectar.g < 220 and nectar.b < 90
 
+  // The nectar comes no higher than there are drops.
+  drops = twin.meadow.flowers[plot_of(twin, 14)]?.nectar else 0
+  expect drops < 6 and color_at(tab, deep.point(0.3, F32(drops + 1) * millimeter)).b > 150
+
   petal = color_at(tab, spot_at(plot_of(twin, 5), 0).point(0.5, 5 * millimeter + 2.6))
   expect petal.r > 200 and petal.g > 170 and petal.b < 140
 }
@@ -187,7 +191,8 @@ test "in winter the seeds lie on the snow, each in the color of next summer's fl
   tab.click("Sow deep")
   tap(tab, sown.point(0, 3))
   let_pass(tab, 1)
-  expect color_at(tab, sown.seedbed() + vec2(0, 1.4 * sown.scale)).g < 140
+  sown_grain = color_at(tab, sown.seedbed() + vec2(0, 1.4 * sown.scale))
+  expect sown_grain.b > 230 and sown_grain.g < 130
 
   snow = color_at(tab, vec2(1, 70))
   expect snow.b > 160 and snow.b > snow.g > snow.r > 90

@@ -41,4 +41,5 @@ test "the speed buttons pause the year and hurry it" {
   tab.click("1×")
   wait(5s)
   expect tab.texts(css(".date")) == ["Year 2, spring"]
+  expect tab.texts(css(".amounts"))[1] == "14 short-tongued 12 long"
 }
