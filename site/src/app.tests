@@ -269,3 +269,8 @@ test "the meadow carries on where it was when the GPU is lost and found" {
   expect tab.texts(css(".date")) == ["Year 2, summer"]
   expect color_at(tab, vec2(110, 6)).b > 200
 }
+
+test "clicking and typing at random breaks nothing" {
+  set_time_limit(4m)
+  open_tab("/").run_random_steps(60)
+}

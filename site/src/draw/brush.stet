@@ -21,7 +21,7 @@ pub fn Brush.outline(edit self, distance: F32, color: Rgb, opacity: F32 = 1) {
   )
 }
 
-// The paint with `color` in place of its own, for a shader to return.
+// The paint as it looks in this light, for a shader to return.
 pub fn Brush.lit_by(self, tint: Rgb) -> Rgba? {
   if @paint.a == 0 { none } else { (@paint.rgb() * tint).with_alpha(@paint.a) }
 }

@@ -1,6 +1,6 @@
 // What one bee knows, how she goes about a flower, and what she learns there.
 import ./flower { Depth, Flower, Side, Tongue }
-import ./habits { Habit, Method, Ticks, Times }
+import ./habits { Habit, Method, Ticks, Times, mastery }
 
 // The time that it takes to clamber from one side of a flower to the other.
 pub const detour_ticks = 40
@@ -81,6 +81,10 @@ pub fn Bee.plan(self, blossom: Flower, whim: Side) -> Visit {
 
 // How long the visit takes her, with the practice that she's had.
 pub fn Bee.ticks_for(self, visit: Visit, depth: Depth) -> Ticks {
+  spec skilled =
+    habits.handling_ticks(visit.method(), @habit(visit.method()).practice, @tongue, depth)
+  claim result == skilled + (if visit is :find(_, true) | :miss(_) { detour_ticks } else { 0 })
+
   method = visit.method()
   detour = if visit is :find(_, true) | :miss(_) { detour_ticks } else { 0 }
   habits.handling_ticks(method, @habit(method).practice, @tongue, depth) + detour
@@ -91,7 +95,7 @@ pub fn Bee.learn(edit self, visit: Visit, depth: Depth) {
   claim @tongue == old @tongue
   claim every method: Method {
     @habit(method).practice
-      == min(old @habit(method).practice + (if method == visit.method() { 1 } else { 0 }), 8)
+      == min(old @habit(method).practice + (if method == visit.method() { 1 } else { 0 }), mastery)
   }
 
   claim match visit {
