@@ -23,6 +23,11 @@ pub table Visit.method(self) -> Method {
   :find(_, _) or :miss(_) => :search
 }
 
+// The claims about a bee's choice and her practice all lean on that table.
+claim every visit: Visit {
+  (visit.method() == :enter) == (visit == :enter) and (visit.method() == :cut) == (visit is :cut(_))
+}
+
 // The side that she drinks through, if she does.
 pub fn Visit.side_door(self) -> Side? {
   match self {
@@ -36,7 +41,11 @@ pub type Bee { pub readonly tongue: Tongue, pub readonly lean: Lean = 0, habits:
 // Every bee starts with no practice and no favorite side. She has only her hunches.
 pub fn Bee.new(tongue: Tongue, hunches: Times) -> Bee {
   claim result.tongue == tongue and result.lean == 0
-  claim every method: Method { result.habit(method).practice == 0 }
+  claim every method: Method {
+    result.habit(method).practice == 0
+      and result.habit(method).hunch == hunches.of(method)
+      and result.habit(method).remembered == hunches.of(method)
+  }
 
   Bee { tongue, habits: [Habit(hunches.enter), Habit(hunches.search), Habit(hunches.cut)] }
 }
@@ -68,8 +77,11 @@ pub fn Bee.plan(self, blossom: Flower, whim: Side) -> Visit {
     :enter => true
     :cut(side) => side == tried and not blossom.is_holed()
     :find(side, went_round) => blossom.has_hole(side) and went_round == (side != tried)
-    :miss(_) => not blossom.is_holed()
+    :miss(first) => first == tried and not blossom.is_holed()
   }
+
+  // She doesn't go round a flower that has a hole on the side that she tries first.
+  claim if result is :find(_, true) { not blossom.has_hole(tried) }
 
   method = habits.choose(@tongue, @times(), blossom.depth)
   first = @favorite_side() else whim
@@ -92,16 +104,35 @@ pub fn Bee.ticks_for(self, visit: Visit, depth: Depth) -> Ticks {
 
 // She gets better at the method that she used, and warms to the side where she found a hole.
 pub fn Bee.learn(edit self, visit: Visit, depth: Depth) {
+  spec spent = (old self).ticks_for(visit, depth)
+  spec felt = if visit is :miss(_) { spent * disappointment } else { spent }
   claim @tongue == old @tongue
   claim every method: Method {
     @habit(method).practice
       == min(old @habit(method).practice + (if method == visit.method() { 1 } else { 0 }), mastery)
   }
 
+  // Her memory of this method moves a third of the way to the time that the visit took her. Her
+  // memory of any other goes a tenth of the way back to her hunch, if it's worse than that.
+  claim every method: Method {
+    spec was = (old self).habit(method)
+    @habit(method).hunch == was.hunch
+      and @habit(method).remembered
+        == if method == visit.method() {
+          was.remembered + (felt - was.remembered) / 3
+        } else {
+          was.remembered - max(was.remembered - was.hunch, 0) / 10
+        }
+  }
+
   claim match visit {
     :find(:left, _) => @lean == max(old @lean - 1, -max_lean)
     :find(:right, _) => @lean == min(old @lean + 1, max_lean)
-    :cut(_) => old @lean == 0 or @lean == old @lean
+    :cut(side) => if old @lean == 0 {
+      @favorite_side() == side and @lean.abs() == 1
+    } else {
+      @lean == old @lean
+    }
     :enter | :miss(_) => @lean == old @lean
   }
 
@@ -115,4 +146,11 @@ pub fn Bee.learn(edit self, visit: Visit, depth: Depth) {
   if visit.side_door() is some(side) and (visit is :find(_, _) or @lean == 0) {
     @lean = (@lean + (if side == :left { -1 } else { 1 })).clamp(-max_lean, max_lean)
   }
+}
+
+// The bee as she'll be after a visit. A claim can't call `learn`, so it calls this.
+pub fn Bee.having_learned(self, visit: Visit, depth: Depth) -> Bee {
+  var bee = copy self
+  bee.learn(visit, depth)
+  bee
 }

@@ -48,6 +48,18 @@ test "enough holes on the other side change her mind" {
   expect bee.favorite_side() == :right
 }
 
+test "she remembers the time that a visit took, and a vain search as longer than it was" {
+  var bee = short_tongued(300)
+  bee.learn(:enter, 9)
+  expect bee.times() == Times { enter: 116, search: 160, cut: 300 }  // It took 148 ticks.
+  bee.learn(:miss(:left), 12)
+
+  // It took 156, and felt like 468.
+  expect bee.times() == Times { enter: 115, search: 262, cut: 300 }
+  bee.learn(:cut(:left), 12)
+  expect bee.times() == Times { enter: 114, search: 252, cut: 286 }  // It took 256.
+}
+
 test "going round a flower costs time" {
   bee = short_tongued(600)
   expect bee.ticks_for(:find(:left, false), 12) == 116

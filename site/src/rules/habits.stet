@@ -28,7 +28,7 @@ pub fn Habit.new(hunch: Ticks) -> Habit { Habit { hunch, remembered: hunch } }
 
 // Her memory moves a third of the way toward what just happened.
 pub fn Habit.record(edit self, ticks: Ticks) {
-  claim @practice == min(old @practice + 1, mastery)
+  claim @practice == min(old @practice + 1, mastery) and @hunch == old @hunch
   claim min(old @remembered, ticks) <= @remembered <= max(old @remembered, ticks)
   claim if (ticks - old @remembered).abs() >= 3 { @remembered != old @remembered }
 
@@ -38,7 +38,8 @@ pub fn Habit.record(edit self, ticks: Ticks) {
 
 // A bad memory fades while she does other things, so she'll give the method another chance.
 pub fn Habit.fade(edit self) {
-  claim @practice == old @practice
+  claim @practice == old @practice and @hunch == old @hunch
+  claim min(old @remembered, @hunch) <= @remembered <= old @remembered
 
   if @remembered > @hunch { @remembered -= (@remembered - @hunch) / 10 }
 }
@@ -81,6 +82,13 @@ pub fn choose(tongue: Tongue, times: Times, depth: Depth) -> Method {
     (other == :cut and tongue >= depth)
       or prize(result, tongue, depth) * (flight_ticks + times.of(other))
         >= prize(other, tongue, depth) * (flight_ticks + times.of(result))
+  }
+
+  claim every gentler: Method {
+    if Int(gentler) < Int(result) {
+      prize(result, tongue, depth) * (flight_ticks + times.of(gentler))
+        > prize(gentler, tongue, depth) * (flight_ticks + times.of(result))
+    }
   }
 
   // She never bites a flower that she could empty from the front.

@@ -109,6 +109,12 @@ pub fn Meadow.visit(edit self, who: Size, plot: Plot, visit: Visit) -> Size {
 
   claim every other in 0..@guests.size { other == who or @guests[other] == (old @guests)[other] }
 
+  // She learns from this visit, at this flower's depth, whether or not it gave her anything.
+  claim match old @flowers[plot] {
+    none => identical(self, old self)
+    some(was) => @guests[who].bee == (old @guests)[who].bee.having_learned(visit, was.depth)
+  }
+
   // A hole gives her all that there is, and the front gives her all that she can reach.
   claim if old @flowers[plot] is some(was) {
     result == match visit {
