@@ -21,6 +21,8 @@ pub table Side.opposite(self) -> Side {
   :right => :left
 }
 
+claim every side: Side { side.opposite() != side }
+
 // The broad kinds of flower that bees and people tell apart.
 pub type Shape = shallow | middling | deep
 
@@ -62,7 +64,11 @@ pub fn Flower.has_hole(self, side: Side) -> Bool {
   if side == :left { @has_left_hole } else { @has_right_hole }
 }
 
-pub fn Flower.is_holed(self) -> Bool { @has_left_hole or @has_right_hole }
+pub fn Flower.is_holed(self) -> Bool {
+  claim result == any side: Side { @has_hole(side) }
+
+  @has_left_hole or @has_right_hole
+}
 
 // Adds a drop unless the flower is full, and returns how many were added.
 pub fn Flower.secrete(edit self) -> Size {

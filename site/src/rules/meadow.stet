@@ -30,12 +30,34 @@ pub type Meadow {
 } where flowers.size == plot_count
   // Every drop that was made is in a flower, was drunk by one route or the other, or has dried up.
   claim @made == @flowers.sum(nectar_in) + @guests.sum(Guest.harvest) + @dried
+  // These cover any method that's added later, too. Only its death takes a flower or a hole away,
+  // only a visit or a snip makes a hole, and only a visit changes a bee.
+  claim every method except [wither] { keeps_holes(old self, self) and @seeds == old @seeds }
+  claim every method except [visit, snip] {
+    every plot: Plot {
+      every side: Side {
+        if @has_hole(plot, side) { (old self).has_hole(plot, side) }
+      }
+    }
+  }
+  claim every method except [visit] { @guests == old @guests }
 
 // A meadow with no flowers yet.
 pub fn Meadow.new(bees: [Bee]) -> Meadow {
   claim result.guests.size == bees.size and result.seeds.is_empty()
 
   Meadow { flowers: List.filled(plot_count, none), guests: bees.map(bee => Guest { bee }) }
+}
+
+pub spec fn Meadow.has_hole(self, plot: Plot, side: Side) -> Bool {
+  @flowers[plot] is some(blossom) and blossom.has_hole(side)
+}
+
+// Whether the two are alike at every plot but this one.
+pub spec fn differs_only_at(plot: Plot, before: Meadow, after: Meadow) -> Bool {
+  every other: Plot {
+    other == plot or after.flowers[other] == before.flowers[other]
+  }
 }
 
 // Whether every flower of `before` is still alive in `after`, with every hole that it had.
@@ -50,22 +72,34 @@ spec fn keeps_holes(before: Meadow, after: Meadow) -> Bool {
 
 // Opens a flower, unless there's one there already.
 pub fn Meadow.bloom(edit self, plot: Plot, depth: Depth) {
-  claim keeps_holes(old self, self) and @seeds == old @seeds
-  claim if old @flowers[plot] is none { @flowers[plot] == Flower.new(depth) }
+  claim differs_only_at(plot, old self, self)
+  claim if old @flowers[plot] is none {
+    @flowers[plot] == Flower.new(depth)
+  } else {
+    identical(self, old self)
+  }
 
   if @flowers[plot] is none { @flowers[plot] = Flower(depth) }
 }
 
 pub fn Meadow.secrete(edit self, plot: Plot) {
-  claim keeps_holes(old self, self) and @seeds == old @seeds
+  claim differs_only_at(plot, old self, self)
+  claim @flowers[plot]?.depth == old @flowers[plot]?.depth
+  claim @flowers[plot]?.fathers == old @flowers[plot]?.fathers
 
   if edit @flowers[plot] is some(blossom) { @made += blossom.secrete() }
 }
 
 // Cuts a hole, as the viewer can with no bee's help.
 pub fn Meadow.snip(edit self, plot: Plot, side: Side) {
-  claim keeps_holes(old self, self) and @seeds == old @seeds
-  claim if @flowers[plot] is some(blossom) { blossom.has_hole(side) }
+  claim differs_only_at(plot, old self, self)
+  claim @has_hole(plot, side) == (old @flowers[plot] is not none)
+  claim @has_hole(plot, side.opposite()) == (old self).has_hole(plot, side.opposite())
+
+  // It spills no nectar and sets no seed.
+  claim @flowers[plot]?.depth == old @flowers[plot]?.depth
+  claim @flowers[plot]?.nectar == old @flowers[plot]?.nectar
+  claim @flowers[plot]?.fathers == old @flowers[plot]?.fathers
 
   if edit @flowers[plot] is some(blossom) { blossom.pierce(side) }
 }
@@ -73,8 +107,7 @@ pub fn Meadow.snip(edit self, plot: Plot, side: Side) {
 // The flower dies. Its holes and its nectar go with it, and its seeds are left.
 pub fn Meadow.wither(edit self, plot: Plot) {
   spec dying = old @flowers[plot]
-  claim @flowers[plot] is none
-  claim every other: Plot { other == plot or @flowers[other] == (old @flowers)[other] }
+  claim @flowers[plot] is none and differs_only_at(plot, old self, self)
   claim match dying {
     none => @seeds == old @seeds
     some(mother) => @seeds == old @seeds + seeds_of(mother, plot)
@@ -99,8 +132,14 @@ fn seeds_of(blossom: Flower, plot: Plot) -> List<Seed> {
 pub fn Meadow.visit(edit self, who: Size, plot: Plot, visit: Visit) -> Size {
   require who < @guests.size
 
-  claim keeps_holes(old self, self) and @seeds == old @seeds
-  claim every other: Plot { other == plot or @flowers[other] == (old @flowers)[other] }
+  claim differs_only_at(plot, old self, self) and @flowers[plot]?.depth == old @flowers[plot]?.depth
+
+  // A cut leaves a hole on its side, and no other visit makes one.
+  claim if old @flowers[plot] is some(was) {
+    every side: Side {
+      @has_hole(plot, side) == (was.has_hole(side) or visit == :cut(side))
+    }
+  }
 
   // What the bee gains is just what the flower loses, by either route.
   claim nectar_in(@flowers[plot]) == nectar_in(old @flowers[plot]) - result

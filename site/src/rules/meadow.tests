@@ -42,6 +42,21 @@ test "a plant can't pollinate itself" {
   expect meadow.seeds.is_empty()
 }
 
+test "only a cut or a snip makes a hole, and only on its own flower and side" {
+  var meadow = three_flowers()
+  meadow.bloom(3, 15)
+  for plot in 0..4 {
+    for visit in [Visit.enter, :miss(:left), :find(:right, true)] {
+      _ = meadow.visit(robber, plot, visit)
+    }
+  }
+
+  _ = meadow.visit(robber, 0, :cut(:left))
+  meadow.snip(2, :right)
+  holes = meadow.flowers.filter_map(place => place).map(b => (b.has_left_hole, b.has_right_hole))
+  expect holes == [(true, false), (false, false), (false, true), (false, false)]
+}
+
 test "a hole goes with its flower, and the next flower is whole" {
   var meadow = three_flowers()
   meadow.snip(0, :right)
