@@ -105,6 +105,10 @@ pub fn Flower.enter(edit self, tongue: Tongue, pollen: Depth?) -> Size {
   claim (@fathers.size > old @fathers.size) == (is_kin and old @fathers.size < ovules)
   claim every side: Side { @has_hole(side) == old @has_hole(side) }
 
+  // The seeds that it had stay as they were. It gains two at most, and her pollen is their father.
+  claim (old @fathers).is_prefix_of(@fathers) and @fathers.size <= old @fathers.size + 2
+  claim every k in (old @fathers.size)..@fathers.size { pollen == @fathers[k] }
+
   @entries += 1
   if pollen is some(father) and (father - @depth).abs() <= kinship {
     @set_seed(father)

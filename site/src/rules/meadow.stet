@@ -41,10 +41,19 @@ pub type Meadow {
     }
   }
   claim every method except [visit] { @guests == old @guests }
+  // Only a flower's own dripping makes nectar, and only its death dries any up.
+  claim every method except [secrete] { @made == old @made }
+  claim every method except [wither] { @dried == old @dried }
+  // Only a visit sets seed.
+  claim every method except [visit] {
+    every plot: Plot { @seed_count(plot) <= (old self).seed_count(plot) }
+  }
 
 // A meadow with no flowers yet.
 pub fn Meadow.new(bees: [Bee]) -> Meadow {
   claim result.guests.size == bees.size and result.seeds.is_empty()
+  claim every who, guest in result.guests { guest == Guest { bee: bees[who] } }
+  claim every place in result.flowers { place is none }
 
   Meadow { flowers: List.filled(plot_count, none), guests: bees.map(bee => Guest { bee }) }
 }
@@ -52,6 +61,8 @@ pub fn Meadow.new(bees: [Bee]) -> Meadow {
 pub spec fn Meadow.has_hole(self, plot: Plot, side: Side) -> Bool {
   @flowers[plot] is some(blossom) and blossom.has_hole(side)
 }
+
+pub spec fn Meadow.seed_count(self, plot: Plot) -> Int { @flowers[plot]?.fathers.size else 0 }
 
 // Whether the two are alike at every plot but this one.
 pub spec fn differs_only_at(plot: Plot, before: Meadow, after: Meadow) -> Bool {
@@ -108,6 +119,7 @@ pub fn Meadow.snip(edit self, plot: Plot, side: Side) {
 pub fn Meadow.wither(edit self, plot: Plot) {
   spec dying = old @flowers[plot]
   claim @flowers[plot] is none and differs_only_at(plot, old self, self)
+  claim @dried == old @dried + nectar_in(dying)
   claim match dying {
     none => @seeds == old @seeds
     some(mother) => @seeds == old @seeds + seeds_of(mother, plot)
@@ -125,6 +137,21 @@ fn seeds_of(blossom: Flower, plot: Plot) -> List<Seed> {
   }
 
   blossom.fathers.map(father => Seed { plot, mother: blossom.depth, father })
+}
+
+// What pollen does to the flower at `plot`. It sets seed just if it's from another plant of about
+// the same depth, and there's an ovule left. That plant is the father of each new seed.
+pub spec fn is_pollinated(was: Flower, now: Flower, plot: Plot, pollen: Pollen?) -> Bool {
+  if pollen is some(grain)
+      and grain.plot != plot
+      and (grain.depth - was.depth).abs() <= flower.kinship
+      and was.fathers.size < flower.ovules {
+    was.fathers.is_prefix_of(now.fathers)
+      and was.fathers.size < now.fathers.size <= was.fathers.size + 2
+      and every k in was.fathers.size..now.fathers.size { now.fathers[k] == grain.depth }
+  } else {
+    now.fathers == was.fathers
+  }
 }
 
 // The bee numbered `who` finishes a visit, and this returns the drops that she got. Nothing happens
@@ -162,6 +189,17 @@ pub fn Meadow.visit(edit self, who: Size, plot: Plot, visit: Visit) -> Size {
       :find(side, _) => if was.has_hole(side) { was.nectar } else { 0 }
       :miss(_) => 0
     }
+  }
+
+  // Drops that come by the front count as sipped, and any others as stolen.
+  claim @guests[who].sipped == old @guests[who].sipped + (if visit == :enter { result } else { 0 })
+  claim @guests[who].stolen == old @guests[who].stolen + (if visit == :enter { 0 } else { result })
+
+  // By the front, she leaves the pollen that she came with and takes this flower's, even if it's
+  // dry.
+  claim if visit == :enter and old @flowers[plot] is some(was) and @flowers[plot] is some(now) {
+    is_pollinated(was, now, plot, (old @guests)[who].pollen)
+      and @guests[who].pollen == Pollen { plot, depth: was.depth }
   }
 
   // A side visit neither leaves pollen nor picks it up.

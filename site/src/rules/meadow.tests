@@ -35,6 +35,15 @@ test "a bee covered in pollen leaves none by a side door" {
   expect meadow.guests.map(guest => guest.stolen) == [6, 1]
 }
 
+test "a flower that gives her no nectar still gives her its pollen" {
+  var meadow = three_flowers()
+  _ = meadow.visit(robber, 1, :cut(:left))
+  expect meadow.visit(honest, 0, :enter) == 5
+  expect meadow.visit(honest, 1, :enter) == 0
+  expect meadow.visit(honest, 2, :enter) == 6
+  expect meadow.flowers[1]?.fathers == [10, 10] and meadow.flowers[2]?.fathers == [11, 11]
+}
+
 test "a plant can't pollinate itself" {
   var meadow = three_flowers()
   for _ in 0..2 { _ = meadow.visit(honest, 0, :enter) }
