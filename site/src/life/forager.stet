@@ -2,7 +2,7 @@
 import random { Rng }
 import shading { Vec2, mix, vec2 }
 import ../rules/bee { Bee, Visit }
-import ../rules/flower { Depth, shape_of }
+import ../rules/flower { Depth, Flower, Side, shape_of }
 import ../rules/meadow { Meadow, Plot }
 import ./body { Body, Pose }
 import ./calendar { second }
@@ -18,6 +18,11 @@ pub const trail_ticks = 70
 
 // Handling the flower takes `ticks`, of which `elapsed` have gone.
 pub data Job { plot: Plot, depth: Depth, visit: Visit, ticks: Int, elapsed: Int = 0 }
+
+fn Job.of(bee: Bee, plot: Plot, blossom: Flower, whim: Side) -> Job {
+  visit = bee.plan(blossom, whim)
+  Job { plot, depth: blossom.depth, visit, ticks: bee.ticks_for(visit, blossom.depth) }
+}
 
 pub fn Job.progress(self) -> F32 { min(F32(@elapsed) / F32(@ticks), 1) }
 
@@ -75,7 +80,7 @@ pub fn Forager.step(
   edit rng: Rng,
 ) -> Outcome? {
   has_lost_flower = @job() is some(job) and plants[job.plot]?.stage != :open
-  if has_lost_flower or @carry_on(tick) { @task = @next_task(tick, plants, meadow, edit rng) }
+  if has_lost_flower or @carry_on(tick, meadow) { @task = @next_task(tick, plants, meadow, edit rng) }
   @leave_trail(tick)
 
   job = try @job()
@@ -84,7 +89,7 @@ pub fn Forager.step(
 }
 
 // Spends a tick on her task, and returns whether that's over.
-fn Forager.carry_on(edit self, tick: Int) -> Bool {
+fn Forager.carry_on(edit self, tick: Int, meadow: Meadow) -> Bool {
   wobble = F32(tick) * (0.07 + F32(@who % 5) * 0.012) + F32(@who)
   match @task {
     :resting(until) => return tick >= until
@@ -92,7 +97,7 @@ fn Forager.carry_on(edit self, tick: Int) -> Bool {
     :homing => _ = @body.fly_to(@nest, min((@nest - @body.pose.at).length() / 40, 0.8), wobble)
     :approaching(job) => {
       perch = job.perch()
-      if @body.fly_to(perch.at, perch.scale, wobble) { @task = :working(job) }
+      if @body.fly_to(perch.at, perch.scale, wobble) { @task = :working(@on_landing(job, meadow)) }
     }
     :working(job) => {
       @body.cling_to(job.perch())
@@ -102,6 +107,13 @@ fn Forager.carry_on(edit self, tick: Int) -> Bool {
   }
 
   false
+}
+
+// She looks again as she lands, since the viewer may have snipped a hole while she was on her way.
+fn Forager.on_landing(self, job: Job, meadow: Meadow) -> Job {
+  side = job.visit.first_side() else return job
+  blossom = meadow.flowers[job.plot] else panic("she has checked that it's still open")
+  Job.of(meadow.guests[@who].bee, job.plot, blossom, side)
 }
 
 fn Forager.leave_trail(edit self, tick: Int) {
@@ -142,7 +154,6 @@ fn Forager.next_task(self, tick: Int, plants: [Plant?], meadow: Meadow, edit rng
 }
 
 fn Forager.plan(self, plot: Plot, meadow: Meadow, edit rng: Rng) -> Job? {
-  (bee, blossom) = (meadow.guests[@who].bee, try meadow.flowers[plot])
-  visit = bee.plan(blossom, taste.side_to_try(plot, meadow, edit rng))
-  Job { plot, depth: blossom.depth, visit, ticks: bee.ticks_for(visit, blossom.depth) }
+  blossom = try meadow.flowers[plot]
+  Job.of(meadow.guests[@who].bee, plot, blossom, taste.side_to_try(plot, meadow, edit rng))
 }

@@ -1,3 +1,6 @@
+import ../rules/habits { Method }
+import ./forager { Job, Task }
+
 fn run_until(edit world: World, tick: Int) { world.run(tick - world.tick) }
 
 test "every plant is in bloom when the world begins, and every bee is out" {
@@ -159,11 +162,53 @@ test "a dozen snips in early summer decide which side the bees take up" {
   expect world.meadow.guests.count(guest => guest.bee.favorite_side() == side) >= 9
 }
 
+// Runs until some bee has a task like this, and returns her number and her job.
+fn await_task(edit world: World, is_wanted: fn(Task) -> Bool) -> (Size, Job) {
+  while world.tick < calendar.autumn_begins {
+    if world.foragers.first_where(forager => is_wanted(forager.task)) is some(found) {
+      return (found.who, found.job() else panic("the task is at a flower"))
+    }
+
+    world.step()
+  }
+
+  panic("no bee had that task all summer")
+}
+
+// Runs until this bee finishes a visit.
+fn await_visit(edit world: World, who: Size) -> Outcome {
+  for _ in 0..30 * second {
+    world.step()
+    if world.news.last_where(visit => visit.who == who and visit.tick == world.tick)
+        is some(outcome) {
+      return outcome
+    }
+  }
+
+  panic("she finished no visit")
+}
+
 test "a hole that the viewer snips while a bee is chewing it is counted once" {
   var world = World(7)
-  job = world.foragers[0].job() else panic("the firstborn is at work")
-  :cut(side) = job.visit else panic("she starts by cutting")
+  (who, job) = await_task(edit world, task => task is :working(Job { visit: :cut(_), .. }))
+  :cut(side) = job.visit else panic("she's cutting")
   world.snip(job.plot, side)
-  while world.milestones.is_empty() { world.step() }
-  expect world.holes.left + world.holes.right == 1
+  expect await_visit(edit world, who).visit == :cut(side)
+  expect world.holes.left + world.holes.right
+    == world.meadow.flowers.count(place => place?.is_holed() == true)
+}
+
+test "a bee uses a hole that was snipped while she was on her way to cut or to search" {
+  var world = World(each(1, 2, 3))
+  (method, side) = (each(Method.cut, Method.search), each(Side.left, Side.right))
+  (who, job) = await_task(
+    edit world,
+    task => task is :approaching(job)
+      and job.visit.method() == method
+      and job.visit is not :find(_, _),
+  )
+  world.snip(job.plot, side)
+  went_round = job.visit != :cut(side) and job.visit != :miss(side)
+  outcome = await_visit(edit world, who)
+  expect (outcome.plot, outcome.visit) == (job.plot, :find(side, went_round))
 }

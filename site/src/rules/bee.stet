@@ -36,6 +36,15 @@ pub fn Visit.side_door(self) -> Side? {
   }
 }
 
+// The side that she tries first, unless she goes in by the front.
+pub fn Visit.first_side(self) -> Side? {
+  match self {
+    :cut(side) | :find(side, false) | :miss(side) => side
+    :find(side, true) => side.opposite()
+    :enter => none
+  }
+}
+
 pub type Bee { pub readonly tongue: Tongue, pub readonly lean: Lean = 0, habits: [Habit; 3] }
 
 // Every bee starts with no practice and no favorite side. She has only her hunches.
