@@ -3,7 +3,7 @@ import random { Rng }
 import shading { Vec2, mix, vec2 }
 import ../rules/bee { Bee, Visit }
 import ../rules/flower { Depth, Flower, Side, shape_of }
-import ../rules/meadow { Meadow, Plot }
+import ../rules/meadow { Meadow, Plot, plot_count }
 import ./body { Body, Pose }
 import ./calendar { second }
 import ./colony
@@ -54,7 +54,7 @@ pub type Forager {
   taste: Taste = Taste(),
 }
 
-pub fn Forager.new(who: Size, bee: Bee, edit rng: Rng) -> Forager {
+fn Forager.new(who: Size, bee: Bee, edit rng: Rng) -> Forager {
   nest = colony.of(bee).nest()
   wakes = calendar.summer_begins + rng.between(-second, 2 * second)
   Forager { who, body: Body { pose: Pose { at: nest, scale: 0 } }, task: :resting(wakes), nest }
@@ -71,16 +71,57 @@ pub fn Forager.job(self) -> Job? {
   }
 }
 
+// A forager for each of a summer's bees.
+pub fn all_of(bees: [Bee], edit rng: Rng) -> List<Forager> {
+  List.filled_by(bees.size, who => Forager(who, bees[who], edit rng))
+}
+
+// Moves every bee on by a tick, and returns the visits that they have just made.
+pub fn step_all(
+  edit foragers: [Forager],
+  tick: Int,
+  edit plants: [Plant?],
+  edit meadow: Meadow,
+  edit rng: Rng,
+) -> List<Outcome> {
+  claim plant.have_stood_still(old plants, plants)
+  claim every plot: Plot {
+    meadow.flowers[plot]?.depth == (old meadow).flowers[plot]?.depth
+  }
+
+  var outcomes = List<Outcome>()
+  for who in 0..foragers.size {
+    invariant plant.have_stood_still(old plants, plants)
+    invariant every plot: Plot {
+      meadow.flowers[plot]?.depth == (old meadow).flowers[plot]?.depth
+    }
+
+    if foragers[who].step(tick, edit plants, edit meadow, edit rng) is some(outcome) {
+      outcomes.push(outcome)
+    }
+  }
+
+  outcomes
+}
+
 // Moves on by a tick, and returns the visit if she has just made one.
-pub fn Forager.step(
+fn Forager.step(
   edit self,
   tick: Int,
   edit plants: [Plant?],
   edit meadow: Meadow,
   edit rng: Rng,
 ) -> Outcome? {
+  claim plant.have_stood_still(old plants, plants)
+  claim every plot: Plot {
+    meadow.flowers[plot]?.depth == (old meadow).flowers[plot]?.depth
+  }
+
   has_lost_flower = @job() is some(job) and plants[job.plot]?.stage != :open
-  if has_lost_flower or @carry_on(tick, meadow) { @task = @next_task(tick, plants, meadow, edit rng) }
+  if has_lost_flower or @carry_on(tick, meadow) {
+    @task = @next_task(tick, plants, meadow, edit rng)
+  }
+
   @leave_trail(tick)
 
   job = try @job()

@@ -2,8 +2,8 @@
 // seed.
 import random { Rng }
 import shading { mix }
-import ../rules/flower { Depth }
-import ../rules/meadow { Meadow, Plot }
+import ../rules/flower { Depth, Flower, Side }
+import ../rules/meadow { Meadow, Plot, differs_only_at, plot_count }
 import ./calendar { second }
 
 pub type Stage = seed | rising | budding | open | wilting | spent
@@ -13,6 +13,10 @@ fn dripping_ticks(depth: Depth) -> Int { 290 - 12 * depth }
 
 // A bee leaves her scent on a flower, and the others pass it by until that has faded.
 const scent_ticks = 2 * second
+
+// A plant's first bud takes this long to open, and any blossom takes this long to wilt.
+const first_bud_ticks = second
+const wilting_ticks = second * 3 / 2
 
 // A stage `lasts` for a number of ticks, of which `age` have gone. `level` follows the nectar
 // smoothly, and `seeds` counts those of the plant's earlier blossoms.
@@ -36,8 +40,86 @@ pub fn Plant.mark(edit self) { @scent = scent_ticks }
 
 pub fn Plant.is_inviting(self) -> Bool { @stage == :open and @scent == 0 }
 
-// Moves on by a tick. `tick` is the time of year.
-pub fn Plant.grow(edit self, plot: Plot, tick: Int, edit meadow: Meadow, edit rng: Rng) {
+// Whether it can still get through its stages, and be dead before the seeds fly.
+spec fn Plant.is_on_time(self, tick: Int) -> Bool {
+  stage_ends = tick + max(@lasts - @age, 1)
+  match @stage {
+    :seed | :spent => true
+    :rising => stage_ends + first_bud_ticks + 1 + wilting_ticks < calendar.seeds_fly
+    :budding => stage_ends + 1 + wilting_ticks < calendar.seeds_fly
+    :open => stage_ends + wilting_ticks < calendar.seeds_fly
+    :wilting => stage_ends < calendar.seeds_fly
+  }
+}
+
+// Whether a plot is as it should be at this time of year. It has a flower just while its plant is
+// open or wilting, and of that plant's depth.
+pub spec fn is_sound(place: Plant?, blossom: Flower?, tick: Int) -> Bool {
+  match place {
+    none => blossom is none
+    some(plant) => plant.is_on_time(tick)
+      and blossom?.depth == (if plant.stage is :open | :wilting { some(plant.depth) } else { none })
+  }
+}
+
+// Whether each plant is as far through its life as it was.
+pub spec fn have_stood_still(before: [Plant?], after: [Plant?]) -> Bool {
+  after.size == before.size
+    and every plot in 0..before.size { life_of(after[plot]) == life_of(before[plot]) }
+}
+
+spec fn life_of(place: Plant?) -> (Depth, Stage, Int, Int)? {
+  plant = try place
+  (plant.depth, plant.stage, plant.age, plant.lasts)
+}
+
+// What a tick of growth may do to a plot. A flower keeps just the holes and seeds that it had,
+// unless it has wilted and dies, and a new one has none.
+pub spec fn has_grown(was: Plant?, before: Flower?, now: Plant?, after: Flower?) -> Bool {
+  now?.depth == was?.depth
+    and (if now?.stage == :open { was?.stage is some(:budding | :open) })
+    and match (before, after) {
+      (none, none) => true
+      (none, some(young)) => not young.is_holed() and young.fathers.is_empty()
+      (some(_), none) => was?.stage == :wilting
+      (some(earlier), some(later)) => later.depth == earlier.depth
+        and later.fathers == earlier.fathers
+        and every side: Side { later.has_hole(side) == earlier.has_hole(side) }
+    }
+}
+
+// Moves every plant on by a tick. `tick` is the new time of year.
+pub fn grow_all(edit plants: [Plant?], tick: Int, edit meadow: Meadow, edit rng: Rng) {
+  proved require plants.size == plot_count
+  proved require every plot: Plot { is_sound(plants[plot], meadow.flowers[plot], tick - 1) }
+  claim meadow.guests == old meadow.guests
+  claim every plot: Plot { is_sound(plants[plot], meadow.flowers[plot], tick) }
+  claim every plot: Plot {
+    has_grown((old plants)[plot], (old meadow).flowers[plot], plants[plot], meadow.flowers[plot])
+  }
+
+  for plot in 0..plot_count {
+    invariant meadow.guests == old meadow.guests
+    invariant every done in 0..plot { is_sound(plants[done], meadow.flowers[done], tick) }
+    invariant every done in 0..plot {
+      has_grown((old plants)[done], (old meadow).flowers[done], plants[done], meadow.flowers[done])
+    }
+
+    invariant every left in plot..plot_count {
+      identical(plants[left], (old plants)[left])
+        and meadow.flowers[left] == (old meadow).flowers[left]
+    }
+
+    if edit plants[plot] is some(plant) { plant.grow(plot, tick, edit meadow, edit rng) }
+  }
+}
+
+fn Plant.grow(edit self, plot: Plot, tick: Int, edit meadow: Meadow, edit rng: Rng) {
+  proved require is_sound(self, meadow.flowers[plot], tick - 1)
+  claim is_sound(self, meadow.flowers[plot], tick)
+  claim has_grown(old self, (old meadow).flowers[plot], self, meadow.flowers[plot])
+  claim differs_only_at(plot, old meadow, meadow) and meadow.guests == old meadow.guests
+
   @age += 1
   @scent = max(@scent - 1, 0)
   if @stage == :open and @age % dripping_ticks(@depth) == 0 { meadow.secrete(plot) }
@@ -48,9 +130,9 @@ pub fn Plant.grow(edit self, plot: Plot, tick: Int, edit meadow: Meadow, edit rn
   is_late = tick > calendar.autumn_begins - 5 * second
   match @stage {
     :seed => if not is_late { @begin(:rising, second) }
-    :rising => @begin(:budding, second)
+    :rising => @begin(:budding, first_bud_ticks)
     :budding => @open(plot, tick, edit meadow, edit rng)
-    :open => @begin(:wilting, second * 3 / 2)
+    :open => @begin(:wilting, wilting_ticks)
     :wilting => {
       @seeds += meadow.flowers[plot]?.fathers.size else 0
       meadow.wither(plot)

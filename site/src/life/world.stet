@@ -18,6 +18,9 @@ pub const deep_seed: Depth = 13
 // Each spring, this many seeds blow in from beyond the meadow, so it's never bare for good.
 const strays = 3
 
+// The two colonies start out the same size.
+const first_short_bees = heredity.bee_count / 2
+
 // The almanac goes back this many summers.
 const remembered_summers = 200
 
@@ -29,24 +32,27 @@ pub const news_ticks = second
 pub type World {
   pub readonly year: Int = 1,
   pub readonly tick: Int = 0,
-  pub readonly meadow: Meadow = Meadow([]),
+  pub readonly meadow: Meadow,
   pub readonly plants: List<Plant?>,
-  pub readonly foragers: List<Forager> = [],
+  pub readonly foragers: List<Forager>,
   pub readonly seedlings: List<Seedling?> = [],
   pub readonly history: List<Summer> = [],
   pub readonly news: List<Outcome> = [],
   pub readonly milestones: List<Milestone> = [],
-  short_bees: ColonySize = heredity.bee_count / 2,
+  short_bees: ColonySize,
   holes: Holes = Holes {},
   rng: Rng,
 } where plants.size == plot_count
+  claim 0 <= @tick < calendar.year
+  claim every plot: Plot { plant.is_sound(@plants[plot], @meadow.flowers[plot], @tick) }
 
 // A world whose first flowers have just opened.
 pub fn World.new(seed: Int) -> World {
   var rng = random.new(seed)
   plants = List.filled_by(plot_count, plot => first_plant(layout.spots[plot].base.x, edit rng))
-  var world = World { plants, rng }
-  world.hatch()
+  bees = colony.hatch(first_short_bees, edit rng)
+  foragers = forager.all_of(bees, edit rng)
+  var world = World { meadow: Meadow(bees), plants, foragers, short_bees: first_short_bees, rng }
   world.run(8 * second)
   world
 }
@@ -69,20 +75,13 @@ pub fn World.run(edit self, ticks: Int) {
 }
 
 fn World.step(edit self) {
-  @tick += 1
-  if @tick == calendar.seeds_fly { @go_to_seed() }
-  if @tick == calendar.year { @thaw() }
-
-  for plot in 0..plot_count {
-    if edit @plants[plot] is some(plant) { plant.grow(plot, @tick, edit @meadow, edit @rng) }
-  }
+  if @tick + 1 == calendar.seeds_fly { @go_to_seed() }
+  if @tick + 1 == calendar.year { @thaw() } else { @tick += 1 }
+  plant.grow_all(edit @plants, @tick, edit @meadow, edit @rng)
 
   @news.retain(outcome => 0 <= @tick - outcome.tick < news_ticks)
-  for who in 0..@foragers.size {
-    if @foragers[who].step(@tick, edit @plants, edit @meadow, edit @rng) is some(outcome) {
-      @record(outcome)
-    }
-  }
+  outcomes = forager.step_all(edit @foragers, @tick, edit @plants, edit @meadow, edit @rng)
+  for outcome in outcomes { @record(outcome) }
 }
 
 fn World.record(edit self, outcome: Outcome) {
@@ -124,12 +123,20 @@ pub fn World.waiting_seed(self, plot: Plot) -> Depth? {
 }
 
 fn World.go_to_seed(edit self) {
+  // No flower still holds seed that would be left behind.
+  proved require every place in @meadow.flowers { place is none }
+
   @history.push(@this_summer())
   if @history.size > remembered_summers { _ = @history.remove(0) }
   @seedlings = heredity.sprout(wind.scatter(@meadow.seeds, edit @rng), edit @rng)
 }
 
 fn World.thaw(edit self) {
+  // No flower is alive, so no hole or nectar is lost with the old meadow.
+  proved require every place in @meadow.flowers { place is none }
+  claim @tick == 0
+  claim every plot: Plot { plant.is_sound(@plants[plot], @meadow.flowers[plot], -1) }
+
   for plot, seedling in replace(edit @seedlings, []) {
     depth = if @waiting_seed(plot) is some(sown) { some(sown) } else { seedling?.depth }
     @plants[plot] = depth.map(chosen => spring_seed(chosen, edit @rng))
@@ -143,13 +150,8 @@ fn World.thaw(edit self) {
 
   (short, long) = (colony.brood(@meadow, :short), colony.brood(@meadow, :long))
   @short_bees = heredity.next_colony(@short_bees, short, long)
-  (@year, @tick, @holes) = (@year + 1, 0, Holes {})
-  @milestones.clear()
-  @hatch()
-}
-
-fn World.hatch(edit self) {
   bees = colony.hatch(@short_bees, edit @rng)
-  @meadow = Meadow(bees)
-  @foragers = List.filled_by(bees.size, who => Forager(who, bees[who], edit @rng))
+  @foragers = forager.all_of(bees, edit @rng)
+  (@year, @tick, @meadow, @holes) = (@year + 1, 0, Meadow(bees), Holes {})
+  @milestones.clear()
 }

@@ -44,6 +44,20 @@ test "every flower has died by the time that the seeds fly" {
   expect world.plants.all(plant => plant is none or plant?.stage == :spent)
 }
 
+test "a seed that's sown at any moment of late summer has no flower left when the seeds fly" {
+  var world = World(1)
+
+  // A plot is sown every other tick, so the sowing passes the last moment at which one can come up.
+  for plot in 0..plot_count {
+    run_until(edit world, calendar.autumn_begins - 6 * second + 2 * (plot - plot_count / 2))
+    world.sow(plot, 9)
+  }
+
+  run_until(edit world, calendar.seeds_fly - 1)
+  expect world.meadow.flowers.all(place => place is none)
+  expect world.plants[0]?.stage == :spent and world.plants[plot_count - 1]?.stage == :seed
+}
+
 test "a summer's holes mostly come to be on one side, which may be either" {
   var lefts = 0, rights = 0
   for seed in 1..=24 {
