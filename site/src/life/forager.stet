@@ -3,10 +3,15 @@ import random { Rng }
 import shading { Vec2, mix, vec2 }
 import ../rules/bee { Bee, Visit }
 import ../rules/flower { Depth, Flower, Side, shape_of }
+import ../rules/habits { Ticks }
 import ../rules/meadow { Meadow, Plot, plot_count }
 import ./body { Body, Pose }
 import ./calendar { second }
 import ./colony
+import ./conduct {
+  finished, follows_her_mind, has_open_flower, is_changed_by, keeps_time, knows_her_flower,
+  starts_by_looking,
+}
 import ./layout
 import ./plant { Plant }
 import ./taste { Taste }
@@ -17,9 +22,12 @@ const drinking_ticks = 24
 pub const trail_ticks = 70
 
 // Handling the flower takes `ticks`, of which `elapsed` have gone.
-pub data Job { plot: Plot, depth: Depth, visit: Visit, ticks: Int, elapsed: Int = 0 }
+pub data Job { plot: Plot, depth: Depth, visit: Visit, ticks: Ticks, elapsed: Size = 0 }
 
 fn Job.of(bee: Bee, plot: Plot, blossom: Flower, whim: Side) -> Job {
+  claim result.plot == plot and result.depth == blossom.depth and result.elapsed == 0
+  claim result.visit == bee.plan(blossom, whim) and conduct.is_her_choice(result, bee)
+
   visit = bee.plan(blossom, whim)
   Job { plot, depth: blossom.depth, visit, ticks: bee.ticks_for(visit, blossom.depth) }
 }
@@ -73,6 +81,9 @@ pub fn Forager.job(self) -> Job? {
 
 // A forager for each of a summer's bees.
 pub fn all_of(bees: [Bee], edit rng: Rng) -> List<Forager> {
+  claim result.size == bees.size
+  claim every who, forager in result { forager.who == who and forager.task is :resting(_) }
+
   List.filled_by(bees.size, who => Forager(who, bees[who], edit rng))
 }
 
@@ -84,6 +95,23 @@ pub fn step_all(
   edit meadow: Meadow,
   edit rng: Rng,
 ) -> List<Outcome> {
+  proved require foragers.size == meadow.guests.size
+  proved require every who, forager in foragers {
+    forager.who == who
+      and follows_her_mind(forager.task, meadow.guests[who].bee)
+      and knows_her_flower(forager.task, plants, meadow)
+  }
+
+  claim meadow.guests.size == old meadow.guests.size
+  claim every who, forager in foragers {
+    forager.who == who
+      and follows_her_mind(forager.task, meadow.guests[who].bee)
+      and knows_her_flower(forager.task, plants, meadow)
+      and has_open_flower(forager.task, plants)
+      and keeps_time((old foragers)[who].task, forager.task, plants)
+      and is_changed_by(finished(forager.task), (old meadow).guests[who], meadow.guests[who])
+  }
+
   claim plant.have_stood_still(old plants, plants)
   claim every plot: Plot {
     meadow.flowers[plot]?.depth == (old meadow).flowers[plot]?.depth
@@ -91,6 +119,25 @@ pub fn step_all(
 
   var outcomes = List<Outcome>()
   for who in 0..foragers.size {
+    invariant meadow.guests.size == old meadow.guests.size
+    invariant every done in 0..who {
+      foragers[done].who == done
+        and follows_her_mind(foragers[done].task, meadow.guests[done].bee)
+        and knows_her_flower(foragers[done].task, old plants, old meadow)
+        and has_open_flower(foragers[done].task, old plants)
+        and keeps_time((old foragers)[done].task, foragers[done].task, old plants)
+        and is_changed_by(
+          finished(foragers[done].task),
+          (old meadow).guests[done],
+          meadow.guests[done],
+        )
+    }
+
+    invariant every left in who..foragers.size {
+      identical(foragers[left], (old foragers)[left])
+        and meadow.guests[left] == (old meadow).guests[left]
+    }
+
     invariant plant.have_stood_still(old plants, plants)
     invariant every plot: Plot {
       meadow.flowers[plot]?.depth == (old meadow).flowers[plot]?.depth
@@ -112,6 +159,19 @@ fn Forager.step(
   edit meadow: Meadow,
   edit rng: Rng,
 ) -> Outcome? {
+  proved require @who < meadow.guests.size
+  proved require follows_her_mind(@task, meadow.guests[@who].bee)
+    and knows_her_flower(@task, plants, meadow)
+  claim @who == old @who and meadow.guests.size == old meadow.guests.size
+  claim follows_her_mind(@task, meadow.guests[@who].bee)
+  claim knows_her_flower(@task, plants, meadow) and has_open_flower(@task, plants)
+  claim keeps_time(old @task, @task, plants)
+  claim starts_by_looking(@task, meadow.guests[@who].bee, meadow)
+  claim is_changed_by(finished(@task), (old meadow).guests[@who], meadow.guests[@who])
+  claim every other in 0..meadow.guests.size {
+    other == @who or meadow.guests[other] == (old meadow).guests[other]
+  }
+
   claim plant.have_stood_still(old plants, plants)
   claim every plot: Plot {
     meadow.flowers[plot]?.depth == (old meadow).flowers[plot]?.depth

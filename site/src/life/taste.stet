@@ -41,6 +41,10 @@ pub fn Taste.pick(
   meadow: Meadow,
   edit rng: Rng,
 ) -> Plot? {
+  claim if result is some(plot) {
+    plants.get(plot) is some(some(plant)) and plant.is_inviting()
+  }
+
   var best: Plot? = none, best_appeal: F32 = 0
   for plot, place in meadow.flowers {
     blossom = place else continue

@@ -6,6 +6,7 @@ import ../rules/meadow { Meadow, Plot, plot_count }
 import ./almanac { Holes, Summer }
 import ./calendar { second }
 import ./colony
+import ./conduct
 import ./forager { Forager, Outcome }
 import ./layout
 import ./milestones { Milestone }
@@ -45,6 +46,16 @@ pub type World {
 } where plants.size == plot_count
   claim 0 <= @tick < calendar.year
   claim every plot: Plot { plant.is_sound(@plants[plot], @meadow.flowers[plot], @tick) }
+  // Each bee has her own memory, and whatever she's about is her own choice.
+  claim @foragers.size == @meadow.guests.size
+  claim every who, forager in @foragers {
+    forager.who == who and conduct.follows_her_mind(forager.task, @meadow.guests[who].bee)
+  }
+  // No flower can open under her in place of the one that she planned for.
+  claim every forager in @foragers {
+    conduct.knows_her_flower(forager.task, @plants, @meadow)
+      and if forager.job() is some(job) { @plants[job.plot]?.stage != :budding }
+  }
 
 // A world whose first flowers have just opened.
 pub fn World.new(seed: Int) -> World {
@@ -75,6 +86,18 @@ pub fn World.run(edit self, ticks: Int) {
 }
 
 fn World.step(edit self) {
+  // Each bee spends a tick, and changes just as the visit that she finishes should change her.
+  claim if @tick > 0 {
+    @foragers.size == old @foragers.size and every who, forager in @foragers {
+      conduct.keeps_time((old @foragers)[who].task, forager.task, @plants)
+        and conduct.is_changed_by(
+          conduct.finished(forager.task),
+          (old @meadow).guests[who],
+          @meadow.guests[who],
+        )
+    }
+  }
+
   if @tick + 1 == calendar.seeds_fly { @go_to_seed() }
   if @tick + 1 == calendar.year { @thaw() } else { @tick += 1 }
   plant.grow_all(edit @plants, @tick, edit @meadow, edit @rng)
@@ -85,6 +108,8 @@ fn World.step(edit self) {
 }
 
 fn World.record(edit self, outcome: Outcome) {
+  claim identical(self, World { ..old self, news: @news, holes: @holes, milestones: @milestones })
+
   @news.push(outcome)
   if outcome.visit is :cut(side) and outcome.made_hole { @count_hole(side) }
 

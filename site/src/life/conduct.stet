@@ -1,0 +1,81 @@
+// What a bee in the running world is held to. Only claims use this, and it shares no code with
+// forager.stet, which has to live up to it.
+import ../rules/bee { Bee }
+import ../rules/flower { Side }
+import ../rules/habits
+import ../rules/meadow { Guest, Meadow, Plot, Pollen }
+import ./forager { Job, Task }
+import ./plant { Plant }
+
+// Whether this bee would choose the job by her own tongue, times and side, and it takes as long as
+// her own practice says.
+pub spec fn is_her_choice(job: Job, bee: Bee) -> Bool {
+  chosen = habits.choose(bee.tongue, bee.times(), job.depth)
+  (job.visit.method() == chosen or (chosen == :cut and job.visit is :find(_, _)))
+    and (job.visit == :enter or bee.lean == 0 or job.visit.first_side() == bee.favorite_side())
+    and job.ticks == bee.ticks_for(job.visit, job.depth)
+}
+
+// Whether any job that she has yet to finish is her own choice.
+pub spec fn follows_her_mind(task: Task, bee: Bee) -> Bool {
+  match task {
+    :approaching(job) => job.elapsed == 0 and is_her_choice(job, bee)
+    :working(job) => job.elapsed >= job.ticks or is_her_choice(job, bee)
+    :resting(_) | :roaming(_) | :homing => true
+  }
+}
+
+spec fn stage_at(plot: Plot, plants: [Plant?]) -> plant.Stage? { (try try plants.get(plot)).stage }
+
+// Whether her job's flower is of the depth that she planned for, unless it has wilted or been dug
+// up.
+pub spec fn knows_her_flower(task: Task, plants: [Plant?], meadow: Meadow) -> Bool {
+  if task is :approaching(job) | :working(job) and stage_at(job.plot, plants) == :open {
+    meadow.flowers[job.plot]?.depth == job.depth
+  }
+}
+
+// Whether she has no job, or else its flower is open.
+pub spec fn has_open_flower(task: Task, plants: [Plant?]) -> Bool {
+  if task is :approaching(job) | :working(job) { stage_at(job.plot, plants) == :open }
+}
+
+// Whether she has spent one tick. Her work on a flower starts from nothing, and she keeps at it for
+// as long as the flower is open.
+pub spec fn keeps_time(before: Task, after: Task, plants: [Plant?]) -> Bool {
+  (if before is :working(job) and job.elapsed < job.ticks and stage_at(job.plot, plants) == :open {
+    after is :working(later) and is_next_tick(job, later)
+  })
+    and if after is :working(later) and later.elapsed > 0 {
+      before is :working(job) and is_next_tick(job, later)
+    }
+}
+
+spec fn is_next_tick(job: Job, later: Job) -> Bool {
+  later.elapsed == job.elapsed + 1 and Job { ..later, elapsed: job.elapsed } == job
+}
+
+// Whether work that's just starting is her plan for the flower as it is now, holes and all.
+pub spec fn starts_by_looking(task: Task, bee: Bee, meadow: Meadow) -> Bool {
+  if task is :working(job) and job.elapsed == 0 {
+    meadow.flowers[job.plot] is some(blossom)
+      and (job.visit == bee.plan(blossom, :left) or job.visit == bee.plan(blossom, :right))
+  }
+}
+
+// The job whose time has just run out, if there is one.
+pub spec fn finished(task: Task) -> Job? {
+  if task is :working(job) and job.elapsed == job.ticks { job } else { none }
+}
+
+// Whether a bee has changed just as the job that she finished should change her, or else not at
+// all.
+pub spec fn is_changed_by(done: Job?, before: Guest, after: Guest) -> Bool {
+  job = done else return after == before
+  after.bee == before.bee.having_learned(job.visit, job.depth)
+    and if job.visit == :enter {
+      after.pollen == Pollen { plot: job.plot, depth: job.depth } and after.stolen == before.stolen
+    } else {
+      after.pollen == before.pollen and after.sipped == before.sipped
+    }
+}
