@@ -1,10 +1,10 @@
 // What a bee in the running world is held to. Only claims use this, and it shares no code with
 // forager.stet, which has to live up to it.
-import ../rules/bee { Bee }
+import ../rules/bee { Bee, Visit }
 import ../rules/flower { Side }
 import ../rules/habits
 import ../rules/meadow { Guest, Meadow, Plot, Pollen }
-import ./forager { Job, Task }
+import ./forager { Forager, Job, Task }
 import ./plant { Plant }
 
 // Whether this bee would choose the job by her own tongue, times and side, and it takes as long as
@@ -78,4 +78,13 @@ pub spec fn is_changed_by(done: Job?, before: Guest, after: Guest) -> Bool {
     } else {
       after.pollen == before.pollen and after.sipped == before.sipped
     }
+}
+
+pub spec fn finishes(task: Task, visit: Visit, plot: Plot) -> Bool {
+  finished(task) is some(job) and job.visit == visit and job.plot == plot
+}
+
+// Whether one of these bees has just finished this visit at this plot.
+pub spec fn any_finishes(foragers: [Forager], visit: Visit, plot: Plot) -> Bool {
+  any forager in foragers { finishes(forager.task, visit, plot) }
 }

@@ -9,8 +9,8 @@ import ./body { Body, Pose }
 import ./calendar { second }
 import ./colony
 import ./conduct {
-  finished, follows_her_mind, has_open_flower, is_changed_by, keeps_time, knows_her_flower,
-  starts_by_looking,
+  any_finishes, finished, finishes, follows_her_mind, has_open_flower, is_changed_by, keeps_time,
+  knows_her_flower, starts_by_looking,
 }
 import ./layout
 import ./plant { Plant }
@@ -117,6 +117,19 @@ pub fn step_all(
     meadow.flowers[plot]?.depth == (old meadow).flowers[plot]?.depth
   }
 
+  claim every plot: Plot {
+    every side: Side {
+      meadow.has_hole(plot, side)
+        == ((old meadow).has_hole(plot, side) or any_finishes(foragers, :cut(side), plot))
+    }
+  }
+
+  claim every plot: Plot {
+    meadow.seed_count(plot) == (old meadow).seed_count(plot) or any_finishes(foragers, :enter, plot)
+  }
+
+  claim meadow.seeds == old meadow.seeds
+
   var outcomes = List<Outcome>()
   for who in 0..foragers.size {
     invariant meadow.guests.size == old meadow.guests.size
@@ -138,6 +151,20 @@ pub fn step_all(
         and meadow.guests[left] == (old meadow).guests[left]
     }
 
+    invariant every plot: Plot {
+      every side: Side {
+        meadow.has_hole(plot, side)
+          == ((old meadow).has_hole(plot, side)
+            or any done in 0..who { finishes(foragers[done].task, :cut(side), plot) })
+      }
+    }
+
+    invariant every plot: Plot {
+      meadow.seed_count(plot) == (old meadow).seed_count(plot)
+        or any done in 0..who { finishes(foragers[done].task, :enter, plot) }
+    }
+
+    invariant meadow.seeds == old meadow.seeds
     invariant plant.have_stood_still(old plants, plants)
     invariant every plot: Plot {
       meadow.flowers[plot]?.depth == (old meadow).flowers[plot]?.depth
@@ -176,6 +203,19 @@ fn Forager.step(
   claim every plot: Plot {
     meadow.flowers[plot]?.depth == (old meadow).flowers[plot]?.depth
   }
+
+  claim every plot: Plot {
+    every side: Side {
+      meadow.has_hole(plot, side)
+        == ((old meadow).has_hole(plot, side) or finishes(@task, :cut(side), plot))
+    }
+  }
+
+  claim every plot: Plot {
+    meadow.seed_count(plot) == (old meadow).seed_count(plot) or finishes(@task, :enter, plot)
+  }
+
+  claim meadow.seeds == old meadow.seeds
 
   has_lost_flower = @job() is some(job) and plants[job.plot]?.stage != :open
   if has_lost_flower or @carry_on(tick, meadow) {

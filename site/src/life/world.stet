@@ -56,6 +56,8 @@ pub type World {
     conduct.knows_her_flower(forager.task, @plants, @meadow)
       and if forager.job() is some(job) { @plants[job.plot]?.stage != :budding }
   }
+  // Only time and the viewer's two tools touch the meadow, even if another method is added.
+  claim every method except [run, step, thaw, sow, snip] { identical(@meadow, old @meadow) }
 
 // A world whose first flowers have just opened.
 pub fn World.new(seed: Int) -> World {
@@ -98,6 +100,28 @@ fn World.step(edit self) {
     }
   }
 
+  // A flower only dies once it has wilted. Until then it keeps its holes, and gains one just where
+  // a bee finishes a cut.
+  claim every plot: Plot {
+    if old @meadow.flowers[plot] is not none and @meadow.flowers[plot] is none {
+      old @plants[plot]?.stage == :wilting
+    }
+  }
+
+  claim every plot: Plot {
+    every side: Side {
+      spec is_kept = (old @meadow).has_hole(plot, side) and @meadow.flowers[plot] is not none
+      @meadow.has_hole(plot, side) == (is_kept or conduct.any_finishes(@foragers, :cut(side), plot))
+    }
+  }
+
+  // A flower only gains seed when a bee finishes going in by its front.
+  claim every plot: Plot {
+    if @meadow.seed_count(plot) > (old @meadow).seed_count(plot) {
+      conduct.any_finishes(@foragers, :enter, plot)
+    }
+  }
+
   if @tick + 1 == calendar.seeds_fly { @go_to_seed() }
   if @tick + 1 == calendar.year { @thaw() } else { @tick += 1 }
   plant.grow_all(edit @plants, @tick, edit @meadow, edit @rng)
@@ -126,6 +150,15 @@ fn World.count_hole(edit self, side: Side) {
 // Whatever grew on the plot dies, and the seed takes its place. One that's sown too late to flower
 // this year waits for the spring.
 pub fn World.sow(edit self, plot: Plot, depth: Depth) {
+  claim @meadow.flowers[plot] is none
+  claim @plants[plot] is some(sown)
+    and sown.depth == depth
+    and sown.stage is :seed | :rising | :budding
+  claim meadow.differs_only_at(plot, old @meadow, @meadow) and @meadow.guests == old @meadow.guests
+  claim every other: Plot {
+    other == plot or identical(@plants[other], (old @plants)[other])
+  }
+
   is_sown_already = @plants[plot] is some(plant)
     and plant.depth == depth
     and plant.stage is :seed | :rising | :budding
@@ -135,6 +168,11 @@ pub fn World.sow(edit self, plot: Plot, depth: Depth) {
 }
 
 pub fn World.snip(edit self, plot: Plot, side: Side) {
+  claim @meadow.has_hole(plot, side) == (old @meadow.flowers[plot] is not none)
+  claim @meadow.has_hole(plot, side.opposite()) == (old @meadow).has_hole(plot, side.opposite())
+  claim @meadow.seed_count(plot) == (old @meadow).seed_count(plot)
+  claim meadow.differs_only_at(plot, old @meadow, @meadow) and @meadow.guests == old @meadow.guests
+
   if @meadow.flowers[plot]?.has_hole(side) != false { return }
   @meadow.snip(plot, side)
   @count_hole(side)
@@ -159,7 +197,7 @@ fn World.go_to_seed(edit self) {
 fn World.thaw(edit self) {
   // No flower is alive, so no hole or nectar is lost with the old meadow.
   proved require every place in @meadow.flowers { place is none }
-  claim @tick == 0
+  claim @tick == 0 and every place in @meadow.flowers { place is none }
   claim every plot: Plot { plant.is_sound(@plants[plot], @meadow.flowers[plot], -1) }
 
   for plot, seedling in replace(edit @seedlings, []) {

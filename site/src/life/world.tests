@@ -128,6 +128,15 @@ test "a sown seed replaces the flower that was there, holes and all, and soon bl
     and not blossom.is_holed()
 }
 
+test "a snip makes one hole, on one side of one flower" {
+  var world = World(1)
+  (plot, side) = (each(0..plot_count), each(Side.left, Side.right))
+  var expected = copy world.meadow.flowers
+  if edit expected[plot] is some(blossom) { blossom.pierce(side) }
+  world.snip(plot, side)
+  expect world.meadow.flowers == expected
+}
+
 test "a seed that's sown in autumn or winter comes up in spring, in place of the wild ones" {
   var world = World(1)
   run_until(edit world, each(72, 80, 89) * second)
