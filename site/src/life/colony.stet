@@ -22,8 +22,15 @@ pub fn Colony.nest(self) -> Vec2 {
   vec2(if self == :short { 28 } else { 126 }, 33)
 }
 
+pub spec fn is_newborn(bee: Bee) -> Bool {
+  bee.lean == 0 and every method: habits.Method { bee.habit(method).practice == 0 }
+}
+
 // A summer's bees, of which `short_count` have short tongues. They inherit no skill and no side.
 pub fn hatch(short_count: ColonySize, edit rng: Rng) -> List<Bee> {
+  claim result.size == bee_count
+  claim every k, bee in result { (of(bee) == :short) == (k < short_count) and is_newborn(bee) }
+
   List.filled_by(bee_count, k => {
     colony: Colony = if k < short_count { :short } else { :long }
     Bee(rng.between(colony.shortest, colony.longest), hunches(k == 0, edit rng))

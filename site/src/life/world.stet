@@ -56,6 +56,18 @@ pub type World {
     conduct.knows_her_flower(forager.task, @plants, @meadow)
       and if forager.job() is some(job) { @plants[job.plot]?.stage != :budding }
   }
+  // Both colonies always have their allotted bees.
+  claim @meadow.guests.size == heredity.bee_count
+  claim every who, guest in @meadow.guests {
+    (colony.of(guest.bee) == :short) == (who < @short_bees)
+  }
+  // Each seedling is the child of a seed that this summer's flowers set.
+  claim if @tick >= calendar.seeds_fly { @seedlings.size == plot_count }
+  claim every place in @seedlings {
+    if place is some(child) {
+      any seed in @meadow.seeds { heredity.is_child(child, seed) }
+    }
+  }
   // Only time and the viewer's two tools touch the meadow, even if another method is added.
   claim every method except [run, step, thaw, sow, snip] { identical(@meadow, old @meadow) }
 
@@ -88,6 +100,13 @@ pub fn World.run(edit self, ticks: Int) {
 }
 
 fn World.step(edit self) {
+  claim @tick == (old @tick + 1) % calendar.year
+
+  // No plant comes, goes or changes its shape until the year turns.
+  claim if @tick > 0 {
+    every plot: Plot { @plants[plot]?.depth == old @plants[plot]?.depth }
+  }
+
   // Each bee spends a tick, and changes just as the visit that she finishes should change her.
   claim if @tick > 0 {
     @foragers.size == old @foragers.size and every who, forager in @foragers {
@@ -197,19 +216,27 @@ fn World.go_to_seed(edit self) {
 fn World.thaw(edit self) {
   // No flower is alive, so no hole or nectar is lost with the old meadow.
   proved require every place in @meadow.flowers { place is none }
-  claim @tick == 0 and every place in @meadow.flowers { place is none }
+  proved require @seedlings.size == plot_count
+
+  // On each plot is the seed that was waiting there, or else its seedling, or else perhaps a stray.
+  claim every plot: Plot {
+    spec depth = @plants[plot]?.depth
+    match ((old self).waiting_seed(plot), (old @seedlings)[plot]) {
+      (some(sown), _) => depth == sown
+      (none, some(seedling)) => depth == seedling.depth
+      (none, none) => depth is none or depth == shallow_seed or depth == deep_seed
+    }
+  }
+
+  // The new bees know nothing, and carry no pollen.
+  claim every guest in @meadow.guests { colony.is_newborn(guest.bee) and guest.pollen is none }
+  claim @tick == 0 and @meadow.seeds.is_empty() and every place in @meadow.flowers { place is none }
   claim every plot: Plot { plant.is_sound(@plants[plot], @meadow.flowers[plot], -1) }
 
-  for plot, seedling in replace(edit @seedlings, []) {
-    depth = if @waiting_seed(plot) is some(sown) { some(sown) } else { seedling?.depth }
-    @plants[plot] = depth.map(chosen => spring_seed(chosen, edit @rng))
-  }
-
-  for _ in 0..strays {
-    depth = if @rng.chance(0.5) { shallow_seed } else { deep_seed }
-    plot = @rng.below(plot_count)
-    if @plants[plot] is none { @plants[plot] = spring_seed(depth, edit @rng) }
-  }
+  depths = List.filled_by(plot_count, plot => @next_depth(plot))
+  @plants = spring_seeds(depths, edit @rng)
+  blow_in_strays(edit @plants, edit @rng)
+  @seedlings.clear()
 
   (short, long) = (colony.brood(@meadow, :short), colony.brood(@meadow, :long))
   @short_bees = heredity.next_colony(@short_bees, short, long)
@@ -217,4 +244,36 @@ fn World.thaw(edit self) {
   @foragers = forager.all_of(bees, edit @rng)
   (@year, @tick, @meadow, @holes) = (@year + 1, 0, Meadow(bees), Holes {})
   @milestones.clear()
+}
+
+fn World.next_depth(self, plot: Plot) -> Depth? {
+  if @waiting_seed(plot) is some(sown) { sown } else { @seedlings[plot]?.depth }
+}
+
+fn spring_seeds(depths: [Depth?], edit rng: Rng) -> List<Plant?> {
+  claim result.size == depths.size
+  claim every plot, place in result {
+    place?.depth == depths[plot] and (place is none or place?.stage == :seed)
+  }
+
+  depths.map(place => place.map(depth => spring_seed(depth, edit rng)))
+}
+
+fn blow_in_strays(edit plants: [Plant?], edit rng: Rng) {
+  require plants.size == plot_count
+  claim plants.count(place => place is not none)
+    <= (old plants).count(place => place is not none) + strays
+  claim every plot: Plot {
+    identical(plants[plot], (old plants)[plot])
+      or ((old plants)[plot] is none
+        and plants[plot] is some(stray)
+        and stray.stage == :seed
+        and (stray.depth == shallow_seed or stray.depth == deep_seed))
+  }
+
+  for _ in 0..strays {
+    depth = if rng.chance(0.5) { shallow_seed } else { deep_seed }
+    plot = rng.below(plot_count)
+    if plants[plot] is none { plants[plot] = spring_seed(depth, edit rng) }
+  }
 }

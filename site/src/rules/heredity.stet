@@ -13,7 +13,7 @@ pub type ColonySize = Int where smallest_colony <= it <= bee_count - smallest_co
 pub data Seedling { from: Plot, depth: Depth }
 
 // A child is within a millimeter and a half of the depth that's midway between its parents'.
-spec fn is_child(seedling: Seedling, seed: Seed) -> Bool {
+pub spec fn is_child(seedling: Seedling, seed: Seed) -> Bool {
   seedling.from == seed.plot and (2 * seedling.depth - seed.mother - seed.father).abs() <= 3
 }
 
