@@ -174,6 +174,30 @@ test "whatever the viewer does, a blossom is shown just where the meadow has a f
   }
 }
 
+// Adds the holes that have appeared since the flowers were last `seen`.
+fn tally(edit holes: Holes, edit seen: List<flower.Flower?>, world: World) {
+  for plot, place in world.meadow.flowers {
+    if place?.has_left_hole == true and seen[plot]?.has_left_hole != true { holes.left += 1 }
+    if place?.has_right_hole == true and seen[plot]?.has_right_hole != true { holes.right += 1 }
+  }
+
+  seen = copy world.meadow.flowers
+}
+
+test "the summer's figures count each hole once, on its own side, whoever made it" {
+  var world = World(each(1, 2, 3))
+  var holes = copy world.holes, seen = copy world.meadow.flowers
+  while world.tick < calendar.seeds_fly {
+    side: Side = if world.tick % 60 == 0 { :left } else { :right }
+    if world.tick % 20 == 0 { world.snip(world.tick / 20 % plot_count, side) }
+    tally(edit holes, edit seen, world)
+    world.step()
+    tally(edit holes, edit seen, world)
+  }
+
+  expect (world.history[0].left_holes, world.history[0].right_holes) == (holes.left, holes.right)
+}
+
 test "a dozen snips in early summer decide which side the bees take up" {
   var world = World(each(1, 2, 3, 4))
   side = each(Side.left, Side.right)
