@@ -15,13 +15,46 @@ pub const opening_ticks = 3
 
 // A window that shows just the whole meadow, at five pixels to each of its units. Drawing in
 // software is slow, so nothing is drawn until `look` or `let_pass` asks for it.
-pub fn open_meadow() -> BrowserTab {
+pub fn open_meadow(meadow_seed: Int = seed) -> BrowserTab {
   tab = open_blank_tab()
   tab.add_gpu()
   tab.resize(880, 550)
   tab.set_gpu_drawing(false)
-  tab.visit("/?seed={seed}")
+  tab.visit("/?seed={meadow_seed}")
   wait(50ms)
+  tab
+}
+
+// A moment in one seed's meadow. `twin` is the page's world then, `ticks` after `open_meadow`.
+pub data Sight { seed: Int, ticks: Int, twin: World }
+
+// The first whole second, in any meadow, that has what a test needs. So no test relies on what one
+// seed happens to do, which any retuning would change.
+pub fn find_sight(is_apt: fn(Sight) -> Bool, within: Int = 20) -> Sight {
+  for meadow_seed in 1..=6000 / (within + 8) {
+    var sight = Sight { seed: meadow_seed, ticks: 0, twin: World(meadow_seed) }
+    sight.twin.run(opening_ticks)
+    for _ in 0..within {
+      sight.run(calendar.second)
+      if is_apt(sight) { return sight }
+    }
+  }
+
+  panic("it didn't happen in any meadow")
+}
+
+pub fn Sight.run(edit self, ticks: Int) {
+  @ticks += ticks
+  @twin.run(ticks)
+}
+
+pub fn Sight.seconds(self) -> Int { @ticks / calendar.second }
+
+// Opens the page and lets it run to this moment, without drawing.
+pub fn Sight.open(self) -> BrowserTab {
+  tab = open_meadow(meadow_seed: @seed)
+  tab.set_frame_rate(5)
+  wait(1s * @seconds())
   tab
 }
 

@@ -1,5 +1,5 @@
 import test_tabs { css, open_tab, wait }
-import ../helpers { open_meadow, seed }
+import ../helpers { find_sight, open_meadow }
 import ../life/calendar
 import ../life/world { World }
 
@@ -15,7 +15,8 @@ test "the almanac is empty until a summer is over" {
 
 test "the almanac has a row and a column for each summer, with the latest row first" {
   set_time_limit(4m)
-  tab = open_meadow()
+  seed = find_sight(found => found.twin.history.last()?.hand() == :left, within: 72).seed
+  tab = open_meadow(meadow_seed: seed)
   tab.resize(1280, 800)
   tab.set_frame_rate(5)
   tab.click("10×")
@@ -34,6 +35,12 @@ test "the almanac has a row and a column for each summer, with the latest row fi
   expect tab.attribute(css("dialog rect:nth-of-type(3)"), "y")
     == "{90 - first.deep - first.shallow}"
   line = tab.attribute(css("dialog polyline.stolen"), "points") else ""
-  expect first.percent_stolen() == 33 and line.starts_with("7.5,60.3 22.5,60.3 ")
+  expect line == "{theft_points(first, 0, 30.0)} {theft_points(twin.history[1], 1, 30.0)}"
   expect tab.count(css("dialog circle.left:nth-of-type(1)")) == 1
+}
+
+test "the line is as high as the share of nectar that was stolen" {
+  summer = Summer { ..World(1).this_summer(), sipped: 200, stolen: 100 }
+  expect theft_points(summer, 0, 30.0) == "7.5,60.3 22.5,60.3"
+  expect theft_points(summer, 1, 30.0) == "37.5,60.3 52.5,60.3"
 }

@@ -1,33 +1,31 @@
 import test_tabs { css, wait }
-import ../helpers { open_meadow, seed, twin_when }
-import ../life/world { World }
-import ../life/calendar
+import ../helpers { find_sight, open_meadow }
 
-with test_tabs
-
-test "a note tells of the first hole, and leads to the bee who cut it" {
+test "a note tells of the first hole, and leads to the bee who cut it" with test_tabs {
   set_time_limit(4m)
-  (_, seconds) = twin_when(world => not world.milestones.is_empty())
-  tab = open_meadow()
+  sight = find_sight(found => found.twin.milestones.size == 1)
+  first = sight.twin.milestones[0]
+  name = words.name_of(first.who, 1)
+  tab = open_meadow(meadow_seed: sight.seed)
   tab.set_frame_rate(5)
   expect tab.count(css(".toast")) == 0
-  wait(1s * seconds)
+  wait(1s * sight.seconds())
   expect tab.has_text(
     css(".toast"),
-    "Bramble couldn't reach the nectar, so she bit a hole on the left.",
+    "{name} couldn't reach the nectar, so she bit a hole on the {first.side.name}.",
   )
   tab.click("Watch her")
-  expect tab.texts(css(".bee-card h2")) == ["Bramble"]
+  expect tab.texts(css(".bee-card h2")) == [name]
 }
 
-test "a note sums up the summer when its seeds fly" {
+test "a note sums up the summer when its seeds fly" with test_tabs {
   set_time_limit(4m)
-  (twin, _) = twin_when(world => not world.history.is_empty())
-  tab = open_meadow()
+  sight = find_sight(found => found.twin.history.last()?.hand() == :left, within: 72)
+  tab = open_meadow(meadow_seed: sight.seed)
   tab.set_frame_rate(5)
   tab.click("3×")
   wait(24s)
-  summer = twin.history[0]
+  summer = sight.twin.history[0]
   expect tab.count(css(".toast")) == 1
   expect tab.has_text(
     css(".toast"),
@@ -35,12 +33,8 @@ test "a note sums up the summer when its seeds fly" {
   )
 }
 
-test "a summer's milestones are its first hole, and then its first follower and turncoat" {
-  var world = World(seed)
-  world.run(60 * calendar.second)
-  expect world.milestones.map(milestone => story(milestone, 1)) == [
-    "Bramble couldn't reach the nectar, so she bit a hole on the left.",
-    "Poppy has never cut a hole, but has found one on the left.",
-    "Even long-tongued Saffron has tried a side door.",
-  ]
+test story {
+  Milestone { kind: :first_hole, who: 0, side: :left }, 1      => "Bramble couldn't reach the nectar, so she bit a hole on the left."
+  Milestone { kind: :first_follower, who: 5, side: :right }, 1 => "Poppy has never cut a hole, but has found one on the right."
+  Milestone { kind: :first_turncoat, who: 14, side: :left }, 1 => "Even long-tongued Saffron has tried a side door."
 }
