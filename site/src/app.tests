@@ -1,217 +1,225 @@
 import shading { Vec2, direction, vec2 }
 import test_tabs { css, open_tab }
 import ./draw/fauna
-import ./draw/light { Light }
 import ./helpers {
-  color_at, let_pass, look, open_meadow, opening_ticks, seed, spot_at, tap, twin_when,
+  Sight, color_at, colors_at, find_sight, front_plot, greens_across, is_in_front, let_pass, look,
+  open_meadow, tap,
 }
 import ./life/calendar
 import ./life/colony { Colony }
-import ./life/forager { Forager, Outcome }
+import ./life/forager { Forager }
 import ./life/layout { millimeter }
-import ./life/world { World }
 import ./rules/habits { Method }
 
 with test_tabs
 
-// The last plot whose plant is of this depth. It's near the front, where nothing hides it.
-fn plot_of(twin: World, depth: Int) -> Int {
-  twin.plants.find_last_where(plant => plant?.depth == depth) else panic("no such plant")
-}
+// Each picture test has a function that says where to look, or none if this isn't the moment.
+
+const in_sky = vec2(110, 6)
+const on_ground = vec2(1, 70)
 
 test "the meadow is green, under a blue sky" {
   set_time_limit(4m)
-  tab = open_meadow()
-  look(tab)
-  (sky, grass) = (color_at(tab, vec2(110, 6)), color_at(tab, vec2(1, 70)))
+  tab = find_sight(sight => sight.is_clear([in_sky, on_ground])).show()
+  (sky, grass) = (color_at(tab, in_sky), color_at(tab, on_ground))
   expect sky.b > 200 and sky.b > sky.r + 40
   expect grass.g > grass.r + 15 and grass.g > grass.b + 15
 }
 
+// A deep flower's wall, its nectar and the place just above that, and a shallow flower's petal.
+fn flower_parts(sight: Sight) -> List<Vec2>? {
+  flowers = sight.twin.meadow.flowers
+  plot = try front_plot(
+    plot => flowers[plot] is some(blossom)
+      and blossom.depth == 14
+      and 3 <= blossom.nectar < 6
+      and not blossom.is_holed()
+  )
+  (deep, drops) = (sight.spot(plot), try flowers[plot]?.nectar)
+  shallow = sight.spot(try front_plot(other => flowers[other]?.depth == 5))
+  places: List<Vec2> = [
+    deep.point(0, 10 * millimeter),
+    deep.point(0.3, 1.2),
+    deep.point(0.3, F32(drops + 1) * millimeter),
+    shallow.point(0.5, 5 * millimeter + 2.6),
+  ]
+  if sight.is_clear(places) { places } else { none }
+}
+
 test "a deep flower is a blue tube with nectar at the bottom, and a shallow one is a yellow cup" {
   set_time_limit(4m)
-  (tab, twin) = (open_meadow(), World(seed))
-  look(tab)
-  deep = spot_at(plot_of(twin, 14), 0)
-  (wall, nectar) =
-    (color_at(tab, deep.point(0, 10 * millimeter)), color_at(tab, deep.point(0.3, 1.2)))
+  sight = find_sight(found => flower_parts(found) is not none)
+  tab = sight.show()
+  [wall, nectar, above, petal] = colors_at(tab, flower_parts(sight)) else panic("they're there")
   expect wall.b > 200 and wall.b > wall.r + 60
   expect nectar.r > 240 and 140 < nectar.g < 220 and nectar.b < 90
 
   // The nectar comes no higher than there are drops.
-  drops = twin.meadow.flowers[plot_of(twin, 14)]?.nectar else 0
-  expect drops < 6 and color_at(tab, deep.point(0.3, F32(drops + 1) * millimeter)).b > 150
-
-  petal = color_at(tab, spot_at(plot_of(twin, 5), 0).point(0.5, 5 * millimeter + 2.6))
+  expect above.b > 150
   expect petal.r > 200 and petal.g > 170 and petal.b < 140
 }
 
-// A bee near the front who's in the thick of a visit by this method.
-fn busy_bee(twin: World, kind: Colony, method: Method) -> Forager? {
-  twin.foragers.first_where(forager => {
+// A bee in the front row who's in the thick of a visit by this method.
+fn busy_bee(sight: Sight, kind: Colony, method: Method) -> Forager? {
+  sight.twin.foragers.first_where(forager => {
     :working(job) = forager.task else return false
-    colony.of(twin.meadow.guests[forager.who].bee) == kind
+    colony.of(sight.twin.meadow.guests[forager.who].bee) == kind
       and job.visit.method() == method
       and 0.7 < job.progress() < 1
-      and forager.body.pose.scale > 0.9
+      and is_in_front(job.plot)
   })
 }
 
-fn tail_of(forager: Forager, seconds: F32) -> Vec2 {
+fn tail_of(forager: Forager, sight: Sight) -> Vec2 {
   pose = forager.body.pose
   backward = direction(pose.pitch) * vec2(pose.facing, 1) * -2.3
-  fauna.place_of(forager, Light(0, seconds, 1)) + backward * pose.scale
+  fauna.place_of(forager, sight.light()) + backward * pose.scale
 }
 
-// A plot in the front row whose flower has a hole on the left alone.
-fn holed_plot(twin: World) -> Int? {
-  in_front(
-    try twin.meadow.flowers.find_last_where(
-      place => place is some(blossom) and blossom.has_left_hole and not blossom.has_right_hole
-    )
-  )
+// The tails of a cutter and of a bee in a deep flower, and three places across the latter's tongue.
+fn bee_parts(sight: Sight) -> List<Vec2>? {
+  (cutter, visitor) = (try busy_bee(sight, :short, :cut), try busy_bee(sight, :long, :enter))
+  job = try visitor.job()
+  across: List<F32> = [-0.1, 0, 0.1]
+  tongue = across.map(x => sight.spot(job.plot).point(x, F32(job.depth) * millimeter - 2))
+  places = tongue + [tail_of(cutter, sight), tail_of(visitor, sight)]
+  if job.depth >= 12 and sight.is_clear(places, bees: 1) { places } else { none }
 }
 
-fn in_front(plot: Int) -> Int? {
-  if layout.spots[plot].row == layout.rows.size - 1 { plot } else { none }
-}
-
-test "red-tailed bees cut holes on the summer's side, and white-tailed ones go in head first" {
+test "red-tailed bees cut holes, and white-tailed ones go in head first" {
   set_time_limit(4m)
-  (twin, seconds) = twin_when(
-    world => busy_bee(world, :short, :cut) is not none
-      and busy_bee(world, :long, :enter) is not none
-      and holed_plot(world) is not none
-  )
-  tab = open_meadow()
-  let_pass(tab, seconds)
-
-  time = F32(seconds)
-  cutter = color_at(tab, tail_of(busy_bee(twin, :short, :cut) else panic("she's there"), time))
+  sight = find_sight(found => bee_parts(found) is not none)
+  colors = colors_at(sight.show(), bee_parts(sight))
+  (tongue, cutter, visitor) = (colors[..3], colors[3], colors[4])
   expect cutter.r > 170 and cutter.g < 120 and cutter.b < 80
-  visitor = color_at(tab, tail_of(busy_bee(twin, :long, :enter) else panic("she's there"), time))
   expect visitor.r > 190 and visitor.g > 190 and visitor.b > 180
 
   // Her tongue is a dark line down the middle of the tube. It waves a little.
-  job = busy_bee(twin, :long, :enter)?.job() else panic("she's there")
-  tube = spot_at(job.plot, time)
-  across: List<F32> = [-0.1, 0, 0.1]
-  expect across.any(x => color_at(tab, tube.point(x, F32(job.depth) * millimeter - 2)).b < 150)
+  expect tongue.any(color => color.b < 150)
+}
 
-  spot = spot_at(holed_plot(twin) else panic("it's there"), time)
-  hole = color_at(tab, spot.point(-0.85, layout.hole_height))
+// A hole that a bee has cut on the left, its rim, and the other side of the same flower.
+fn hole_parts(sight: Sight) -> List<Vec2>? {
+  spot = sight.spot(
+    try front_plot(
+      plot => sight.twin.meadow.flowers[plot] is some(blossom)
+        and blossom.has_left_hole
+        and not blossom.has_right_hole
+    )
+  )
+  across: List<F32> = [-0.85, -1.52, 0.6]
+  places = across.map(x => spot.point(x, layout.hole_height))
+  if sight.is_clear(places) { places } else { none }
+}
+
+test "a bee's hole shows on its own side, ringed in that side's color" {
+  set_time_limit(4m)
+  sight = find_sight(found => hole_parts(found) is not none)
+  [hole, ring, whole] = colors_at(sight.show(), hole_parts(sight)) else panic("they're there")
   expect hole.r + hole.g + hole.b < 120
-  ring = color_at(tab, spot.point(-1.52, layout.hole_height))
   expect ring.g > 170 and ring.b > 170 and ring.r < 130
-  whole = color_at(tab, spot.point(0.6, layout.hole_height))
   expect whole.r + whole.g + whole.b > 300
 }
 
-// A long-tongued bee near the front who's in level flight.
-fn cruising_bee(twin: World) -> Forager? {
-  twin.foragers.first_where(
+// The tail of a near, long-tongued bee in level flight, and the ripple from a new hole on the left.
+fn moving_parts(sight: Sight) -> List<Vec2>? {
+  twin = sight.twin
+  flier = try twin.foragers.first_where(
     forager => colony.of(twin.meadow.guests[forager.who].bee) == :long
       and forager.task is :approaching(_)
       and forager.body.pose.scale > 1.1
       and forager.body.pose.facing.abs() > 0.98
       and forager.body.grip < 0.01
   )
+  cut = try twin.news.first_where(
+    outcome => outcome.visit == :cut(:left)
+      and 5 < twin.tick - outcome.tick < 20
+      and is_in_front(outcome.plot)
+  )
+  spot = sight.spot(cut.plot)
+  radius = (0.8 + calendar.seconds(twin.tick - cut.tick).sqrt() * 6) * spot.scale
+  (tail, ripple) = (tail_of(flier, sight), spot.hole(:left) + vec2(-0.6, 0.8) * radius)
+  if not sight.is_clear([tail], bees: 1) or not sight.is_clear([ripple], bees: 1, motes: 1) {
+    return none
+  }
+
+  [tail, ripple]
 }
 
 test "a bee is seen in flight, and a new hole sends out a ripple" {
   set_time_limit(4m)
-  (found, seconds) =
-    twin_when(world => cruising_bee(world) is not none and new_hole(world) is not none)
-  tab = open_meadow()
-  let_pass(tab, seconds)
-
-  // These move quickly, so the twin has to make up the ticks that passed as the page opened.
-  var twin = copy found
-  twin.run(opening_ticks)
-  flier = twin.foragers[cruising_bee(found)?.who else panic("she's there")]
-  tail = color_at(tab, tail_of(flier, F32(seconds)))
+  sight = find_sight(found => moving_parts(found) is not none)
+  [tail, ripple] = colors_at(sight.show(), moving_parts(sight)) else panic("they're there")
   expect tail.r > 190 and tail.g > 190 and tail.b > 180
-
-  cut = new_hole(found) else panic("it's there")
-  spot = spot_at(cut.plot, F32(seconds))
-  radius = (0.8 + calendar.seconds(twin.tick - cut.tick).sqrt() * 6) * spot.scale
-  ripple = color_at(tab, spot.hole(:left) + vec2(-0.6, 0.8) * radius)
   expect ripple.b > 130 and ripple.g > ripple.r + 50
 }
 
-// A hole that was cut on the left within the last third of a second.
-fn new_hole(twin: World) -> Outcome? {
-  twin.news.first_where(outcome => outcome.visit == :cut(:left) and twin.tick - outcome.tick < 20)
-}
-
-test "a pollinated plant has pods, and a flying robber trails her side's color" {
-  set_time_limit(4m)
-  (twin, seconds) =
-    twin_when(world => podded_plot(world) is not none and left_trail(world) is not none)
-  tab = open_meadow()
-  let_pass(tab, seconds)
-
-  spot = spot_at(podded_plot(twin) else panic("it's there"), F32(seconds))
-  pod = color_at(tab, spot.base + vec2(0.62 - spot.tilt, 1.6) * spot.scale)
-  expect pod.r > 170 and pod.g > 200
-  speck = color_at(tab, left_trail(twin) else panic("it's there"))
-  expect speck.b > 150 and speck.g > 170 and speck.r < 110
-}
-
-// The last plot in the front row whose flower has set seed.
-fn podded_plot(twin: World) -> Int? {
-  in_front(
-    try twin.meadow.flowers.find_last_where(
-      place => place is some(blossom) and blossom.fathers.size >= 2
-    )
-  )
-}
-
-// A fresh point on the trail of a near bee who likes the left, far enough back to be clear of her.
-fn left_trail(twin: World) -> Vec2? {
+// A pod, and a fresh point on the trail of a near bee who likes the left, well behind her.
+fn pod_and_trail(sight: Sight) -> List<Vec2>? {
+  twin = sight.twin
+  spot = sight.spot(try front_plot(plot => (twin.meadow.flowers[plot]?.fathers.size else 0) >= 2))
   flier = try twin.foragers.first_where(
     forager => twin.meadow.guests[forager.who].bee.lean < 0
       and forager.body.pose.scale > 1
       and forager.task is :approaching(_)
-      and forager.trail.size > 9
   )
-  flier.trail[flier.trail.size - 7].at
+  speck = (try flier.trail.first_where(point => 18 <= twin.tick - point.tick <= 20)).at
+  pod = spot.base + vec2(0.62 - spot.tilt, 1.6) * spot.scale
+  if sight.is_clear([pod]) and sight.is_clear([speck], motes: 1) { [pod, speck] } else { none }
+}
+
+test "a pollinated plant has pods, and a flying robber trails her side's color" {
+  set_time_limit(4m)
+  sight = find_sight(found => pod_and_trail(found) is not none)
+  [pod, speck] = colors_at(sight.show(), pod_and_trail(sight)) else panic("they're there")
+  expect pod.r > 170 and pod.g > 200
+  expect speck.b > 150 and speck.g > 170 and speck.r < 110
+}
+
+fn grain_at(plot: Int) -> Vec2 {
+  layout.spots[plot].seedbed() + vec2(0, 1.4 * layout.spots[plot].scale)
+}
+
+// In midwinter, the plots of a 4 mm, a 5 mm and a 13 mm seed that no snowflake hides.
+fn seeded_plots(sight: Sight) -> [Int; 3]? {
+  if sight.twin.tick / calendar.second != 86 or not sight.is_clear([on_ground]) { return none }
+  [try seeded_plot(sight, 4), try seeded_plot(sight, 5), try seeded_plot(sight, 13)]
+}
+
+fn seeded_plot(sight: Sight, depth: Int) -> Int? {
+  front_plot(
+    plot => sight.twin.seedlings[plot]?.depth == depth
+      and sight.is_clear([grain_at(plot)], motes: 1)
+  )
 }
 
 test "in winter the seeds lie on the snow, each in the color of next summer's flower" {
   set_time_limit(4m)
-  (twin, seconds) = twin_when(world => world.tick == 86 * calendar.second)
-  tab = open_meadow()
-  let_pass(tab, seconds - 1)
+  sight = find_sight(found => seeded_plots(found) is not none, within: 78)
+  [sown, shallow, deep] = seeded_plots(sight) else panic("they're there")
+  tab = open_meadow(sight.seed)
+  let_pass(tab, sight.seconds() - 1)
 
   // The viewer can sow in winter too, and that seed takes a wild one's place.
-  sown = layout.spots[
-    twin.seedlings.find_last_where(seedling => seedling?.depth == 4) else panic("no seed")
-  ]
   tab.click("Sow deep")
-  tap(tab, sown.point(0, 3))
+  tap(tab, layout.spots[sown].point(0, 3))
   let_pass(tab, 1)
-  sown_grain = color_at(tab, sown.seedbed() + vec2(0, 1.4 * sown.scale))
+  sown_grain = color_at(tab, grain_at(sown))
   expect sown_grain.b > 230 and sown_grain.g < 130
 
-  snow = color_at(tab, vec2(1, 70))
+  snow = color_at(tab, on_ground)
   expect snow.b > 160 and snow.b > snow.g > snow.r > 90
-  for (depth, is_blue) in [(5, false), (13, true)] {
-    plot =
-      twin.seedlings.find_last_where(seedling => seedling?.depth == depth) else panic("no seed")
-    spot = layout.spots[plot]
-    grain = color_at(tab, spot.seedbed() + vec2(0, 1.4 * spot.scale))
-    expect if is_blue { grain.b > 220 and grain.g < 140 } else { grain.r > 200 and grain.b < 150 }
-  }
+  (yellow, blue) = (color_at(tab, grain_at(shallow)), color_at(tab, grain_at(deep)))
+  expect yellow.r > 200 and yellow.b < 150
+  expect blue.b > 220 and blue.g < 140
 }
 
 test "the wheel zooms in on what's under the pointer, and a drag moves the view" {
   set_time_limit(4m)
-  tab = open_meadow()
+  tab = open_meadow(1)
   for _ in 0..8 { tab.scroll_by(css("canvas"), 0.0, -200.0) }
   look(tab)
-  top = color_at(tab, vec2(110, 1))
-  expect top.g > top.b
+  expect greens_across(tab, 1) >= 5
 
   for _ in 0..4 {
     tab.point_at(css("canvas"), 400.0, 180.0)
@@ -260,7 +268,7 @@ test "on a phone, every control is on the screen and below the meadow" {
 
 test "the meadow carries on where it was when the GPU is lost and found" {
   set_time_limit(4m)
-  tab = open_meadow()
+  tab = open_meadow(1)
   tab.click("10×")
   let_pass(tab, 9)
   tab.click("Pause")

@@ -1,38 +1,33 @@
-// What the page's tests share.
-import shading { Vec2 }
+// What the page's tests share. They run a twin of the page's world, from the same seed, to learn
+// what to expect and where to look.
+import shading { Vec2, vec2 }
 import test_tabs { BrowserTab, TestColor, css, open_blank_tab, wait }
+import ./draw/effects
 import ./draw/flora
 import ./draw/light { Light }
 import ./life/calendar
 import ./life/layout { Spot }
 import ./life/world { World }
 
-// The tests run a twin of the page's world, from the same seed, to learn where to look.
-pub const seed = 7
+// The page has run for this long by the time that `open_meadow` returns, and `look` takes this
+// long.
+const opening_ticks = 3
+pub const look_ticks = 12
 
-// The page is this far ahead of the twin by the time that `open_meadow` returns.
-pub const opening_ticks = 3
+// A search gives up after about this many seconds of meadow.
+const patience = 10_000
 
-// A window that shows just the whole meadow, at five pixels to each of its units. Drawing in
-// software is slow, so nothing is drawn until `look` or `let_pass` asks for it.
-pub fn open_meadow(meadow_seed: Int = seed) -> BrowserTab {
-  tab = open_blank_tab()
-  tab.add_gpu()
-  tab.resize(880, 550)
-  tab.set_gpu_drawing(false)
-  tab.visit("/?seed={meadow_seed}")
-  wait(50ms)
-  tab
-}
+// ## Finding something to see
 
 // A moment in one seed's meadow. `twin` is the page's world then, `ticks` after `open_meadow`.
 pub data Sight { seed: Int, ticks: Int, twin: World }
 
 // The first whole second, in any meadow, that has what a test needs. So no test relies on what one
-// seed happens to do, which any retuning would change.
+// seed happens to do, which any retuning would change. For the first 20 it's day, and nothing
+// wilts.
 pub fn find_sight(is_apt: fn(Sight) -> Bool, within: Int = 20) -> Sight {
-  for meadow_seed in 1..=6000 / (within + 8) {
-    var sight = Sight { seed: meadow_seed, ticks: 0, twin: World(meadow_seed) }
+  for seed in 1..=patience / (within + 8) {
+    var sight = Sight { seed, ticks: 0, twin: World(seed) }
     sight.twin.run(opening_ticks)
     for _ in 0..within {
       sight.run(calendar.second)
@@ -50,23 +45,66 @@ pub fn Sight.run(edit self, ticks: Int) {
 
 pub fn Sight.seconds(self) -> Int { @ticks / calendar.second }
 
+pub fn Sight.light(self) -> Light {
+  Light(@twin.tick, calendar.seconds(opening_ticks + @ticks), 0.2)
+}
+
+// Where the wind has put a plot's flower.
+pub fn Sight.spot(self, plot: Int) -> Spot { flora.swayed(layout.spots[plot], @light()) }
+
+// Whether these places are in view with nothing in the way, apart from as many bees and motes as a
+// test means to find at each.
+pub fn Sight.is_clear(self, places: [Vec2], bees: Int = 0, motes: Int = 0) -> Bool {
+  in_the_air = effects.in_the_air(@twin, @light())
+  places.all(at => {
+    near_bees =
+      @twin.foragers.count(bee => (bee.body.pose.at - at).length() < 6 * bee.body.pose.scale)
+    near_motes = in_the_air.count(mote => {
+      gap = (mote.at - at).length() - mote.radius
+      (if mote.form == :ring { gap.abs() } else { gap }) < 0.5
+    })
+
+    is_in_view = 0 < at.x < layout.size.x - 1 and 0 < at.y < layout.size.y - 1
+    is_in_view and near_bees <= bees and near_motes <= motes
+  })
+}
+
+// No other flower hides those of the front row.
+pub fn is_in_front(plot: Int) -> Bool { layout.spots[plot].row == layout.rows.size - 1 }
+
+pub fn front_plot(is_apt: fn(Int) -> Bool) -> Int? {
+  List
+    .filled_by(layout.spots.size, plot => plot)
+    .first_where(plot => is_in_front(plot) and is_apt(plot))
+}
+
+// ## Driving the page
+
+// A window that shows just the whole meadow, at five pixels to each of its units. Drawing in
+// software is slow, so nothing is drawn until `look` or `let_pass` asks for it.
+pub fn open_meadow(seed: Int) -> BrowserTab {
+  tab = open_blank_tab()
+  tab.add_gpu()
+  tab.resize(880, 550)
+  tab.set_gpu_drawing(false)
+  tab.visit("/?seed={seed}")
+  wait(50ms)
+  tab
+}
+
 // Opens the page and lets it run to this moment, without drawing.
 pub fn Sight.open(self) -> BrowserTab {
-  tab = open_meadow(meadow_seed: @seed)
+  tab = open_meadow(@seed)
   tab.set_frame_rate(5)
   wait(1s * @seconds())
   tab
 }
 
-// The twin at the first whole second when there's something to see, and how many seconds that took.
-pub fn twin_when(is_ready: fn(World) -> Bool) -> (World, Int) {
-  var twin = World(seed)
-  for seconds in 1..90 {
-    twin.run(calendar.second)
-    if is_ready(twin) { return (twin, seconds) }
-  }
-
-  panic("it didn't happen in a whole year")
+// Opens the page, lets it run to this moment, and draws that.
+pub fn Sight.show(self) -> BrowserTab {
+  tab = open_meadow(@seed)
+  let_pass(tab, @seconds())
+  tab
 }
 
 // Draws a frame, for `color_at` to read.
@@ -88,9 +126,14 @@ pub fn color_at(tab: BrowserTab, at: Vec2) -> TestColor {
   tab.color_at(css("canvas"), F64(at.x) * 5.0, F64(at.y) * 5.0)
 }
 
-// Where the wind has put a plot's flower, this many seconds after the page was opened.
-pub fn spot_at(plot: Int, seconds: F32) -> Spot {
-  flora.swayed(layout.spots[plot], Light(0, seconds, 1))
+pub fn colors_at(tab: BrowserTab, places: List<Vec2>?) -> List<TestColor> {
+  (places else panic("this isn't the moment")).map(at => color_at(tab, at))
+}
+
+// How many of nine places across the window, at this height, are green. Flowers may hide a few.
+pub fn greens_across(tab: BrowserTab, y: F32) -> Int {
+  colors = List.filled_by(9, k => color_at(tab, vec2(F32(k) * 20 + 8, y)))
+  colors.count(color => color.g > color.b + 15)
 }
 
 pub fn point_at(tab: BrowserTab, at: Vec2) {

@@ -14,7 +14,7 @@ test "the figures are those of the summer's plants, bees, nectar and holes" {
       and summer.sipped != summer.stolen,
     within: 72,
   )
-  tab = open_meadow(meadow_seed: sight.seed)
+  tab = open_meadow(sight.seed)
   tab.set_frame_rate(5)
   tab.click("10×")
   wait(7200ms)
@@ -38,7 +38,7 @@ fn short_tongues(sight: Sight) -> Int {
 test "the speed buttons pause the year and hurry it" {
   set_time_limit(4m)
   sight = find_sight(found => found.twin.year == 2 and short_tongues(found) != 13, within: 83)
-  tab = open_meadow(meadow_seed: sight.seed)
+  tab = open_meadow(sight.seed)
   tab.set_frame_rate(5)
   tab.click("Pause")
   wait(70s)

@@ -16,7 +16,7 @@ test "the almanac is empty until a summer is over" {
 test "the almanac has a row and a column for each summer, with the latest row first" {
   set_time_limit(4m)
   seed = find_sight(found => found.twin.history.last()?.hand() == :left, within: 72).seed
-  tab = open_meadow(meadow_seed: seed)
+  tab = open_meadow(seed)
   tab.resize(1280, 800)
   tab.set_frame_rate(5)
   tab.click("10×")

@@ -6,7 +6,7 @@ test "a note tells of the first hole, and leads to the bee who cut it" with test
   sight = find_sight(found => found.twin.milestones.size == 1)
   first = sight.twin.milestones[0]
   name = words.name_of(first.who, 1)
-  tab = open_meadow(meadow_seed: sight.seed)
+  tab = open_meadow(sight.seed)
   tab.set_frame_rate(5)
   expect tab.count(css(".toast")) == 0
   wait(1s * sight.seconds())
@@ -21,7 +21,7 @@ test "a note tells of the first hole, and leads to the bee who cut it" with test
 test "a note sums up the summer when its seeds fly" with test_tabs {
   set_time_limit(4m)
   sight = find_sight(found => found.twin.history.last()?.hand() == :left, within: 72)
-  tab = open_meadow(meadow_seed: sight.seed)
+  tab = open_meadow(sight.seed)
   tab.set_frame_rate(5)
   tab.click("3×")
   wait(24s)
