@@ -1,35 +1,37 @@
 import ./calendar
 import ./world { World }
 
-fn milestone_of(kind: Kind, visit: Outcome?) -> Milestone {
-  outcome = visit else panic("every summer has one")
-  Milestone {
-    kind,
-    who: outcome.who,
-    side: outcome.visit.side_door() else panic("it was at a hole"),
-  }
+// The milestone that a visit is, worked out from the visits before it.
+fn plain_kind(outcome: Outcome, tongue: Int, earlier: [Outcome]) -> Kind? {
+  if outcome.visit is :cut(_) { return :first_hole }
+  if outcome.visit is not :find(_, _) { return none }
+  if tongue > 9 { return :first_turncoat }
+  has_cut = earlier.any(past => past.who == outcome.who and past.visit is :cut(_))
+  if has_cut { none } else { :first_follower }
 }
 
 test "a summer's milestones are its first hole, and then its first follower and turncoat" {
-  var world = World(each(1, 2, 3, 7))
-  var cuts = List<Outcome>(), follows = List<Outcome>(), turns = List<Outcome>()
-  expect world.milestones.is_empty()
-  while world.tick < calendar.autumn_begins {
-    world.run(1)
-    for outcome in world.news.filter(news => news.tick == world.tick) {
-      if outcome.visit is :cut(_) { cuts.push(outcome) }
-      if outcome.visit is not :find(_, _) { continue }
-      if world.meadow.guests[outcome.who].bee.tongue > 9 {
-        turns.push(outcome)
-      } else if cuts.all(cut => cut.who != outcome.who) {
-        follows.push(outcome)
+  var full_summers = 0
+  for seed in 1..=8 {
+    var world = World(seed), visits = List<Outcome>(), expected = List<Milestone>()
+    while world.tick < calendar.autumn_begins {
+      world.run(1)
+      for outcome in world.news.filter(news => news.tick == world.tick) {
+        tongue = world.meadow.guests[outcome.who].bee.tongue
+        if plain_kind(outcome, tongue, visits) is some(kind)
+            and expected.all(past => past.kind != kind) {
+          side = outcome.visit.side_door() else panic("it was at a hole")
+          expected.push(Milestone { kind, who: outcome.who, side })
+        }
+
+        visits.push(outcome)
       }
     }
+
+    expect world.milestones == expected and expected[0].kind == :first_hole
+    if expected.size == 3 { full_summers += 1 }
   }
 
-  expect world.milestones[0] == milestone_of(:first_hole, cuts.first())
-  expect world.milestones[1..].sorted_by(milestone => Int(milestone.kind)) == [
-    milestone_of(:first_follower, follows.first()),
-    milestone_of(:first_turncoat, turns.first()),
-  ]
+  // Now and then a summer has no turncoat.
+  expect full_summers >= 4
 }

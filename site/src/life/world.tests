@@ -58,9 +58,12 @@ test "a seed that's sown at any moment of late summer has no flower left when th
   expect world.plants[0]?.stage == :spent and world.plants[plot_count - 1]?.stage == :seed
 }
 
+// About seven summers in ten are as one-sided as this. The sample is large, so that a change which
+// only shuffles the random numbers still passes.
 test "a summer's holes mostly come to be on one side, which may be either" {
+  set_time_limit(2m)
   var lefts = 0, rights = 0
-  for seed in 1..=24 {
+  for seed in 1..=200 {
     var world = World(seed)
     run_until(edit world, 70 * second)
     blossoms = world.meadow.flowers.filter_map(place => place)
@@ -69,7 +72,7 @@ test "a summer's holes mostly come to be on one side, which may be either" {
     if right > 2 * left + 5 { rights += 1 }
   }
 
-  expect lefts >= 6 and rights >= 6 and lefts + rights >= 18
+  expect lefts >= 50 and rights >= 50 and lefts + rights >= 120
 }
 
 // A world whose first summer has only the bees of one colony, carried into the next year.
@@ -82,11 +85,19 @@ fn summer_after_only(kind: colony.Colony, seed: Int) -> Summer {
 }
 
 test "robbers alone leave a meadow of shallow flowers, and long tongues alone one of deep" {
-  seed = each(1, 2, 3)
-  (robbed, served) = (summer_after_only(:short, seed), summer_after_only(:long, seed))
-  expect robbed.year == 2 and robbed.deep < 12 and robbed.shallow > 25
-  expect served.deep > 55 and served.shallow < 25
-  expect (robbed.short_bees, served.short_bees) == (20, 6)
+  set_time_limit(2m)
+  var shallow = 0, deep = 0
+  for seed in 1..=30 {
+    (robbed, served) = (summer_after_only(:short, seed), summer_after_only(:long, seed))
+    expect robbed.year == 2 and robbed.deep < 12 and robbed.shallow > robbed.deep
+    expect served.shallow < 25 and served.deep > served.shallow
+    expect (robbed.short_bees, served.short_bees) == (20, 6)
+    shallow += robbed.shallow
+    deep += served.deep
+  }
+
+  // How many come up varies widely from one meadow to the next, so these are averages.
+  expect shallow > 25 * 30 and deep > 55 * 30
 }
 
 test "a summer with no bees leaves only the seeds that blow in" {
@@ -106,13 +117,22 @@ test "each summer starts with no holes and with bees who know nothing" {
 }
 
 test "left to itself for ten years, the meadow keeps both shapes and both trades" {
-  var world = World(each(1, 2, 3))
-  world.run(10 * calendar.year)
-  expect world.history.size == 10
-  for summer in world.history {
-    expect summer.shallow > 10 and summer.deep > 10
-    expect summer.sipped > 200 and summer.stolen > 200
+  set_time_limit(2m)
+  var thin_meadows = 0
+  for seed in 1..=20 {
+    var world = World(seed)
+    world.run(10 * calendar.year)
+    expect world.history.size == 10
+    for summer in world.history {
+      expect summer.shallow > 0 and summer.deep > 0
+      expect summer.sipped > 200 and summer.stolen > 200
+    }
+
+    if world.history.any(summer => min(summer.shallow, summer.deep) <= 10) { thin_meadows += 1 }
   }
+
+  // In about one meadow in twenty, a shape falls to ten plants or fewer for a while.
+  expect thin_meadows <= 4
 }
 
 test "a sown seed replaces the flower that was there, holes and all, and soon blooms" {
