@@ -102,6 +102,7 @@ pub fn step_all(
       and knows_her_flower(forager.task, plants, meadow)
   }
 
+  // Each bee keeps to her own mind and her own time, and only her own visit changes her.
   claim meadow.guests.size == old meadow.guests.size
   claim every who, forager in foragers {
     forager.who == who
@@ -112,6 +113,8 @@ pub fn step_all(
       and is_changed_by(finished(forager.task), (old meadow).guests[who], meadow.guests[who])
   }
 
+  // The bees open and kill no flower. Only a finished cut makes a hole, and only an entry sets
+  // seed.
   claim plant.have_stood_still(old plants, plants)
   claim every plot: Plot {
     meadow.flowers[plot]?.depth == (old meadow).flowers[plot]?.depth
@@ -132,7 +135,6 @@ pub fn step_all(
 
   var outcomes = List<Outcome>()
   for who in 0..foragers.size {
-    invariant meadow.guests.size == old meadow.guests.size
     invariant every done in 0..who {
       foragers[done].who == done
         and follows_her_mind(foragers[done].task, meadow.guests[done].bee)
@@ -159,12 +161,6 @@ pub fn step_all(
       }
     }
 
-    invariant every plot: Plot {
-      meadow.seed_count(plot) == (old meadow).seed_count(plot)
-        or any done in 0..who { finishes(foragers[done].task, :enter, plot) }
-    }
-
-    invariant meadow.seeds == old meadow.seeds
     invariant plant.have_stood_still(old plants, plants)
     invariant every plot: Plot {
       meadow.flowers[plot]?.depth == (old meadow).flowers[plot]?.depth
@@ -189,11 +185,12 @@ fn Forager.step(
   proved require @who < meadow.guests.size
   proved require follows_her_mind(@task, meadow.guests[@who].bee)
     and knows_her_flower(@task, plants, meadow)
+
+  // These are step_all's claims, for one bee.
   claim @who == old @who and meadow.guests.size == old meadow.guests.size
   claim follows_her_mind(@task, meadow.guests[@who].bee)
   claim knows_her_flower(@task, plants, meadow) and has_open_flower(@task, plants)
   claim keeps_time(old @task, @task, plants)
-  claim starts_by_looking(@task, meadow.guests[@who].bee, meadow)
   claim is_changed_by(finished(@task), (old meadow).guests[@who], meadow.guests[@who])
   claim every other in 0..meadow.guests.size {
     other == @who or meadow.guests[other] == (old meadow).guests[other]
@@ -216,6 +213,9 @@ fn Forager.step(
   }
 
   claim meadow.seeds == old meadow.seeds
+
+  // She uses a hole that's there when she lands.
+  claim starts_by_looking(@task, meadow.guests[@who].bee, meadow)
 
   has_lost_flower = @job() is some(job) and plants[job.plot]?.stage != :open
   if has_lost_flower or @carry_on(tick, meadow) {

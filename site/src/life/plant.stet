@@ -99,12 +99,6 @@ pub fn grow_all(edit plants: [Plant?], tick: Int, edit meadow: Meadow, edit rng:
   }
 
   for plot in 0..plot_count {
-    invariant meadow.guests == old meadow.guests
-    invariant every done in 0..plot { is_sound(plants[done], meadow.flowers[done], tick) }
-    invariant every done in 0..plot {
-      has_grown((old plants)[done], (old meadow).flowers[done], plants[done], meadow.flowers[done])
-    }
-
     invariant every left in plot..plot_count {
       identical(plants[left], (old plants)[left])
         and meadow.flowers[left] == (old meadow).flowers[left]

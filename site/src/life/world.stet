@@ -75,6 +75,10 @@ pub type World {
 pub fn World.new(seed: Int) -> World {
   var rng = random.new(seed)
   plants = List.filled_by(plot_count, plot => first_plant(layout.spots[plot].base.x, edit rng))
+
+  // Saying this keeps the proof of a World's claims short.
+  prove every plot: Plot { plant.is_sound(plants[plot], none, 0) }
+
   bees = colony.hatch(first_short_bees, edit rng)
   foragers = forager.all_of(bees, edit rng)
   var world = World { meadow: Meadow(bees), plants, foragers, short_bees: first_short_bees, rng }
@@ -84,6 +88,8 @@ pub fn World.new(seed: Int) -> World {
 
 // The first meadow has mostly shallow flowers on the left, mostly deep ones on the right, and gaps.
 fn first_plant(x: F32, edit rng: Rng) -> Plant? {
+  claim result is none or result?.stage == :seed
+
   if rng.chance(0.1) { return none }
   stock = if rng.chance(0.25 + 0.6 * F64(x / layout.size.x)) { deep_seed } else { shallow_seed }
   spring_seed(stock + rng.between(-1, 1), edit rng)
@@ -221,15 +227,17 @@ fn World.thaw(edit self) {
   // On each plot is the seed that was waiting there, or else its seedling, or else perhaps a stray.
   claim every plot: Plot {
     spec depth = @plants[plot]?.depth
-    match ((old self).waiting_seed(plot), (old @seedlings)[plot]) {
-      (some(sown), _) => depth == sown
-      (none, some(seedling)) => depth == seedling.depth
-      (none, none) => depth is none or depth == shallow_seed or depth == deep_seed
+    match ((old @plants)[plot], (old @seedlings)[plot]) {
+      (some(sown), _) if sown.stage == :seed => depth == sown.depth
+      (_, some(seedling)) => depth == seedling.depth
+      (_, none) => depth is none or depth == shallow_seed or depth == deep_seed
     }
   }
 
   // The new bees know nothing, and carry no pollen.
   claim every guest in @meadow.guests { colony.is_newborn(guest.bee) and guest.pollen is none }
+
+  // The year starts bare, and ready for its first tick of growth.
   claim @tick == 0 and @meadow.seeds.is_empty() and every place in @meadow.flowers { place is none }
   claim every plot: Plot { plant.is_sound(@plants[plot], @meadow.flowers[plot], -1) }
 
