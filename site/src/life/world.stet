@@ -234,6 +234,9 @@ fn World.thaw(edit self) {
     }
   }
 
+  // Strays blow in only once, so there are no more than a few.
+  claim blow_in_strays.calls.size == 1
+
   // The new bees know nothing, and carry no pollen.
   claim every guest in @meadow.guests { colony.is_newborn(guest.bee) and guest.pollen is none }
 
