@@ -22,37 +22,58 @@ To run it:
 
 ## The rules
 
-These are proved, of the whole-number rules in site/src/rules:
+These are proved of the running world, for every seed, and whatever you sow or snip, and whenever:
 - **There's one supply of nectar.** Every drop made in a summer is in a flower, has been drunk, or
   dried up when its flower died. A bee gains just what the flower loses: all of it through a hole, and
-  by the front only what her tongue reaches.
-- **Side visits never pollinate.** They neither leave pollen nor pick it up, and a flower that nobody
-  has entered has no seed.
-- **A hole stays until its flower dies.** No visit, snip, opening or drop of nectar closes one, and one
-  flower's death leaves the others as they were.
+  by the front only what her tongue reaches. Her drops are counted under the route that they came by.
+- **Side visits never pollinate.** They neither leave pollen nor pick it up, and a flower only gains
+  seed when a bee finishes going in by its front.
+- **A bee carries the pollen of the last flower that she entered,** even a dry one. It sets seed in the
+  next just if that's on another plot, is within 3 mm of the same depth, and has room for more. The
+  pollen's flower is the father.
+- **A hole stays until its flower dies,** which it only does by wilting or by being sown over. Every
+  flower has died before the seeds fly, however late it was sown, so none is lost as the year turns.
+- **Holes come from cuts and snips.** Each finished cut or snip leaves a hole on its own flower and
+  side, and nothing else makes one.
 - **A bee picks her method by her own tongue and remembered times.** Given a flower's depth, she takes
-  the method that promises the most nectar for her time, except that she never cuts a flower that she
-  could empty from the front. If she comes to cut and finds a hole, she uses it.
+  the method that promises the most nectar for her time, and the gentler in a tie, except that she never
+  cuts a flower that she could empty from the front. If she comes to cut or search, and there's a hole
+  when she lands, she uses it. She doesn't notice one that you snip after she has started.
 - **She improves at what she practices,** and at nothing else. Each of her first eight tries at a
-  method makes it quicker.
+  method makes it quicker, and she finishes a visit after just the time that her practice has earned.
+- **She remembers how long it took.** A finished visit moves her memory of that method a third of the
+  way to its time, which counts treble for a vain search, and bad memories of the others fade. Nothing
+  else changes her.
 - **Holes teach a side.** Each hole that she finds moves her a step toward its side, up to three steps,
-  and she cuts on the side that she favors.
-- **Seedlings come from seed.** Apart from strays and what you sow, each is the child of a seed that
-  landed on its plot, and is within 1.5 mm of the depth midway between its parents'.
-- **Neither colony dies out.** Each is allotted from 6 to 20 of the 26 bees.
+  and so does her own cut if she has no favorite. She cuts and searches first on the side that she favors.
+- **Seedlings come from seed.** Apart from up to three strays and what you sow, each spring's plant is
+  the child of a seed that last summer's flowers set, and is within 1.5 mm of the depth midway between
+  its parents'.
+- **Neither colony dies out.** Each always has from 6 to 20 of the 26 bees, who hatch with no practice
+  and no side.
 
-Everything that drives those rules is only tested. That includes flight and the choice of flower, that
-a bee carries out her plan and learns from each visit, that she carries pollen from one flower to the
-next, that every flower has died before the year turns, where seeds land, and the hatching of the
-allotted bees. So is what comes of it all, in a few sample meadows: that a side spreads, that robbers
-alone leave a shallow meadow, and that both shapes last ten years. Over several decades the deep
-flowers can dwindle to almost none, until you sow more.
+The proofs stop at a `World` (life/world.stet). They say what a tick, a sowing or a snip may do, if it
+doesn't panic, and not that anything ever happens. So these are only tested:
+- That plants bloom and fill with nectar, and that bees find flowers, reach them and feed.
+- Which flower a bee picks, that no two pick the same, and which side she tries with no favorite.
+- Where seeds land, what the weevil eats, and that the better-fed colony gets more of the bees.
+- The figures, the almanac and the field notes, and that the page passes on your taps and draws the world.
+- What comes of it all, in samples of 3 to 200 meadows: that a side spreads in about seven summers of
+  ten, that your snips decide which, and that robbers alone leave a shallow meadow.
+- That both trades last ten years, and usually both shapes. In that time about one meadow in seven has
+  a summer with ten or fewer of one shape, and one in thirty has one with no shallow flowers. Over several
+  decades the deep flowers can dwindle to almost none, until you sow more.
+
+No rule rests on a check at run time, though indexes and ranges are checked there wherever the compiler
+hasn't proved them. `World.run`, which only loops over ticks, has no claim of its own. The claims name
+the same constants as the code, so a number such as the 3 mm is held by the tests.
 
 The page's tests read its text, and look in the picture for flowers, nectar, tongues, holes, pods,
-bees, trails, ripples, seeds and the snow on the ground. Falling snow, crumbs and bursts of pollen have
-only been looked at. It has only been run on Chromium's software GPU.
+bees, trails, ripples, seeds and the snow on the ground. They search the seeds for a meadow that shows
+what they need, so retuning the bees or the plants shouldn't break them. Falling snow, crumbs and bursts
+of pollen have only been looked at. It has only been run on Chromium's software GPU.
 
-A few rules are this world's own. Pollen takes only between flowers within 3 mm of each other's depth.
+A few rules are this world's own. Pollen takes only between flowers of about the same depth.
 A colony's share of next year's bees follows its nectar, and long tongues cost more to rear. A weevil
 eats more of whichever seed is commonest, and up to three stray seeds blow in each spring. Each
 summer's firstborn bee is bold enough to cut without searching first. A bee with no favorite side tries
@@ -61,8 +82,9 @@ the one where she can see more holes. Skills and sides aren't inherited.
 ## The code
 
 It's all in site/src.
-- **rules/** has the proved rules. Start with meadow.stet.
+- **rules/** has the rules of a flower, a bee and a visit. Start with meadow.stet.
 - **life/** moves the plants and bees through the year, on the CPU. Start with world.stet.
+  conduct.stet says what the claims ask of a bee from one tick to the next.
 - **draw/** has the shaders, which cut every shape out of a flat quad. Start with scene.stet.
 - **ui/** has the canvas, the tools and the panels, which app.stet puts together.
 
