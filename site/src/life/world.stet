@@ -234,8 +234,10 @@ fn World.thaw(edit self) {
     }
   }
 
-  // Strays blow in only once, so there are no more than a few.
-  claim blow_in_strays.calls.size == 1
+  // No more than a few of the plants are strays.
+  spec seeded = range_list(0, plot_count)
+    .count(plot => (old @plants)[plot]?.stage == :seed or (old @seedlings)[plot] is not none)
+  claim @plants.count(place => place is not none) <= seeded + strays
 
   // The new bees know nothing, and carry no pollen.
   claim every guest in @meadow.guests { colony.is_newborn(guest.bee) and guest.pollen is none }
