@@ -276,3 +276,20 @@ test "a bee uses a hole that was snipped while she was on her way to cut or to s
   outcome = await_visit(edit world, who)
   expect (outcome.plot, outcome.visit) == (job.plot, :find(side, went_round))
 }
+
+test "a bee uses a hole that's snipped while she's cutting, or searching in vain" {
+  var world = World(each(1, 2, 3))
+  (method, side) = (each(Method.cut, Method.search), each(Side.left, Side.right))
+  (who, job) = await_task(
+    edit world,
+    task => task is :working(job)
+      and job.visit.method() == method
+      and job.visit is not :find(_, _)
+      and job.elapsed == 10,
+  )
+  world.snip(job.plot, side)
+  went_round = job.visit != :cut(side) and job.visit != :miss(side)
+  outcome = await_visit(edit world, who)
+  expect (outcome.plot, outcome.visit) == (job.plot, :find(side, went_round))
+  expect world.meadow.flowers[job.plot]?.has_hole(side.opposite()) == false
+}
