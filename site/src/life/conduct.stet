@@ -63,6 +63,16 @@ pub spec fn starts_by_looking(task: Task, bee: Bee, meadow: Meadow) -> Bool {
   }
 }
 
+// Whether, if she's at work on a flower that has a hole, she's going in by the front or using a
+// hole.
+pub spec fn heeds_holes(task: Task, meadow: Meadow) -> Bool {
+  if task is :working(job) and job.elapsed <= job.ticks {
+    every side: Side {
+      if meadow.has_hole(job.plot, side) { job.visit is :enter | :find(_, _) }
+    }
+  }
+}
+
 // The job whose time has just run out, if there is one.
 pub spec fn finished(task: Task) -> Job? {
   if task is :working(job) and job.elapsed == job.ticks { job } else { none }

@@ -9,8 +9,8 @@ import ./body { Body, Pose }
 import ./calendar { second }
 import ./colony
 import ./conduct {
-  any_finishes, finished, finishes, follows_her_mind, has_open_flower, is_changed_by, keeps_time,
-  knows_her_flower, starts_by_looking,
+  any_finishes, finished, finishes, follows_her_mind, has_open_flower, heeds_holes, is_changed_by,
+  keeps_time, knows_her_flower, starts_by_looking,
 }
 import ./layout
 import ./plant { Plant }
@@ -109,6 +109,7 @@ pub fn step_all(
       and follows_her_mind(forager.task, meadow.guests[who].bee)
       and knows_her_flower(forager.task, plants, meadow)
       and has_open_flower(forager.task, plants)
+      and heeds_holes(forager.task, old meadow)
       and keeps_time((old foragers)[who].task, forager.task, plants)
       and is_changed_by(finished(forager.task), (old meadow).guests[who], meadow.guests[who])
   }
@@ -140,6 +141,7 @@ pub fn step_all(
         and follows_her_mind(foragers[done].task, meadow.guests[done].bee)
         and knows_her_flower(foragers[done].task, old plants, old meadow)
         and has_open_flower(foragers[done].task, old plants)
+        and heeds_holes(foragers[done].task, old meadow)
         and keeps_time((old foragers)[done].task, foragers[done].task, old plants)
         and is_changed_by(
           finished(foragers[done].task),
@@ -190,6 +192,7 @@ fn Forager.step(
   claim @who == old @who and meadow.guests.size == old meadow.guests.size
   claim follows_her_mind(@task, meadow.guests[@who].bee)
   claim knows_her_flower(@task, plants, meadow) and has_open_flower(@task, plants)
+  claim heeds_holes(@task, old meadow)
   claim keeps_time(old @task, @task, plants)
   claim is_changed_by(finished(@task), (old meadow).guests[@who], meadow.guests[@who])
   claim every other in 0..meadow.guests.size {

@@ -125,6 +125,9 @@ fn World.step(edit self) {
     }
   }
 
+  // No bee cuts a flower that had a hole, or searches it in vain, however new the hole is.
+  claim every forager in @foragers { conduct.heeds_holes(forager.task, old @meadow) }
+
   // A flower only dies once it has wilted. Until then it keeps its holes, and gains one just where
   // a bee finishes a cut.
   claim every plot: Plot {
