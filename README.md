@@ -37,8 +37,8 @@ These are proved of the running world, for every seed, and whatever you sow or s
   side, and nothing else makes one.
 - **A bee picks her method by her own tongue and remembered times.** Given a flower's depth, she takes
   the method that promises the most nectar for her time, and the gentler in a tie, except that she never
-  cuts a flower that she could empty from the front. If she comes to cut or search, and there's a hole
-  when she lands, she uses it. She doesn't notice one that you snip after she has started.
+  cuts a flower that she could empty from the front. She never cuts a flower that has a hole, or searches
+  it in vain. If you snip one while she's at it, she starts over and uses that.
 - **She improves at what she practices,** and at nothing else. Each of her first eight tries at a
   method makes it quicker, and she finishes a visit after just the time that her practice has earned.
 - **She remembers how long it took.** A finished visit moves her memory of that method a third of the

@@ -41,10 +41,10 @@ pub spec fn has_open_flower(task: Task, plants: [Plant?]) -> Bool {
 }
 
 // Whether she has spent one tick. Her work on a flower starts from nothing, and she keeps at it for
-// as long as the flower is open.
+// as long as the flower is open, unless she breaks off to use a hole in it.
 pub spec fn keeps_time(before: Task, after: Task, plants: [Plant?]) -> Bool {
   (if before is :working(job) and job.elapsed < job.ticks and stage_at(job.plot, plants) == :open {
-    after is :working(later) and is_next_tick(job, later)
+    after is :working(later) and (is_next_tick(job, later) or turns_to_a_hole(job, later))
   })
     and if after is :working(later) and later.elapsed > 0 {
       before is :working(job) and is_next_tick(job, later)
@@ -53,6 +53,13 @@ pub spec fn keeps_time(before: Task, after: Task, plants: [Plant?]) -> Bool {
 
 spec fn is_next_tick(job: Job, later: Job) -> Bool {
   later.elapsed == job.elapsed + 1 and Job { ..later, elapsed: job.elapsed } == job
+}
+
+spec fn turns_to_a_hole(job: Job, later: Job) -> Bool {
+  job.visit is :cut(_) | :miss(_)
+    and later.visit is :find(_, _)
+    and later.plot == job.plot
+    and later.elapsed == 0
 }
 
 // Whether work that's just starting is her plan for the flower as it is now, holes and all.

@@ -34,20 +34,17 @@ fn Job.of(bee: Bee, plot: Plot, blossom: Flower, whim: Side) -> Job {
 
 pub fn Job.progress(self) -> F32 { min(F32(@elapsed) / F32(@ticks), 1) }
 
+// Whether a hole has appeared while she's still cutting one, or searching in vain.
+fn Job.is_overtaken(self, meadow: Meadow) -> Bool {
+  @visit is :cut(_) | :miss(_) and @elapsed < @ticks and meadow.flowers[@plot]?.is_holed() == true
+}
+
 fn Job.perch(self) -> Pose { body.perch(@visit, @progress(), layout.spots[@plot], @depth) }
 
 pub type Task = resting(until: Int) | roaming(goal: Vec2) | approaching(Job) | working(Job) | homing
 
 // A visit that has just been made. `set_seed` says whether it pollinated the flower.
-pub data Outcome {
-  tick: Int,
-  who: Size,
-  plot: Plot,
-  depth: Depth,
-  visit: Visit,
-  made_hole: Bool,
-  set_seed: Bool,
-}
+pub data Outcome { tick: Int, who: Size, plot: Plot, depth: Depth, visit: Visit, set_seed: Bool }
 
 // A place that she has flown through in the last `trail_ticks`.
 pub data Waypoint { at: Vec2, tick: Int }
@@ -241,8 +238,9 @@ fn Forager.carry_on(edit self, tick: Int, meadow: Meadow) -> Bool {
     :homing => _ = @body.fly_to(@nest, min((@nest - @body.pose.at).length() / 40, 0.8), wobble)
     :approaching(job) => {
       perch = job.perch()
-      if @body.fly_to(perch.at, perch.scale, wobble) { @task = :working(@on_landing(job, meadow)) }
+      if @body.fly_to(perch.at, perch.scale, wobble) { @task = :working(@look_again(job, meadow)) }
     }
+    :working(job) if job.is_overtaken(meadow) => @task = :working(@look_again(job, meadow))
     :working(job) => {
       @body.cling_to(job.perch())
       @task = :working(Job { ..job, elapsed: job.elapsed + 1 })
@@ -253,8 +251,8 @@ fn Forager.carry_on(edit self, tick: Int, meadow: Meadow) -> Bool {
   false
 }
 
-// She looks again as she lands, since the viewer may have snipped a hole while she was on her way.
-fn Forager.on_landing(self, job: Job, meadow: Meadow) -> Job {
+// She starts the job afresh, since the viewer may have snipped a hole after she planned it.
+fn Forager.look_again(self, job: Job, meadow: Meadow) -> Job {
   side = job.visit.first_side() else return job
   blossom = meadow.flowers[job.plot] else panic("she has checked that it's still open")
   Job.of(meadow.guests[@who].bee, job.plot, blossom, side)
@@ -269,13 +267,10 @@ fn Forager.leave_trail(edit self, tick: Int) {
 fn Forager.finish(edit self, job: Job, tick: Int, edit meadow: Meadow) -> Outcome {
   Job { plot, depth, visit, .. } = job
   seeds_before = meadow.flowers[plot]?.fathers.size
-
-  // The viewer may have snipped the very hole that she was chewing.
-  made_hole = visit is :cut(side) and meadow.flowers[plot]?.has_hole(side) == false
   drops = meadow.visit(@who, plot, visit)
   set_seed = meadow.flowers[plot]?.fathers.size != seeds_before
   if visit is not :miss(_) { @taste.record(shape_of(depth), drops) }
-  Outcome { tick, who: @who, plot, depth, visit, made_hole, set_seed }
+  Outcome { tick, who: @who, plot, depth, visit, set_seed }
 }
 
 fn Forager.next_task(self, tick: Int, plants: [Plant?], meadow: Meadow, edit rng: Rng) -> Task {

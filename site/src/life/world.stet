@@ -163,7 +163,7 @@ fn World.record(edit self, outcome: Outcome) {
   claim identical(self, World { ..old self, news: @news, holes: @holes, milestones: @milestones })
 
   @news.push(outcome)
-  if outcome.visit is :cut(side) and outcome.made_hole { @count_hole(side) }
+  if outcome.visit is :cut(side) { @count_hole(side) }
 
   milestone = milestones.of(outcome, @meadow.guests[outcome.who].bee) else return
   if @milestones.all(earlier => earlier.kind != milestone.kind) { @milestones.push(milestone) }

@@ -257,7 +257,7 @@ test "a hole that the viewer snips while a bee is chewing it is counted once" {
   (who, job) = await_task(edit world, task => task is :working(Job { visit: :cut(_), .. }))
   :cut(side) = job.visit else panic("she's cutting")
   world.snip(job.plot, side)
-  expect await_visit(edit world, who).visit == :cut(side)
+  expect await_visit(edit world, who).visit == :find(side, false)
   expect world.holes.left + world.holes.right
     == world.meadow.flowers.count(place => place?.is_holed() == true)
 }
