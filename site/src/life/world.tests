@@ -293,3 +293,13 @@ test "a bee uses a hole that's snipped while she's cutting, or searching in vain
   expect (outcome.plot, outcome.visit) == (job.plot, :find(side, went_round))
   expect world.meadow.flowers[job.plot]?.has_hole(side.opposite()) == false
 }
+
+test "sowing for next spring leaves this summer's plants in the almanac" {
+  var world = World(1)
+  run_until(edit world, each(70, 77) * second)
+  grown = world.this_summer()
+  for plot in 0..plot_count { world.sow(plot, 9) }
+  run_until(edit world, calendar.seeds_fly)
+  noted = world.history[0]
+  expect (noted.shallow, noted.middling, noted.deep) == (grown.shallow, 0, grown.deep)
+}
