@@ -187,6 +187,9 @@ pub fn World.sow(edit self, plot: Plot, depth: Depth) {
     other == plot or identical(@plants[other], (old @plants)[other])
   }
 
+  // It takes nothing from the record of the summer so far.
+  claim @this_summer() == (old self).this_summer()
+
   is_sown_already = @plants[plot] is some(plant)
     and plant.depth == depth
     and plant.stage is :seed | :rising | :budding
