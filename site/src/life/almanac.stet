@@ -4,9 +4,9 @@ import ../rules/meadow { Meadow }
 import ./colony { Colony }
 import ./plant { Plant }
 
-// The first three count the plants that have come up. `sipped` and `stolen` are drops that were
-// drunk by the front and by the side, and the holes are all those that were cut, whether or not
-// their flowers still live.
+// The first three count the latest plant to come up on each plot. `sipped` and `stolen` are drops
+// that were drunk by the front and by the side, and the holes are all those that were cut, whether
+// or not their flowers still live.
 pub data Summer {
   year: Int,
   shallow: Size,
@@ -40,9 +40,7 @@ pub fn Summer.of(year: Int, plants: [Plant?], meadow: Meadow, holes: Holes) -> S
 }
 
 fn count_plants(plants: [Plant?], shape: Shape) -> Size {
-  plants.count(
-    place => place is some(plant) and plant.stage != :seed and shape_of(plant.depth) == shape
-  )
+  plants.count(place => plant.latest_growth(place) is some(depth) and shape_of(depth) == shape)
 }
 
 fn count_bees(meadow: Meadow, kind: Colony) -> Size {

@@ -19,7 +19,8 @@ const first_bud_ticks = second
 const wilting_ticks = second * 3 / 2
 
 // A stage `lasts` for a number of ticks, of which `age` have gone. `level` follows the nectar
-// smoothly, and `seeds` counts those of the plant's earlier blossoms.
+// smoothly, and `seeds` counts those of the plant's earlier blossoms. `replaces` is the depth of
+// what had come up on its plot this year, before it was sown.
 pub type Plant {
   pub readonly depth: Depth,
   pub readonly stage: Stage = :seed,
@@ -28,10 +29,19 @@ pub type Plant {
   age: Int = 0,
   lasts: Int,
   scent: Size = 0,
+  replaces: Depth? = none,
 }
 
 // A seed that will come up after this many ticks.
-pub fn Plant.new(depth: Depth, delay: Int) -> Plant { Plant { depth, lasts: delay } }
+pub fn Plant.new(depth: Depth, delay: Int, replaces: Depth? = none) -> Plant {
+  Plant { depth, lasts: delay, replaces }
+}
+
+// The depth of the latest plant to come up on a plot this year, if any has.
+pub fn latest_growth(place: Plant?) -> Depth? {
+  plant = try place
+  if plant.stage == :seed { plant.replaces } else { plant.depth }
+}
 
 // How far it is through its stage, from 0 to 1.
 pub fn Plant.progress(self) -> F32 { min(F32(@age) / F32(max(@lasts, 1)), 1) }

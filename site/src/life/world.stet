@@ -190,12 +190,12 @@ pub fn World.sow(edit self, plot: Plot, depth: Depth) {
   // It takes nothing from the record of the summer so far.
   claim @this_summer() == (old self).this_summer()
 
-  is_sown_already = @plants[plot] is some(plant)
-    and plant.depth == depth
-    and plant.stage is :seed | :rising | :budding
+  is_sown_already = @plants[plot] is some(young)
+    and young.depth == depth
+    and young.stage is :seed | :rising | :budding
   if is_sown_already { return }
   @meadow.wither(plot)
-  @plants[plot] = Plant(depth, second / 3)
+  @plants[plot] = Plant(depth, second / 3, replaces: plant.latest_growth(@plants[plot]))
 }
 
 pub fn World.snip(edit self, plot: Plot, side: Side) {

@@ -303,3 +303,20 @@ test "sowing for next spring leaves this summer's plants in the almanac" {
   noted = world.history[0]
   expect (noted.shallow, noted.middling, noted.deep) == (grown.shallow, 0, grown.deep)
 }
+
+test "a seed is counted in place of the plant before it once it comes up, and only for that year" {
+  var world = World(1)
+  grown = world.this_summer()
+  for depth in [Depth(4), 9] {
+    for plot in 0..plot_count { world.sow(plot, depth) }
+  }
+
+  expect world.this_summer() == grown
+  world.run(second)
+  expect world.this_summer() is Summer { shallow: 0, middling: 90, deep: 0, .. }
+
+  run_until(edit world, calendar.autumn_begins)
+  for plot in 0..plot_count { world.sow(plot, 4) }
+  run_until(edit world, calendar.year)
+  expect world.this_summer() is Summer { shallow: 0, middling: 0, deep: 0, .. }
+}
