@@ -26,3 +26,48 @@ test "a seed that's sown on a seed replaces that one" {
   expect of(:sow_shallow, layout.spots[70].seedbed(), world, light_of(world))
     == :sow(70, shallow_seed)
 }
+
+// Whether a place is in the box round a plot's blossom.
+fn is_beside(plot: Plot, depth: Depth, at: Vec2, light: Light) -> Bool {
+  spot = flora.swayed(layout.spots[plot], light)
+  on_flower = (at - spot.base).rotate(shading.direction(-spot.tilt)) / spot.scale
+  on_flower.x.abs() < 5 and -1 < -on_flower.y < F32(depth) * millimeter + 4
+}
+
+test "a tap on any part of any flower is for that flower, unless a nearer one is in the way" {
+  depth = each(flower.min_depth..=flower.max_depth)
+  world = all_in_bloom(depth)
+  (light, length) = (Light(world.tick, each(F32(0), 7), 0.2), F32(depth) * millimeter)
+  tube = List.filled_by(5, k => vec2(0.5, length * F32(k + 1) / 5))
+  for plot, spot in layout.spots {
+    for part in tube + [vec2(2.5, length + 1), vec2(3, length), vec2(0.3, length + 2.5)] {
+      for side in Side.all {
+        at = flora.swayed(spot, light).point(if side == :left { -part.x } else { part.x }, part.y)
+        some(:snip(hit, hit_side)) = of(:snip, at, world, light) else panic("it's a flower")
+        expect (hit, hit_side) == (plot, side) or (hit > plot and is_beside(hit, depth, at, light))
+        expect of(:sow_deep, at, world, light) == :sow(hit, deep_seed)
+      }
+    }
+  }
+}
+
+test "a tap on any seed that's lying on the ground is for that seed's plot" {
+  var world = World(each(1, 2))
+  world.run(each(86, 90) * calendar.second - world.tick)
+  for plot, spot in layout.spots {
+    if world.waiting_seed(plot) is none and world.seedlings.get(plot) is not some(some(_)) {
+      continue
+    }
+
+    grain = spot.seedbed() + vec2(0, 1.4 * spot.scale)
+    expect of(:sow_deep, grain, world, light_of(world)) == :sow(plot, deep_seed)
+  }
+}
+
+test "a tap on bare ground sows the plot whose flower would stand there" {
+  var world = World(1)
+  world.run(calendar.seeds_fly - world.tick)
+  for plot, spot in layout.spots {
+    expect of(:sow_deep, spot.point(0, 3), world, light_of(world)) == :sow(plot, deep_seed)
+  }
+}
