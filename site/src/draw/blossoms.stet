@@ -85,12 +85,33 @@ fn Blossom.paint_petal(self, edit brush: Brush, at: Vec2, angle: F32) {
   )
 }
 
-// The far petals, the throat and the stamens.
 pub fn Blossom.back_at(self, pixel: g.Fragment, light: Light) -> Rgba? {
-  at = @place_of(pixel)
-  if at.y < @length - 2.5 { return none }
-
   var brush = Brush { blur: light.pixel / @scale }
+  @paint_back(edit brush, @place_of(pixel))
+  @finish(brush, light)
+}
+
+pub fn Blossom.front_at(self, pixel: g.Fragment, light: Light) -> Rgba? {
+  var brush = Brush { blur: light.pixel / @scale }
+  @paint_front(edit brush, @place_of(pixel), light.time)
+  @finish(brush, light)
+}
+
+// Whether it's painted at this place in the meadow.
+pub fn Blossom.covers(self, place: Vec2) -> Bool {
+  at = (place - @base).rotate(direction(-@tilt)) * vec2(1, -1) / @scale
+  if abs(at.x) > reach { return false }
+
+  var brush = Brush { blur: 0.01 }
+  @paint_back(edit brush, at)
+  @paint_front(edit brush, at, 0)
+  brush.paint.a > 0.5
+}
+
+// The far petals, the throat and the stamens.
+fn Blossom.paint_back(self, edit brush: Brush, at: Vec2) {
+  if at.y < @length - 2.5 { return }
+
   for angle in [0.4, 2.74, 1.57] { @paint_petal(edit brush, at, F32(angle)) }
   throat = @petal_color() * @petal_color() * 0.4
   brush.fill(ellipse(at, vec2(0, @length), vec2(@mouth(), @mouth() * 0.45)), throat)
@@ -99,22 +120,17 @@ pub fn Blossom.back_at(self, pixel: g.Fragment, light: Light) -> Rgba? {
     brush.fill(stroke(at, vec2(anther.x * 0.3, @length - 0.5), anther, 0.06), white * 0.8)
     brush.outline(circle(at, anther, 0.3 * @spread), colors.pollen)
   }
-
-  @finish(brush, light)
 }
 
 // The tube and what's in it, the sepals, the holes and the near petals.
-pub fn Blossom.front_at(self, pixel: g.Fragment, light: Light) -> Rgba? {
-  at = @place_of(pixel)
-  var brush = Brush { blur: light.pixel / @scale }
+fn Blossom.paint_front(self, edit brush: Brush, at: Vec2, time: F32) {
   @paint_tube(edit brush, at)
-  @paint_tongue(edit brush, at, light.time)
+  @paint_tongue(edit brush, at, time)
   sepal = vec2(abs(at.x) - 0.55, at.y).rotate(direction(0.75))
   brush.outline(ellipse(sepal, vec2(0, -0.1), vec2(0.36, 0.85)), sepal_green.mix(withered, @wilt))
   for angle in [-0.62, 3.76] { @paint_petal(edit brush, at, F32(angle)) }
   @paint_hole(edit brush, at, -1, @left_hole, colors.of_side(:left))
   @paint_hole(edit brush, at, 1, @right_hole, colors.of_side(:right))
-  @finish(brush, light)
 }
 
 fn Blossom.paint_tube(self, edit brush: Brush, at: Vec2) {

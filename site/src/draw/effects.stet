@@ -6,6 +6,7 @@ import ../life/forager { Forager, Job, Outcome, trail_ticks }
 import ../life/layout { Spot, millimeter }
 import ../life/world { World, news_ticks }
 import ../rules/flower { Side }
+import ../rules/meadow { Plot, plot_count }
 import ./colors
 import ./flora
 import ./light { Light }
@@ -137,6 +138,18 @@ fn add_lying_seeds(edit motes: List<Mote>, world: World) {
       color: colors.of_depth(depth),
     })
   }
+}
+
+// The plot whose seed is seen lying at this place. Those on the wind have come down by winter.
+pub fn seed_seen_at(at: Vec2, world: World) -> Plot? {
+  for plot in reverse 0..plot_count {
+    spot = layout.spots[plot]
+    is_lying = world.waiting_seed(plot) is not none
+      or (world.tick >= calendar.winter_begins and world.seedlings[plot] is not none)
+    if is_lying and (at - spot.seedbed()).length() < seed_radius * spot.scale { return plot }
+  }
+
+  none
 }
 
 fn add_snow(edit motes: List<Mote>, light: Light) {

@@ -4,6 +4,7 @@ import ../life/layout { Spot, millimeter }
 import ../life/plant { Plant }
 import ../life/world { World }
 import ../rules/flower { Flower }
+import ../rules/meadow { Plot, plot_count }
 import ./blossoms { Blossom }
 import ./colors
 import ./light { Light }
@@ -21,13 +22,28 @@ pub fn in_row(row: Size, world: World, light: Light) -> Flora {
     spot = swayed(layout.spots[plot], light)
     bloom = world.meadow.flowers[plot]
     flora.stems.push(stem_of(plant, spot, plant.seeds + (bloom?.fathers.size else 0), light))
-    if plant.stage is :budding | :open | :wilting {
+    if has_blossom(plant) {
       flora.blossoms.push(blossom_of(plant, spot, bloom, tongue_in(plot, world)))
     }
   }
 
   flora
 }
+
+// The plot whose blossom is seen at this place. Later plots are drawn over earlier ones.
+pub fn plot_seen_at(at: Vec2, world: World, light: Light) -> Plot? {
+  for plot in reverse 0..plot_count {
+    plant = world.plants[plot] else continue
+    if not has_blossom(plant) { continue }
+
+    spot = swayed(layout.spots[plot], light)
+    if blossom_of(plant, spot, world.meadow.flowers[plot], 0).covers(at) { return plot }
+  }
+
+  none
+}
+
+fn has_blossom(plant: Plant) -> Bool { plant.stage is :budding | :open | :wilting }
 
 // The spot as the wind has moved it.
 pub fn swayed(spot: Spot, light: Light) -> Spot {

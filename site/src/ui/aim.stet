@@ -1,6 +1,7 @@
 // What a tool would do at a place in the meadow, and the mark that shows it.
 import shading { Vec2, vec2, white }
 import ../draw/colors
+import ../draw/effects
 import ../draw/fauna
 import ../draw/flora
 import ../draw/light { Light }
@@ -25,8 +26,8 @@ const reach: F32 = 14
 pub fn of(tool: Tool, at: Vec2, world: World, light: Light) -> Aim? {
   match tool {
     :watch => :watch(try nearest_bee(at, world))
-    :sow_shallow => :sow(try plot_under(at), shallow_seed)
-    :sow_deep => :sow(try plot_under(at), deep_seed)
+    :sow_shallow => :sow(try plot_to_sow(at, world, light), shallow_seed)
+    :sow_deep => :sow(try plot_to_sow(at, world, light), deep_seed)
     :snip => side_under(at, world, light)
   }
 }
@@ -37,15 +38,23 @@ fn nearest_bee(at: Vec2, world: World) -> Size? {
   out.min_by(forager => (forager.body.pose.at - at).length())?.who
 }
 
-// People point at the middle of a blossom, which is a little above its base.
-fn plot_under(at: Vec2) -> Plot? {
+// Seeds are drawn over flowers.
+fn plot_to_sow(at: Vec2, world: World, light: Light) -> Plot? {
+  if effects.seed_seen_at(at, world) is some(plot) { plot } else { plot_under(at, world, light) }
+}
+
+// The flower that's seen here, or else the nearest. People point at the middle of a blossom, which
+// is a little above its base.
+fn plot_under(at: Vec2, world: World, light: Light) -> Plot? {
+  if flora.plot_seen_at(at, world, light) is some(seen) { return seen }
+
   base = at + vec2(0, 3)
   plot = layout.nearest_plot(base)
   if (layout.spots[plot].base - base).length() < reach { plot } else { none }
 }
 
 fn side_under(at: Vec2, world: World, light: Light) -> Aim? {
-  plot = try plot_under(at)
+  plot = try plot_under(at, world, light)
   if world.plants[plot]?.stage != :open { return none }
   spot = flora.swayed(layout.spots[plot], light)
   is_left = (spot.hole(:left) - at).length() < (spot.hole(:right) - at).length()

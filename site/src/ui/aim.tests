@@ -15,8 +15,8 @@ fn all_in_bloom(depth: Depth) -> World {
 test "a tap on a trumpet's petals is for that trumpet, and not for the flower behind it" {
   world = all_in_bloom(deep_seed)
   (plot, light) = (each(78..meadow.plot_count), light_of(world))
-  petal = flora.swayed(layout.spots[plot], light).point(2.5, F32(deep_seed) * millimeter + 1)
-  expect of(:snip, petal, world, light) == :snip(plot, :right)
+  petal = flora.swayed(layout.spots[plot], light).point(-2.5, F32(deep_seed) * millimeter + 1)
+  expect of(:snip, petal, world, light) == :snip(plot, :left)
   expect of(:sow_shallow, petal, world, light) == :sow(plot, shallow_seed)
 }
 
