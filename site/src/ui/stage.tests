@@ -1,7 +1,8 @@
 import shading { Vec2, vec2 }
-import test_tabs { css }
+import test_tabs { BrowserTab, css, wait }
 import ../helpers {
-  Sight, color_at, find_sight, front_plot, greens_across, let_pass, look, look_ticks, point_at, tap,
+  Sight, color_at, find_sight, front_plot, greens_across, let_pass, look, look_ticks, open_meadow,
+  point_at, tap,
 }
 import ../life/calendar
 import ../life/layout { millimeter }
@@ -147,4 +148,38 @@ test "tapping a bee shows her mind and closes in on her, until she's let go" {
   expect tab.count(css(".bee-card")) == 0
   far = color_at(tab, vec2(88, 20))
   expect far.b > far.g + 15
+}
+
+// The count of plants, once anything that was sown has had time to come up.
+fn plants_soon(tab: BrowserTab) -> Text {
+  wait(600ms)
+  tab.texts(css(".amounts"))[0]
+}
+
+// The middle of the window is all shallow flowers, and the viewer has deep seed in hand.
+fn ready_to_sow() -> BrowserTab {
+  tab = open_meadow(1)
+  tab.set_frame_rate(5)
+  tab.click("Sow shallow")
+  for y in [300.0, 350.0, 400.0] {
+    tab.finger_down(css("canvas"), 250.0, y)
+    tab.finger_move(css("canvas"), 650.0, y)
+    tab.finger_up()
+  }
+
+  tab.click("Sow deep")
+  tab
+}
+
+test "a pinch with seed in hand sows nothing, though one finger leaves before the other" {
+  set_time_limit(4m)
+  tab = ready_to_sow()
+  before = plants_soon(tab)
+  tab.finger_down(css("canvas"), 400.0, 350.0, finger: 1)
+  tab.finger_down(css("canvas"), 500.0, 350.0, finger: 2)
+  tab.finger_move(css("canvas"), 600.0, 350.0, finger: 2)
+  tab.finger_up(finger: 2)
+  tab.finger_move(css("canvas"), 401.0, 350.0, finger: 1)
+  tab.finger_up(finger: 1)
+  expect plants_soon(tab) == before
 }
