@@ -183,3 +183,35 @@ test "a pinch with seed in hand sows nothing, though one finger leaves before th
   tab.finger_up(finger: 1)
   expect plants_soon(tab) == before
 }
+
+fn slide(tab: BrowserTab, fingers: [Int], distance: F64) {
+  for finger in fingers {
+    for x in [distance, 0.0] {
+      tab.finger_move(css("canvas"), 350.0 + F64(finger) * 50.0 + x, 350.0, finger: finger)
+    }
+  }
+}
+
+test "only a finger that has been alone since it came down sows, in whatever order they leave" {
+  set_time_limit(4m)
+  tab = ready_to_sow()
+  before = plants_soon(tab)
+  orders: List<List<Int>> = [[1, 2], [2, 1], [1, 2, 3], [2, 3, 1], [3, 1, 2]]
+  for leaving in orders {
+    for finger in 1..=leaving.size {
+      tab.finger_down(css("canvas"), 350.0 + F64(finger) * 50.0, 350.0, finger: finger)
+    }
+
+    for k, finger in leaving {
+      slide(tab, leaving[k..], 20.0)
+      tab.finger_up(finger: finger)
+    }
+
+    expect plants_soon(tab) == before
+  }
+
+  tab.finger_down(css("canvas"), 400.0, 350.0)
+  slide(tab, [1], 100.0)
+  tab.finger_up()
+  expect plants_soon(tab) != before
+}
