@@ -15,6 +15,9 @@ var has_gpu: Bool? = none
 var lens = Lens()
 var pointers = gestures.Pointers.new()
 
+// Whether a second finger has joined this touch. It stays a pinch until they've all left.
+var is_pinch = false
+
 // Where the mouse is, while it's over the meadow.
 var hover: (F64, F64)? = none
 
@@ -80,11 +83,17 @@ fn use_tool(x: F64, y: F64) {
   if aim_at(x, y) is some(target) { session.carry_out(target) }
 }
 
+fn press_pointer(event: PointerEvent) {
+  if event.button != 0 { return }
+  @pointers.press(event)
+  @is_pinch = @pointers.count() > 1
+}
+
 // With seed in hand, one pointer scatters it. Any other drag or pinch moves the view.
 fn move_pointer(event: PointerEvent) {
   @hover = if event.touch { none } else { (event.x, event.y) }
   motion = @pointers.move(event) else return
-  if motion.pointer_count == 1 and session.tool is :sow_shallow | :sow_deep {
+  if not @is_pinch and session.tool is :sow_shallow | :sow_deep {
     scatter_along(motion)
   } else {
     @lens.follow(motion)
@@ -104,7 +113,7 @@ pub view Stage() {
     role="img"
     aria-label="A mountain meadow, where bumblebees visit shallow and deep flowers"
     on.mount={@screen = element}
-    on.pointerdown={if event.button == 0 { @pointers.press(event) }}
+    on.pointerdown={press_pointer(event)}
     on.pointermove={move_pointer(event)}
     on.pointerup={if @pointers.lift(event) { use_tool(event.x, event.y) }}
     on.pointerleave={@hover = none}
