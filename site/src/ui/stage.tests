@@ -215,3 +215,19 @@ test "only a finger that has been alone since it came down sows, in whatever ord
   tab.finger_up()
   expect plants_soon(tab) != before
 }
+
+test "one sweep across the back row sows all of it" {
+  set_time_limit(4m)
+  tab = open_meadow(1)
+  tab.set_frame_rate(5)
+  tab.click("Sow deep")
+  point_at(tab, vec2(4, 41))
+  tab.pointer_down()
+  point_at(tab, vec2(172, 41))
+  tab.pointer_up()
+  var twin = world.World(1)
+  for plot in 0..layout.rows[0].plots { twin.sow(plot, deep_seed) }
+  twin.run(calendar.second)
+  summer = twin.this_summer()
+  expect plants_soon(tab) == "{summer.shallow} shallow 0 middling {summer.deep} deep"
+}
