@@ -231,3 +231,22 @@ test "one sweep across the back row sows all of it" {
   summer = twin.this_summer()
   expect plants_soon(tab) == "{summer.shallow} shallow 0 middling {summer.deep} deep"
 }
+
+test "a sweep along each row sows the whole meadow, in either direction and however few strides" {
+  set_time_limit(4m)
+  (strides, (from, to)) = (each(1, 3), each((F32(1), F32(175)), (175, 1)))
+  tab = open_meadow(1)
+  tab.set_frame_rate(5)
+  tab.click("Sow deep")
+  for row in layout.rows.reversed() {
+    point_at(tab, vec2(from, row.bloom_y - 3))
+    tab.pointer_down()
+    for k in 1..=strides {
+      point_at(tab, vec2(shading.mix(from, to, F32(k) / F32(strides)), row.bloom_y - 3))
+    }
+
+    tab.pointer_up()
+  }
+
+  expect plants_soon(tab) == "0 shallow 0 middling 90 deep"
+}
