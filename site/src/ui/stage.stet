@@ -10,6 +10,9 @@ import ./aim { Aim }
 import ./lens { Lens }
 import ./session
 
+// A drag drops a seed at least this often, in CSS pixels.
+const scatter_gap = 5.0
+
 var screen: HTMLCanvasElement? = none
 var has_gpu: Bool? = none
 var lens = Lens()
@@ -102,8 +105,9 @@ fn move_pointer(event: PointerEvent) {
 
 // A quick drag comes in long strides, so this fills in between them.
 fn scatter_along(motion: gestures.Motion) {
-  for k in 0..=12 {
-    back = F64(k) / 12.0
+  drops = (motion.dx.hypot(motion.dy) / scatter_gap).to_int_clamped() + 1
+  for k in 0..=drops {
+    back = F64(k) / F64(drops)
     use_tool(motion.x - motion.dx * back, motion.y - motion.dy * back)
   }
 }
