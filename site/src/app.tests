@@ -9,6 +9,7 @@ import ./life/calendar
 import ./life/colony { Colony }
 import ./life/forager { Forager }
 import ./life/layout { millimeter }
+import ./life/world
 import ./rules/habits { Method }
 
 with test_tabs
@@ -234,6 +235,13 @@ test "the wheel zooms in on what's under the pointer, and a drag moves the view"
 
 test "a browser without WebGPU is told so" {
   expect open_tab("/").is_visible("This page needs WebGPU.")
+}
+
+test "an address with a seed gives that seed's meadow, whatever else it has" {
+  seed = each(7, 8)
+  tab = open_tab(each("/?seed={seed}#top", "/?seed={seed}&from=a|b", "/?from=mail&seed={seed}"))
+  summer = world.World(seed).this_summer()
+  expect tab.texts(css(".amounts"))[0] == "{summer.shallow} shallow 0 middling {summer.deep} deep"
 }
 
 test "the field guide opens and closes" {
