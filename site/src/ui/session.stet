@@ -1,5 +1,6 @@
 // The world that's on the page, how its time passes, and what the viewer does to it. It's all kept
 // on the CPU, so nothing is lost if the browser takes its GPU away.
+import url
 import ../life/calendar
 import ../life/world { World }
 import ./aim { Aim, Tool }
@@ -60,9 +61,10 @@ pub fn carry_out(target: Aim) {
   }
 }
 
-// An address that ends in "?seed=7" always gives the same meadow.
+// An address with "?seed=7" always gives the same meadow.
 fn first_seed() -> Int {
   address = Window.address()
-  (_, digits) = address.cut_text("?seed=")
-  digits?.to_int() else Random.below(1_000_000)
+  (located, _) = address.cut('#')
+  (_, query) = located.cut('?')
+  url.find_param(query else "", "seed")?.to_int() else Random.below(1_000_000)
 }
