@@ -2,15 +2,35 @@
 import widgets/shortcuts { Command }
 import ../rules/heredity
 import ./aim { Tool }
+import ./cursor { Arrow }
 import ./session
+import ./stage
 
-pub type Order = take_up(Tool) | next_bee | stop_watching | pause | faster
+const zoom_step = 1.25
+
+pub type Order =
+  | take_up(Tool)
+  | move(Arrow)
+  | use_tool
+  | zoom_in
+  | zoom_out
+  | next_bee
+  | stop_watching
+  | pause
+  | faster
 
 pub const commands: List<Command<Order>> = [
   Command { id: :take_up(:watch), label: "Watch", keys: "1" },
   Command { id: :take_up(:sow_shallow), label: "Sow shallow", keys: "2" },
   Command { id: :take_up(:sow_deep), label: "Sow deep", keys: "3" },
   Command { id: :take_up(:snip), label: "Snip", keys: "4" },
+  Command { id: :move(:left), label: "Aim or look left", keys: "left" },
+  Command { id: :move(:right), label: "Aim or look right", keys: "right" },
+  Command { id: :move(:up), label: "Aim or look up", keys: "up" },
+  Command { id: :move(:down), label: "Aim or look down", keys: "down" },
+  Command { id: :use_tool, label: "Sow or snip where you've aimed", keys: "u" },
+  Command { id: :zoom_in, label: "Zoom in", keys: "=" },
+  Command { id: :zoom_out, label: "Zoom out", keys: "-" },
   Command { id: :next_bee, label: "Watch the next bee", keys: "b" },
   Command { id: :stop_watching, label: "Stop watching", keys: "escape" },
   Command { id: :pause, label: "Pause or go on", keys: "p" },
@@ -23,6 +43,10 @@ pub fn press(event: KeyEvent) {
   order = @listener.press(event, commands) else return
   match order {
     :take_up(tool) => session.take_up(tool)
+    :move(arrow) => stage.press_arrow(arrow)
+    :use_tool => stage.use_tool_at_cursor()
+    :zoom_in => stage.zoom(zoom_step)
+    :zoom_out => stage.zoom(1.0 / zoom_step)
     :next_bee => session.watch(session.watched.map(who => (who + 1) % heredity.bee_count) else 0)
     :stop_watching => session.stop_watching()
     :pause => session.set_pace(if session.pace == :paused { :easy } else { :paused })

@@ -12,7 +12,7 @@ const chasing_zoom: F32 = 2.2
 // At a `zoom` of 1 the window is as high as the meadow, and `window` is its size in CSS pixels. The
 // zoom is gliding toward `goal`, if there is one.
 pub type Lens {
-  center: Vec2 = layout.size / 2,
+  pub readonly center: Vec2 = layout.size / 2,
   zoom: F32 = 0,
   goal: F32? = none,
   window: Vec2 = vec2(1280, 800),
@@ -52,6 +52,13 @@ pub fn Lens.follow(edit self, motion: Motion) {
   @zoom = clamp(@zoom * F32(motion.scale), @widest(), closest)
   @center += held - @place_at(motion.x, motion.y)
   @settle()
+}
+
+// Moves the view by this many tenths of the window, and zooms about its middle.
+pub fn Lens.nudge(edit self, across: Int = 0, down: Int = 0, scale: F64 = 1.0) {
+  (width, height) = (F64(@window.x), F64(@window.y))
+  (dx, dy) = (F64(-across) * width / 10.0, F64(-down) * height / 10.0)
+  @follow(Motion { x: width / 2.0, y: height / 2.0, dx, dy, scale })
 }
 
 pub fn Lens.close_in(edit self) { @goal = max(@zoom, chasing_zoom) }

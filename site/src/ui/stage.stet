@@ -2,11 +2,14 @@
 import browser
 import gpu
 import graphics
+import shading { Vec2 }
 import extra/gestures
 import ../draw/light { Light }
 import ../draw/motes { Mote }
 import ../draw/scene { Scene }
+import ../life/layout
 import ./aim { Aim }
+import ./cursor { Arrow, Cursor }
 import ./lens { Lens }
 import ./session
 
@@ -23,6 +26,9 @@ var is_pinch = false
 
 // Where the mouse is, while it's over the meadow.
 var hover: (F64, F64)? = none
+
+// Where the keyboard is aiming, until a pointer takes over.
+var key_cursor: Cursor? = none
 
 live is_watching = session.watched is not none
 
@@ -49,7 +55,7 @@ task play {
     seconds = (now - last_frame) / 1000.0
     last_frame = now
     session.pass_time(seconds)
-    @lens.glide(session.watched.map(who => session.world.foragers[who].body.pose.at), F32(seconds))
+    @lens.glide(subject(), F32(seconds))
     graphics.resize_to_display(canvas)
     @lens.resize(F64(canvas.client_width), F64(canvas.client_height))
     draw(scene, canvas)
@@ -62,6 +68,12 @@ task frame_the_bee {
   if @is_watching { @lens.close_in() } else { @lens.draw_back() }
 }
 
+// The place that the view follows.
+fn subject() -> Vec2? {
+  if session.watched is some(who) { return session.world.foragers[who].body.pose.at }
+  if session.tool == :watch { none } else { @key_cursor?.place() }
+}
+
 fn draw(scene: Scene, canvas: HTMLCanvasElement) {
   camera = @lens.camera()
   light = light_now(camera.size.y / F32(max(canvas.height, 1)))
@@ -69,9 +81,10 @@ fn draw(scene: Scene, canvas: HTMLCanvasElement) {
   scene.draw(canvas, camera, session.world, light, marks)
 }
 
-// The bee who's being watched, or else whatever is under the mouse.
+// The bee who's being watched, or else whatever the keyboard or the mouse is aiming at.
 fn marked() -> Aim? {
   if session.watched is some(who) { return :watch(who) }
+  if @key_cursor is some(at) { return at.aim(session.tool) }
   (x, y) = try @hover
   aim_at(x, y)
 }
@@ -88,12 +101,14 @@ fn use_tool(x: F64, y: F64) {
 
 fn press_pointer(event: PointerEvent) {
   if event.button != 0 { return }
+  @key_cursor = none
   @pointers.press(event)
   @is_pinch = @pointers.count() > 1
 }
 
 // With seed in hand, one pointer scatters it. Any other drag or pinch moves the view.
 fn move_pointer(event: PointerEvent) {
+  @key_cursor = none
   @hover = if event.touch { none } else { (event.x, event.y) }
   motion = @pointers.move(event) else return
   if not @is_pinch and session.tool is :sow_shallow | :sow_deep {
@@ -112,6 +127,27 @@ fn scatter_along(motion: gestures.Motion) {
   }
 }
 
+fn turn_wheel(event: PointerEvent) {
+  @key_cursor = none
+  @lens.follow(gestures.wheel(event, always_zooms: true))
+}
+
+// With seed or scissors in hand, an arrow key aims them. Otherwise it moves the view.
+pub fn press_arrow(arrow: Arrow) {
+  if session.tool == :watch {
+    @lens.nudge(across: arrow.columns, down: arrow.rows)
+  } else {
+    @key_cursor = @key_cursor?.moved(arrow, session.tool)
+      else Cursor { plot: layout.nearest_plot(@lens.center) }
+  }
+}
+
+pub fn use_tool_at_cursor() {
+  if @key_cursor is some(at) and at.aim(session.tool) is some(target) { session.carry_out(target) }
+}
+
+pub fn zoom(scale: F64) { @lens.nudge(scale: scale) }
+
 pub view Stage() {
   <canvas
     role="img"
@@ -122,7 +158,7 @@ pub view Stage() {
     on.pointerup={if @pointers.lift(event) { use_tool(event.x, event.y) }}
     on.pointerleave={@hover = none}
     on.pointercancel={@pointers.cancel(event)}
-    on.wheel.prevent={@lens.follow(gestures.wheel(event, always_zooms: true))}
+    on.wheel.prevent={turn_wheel(event)}
   ></canvas>
   if @has_gpu == false { <p class="no-gpu">"This page needs WebGPU."</p> }
 }
