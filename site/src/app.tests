@@ -11,6 +11,7 @@ import ./life/forager { Forager }
 import ./life/layout { millimeter }
 import ./life/world
 import ./rules/habits { Method }
+import ./ui/lens { Lens }
 
 with test_tabs
 
@@ -272,6 +273,22 @@ test "on a phone, every control is on the screen and below the meadow" {
     expect box.x >= 0.0 and box.x + box.width <= 360.0
     expect box.y >= meadow.height and box.y + box.height <= 740.0
   }
+}
+
+// Whether the view can be moved so that the toolbar hides no flower of the front row.
+fn can_see_front_row(width: Int, height: Int) -> Bool {
+  tab = open_tab("/")
+  tab.resize(width, height)
+  meadow = tab.bounding_box(css("canvas"))
+  var lens = Lens()
+  lens.resize(meadow.width, meadow.height)
+  lens.nudge(down: 10)
+  hidden = lens.place_at(0.0, tab.bounding_box(css(".controls")).y - meadow.y)
+  layout.spots.all(spot => spot.base.y < hidden.y)
+}
+
+test "on a phone that's held sideways, the toolbar doesn't hide the front row" {
+  expect can_see_front_row(740, 360)
 }
 
 test "the meadow carries on where it was when the GPU is lost and found" {
