@@ -1,5 +1,5 @@
 import shading { Vec2, direction, vec2 }
-import test_tabs { css, open_tab }
+import test_tabs { BrowserTab, css, open_tab }
 import ./draw/fauna
 import ./helpers {
   Sight, color_at, colors_at, find_sight, front_plot, greens_across, is_in_front, let_pass, look,
@@ -276,8 +276,7 @@ test "on a phone, every control is on the screen and below the meadow" {
 }
 
 // Whether the view can be moved so that the toolbar hides no flower of the front row.
-fn can_see_front_row(width: Int, height: Int) -> Bool {
-  tab = open_tab("/")
+fn can_see_front_row(tab: BrowserTab, width: Int, height: Int) -> Bool {
   tab.resize(width, height)
   meadow = tab.bounding_box(css("canvas"))
   var lens = Lens()
@@ -288,7 +287,20 @@ fn can_see_front_row(width: Int, height: Int) -> Bool {
 }
 
 test "on a phone that's held sideways, the toolbar doesn't hide the front row" {
-  expect can_see_front_row(740, 360)
+  expect can_see_front_row(open_tab("/"), 740, 360)
+}
+
+test "the toolbar hides no row of flowers, whatever the window's size" {
+  set_time_limit(4m)
+  tab = open_tab("/")
+  var cramped = List<(Int, Int)>()
+  for width in [320, 390, 568, 680, 681, 740, 800, 801, 844, 1024, 1366, 1920] {
+    for height in [320, 390, 480, 481, 600, 800, 1080] {
+      if not can_see_front_row(tab, width, height) { cramped.push((width, height)) }
+    }
+  }
+
+  expect cramped == []
 }
 
 test "the meadow carries on where it was when the GPU is lost and found" {
