@@ -50,13 +50,19 @@ canvas { position: fixed; inset: 0; width: 100%; height: 100%; touch-action: non
   .glance { display: none; }
 }
 
-/* On a phone the toolbar goes below the meadow, and the figures make way for a bee's card. */
-@media (max-width: 680px) {
-  canvas { height: calc(100% - 5.6rem); }
+/* In a small window the toolbar goes below the meadow, where it can't hide the front row. */
+@media (max-width: 800px), (max-height: 480px) {
+  main { --toolbar-height: 2.75rem; }
+  canvas { height: calc(100% - var(--toolbar-height)); }
   .toolbar { bottom: 0; }
   .hint { margin: 0 8px; font-size: 12px; }
-  .controls { width: 100%; height: 5.6rem; align-content: center; gap: 4px 8px; border-radius: 0; }
+  .controls { width: 100%; min-height: var(--toolbar-height); align-content: center; gap: 4px 8px; border-radius: 0; }
   .controls button { padding-inline: 8px; gap: 4px; font-size: 13px; }
+}
+
+/* On a phone the toolbar takes two lines, and the figures make way for a bee's card. */
+@media (max-width: 680px) {
+  main { --toolbar-height: 5.6rem; }
   .top { flex-direction: column; align-items: stretch; gap: 6px; }
   main:has(.bee-card) :is(.records, .toasts) { display: none; }
   .corner { justify-items: stretch; gap: 6px; }
