@@ -7,10 +7,10 @@ import ../rules/meadow { Plot, plot_count }
 import ./aim { Aim, Tool }
 
 pub table Arrow | columns: Int | rows: Int {
-  left          | -1          | 0
-  right         | 1           | 0
-  up            | 0           | -1
-  down          | 0           | 1
+  left          | -1           | 0
+  right         | 1            | 0
+  up            | 0            | -1
+  down          | 0            | 1
 }
 
 pub data Cursor { plot: Plot, side: Side = :left }
