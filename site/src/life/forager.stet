@@ -131,6 +131,9 @@ pub fn step_all(
 
   claim meadow.seeds == old meadow.seeds
 
+  // They make no nectar, so by either route they only get what the flowers already held.
+  claim meadow.made == old meadow.made
+
   var outcomes = List<Outcome>()
   for who in 0..foragers.size {
     invariant every done in 0..who {
@@ -212,7 +215,7 @@ fn Forager.step(
     meadow.seed_count(plot) == (old meadow).seed_count(plot) or finishes(@task, :enter, plot)
   }
 
-  claim meadow.seeds == old meadow.seeds
+  claim meadow.seeds == old meadow.seeds and meadow.made == old meadow.made
 
   // She uses a hole that's there when she lands.
   claim starts_by_looking(@task, meadow.guests[@who].bee, meadow)

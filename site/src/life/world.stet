@@ -102,7 +102,25 @@ fn spring_seed(depth: Depth, edit rng: Rng) -> Plant {
 pub fn World.this_summer(self) -> Summer { Summer.of(@year, @plants, @meadow, @holes) }
 
 pub fn World.run(edit self, ticks: Int) {
-  for _ in 0..ticks { @step() }
+  // Nothing happens between one step and the next, so step's claims cover all that time does.
+  claim identical(self, (old self).after_steps(ticks))
+
+  for done in 0..ticks {
+    invariant identical(self, (old self).after_steps(done))
+
+    @step()
+  }
+}
+
+spec fn World.after_steps(self, count: Int) -> World {
+  if count <= 0 { self } else { @after_steps(count - 1).having_stepped() }
+}
+
+// A claim can't call `step`, so it calls this.
+fn World.having_stepped(self) -> World {
+  var world = copy self
+  world.step()
+  world
 }
 
 fn World.step(edit self) {
@@ -112,6 +130,9 @@ fn World.step(edit self) {
   claim if @tick > 0 {
     every plot: Plot { @plants[plot]?.depth == old @plants[plot]?.depth }
   }
+
+  // As it turns, the plants come from seed, and the bees are new.
+  claim if @tick == 0 { is_next_spring(old self, @plants, @meadow) }
 
   // Each bee spends a tick, and changes just as the visit that she finishes should change her.
   claim if @tick > 0 {
@@ -187,6 +208,8 @@ pub fn World.sow(edit self, plot: Plot, depth: Depth) {
     other == plot or identical(@plants[other], (old @plants)[other])
   }
 
+  claim identical(self, World { ..old self, meadow: @meadow, plants: @plants })
+
   // It takes nothing from the record of the summer so far.
   claim @this_summer() == (old self).this_summer()
 
@@ -203,6 +226,8 @@ pub fn World.snip(edit self, plot: Plot, side: Side) {
   claim @meadow.has_hole(plot, side.opposite()) == (old @meadow).has_hole(plot, side.opposite())
   claim @meadow.seed_count(plot) == (old @meadow).seed_count(plot)
   claim meadow.differs_only_at(plot, old @meadow, @meadow) and @meadow.guests == old @meadow.guests
+  claim @meadow.flowers[plot]?.nectar == (old @meadow).flowers[plot]?.nectar
+  claim identical(self, World { ..old self, meadow: @meadow, holes: @holes })
 
   if @meadow.flowers[plot]?.has_hole(side) != false { return }
   @meadow.snip(plot, side)
@@ -225,28 +250,36 @@ fn World.go_to_seed(edit self) {
   @seedlings = heredity.sprout(wind.scatter(@meadow.seeds, edit @rng), edit @rng)
 }
 
+// Whether these plants and bees may follow a winter.
+spec fn is_next_spring(winter: World, plants: [Plant?], meadow: Meadow) -> Bool {
+  // On each plot is the seed that was waiting there, or else its seedling, or else perhaps a stray.
+  is_from_seed = plants.size == plot_count and every plot: Plot {
+    depth = plants[plot]?.depth
+    match (winter.plants[plot], winter.seedlings.get(plot)) {
+      (some(sown), _) if sown.stage == :seed => depth == sown.depth
+      (_, some(some(seedling))) => depth == seedling.depth
+      else => depth is none or depth == shallow_seed or depth == deep_seed
+    }
+  }
+
+  // No more than a few of the plants are strays.
+  seeded = range_list(0, plot_count).count(
+    plot => winter.plants[plot]?.stage == :seed or winter.seedlings.get(plot) is some(some(_))
+  )
+  has_few_strays = plants.count(place => place is not none) <= seeded + strays
+
+  // The new bees know nothing, and carry no pollen.
+  is_from_seed
+    and has_few_strays
+    and every guest in meadow.guests { colony.is_newborn(guest.bee) and guest.pollen is none }
+}
+
 fn World.thaw(edit self) {
   // No flower is alive, so no hole or nectar is lost with the old meadow.
   proved require every place in @meadow.flowers { place is none }
   proved require @seedlings.size == plot_count
 
-  // On each plot is the seed that was waiting there, or else its seedling, or else perhaps a stray.
-  claim every plot: Plot {
-    spec depth = @plants[plot]?.depth
-    match ((old @plants)[plot], (old @seedlings)[plot]) {
-      (some(sown), _) if sown.stage == :seed => depth == sown.depth
-      (_, some(seedling)) => depth == seedling.depth
-      (_, none) => depth is none or depth == shallow_seed or depth == deep_seed
-    }
-  }
-
-  // No more than a few of the plants are strays.
-  spec seeded = range_list(0, plot_count)
-    .count(plot => (old @plants)[plot]?.stage == :seed or (old @seedlings)[plot] is not none)
-  claim @plants.count(place => place is not none) <= seeded + strays
-
-  // The new bees know nothing, and carry no pollen.
-  claim every guest in @meadow.guests { colony.is_newborn(guest.bee) and guest.pollen is none }
+  claim is_next_spring(old self, @plants, @meadow)
 
   // The year starts bare, and ready for its first tick of growth.
   claim @tick == 0 and @meadow.seeds.is_empty() and every place in @meadow.flowers { place is none }
