@@ -1,6 +1,8 @@
 import shading { Vec2, direction, vec2 }
 import test_tabs { BrowserTab, css, open_tab }
+import ./draw/effects
 import ./draw/fauna
+import ./draw/motes { Mote }
 import ./helpers {
   Sight, color_at, colors_at, find_sight, front_plot, greens_across, is_in_front, let_pass, look,
   open_meadow, tap,
@@ -178,6 +180,42 @@ test "a pollinated plant has pods, and a flying robber trails her side's color" 
   expect speck.b > 150 and speck.g > 170 and speck.r < 110
 }
 
+// The middle of a solid speck that no other mote is near.
+fn lone_speck(sight: Sight, is_apt: fn(Mote) -> Bool) -> Vec2? {
+  specks = effects.in_the_air(sight.twin, sight.light()).filter(mote => mote.form == :speck)
+  specks.first_where(
+    mote => is_apt(mote) and mote.opacity > 0.75 and sight.is_clear([mote.at], bees: 1, motes: 1)
+  )?.at
+}
+
+// A pale crumb of a deep flower, just below a cutter's jaws.
+fn crumb_in(sight: Sight) -> Vec2? {
+  job = try busy_bee(sight, :short, :cut)?.job()
+  below = sight.spot(job.plot).hole(try job.visit.side_door()) + vec2(0, 2)
+  lone_speck(sight, mote => mote.color.b > 0.9 and (mote.at - below).length() < 1.2)
+}
+
+// A grain of pollen above a deep flower that has just set seed. Its bee is still drinking, and so
+// leaves no trail there.
+fn grain_in(sight: Sight) -> Vec2? {
+  news = try sight.twin.news.last_where(
+    news => news.set_seed and news.depth > 9 and is_in_front(news.plot)
+  )
+  if sight.twin.foragers[news.who].job()?.plot != news.plot { return none }
+  above = sight.spot(news.plot).point(0, F32(news.depth) * millimeter + 4)
+  lone_speck(sight, mote => mote.radius > 0.3 and (mote.at - above).length() < 2.5)
+}
+
+fn crumb_and_pollen(sight: Sight) -> List<Vec2>? { [try crumb_in(sight), try grain_in(sight)] }
+
+test "crumbs fall from a cutter's jaws, and pollen bursts from a flower that sets seed" {
+  set_time_limit(4m)
+  sight = find_sight(found => crumb_and_pollen(found) is not none)
+  [crumb, pollen] = colors_at(sight.show(), crumb_and_pollen(sight)) else panic("they're there")
+  expect crumb.b > 200 and crumb.r > 150 and crumb.g > 150
+  expect pollen.r > 230 and pollen.g > 210 and pollen.b < 130
+}
+
 fn grain_at(plot: Int) -> Vec2 {
   layout.spots[plot].seedbed() + vec2(0, 1.4 * layout.spots[plot].scale)
 }
@@ -214,6 +252,10 @@ test "in winter the seeds lie on the snow, each in the color of next summer's fl
   (yellow, blue) = (color_at(tab, grain_at(shallow)), color_at(tab, grain_at(deep)))
   expect yellow.r > 200 and yellow.b < 150
   expect blue.b > 220 and blue.g < 140
+
+  // Snow is falling through the night sky.
+  flake = lone_speck(sight, mote => mote.radius > 0.35 and mote.at.y < 9) else panic("it's snowing")
+  expect color_at(tab, flake).r > 200 and color_at(tab, flake + vec2(1, 0)).r < 130
 }
 
 test "the wheel zooms in on what's under the pointer, and a drag moves the view" {
