@@ -4,8 +4,8 @@ A mountain meadow, drawn in the browser by WebGPU. Long-tongued bumblebees go in
 by the front, and pollinate them. Short-tongued ones can't reach the nectar, so one of them bites a
 hole in the side, and others learn to use it. They even pick up the side that it's on, so most
 summers turn out left-handed or right-handed. A year takes a minute and a half, and each summer grows
-from the seed that the last one set. Left alone, robbers tend to multiply, and flowers of a new,
-middling depth often appear.
+from the seed that the last one set. Left alone, robbers multiply at first, flowers of a new,
+middling depth appear, and over the decades the deep ones give way to them.
 
 You can:
 - **Sow** shallow or deep flowers, by tapping or dragging. A seed replaces what grew there.
@@ -13,6 +13,7 @@ You can:
 - **Snip** a hole yourself. A dozen in early summer will set the fashion.
 - Pause, or run at up to ten times the speed, and read past summers in the **Almanac**.
 - Scroll or pinch to zoom. The **Guide** explains the colors and lists the keys.
+- Do it all by keyboard. The arrows aim a tool or move the view, U sows or snips, and = and - zoom.
 
 To run it:
 
@@ -20,19 +21,34 @@ To run it:
     stet test    # runs the tests, some of them in Chromium
     stet prove   # proves the claims
 
+## Questions for the owner
+
+The spec doesn't settle these. Each says what it does today, and then the alternative.
+- **Should the deep flowers last?** Of 100 untouched meadows, none had ten or fewer in year 10, but 10
+  did in year 25, 75 in year 50 and 98 in year 100. The robbing goes with them, from 43% of the nectar
+  to 7%. At 10×, year 50 comes in under eight minutes. Keeping them would take retuning, or more strays.
+- **May a bee cut a flower whose top drops she could reach?** She may if she can't reach them all, and
+  expects it to pay. That's two cuts in five, and one in sixty is by a long tongue. The field note still
+  says that she "couldn't reach the nectar". She could be held to flowers that would give her nothing.
+- **Should a plant that you sow over still leave its seed?** It does, so a meadow that you've sown with
+  one shape can have the other next year. Its seed could go with it.
+- **Should a meadow outlive the page?** Nothing is saved, so a reload starts a new one, and loses your
+  sowing and the almanac. It could be kept in the browser.
+
 ## The rules
 
 These are proved of the running world, for every seed, and whatever you sow or snip, and whenever:
 - **There's one supply of nectar.** Every drop made in a summer is in a flower, has been drunk, or
   dried up when its flower died. A bee gains just what the flower loses: all of it through a hole, and
   by the front only what her tongue reaches. Her drops are counted under the route that they came by.
+  No visit or snip makes any.
 - **Side visits never pollinate.** They neither leave pollen nor pick it up, and a flower only gains
   seed when a bee finishes going in by its front.
 - **A bee carries the pollen of the last flower that she entered,** even a dry one. It sets seed in the
   next just if that's on another plot, is within 3 mm of the same depth, and has room for more. The
   pollen's flower is the father.
 - **A hole stays until its flower dies,** which it only does by wilting or by being sown over. Every
-  flower has died before the seeds fly, however late it was sown, so none is lost as the year turns.
+  flower has died before the seeds fly, however late it was sown, so none is cut short as the year turns.
 - **Holes come from cuts and snips.** Each finished cut or snip leaves a hole on its own flower and
   side, and nothing else makes one.
 - **A bee picks her method by her own tongue and remembered times.** Given a flower's depth, she takes
@@ -51,33 +67,40 @@ These are proved of the running world, for every seed, and whatever you sow or s
   its parents'.
 - **Neither colony dies out.** Each always has from 6 to 20 of the 26 bees, who hatch with no practice
   and no side.
+- **Sowing changes none of the summer's figures** at the moment that you sow, and touches no other plot.
 
 The proofs stop at a `World` (life/world.stet). They say what a tick, a sowing or a snip may do, if it
 doesn't panic, and not that anything ever happens. So these are only tested:
 - That plants bloom and fill with nectar, and that bees find flowers, reach them and feed.
 - Which flower a bee picks, that no two pick the same, and which side she tries with no favorite.
-- Where seeds land, what the weevil eats, and that the better-fed colony gets more of the bees.
-- The figures, the almanac and the field notes, and that the page passes on your taps and draws the world.
+- The first meadow, as `World.new` makes it.
+- That seeds come up at all, where they land, what the weevil eats, and that the better-fed colony gets
+  more of the bees.
+- The figures, the almanac and the field notes, and that the page aims your taps, drags and keys at the
+  right plot and draws the world.
 - What comes of it all, in samples of 3 to 200 meadows: that a side spreads in about seven summers of
   ten, that your snips decide which, and that robbers alone leave a shallow meadow.
 - That both trades last ten years, and usually both shapes. In that time about one meadow in seven has
-  a summer with ten or fewer of one shape, and one in thirty has one with no shallow flowers. Over several
-  decades the deep flowers can dwindle to almost none, until you sow more.
+  a summer with ten or fewer of one shape, and one in thirty has one with no shallow flowers.
 
 No rule rests on a check at run time, though indexes and ranges are checked there wherever the compiler
-hasn't proved them. `World.run`, which only loops over ticks, has no claim of its own. The claims name
-the same constants as the code, so a number such as the 3 mm is held by the tests.
+hasn't proved them. The claims name the same constants as the code, so a number such as the 3 mm is
+held by the tests.
 
 The page's tests read its text, and look in the picture for flowers, nectar, tongues, holes, pods,
-bees, trails, ripples, seeds and the snow on the ground. They search the seeds for a meadow that shows
-what they need, so retuning the bees or the plants shouldn't break them. Falling snow, crumbs and bursts
-of pollen have only been looked at. It has only been run on Chromium's software GPU.
+bees, trails, ripples, crumbs, pollen, seeds and snow. They search the seeds for a meadow that shows
+what they need, so retuning the bees or the plants shouldn't break them. It has only been run on
+Chromium's software GPU.
 
 A few rules are this world's own. Pollen takes only between flowers of about the same depth.
 A colony's share of next year's bees follows its nectar, and long tongues cost more to rear. A weevil
 eats more of whichever seed is commonest, and up to three stray seeds blow in each spring. Each
 summer's firstborn bee is bold enough to cut without searching first. A bee with no favorite side tries
 the one where she can see more holes. Skills and sides aren't inherited.
+
+A tool acts on the flower or the lying seed that's drawn under the pointer, or else on the nearest plot.
+A seed that's sown in the last five seconds of summer, or later, waits for spring. The figures count the
+latest plant to come up on each plot. The almanac keeps 200 summers, and a stem shows up to ten pods.
 
 ## The code
 
