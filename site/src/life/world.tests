@@ -132,6 +132,21 @@ test "left to itself for ten years, a meadow keeps both trades, and most keep bo
   expect thinned <= 15 and emptied <= 6
 }
 
+test "left to itself for a century, a meadow keeps both shapes, and its robbers" {
+  set_time_limit(6m)
+  var summers = List<Summer>()
+  for seed in 1..=8 {
+    var world = World(seed)
+    world.run(100 * calendar.year)
+    summers.extend(world.history.filter(summer => summer.year is 50 | 100))
+  }
+
+  expect summers.size == 16
+  expect summers.count(summer => summer.deep > 10) >= 15
+  expect summers.count(summer => summer.shallow > 10) >= 12
+  expect summers.count(summer => summer.percent_stolen() >= 20) >= 12
+}
+
 test "a sown seed replaces the flower that was there, holes and all, and soon blooms" {
   var world = World(1)
   plot = world.plants.find_where(plant => plant?.depth == 13) else panic("no deep flower")
