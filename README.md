@@ -4,8 +4,10 @@ A mountain meadow, drawn in the browser by WebGPU. Long-tongued bumblebees go in
 by the front, and pollinate them. Short-tongued ones can't reach the nectar, so one of them bites a
 hole in the side, and others learn to use it. They even pick up the side that it's on, so most
 summers turn out left-handed or right-handed. A year takes a minute and a half, and each summer grows
-from the seed that the last one set. Left alone, robbers multiply at first, flowers of a new,
-middling depth appear, and over the decades the deep ones give way to them.
+from the seed that the last one set. Left alone, robbers multiply at first, and take half the nectar.
+Then flowers of a new, middling depth appear, and by year 40 the meadow has found a balance that lasts
+out the century. On average it has 24 shallow plants, 25 middling and 37 deep, 16 of its 26 bees have
+short tongues, and robbers take 31% of the nectar.
 
 You can:
 - **Sow** shallow or deep flowers, by tapping or dragging. A seed replaces what grew there.
@@ -18,15 +20,12 @@ You can:
 To run it:
 
     stet run     # serves it at http://127.0.0.1:8080, where ?seed=7 always gives the same meadow
-    stet test    # runs the tests, some of them in Chromium
+    stet test    # runs the tests, some of them in Chromium. Add --scripts for test/century.stet
     stet prove   # proves the claims
 
 ## Questions for the owner
 
 The spec doesn't settle these. Each says what it does today, and then the alternative.
-- **Should the deep flowers last?** Of 100 untouched meadows, none had ten or fewer in year 10, but 10
-  did in year 25, 75 in year 50 and 98 in year 100. The robbing goes with them, from 43% of the nectar
-  to 7%. At 10×, year 50 comes in under eight minutes. Keeping them would take retuning, or more strays.
 - **May a bee cut a flower whose top drops she could reach?** She may if she can't reach them all, and
   expects it to pay. That's two cuts in five, and one in sixty is by a long tongue. The field note still
   says that she "couldn't reach the nectar". She could be held to flowers that would give her nothing.
@@ -67,6 +66,8 @@ These are proved of the running world, for every seed, and whatever you sow or s
   its parents'.
 - **Neither colony dies out.** Each always has from 6 to 20 of the 26 bees, who hatch with no practice
   and no side.
+- **Drinking pays.** In the sum that shares out next year's bees, a colony that has drunk more, all else
+  equal, never gets fewer.
 - **Sowing changes none of the summer's figures** at the moment that you sow, and touches no other plot.
 
 The proofs stop at a `World` (life/world.stet). They say what a tick, a sowing or a snip may do, if it
@@ -74,14 +75,16 @@ doesn't panic, and not that anything ever happens. So these are only tested:
 - That plants bloom and fill with nectar, and that bees find flowers, reach them and feed.
 - Which flower a bee picks, that no two pick the same, and which side she tries with no favorite.
 - The first meadow, as `World.new` makes it.
-- That seeds come up at all, where they land, what the weevil eats, and that the better-fed colony gets
-  more of the bees.
+- That seeds come up at all, where they land, what the weevil eats, and that the bees are shared out
+  by that sum, from each colony's own nectar and size.
 - The figures, the almanac and the field notes, and that the page aims your taps, drags and keys at the
   right plot and draws the world.
 - What comes of it all, in samples of 3 to 200 meadows: that a side spreads in about seven summers of
   ten, that your snips decide which, and that robbers alone leave a shallow meadow.
-- That both trades last ten years, and usually both shapes. In that time about one meadow in seven has
-  a summer with ten or fewer of one shape, and one in thirty has one with no shallow flowers.
+- That both trades and both shapes last a century. Of 300 untouched meadows, none ever lost its deep
+  flowers, and five had a summer with ten or fewer. In year 100, 299 had more than ten deep plants, 267
+  had more than ten shallow, and in 283 robbers took 20% of the nectar or more. Thirteen had at some
+  time had a summer with no shallow flowers. test/century.stet checks 40 meadows.
 
 No rule rests on a check at run time, though indexes and ranges are checked there wherever the compiler
 hasn't proved them. The claims name the same constants as the code, so a number such as the 3 mm is
@@ -93,10 +96,12 @@ what they need, so retuning the bees or the plants shouldn't break them. It has 
 Chromium's software GPU.
 
 A few rules are this world's own. Pollen takes only between flowers of about the same depth.
-A colony's share of next year's bees follows its nectar, and long tongues cost more to rear. A weevil
-eats more of whichever seed is commonest, and up to three stray seeds blow in each spring. Each
-summer's firstborn bee is bold enough to cut without searching first. A bee with no favorite side tries
-the one where she can see more holes. Skills and sides aren't inherited.
+A colony's share of next year's bees follows the young that it can rear on its nectar. In an empty nest
+a short tongue would cost 10 drops and a long one 17. But mites thrive in a crowded nest, so each of
+its bees adds a tenth to that. This keeps either colony from taking over, and so the deep flowers keep
+their pollinators. A weevil eats more of whichever seed is commonest, and up to three stray seeds blow
+in each spring. Each summer's firstborn bee is bold enough to cut without searching first. A bee with
+no favorite side tries the one where she can see more holes. Skills and sides aren't inherited.
 
 A tool acts on the flower or the lying seed that's drawn under the pointer, or else on the nearest plot.
 A seed that's sown in the last five seconds of summer, or later, waits for spring. The figures count the

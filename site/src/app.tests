@@ -291,6 +291,7 @@ test "the field guide opens and closes" {
   tab = open_tab("/")
   tab.click("Guide")
   expect tab.has_text(css("dialog"), "Red tails have short tongues")
+  expect tab.has_text(css("dialog"), "mites thrive in a crowded nest")
   tab.press("escape")
   expect tab.count(css("dialog")) == 0
 }

@@ -7,11 +7,17 @@ import ../rules/habits { Times }
 import ../rules/heredity { ColonySize, bee_count }
 import ../rules/meadow { Meadow }
 
-// `cost` is the drops that it takes to rear a bee. The long-tongued ones are dearer.
+// `cost` is the drops that it would take to rear a bee in an empty nest. The long-tongued ones are
+// dearer.
 pub table Colony | shortest: Tongue | longest: Tongue | cost: Size {
   short          | 5                | 7               | 10
-  long           | 11               | 14              | 14
+  long           | 11               | 14              | 17
 }
+
+// Mites thrive in a crowded nest, so each of its bees adds a tenth to the cost of the young.
+// Otherwise the larger colony would drink more just by being larger, and grow until it had crowded
+// out the other, along with the flowers that depend on that one.
+const bees_to_double_cost = 10
 
 pub fn of(bee: Bee) -> Colony {
   if bee.tongue <= Colony.short.longest { :short } else { :long }
@@ -49,6 +55,28 @@ fn hunches(is_firstborn: Bool, edit rng: Rng) -> Times {
 
 // The young that a colony could rear on all that its bees have drunk this summer.
 pub fn brood(meadow: Meadow, colony: Colony) -> Size {
-  meadow.guests.sum(guest => if of(guest.bee) == colony { guest.harvest() } else { 0 })
-    / colony.cost
+  drops = meadow.guests.sum(guest => if of(guest.bee) == colony { guest.harvest() } else { 0 })
+  colony.young_from(drops, meadow.guests.count(guest => of(guest.bee) == colony))
+}
+
+fn Colony.young_from(self, drops: Size, bees: Size) -> Size {
+  drops * bees_to_double_cost / (@cost * (bees_to_double_cost + bees))
+}
+
+// All else equal, a colony that drinks more never gets fewer of next summer's bees. The long
+// tongues get those that the short ones don't.
+pub proof fn drinking_pays(short_bees: ColonySize, less: Size, more: Size, rival_brood: Size) {
+  require less <= more
+
+  spec short_few = Colony.short.young_from(less, short_bees)
+  spec short_many = Colony.short.young_from(more, short_bees)
+  spec long_few = Colony.long.young_from(less, bee_count - short_bees)
+  spec long_many = Colony.long.young_from(more, bee_count - short_bees)
+  claim heredity.next_colony(short_bees, short_many, rival_brood)
+    >= heredity.next_colony(short_bees, short_few, rival_brood)
+  claim heredity.next_colony(short_bees, rival_brood, long_many)
+    <= heredity.next_colony(short_bees, rival_brood, long_few)
+
+  heredity.brood_pays(short_bees, short_few, short_many, rival_brood)
+  heredity.brood_pays(short_bees, long_few, long_many, rival_brood)
 }

@@ -128,10 +128,11 @@ test "left to itself for ten years, a meadow keeps both trades, and most keep bo
     if world.history.any(summer => min(summer.shallow, summer.deep) == 0) { emptied += 1 }
   }
 
-  // Of 300 meadows, 41 had a summer with ten or fewer of one shape, and 10 had one with no shallow.
+  // Of 300 meadows, 25 had a summer with ten or fewer of one shape, and 8 had one with no shallow.
   expect thinned <= 15 and emptied <= 6
 }
 
+// test/century.stet takes a larger sample.
 test "left to itself for a century, a meadow keeps both shapes, and its robbers" {
   set_time_limit(6m)
   var summers = List<Summer>()

@@ -61,3 +61,10 @@ pub fn next_colony(size: ColonySize, brood: Size, rival_brood: Size) -> ColonySi
   if total == 0 { return size }
   ((bee_count * brood + total / 2) / total).clamp(smallest_colony, bee_count - smallest_colony)
 }
+
+// A colony never loses a bee by having a larger brood, or gains one by its rival's having that.
+pub proof fn brood_pays(size: ColonySize, less: Size, more: Size, other: Size) {
+  require less <= more
+  claim next_colony(size, more, other) >= next_colony(size, less, other)
+  claim next_colony(size, other, more) <= next_colony(size, other, less)
+}

@@ -29,8 +29,10 @@ pub view Guide(on.close) {
       </dd>
       <dt class="sipped">"Years"</dt>
       <dd>
-        "Only a visit by the front sets seed, and next summer grows from that seed. The colony that "
-        "feeds better rears more bees. Skills and sides are forgotten each winter."
+        "Only a visit by the front sets seed, and next summer grows from that seed. The more a "
+        "colony drinks, the more bees it rears, but mites thrive in a crowded nest and make its "
+        "young dearer. So neither colony takes over, and the deep flowers keep their pollinators. "
+        "Skills and sides are forgotten each winter."
       </dd>
       <dt class="shallow">"Try"</dt>
       <dd>
