@@ -12,7 +12,7 @@ test "a note tells of the first hole, and leads to the bee who cut it" with test
   wait(1s * sight.seconds())
   expect tab.has_text(
     css(".toast"),
-    "{name} couldn't reach the nectar, so she bit a hole on the {first.side.name}.",
+    "{name} couldn't reach all the nectar, so she bit a hole on the {first.side.name}.",
   )
   tab.click("Watch her")
   expect tab.texts(css(".bee-card h2")) == [name]
@@ -34,7 +34,7 @@ test "a note sums up the summer when its seeds fly" with test_tabs {
 }
 
 test story {
-  Milestone { kind: :first_hole, who: 0, side: :left }, 1      => "Bramble couldn't reach the nectar, so she bit a hole on the left."
+  Milestone { kind: :first_hole, who: 0, side: :left }, 1      => "Bramble couldn't reach all the nectar, so she bit a hole on the left."
   Milestone { kind: :first_follower, who: 5, side: :right }, 1 => "Poppy has never cut a hole, but has found one on the right."
   Milestone { kind: :first_turncoat, who: 14, side: :left }, 1 => "Even long-tongued Saffron has tried a side door."
 }
