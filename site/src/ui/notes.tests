@@ -1,5 +1,8 @@
 import test_tabs { css, wait }
 import ../helpers { find_sight, open_meadow }
+import ../rules/bee { Bee }
+import ../rules/flower { Flower }
+import ../rules/habits { Times }
 
 test "a note tells of the first hole, and leads to the bee who cut it" with test_tabs {
   set_time_limit(4m)
@@ -31,6 +34,19 @@ test "a note sums up the summer when its seeds fly" with test_tabs {
     css(".toast"),
     "A left-handed summer. Robbers took {summer.percent_stolen()}% of the nectar, and the flowers set {summer.seeds} seeds.",
   )
+}
+
+test "the note's reason for a cut is true of any bee at any flower that she might cut" {
+  (tongue, depth) = (each(4..=15), each(flower.min_depth..=flower.max_depth))
+  var blossom = Flower(depth)
+  for _ in 0..flower.capacity(depth) { _ = blossom.secrete() }
+  keenest = Bee(tongue, Times { enter: 2000, search: 2000, cut: 1 })
+  if keenest.plan(blossom, :left) != :cut(:left) { return }
+
+  reached = blossom.enter(tongue, none)
+  note = story(Milestone { kind: :first_hole, who: 0, side: :left }, 1)
+  expect (note.contains("couldn't reach the nectar") and reached == 0)
+    or (note.contains("couldn't reach all the nectar") and blossom.nectar > 0)
 }
 
 test story {
