@@ -1,7 +1,7 @@
 # The Side Door
 
 A mountain meadow, drawn in the browser by WebGPU. Long-tongued bumblebees go into its deep flowers
-by the front, and pollinate them. Short-tongued ones can't reach the nectar, so one of them bites a
+by the front, and pollinate them. Short-tongued ones can't reach all the nectar, so one of them bites a
 hole in the side, and others learn to use it. They even pick up the side that it's on, so most
 summers turn out left-handed or right-handed. A year takes a minute and a half, and each summer grows
 from the seed that the last one set. Left alone, robbers multiply at first, and take half the nectar.
@@ -26,9 +26,6 @@ To run it:
 ## Questions for the owner
 
 The spec doesn't settle these. Each says what it does today, and then the alternative.
-- **May a bee cut a flower whose top drops she could reach?** She may if she can't reach them all, and
-  expects it to pay. That's two cuts in five, and one in sixty is by a long tongue. The field note still
-  says that she "couldn't reach the nectar". She could be held to flowers that would give her nothing.
 - **Should a plant that you sow over still leave its seed?** It does, so a meadow that you've sown with
   one shape can have the other next year. Its seed could go with it.
 - **Should a meadow outlive the page?** Nothing is saved, so a reload starts a new one, and loses your
@@ -102,6 +99,7 @@ its bees adds a tenth to that. This keeps either colony from taking over, and so
 their pollinators. A weevil eats more of whichever seed is commonest, and up to three stray seeds blow
 in each spring. Each summer's firstborn bee is bold enough to cut without searching first. A bee with
 no favorite side tries the one where she can see more holes. Skills and sides aren't inherited.
+A bee may cut a flower whose top drops she could reach, if she can't reach them all.
 
 A tool acts on the flower or the lying seed that's drawn under the pointer, or else on the nearest plot.
 A seed that's sown in the last five seconds of summer, or later, waits for spring. The figures count the

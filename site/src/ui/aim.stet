@@ -14,7 +14,7 @@ import ../rules/meadow { Plot }
 pub table Tool | label: Str    | hint: Str {
   watch        | "Watch"       | "Tap a bee to follow her and see what she has learned. Scroll or pinch to zoom."
   sow_shallow  | "Sow shallow" | "Tap or drag to sow open cups, which any tongue can empty."
-  sow_deep     | "Sow deep"    | "Tap or drag to sow trumpets: rich, but out of a short tongue's reach."
+  sow_deep     | "Sow deep"    | "Tap or drag to sow trumpets: rich, but too deep for a short tongue to empty."
   snip         | "Snip"        | "Tap one side of a flower to cut a hole, and see if the bees copy you."
 }
 

@@ -42,7 +42,7 @@ action tell(milestone: Milestone, year: Int) {
 fn story(milestone: Milestone, year: Int) -> Text {
   (name, side) = (words.name_of(milestone.who, year), milestone.side.name)
   match milestone.kind {
-    :first_hole => "{name} couldn't reach the nectar, so she bit a hole on the {side}."
+    :first_hole => "{name} couldn't reach all the nectar, so she bit a hole on the {side}."
     :first_follower => "{name} has never cut a hole, but has found one on the {side}."
     :first_turncoat => "Even long-tongued {name} has tried a side door."
   }
