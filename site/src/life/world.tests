@@ -1,4 +1,5 @@
 import ../rules/habits { Method }
+import ../rules/meadow { Seed }
 import ./forager { Job, Task }
 
 fn run_until(edit world: World, tick: Int) { world.run(tick - world.tick) }
@@ -106,6 +107,25 @@ test "a summer with no bees leaves only the seeds that blow in" {
   world.meadow = Meadow([])
   world.run(calendar.year)
   expect 1 <= world.plants.count(plant => plant is not none) <= strays
+}
+
+// A world whose seeds are about to fly.
+fn late_autumn() -> World {
+  var world = World(1)
+  run_until(edit world, calendar.seeds_fly - 1)
+  world
+}
+
+// The seedlings that it has once they've flown, if these were the summer's only seeds.
+fn children_of(seeds: [Seed], take world: World) -> List<Seedling> {
+  world.meadow = meadow.with_seeds(world.meadow, seeds)
+  world.step()
+  world.seedlings.filter_map(place => place)
+}
+
+test "the seed of two 8 mm flowers leaves seedlings of 7 to 9 mm" {
+  children = children_of(List.filled(300, Seed { plot: 40, mother: 8, father: 8 }), late_autumn())
+  expect not children.is_empty() and children.all(child => 7 <= child.depth <= 9)
 }
 
 test "each summer starts with no holes and with bees who know nothing" {

@@ -85,3 +85,6 @@ test "two bees who set out for the same nectar don't both get it" {
   expect meadow.visit(robber, 0, plans[robber]) == 5
   expect meadow.visit(honest, 0, plans[honest]) == 0
 }
+
+// This meadow, as if its flowers had left just these seeds.
+pub fn with_seeds(meadow: Meadow, seeds: [Seed]) -> Meadow { Meadow { ..meadow, seeds } }
