@@ -61,6 +61,8 @@ These are proved of the running world, for every seed, and whatever you sow or s
 - **Seedlings come from seed.** Apart from up to three strays and what you sow, each spring's plant is
   the child of a seed that last summer's flowers set, and is within 1.5 mm of the depth midway between
   its parents'.
+- **All the seed goes to the wind.** Every seed that the summer's flowers left is handed to the wind, and
+  the seedlings are just what comes of that. Each comes up in spring, unless you sow its plot.
 - **Neither colony dies out.** Each always has from 6 to 20 of the 26 bees, who hatch with no practice
   and no side.
 - **Drinking pays.** In the sum that shares out next year's bees, a colony that has drunk more, all else
@@ -72,8 +74,9 @@ doesn't panic, and not that anything ever happens. So these are only tested:
 - That plants bloom and fill with nectar, and that bees find flowers, reach them and feed.
 - Which flower a bee picks, that no two pick the same, and which side she tries with no favorite.
 - The first meadow, as `World.new` makes it.
-- That seeds come up at all, where they land, what the weevil eats, and that the bees are shared out
-  by that sum, from each colony's own nectar and size.
+- What the wind does with the seed: where it lands, and that only the weevil's share is lost, whatever
+  its depth or plot.
+- That the bees are shared out by that sum, from each colony's own nectar and size.
 - The figures, the almanac and the field notes, and that the page aims your taps, drags and keys at the
   right plot and draws the world.
 - What comes of it all, in samples of 3 to 200 meadows: that a side spreads in about seven summers of

@@ -32,3 +32,22 @@ test "seeds land all around their mother, and mostly near her" {
     expect flights.count(flight => flight.dot(way) > 4) > flights.size / 5
   }
 }
+
+test "every seed of a mixed crop has at least the chance that the weevil leaves it" (
+  early: List<Seed>,
+  late: List<Seed>,
+  luck: Int,
+) {
+  var rng = random.new(luck)
+
+  // A summer sets some 400 seeds, so these are also tried on either side of that many others.
+  seeds = early + seeds_at(40, 9, each(0, 400)) + late
+  var sown = Map<Seed, Int>(), landed = Map<Seed, Int>()
+  for _ in 0..400 {
+    for seed in seeds { sown.get_or_insert(seed, 0) += 1 }
+    for landing in scatter(seeds, edit rng) { landed.get_or_insert(landing.seed, 0) += 1 }
+  }
+
+  // Three in five are spared at the worst, and luck all but never brings that down to 45%.
+  for seed, count in sown { expect 100 * (landed.get(seed) else 0) > 45 * count }
+}

@@ -2,7 +2,7 @@
 import random { Rng }
 import ../rules/flower { Depth, Side }
 import ../rules/heredity { ColonySize, Seedling }
-import ../rules/meadow { Meadow, Plot, plot_count }
+import ../rules/meadow { Meadow, Plot, Seed, plot_count }
 import ./almanac { Holes, Summer }
 import ./calendar { second }
 import ./colony
@@ -68,8 +68,10 @@ pub type World {
       any seed in @meadow.seeds { heredity.is_child(child, seed) }
     }
   }
-  // Only time and the viewer's two tools touch the meadow, even if another method is added.
+  // Only time and the viewer's two tools touch the meadow, and only time the seedlings, even if
+  // another method is added.
   claim every method except [run, step, thaw, sow, snip] { identical(@meadow, old @meadow) }
+  claim every method except [run, step, go_to_seed, thaw] { @seedlings == old @seedlings }
 
 // A world whose first flowers have just opened.
 pub fn World.new(seed: Int) -> World {
@@ -130,6 +132,10 @@ fn World.step(edit self) {
   claim if @tick > 0 {
     every plot: Plot { @plants[plot]?.depth == old @plants[plot]?.depth }
   }
+
+  // All of the summer's seed goes to the wind, and whatever comes of it lies there until spring.
+  claim if @tick == calendar.seeds_fly { @seedlings == offspring_of(old @meadow.seeds, old @rng) }
+  claim if @tick > calendar.seeds_fly { @seedlings == old @seedlings }
 
   // As it turns, the plants come from seed, and the bees are new.
   claim if @tick == 0 { is_next_spring(old self, @plants, @meadow) }
@@ -248,6 +254,13 @@ fn World.go_to_seed(edit self) {
   @history.push(@this_summer())
   if @history.size > remembered_summers { _ = @history.remove(0) }
   @seedlings = heredity.sprout(wind.scatter(@meadow.seeds, edit @rng), edit @rng)
+}
+
+// What the wind makes of these seeds, with this luck. A claim can't call `scatter`, so it calls
+// this.
+fn offspring_of(seeds: [Seed], luck: Rng) -> List<Seedling?> {
+  var rng = copy luck
+  heredity.sprout(wind.scatter(seeds, edit rng), edit rng)
 }
 
 // Whether these plants and bees may follow a winter.

@@ -1,5 +1,4 @@
 import ../rules/habits { Method }
-import ../rules/meadow { Seed }
 import ./forager { Job, Task }
 
 fn run_until(edit world: World, tick: Int) { world.run(tick - world.tick) }
@@ -126,6 +125,22 @@ fn children_of(seeds: [Seed], take world: World) -> List<Seedling> {
 test "the seed of two 8 mm flowers leaves seedlings of 7 to 9 mm" {
   children = children_of(List.filled(300, Seed { plot: 40, mother: 8, father: 8 }), late_autumn())
   expect not children.is_empty() and children.all(child => 7 <= child.depth <= 9)
+}
+
+test "the seed of any two depths that can cross leaves seedlings, from any plot" {
+  autumn = late_autumn()
+  for mother in flower.min_depth..=flower.max_depth {
+    for gap in -flower.kinship..=flower.kinship {
+      father = Depth.of(mother + gap) else continue
+      for plot in 0..plot_count {
+        children = children_of(List.filled(30, Seed { plot, mother, father }), autumn)
+        expect not children.is_empty()
+        expect children.all(
+          child => child.from == plot and (2 * child.depth - mother - father).abs() <= 3
+        )
+      }
+    }
+  }
 }
 
 test "each summer starts with no holes and with bees who know nothing" {
