@@ -287,6 +287,10 @@ test "an address with a seed gives that seed's meadow, whatever else it has" {
   expect tab.texts(css(".amounts"))[0] == "{summer.shallow} shallow 0 middling {summer.deep} deep"
 }
 
+test "the figures begin with no hole that nobody made" {
+  expect open_tab("/?seed=123456").texts(css(".amounts"))[3] == "0 on the left 0 on the right"
+}
+
 test "the field guide opens and closes" {
   tab = open_tab("/")
   tab.click("Guide")

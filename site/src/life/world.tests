@@ -10,6 +10,12 @@ test "every plant is in bloom when the world begins, and every bee is out" {
   expect world.foragers.all(forager => forager.task is not :resting(_))
 }
 
+test "a meadow begins with no hole that nobody made" {
+  world = World(123456)
+  expect world.meadow.guests.all(guest => guest.bee.habit(:cut).practice == 0)
+  expect world.meadow.flowers.all(place => place?.is_holed() != true) and world.holes == Holes {}
+}
+
 test "a flower that no bee visits fills with nectar" {
   var world = World(1)
   world.foragers.clear()
