@@ -67,13 +67,15 @@ These are proved of the running world, for every seed, and whatever you sow or s
   and no side.
 - **Drinking pays.** In the sum that shares out next year's bees, a colony that has drunk more, all else
   equal, never gets fewer.
+- **The first meadow is like any other.** It starts from a thaw, with no flower, hole or nectar and with
+  new bees, and only time has touched it when you first see it.
 - **Sowing changes none of the summer's figures** at the moment that you sow, and touches no other plot.
 
 The proofs stop at a `World` (life/world.stet). They say what a tick, a sowing or a snip may do, if it
 doesn't panic, and not that anything ever happens. So these are only tested:
 - That plants bloom and fill with nectar, and that bees find flowers, reach them and feed.
 - Which flower a bee picks, that no two pick the same, and which side she tries with no favorite.
-- The first meadow, as `World.new` makes it.
+- Which plants the first meadow starts with.
 - What the wind does with the seed: where it lands, and that only the weevil's share is lost, whatever
   its depth or plot.
 - That the bees are shared out by that sum, from each colony's own nectar and size.

@@ -2,7 +2,7 @@
 import random { Rng }
 import ../rules/flower { Depth, Side }
 import ../rules/heredity { ColonySize, Seedling }
-import ../rules/meadow { Meadow, Plot, Seed, plot_count }
+import ../rules/meadow { Guest, Meadow, Plot, Seed, plot_count }
 import ./almanac { Holes, Summer }
 import ./calendar { second }
 import ./colony
@@ -21,6 +21,9 @@ const strays = 3
 
 // The two colonies start out the same size.
 const first_short_bees = heredity.bee_count / 2
+
+// The first flowers have just opened by this tick.
+const opening_tick = 8 * second
 
 // The almanac goes back this many summers.
 const remembered_summers = 200
@@ -75,6 +78,17 @@ pub type World {
 
 // A world whose first flowers have just opened.
 pub fn World.new(seed: Int) -> World {
+  // Only time has touched it since its thaw, so step's claims cover all that has happened in it.
+  claim identical(result, first_thaw(seed).after_steps(opening_tick))
+
+  var world = first_thaw(seed)
+  world.run(opening_tick)
+  world
+}
+
+fn first_thaw(seed: Int) -> World {
+  claim result.has_just_thawed() and result.year == 1 and result.history.is_empty()
+
   var rng = random.new(seed)
   plants = List.filled_by(plot_count, plot => first_plant(layout.spots[plot].base.x, edit rng))
 
@@ -83,9 +97,23 @@ pub fn World.new(seed: Int) -> World {
 
   bees = colony.hatch(first_short_bees, edit rng)
   foragers = forager.all_of(bees, edit rng)
-  var world = World { meadow: Meadow(bees), plants, foragers, short_bees: first_short_bees, rng }
-  world.run(8 * second)
-  world
+  World { meadow: Meadow(bees), plants, foragers, short_bees: first_short_bees, rng }
+}
+
+// How every year starts, including the first. Nothing has come up or been counted, and the bees are
+// new and asleep.
+spec fn World.has_just_thawed(self) -> Bool {
+  is_bare = @plants.all(place => place is none or place?.stage == :seed)
+    and @meadow.flowers.all(place => place is none)
+    and @meadow.seeds.is_empty()
+    and @seedlings.is_empty()
+  is_blank =
+    @meadow.made == 0 and @meadow.dried == 0 and @holes == Holes {} and @milestones.is_empty()
+  are_new = @foragers.all(forager => forager.task is :resting(_))
+    and @meadow.guests.all(
+      guest => colony.is_newborn(guest.bee) and guest == Guest { bee: guest.bee }
+    )
+  @tick == 0 and is_bare and is_blank and are_new
 }
 
 // The first meadow has mostly shallow flowers on the left, mostly deep ones on the right, and gaps.
@@ -295,7 +323,7 @@ fn World.thaw(edit self) {
   claim is_next_spring(old self, @plants, @meadow)
 
   // The year starts bare, and ready for its first tick of growth.
-  claim @tick == 0 and @meadow.seeds.is_empty() and every place in @meadow.flowers { place is none }
+  claim @has_just_thawed()
   claim every plot: Plot { plant.is_sound(@plants[plot], @meadow.flowers[plot], -1) }
 
   depths = List.filled_by(plot_count, plot => @next_depth(plot))

@@ -16,6 +16,17 @@ test "a meadow begins with no hole that nobody made" {
   expect world.meadow.flowers.all(place => place?.is_holed() != true) and world.holes == Holes {}
 }
 
+test "in any meadow as it begins, the holes and their figures are just the cuts that bees finished" (
+  seed: Int,
+) {
+  // A visitor's seed is below a million, unless the address gives one.
+  world = World(each(seed, seed.floor_mod(1_000_000)))
+  cuts = world.meadow.guests.sum(guest => guest.bee.habit(:cut).practice)
+  var holes = Holes {}, seen = List<flower.Flower?>.filled(plot_count, none)
+  tally(edit holes, edit seen, world)
+  expect holes == world.holes and holes.left + holes.right == cuts
+}
+
 test "a flower that no bee visits fills with nectar" {
   var world = World(1)
   world.foragers.clear()
