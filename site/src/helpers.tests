@@ -22,13 +22,19 @@ const patience = 10_000
 // A moment in one seed's meadow. `twin` is the page's world then, `ticks` after `open_meadow`.
 pub data Sight { seed: Int, ticks: Int, twin: World }
 
+// The moment when `open_meadow` returns.
+pub fn sight_of(seed: Int) -> Sight {
+  var twin = World(seed)
+  twin.run(opening_ticks)
+  Sight { seed, ticks: 0, twin }
+}
+
 // The first whole second, in any meadow, that has what a test needs. So no test relies on what one
 // seed happens to do, which any retuning would change. For the first 20 it's day, and nothing
 // wilts.
 pub fn find_sight(is_apt: fn(Sight) -> Bool, within: Int = 20) -> Sight {
   for seed in 1..=patience / (within + 8) {
-    var sight = Sight { seed, ticks: 0, twin: World(seed) }
-    sight.twin.run(opening_ticks)
+    var sight = sight_of(seed)
     for _ in 0..within {
       sight.run(calendar.second)
       if is_apt(sight) { return sight }
