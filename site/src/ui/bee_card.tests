@@ -2,8 +2,9 @@
 // drawn, and look there for her ring.
 import shading { Vec2, direction, vec2 }
 import test_tabs { BoundingBox, BrowserTab, css, wait }
-import ../helpers { Sight, let_pass, open_meadow, sight_of }
+import ../helpers { Sight, find_sight, let_pass, open_meadow, sight_of }
 import ../life/layout { millimeter }
+import ../rules/meadow { plot_count }
 import ./aim { Aim }
 import ./lens { Lens }
 
@@ -30,8 +31,8 @@ fn View.lens(self) -> Lens {
   lens
 }
 
-fn chase(edit lens: Lens, sight: Sight, who: Size) {
-  lens.glide(sight.twin.foragers[who].body.pose.at, 0.2)
+fn chase(edit lens: Lens, sight: Sight, who: Size, seconds: F32 = 0.2) {
+  lens.glide(sight.twin.foragers[who].body.pose.at, seconds)
 }
 
 fn View.pixel_of(self, at: Vec2, lens: Lens) -> (F64, F64) {
@@ -108,4 +109,126 @@ test "on a phone, a watched bee is in plain view, and her card can be read and c
   expect holds(card, tab.bounding_box("Stop watching"))
   tab.click("Stop watching")
   expect tab.count(css(".bee-card")) == 0
+}
+
+fn worker_at(plot: Int, sight: Sight) -> Size? {
+  sight.twin.foragers.first_where(
+    forager => forager.task is :working(job) and job.plot == plot
+  )?.who
+}
+
+test "no panel covers a bee or her flower in any corner of the meadow" {
+  set_time_limit(4m)
+  (width, height) = each((667, 375), (1280, 800))
+  plot = each(0, layout.rows[0].plots - 1, plot_count - layout.rows[5].plots, plot_count - 1)
+  sight = find_sight(found => worker_at(plot, found) is not none, within: 4)
+  who = worker_at(plot, sight) else panic("she's there")
+  tab = sight.open()
+  tab.press("p")
+  tab.resize(width, height)
+  wait(1s)
+  for _ in 0..=who { tab.press("b") }
+  var lens = view_of(tab).lens()
+  let_pass(tab, 4)
+  for _ in 0..20 { chase(edit lens, sight, who) }
+  expect_to_see(tab, sight, who, lens)
+}
+
+// Moments from meadows of the tallest flowers, each with a bee to watch. They have her landing on
+// every plot and at work there, by the front and by each side.
+fn visits() -> List<(Sight, Size)> {
+  var found = Map<(Int, Int, Text), (Sight, Size)>()
+  for seed in 1..=60 {
+    var sight = sight_of(seed)
+    for plot in 0..plot_count { sight.twin.sow(plot, 15) }
+    while sight.twin.tick < calendar.autumn_begins {
+      sight.run(1)
+      for forager in sight.twin.foragers {
+        :working(job) = forager.task else continue
+        if job.elapsed is not 0 | 40 { continue }
+        key = (job.plot, Int(job.elapsed), job.visit.first_side()?.name else "front")
+        if not found.has(key) { found[key] = (sight, forager.who) }
+      }
+    }
+
+    if found.size == 6 * plot_count { return found.values() }
+  }
+
+  panic("some kind of visit never happened")
+}
+
+// The page with every panel showing: a card, the figures, the chart and a note.
+fn busiest_page() -> BrowserTab {
+  tab = open_meadow(1)
+  tab.set_frame_rate(5)
+  tab.click("3×")
+  wait(28s)
+  for key in ["p", "b"] { tab.press(key) }
+  tab.resize(1280, 800)
+  expect [".bee-card", ".figures", ".glance", ".toast"].all(part => tab.is_visible(css(part)))
+  tab
+}
+
+// The window if there were four notes, which is as many as can come at once.
+fn with_four_notes(tab: BrowserTab) -> View {
+  var view = view_of(tab)
+  if tab.is_visible(css(".toast")) {
+    note = tab.bounding_box(css(".toast"))
+    view.panels.push(BoundingBox { ..note, height: 4.0 * (note.height + 6.0) })
+  }
+
+  view
+}
+
+const windows = [
+  (360, 640), (390, 844), (479, 640), (480, 640), (568, 320), (568, 481), (568, 1200), (667, 375),
+  (680, 481), (681, 320), (681, 481), (681, 641), (768, 1024), (800, 600), (801, 481), (844, 390),
+  (960, 481), (961, 481), (961, 1200), (1024, 640), (1280, 800), (1920, 320), (1920, 1080),
+]
+
+test "no panel covers a bee at any flower, whatever the window's size or the zoom" {
+  set_time_limit(6m)
+  (tab, moments) = (busiest_page(), visits())
+  var hidden = List<(Int, Int)>()
+  for (width, height) in windows {
+    tab.resize(width, height)
+    view = with_four_notes(tab)
+    is_always_seen = [none, some(0.1), some(10.0)].all(zoom => {
+      var lens = view.lens()
+      if zoom is some(scale) { lens.nudge(scale: scale) }
+      moments.all(((sight, who)) => {
+        for _ in 0..15 { chase(edit lens, sight, who) }
+        view.shows(outline_of(sight, who), lens)
+      })
+    })
+
+    if not is_always_seen { hidden.push((width, height)) }
+  }
+
+  expect hidden == []
+}
+
+test "once the view has caught a bee, her ring stays in sight all summer, at any speed" {
+  set_time_limit(6m)
+  tab = busiest_page()
+  var hidden = List<(Int, Int)>()
+  for (width, height) in windows {
+    tab.resize(width, height)
+    view = with_four_notes(tab)
+    if [1, 3, 10].any(speed => loses_her(view, speed)) { hidden.push((width, height)) }
+  }
+
+  expect hidden == []
+}
+
+fn loses_her(view: View, speed: Int) -> Bool {
+  var sight = sight_of(7), lens = view.lens()
+  for _ in 0..15 { chase(edit lens, sight, 0) }
+  while sight.twin.tick < calendar.seeds_fly {
+    sight.run(speed)
+    chase(edit lens, sight, 0, seconds: 1.0 / 60.0)
+    if not view.shows(ring_of(sight, 0), lens) { return true }
+  }
+
+  false
 }
