@@ -81,6 +81,7 @@ doesn't panic, and not that anything ever happens. So these are only tested:
 - That the bees are shared out by that sum, from each colony's own nectar and size.
 - The figures, the almanac and the field notes, and that the page aims your taps, drags and keys at the
   right plot and draws the world.
+- That no panel hides a watched bee: at every flower and every speed, in 23 sizes of window.
 - What comes of it all, in samples of 3 to 200 meadows: that a side spreads in about seven summers of
   ten, that your snips decide which, and that robbers alone leave a shallow meadow.
 - That both trades and both shapes last a century. Of 300 untouched meadows, none ever lost its deep
@@ -107,6 +108,11 @@ no favorite side tries the one where she can see more holes. Skills and sides ar
 A bee may cut a flower whose top drops she could reach, if she can't reach them all.
 
 A tool acts on the flower or the lying seed that's drawn under the pointer, or else on the nearest plot.
+
+The view keeps a watched bee and her flower clear of every panel, in any window from 568×320 up and on
+an upright phone from 360×640. To do that it goes past the meadow's edge, and draws back if you zoom in
+too far for them to fit. In a low window her card scrolls.
+
 A seed that's sown in the last five seconds of summer, or later, waits for spring. The figures count the
 latest plant to come up on each plot. The almanac keeps 200 summers, and a stem shows up to ten pods.
 

@@ -29,7 +29,7 @@ canvas { position: fixed; inset: 0; width: 100%; height: 100%; touch-action: non
 .tool-snip svg { color: var(--left); }
 
 .top { position: fixed; inset: 10px 10px auto; display: flex; align-items: start; justify-content: space-between; gap: 10px; pointer-events: none; }
-.corner { display: grid; justify-items: start; gap: 8px; }
+.corner { display: flex; flex-direction: column; align-items: start; gap: 8px; max-height: calc(100dvh - var(--toolbar-height, 0px) - 20px); }
 .records { display: flex; align-items: start; gap: 8px; }
 .glance { width: 16rem; padding: 10px 10px 6px; }
 
@@ -65,9 +65,14 @@ canvas { position: fixed; inset: 0; width: 100%; height: 100%; touch-action: non
   main { --toolbar-height: 5.6rem; }
   .top { flex-direction: column; align-items: stretch; gap: 6px; }
   main:has(.bee-card) :is(.records, .toasts) { display: none; }
-  .corner { justify-items: stretch; gap: 6px; }
+  .corner { align-items: stretch; gap: 6px; }
   .toasts { --toasts-inset: 180px 10px auto 10px; width: auto; }
   .toast:not(:last-child) { display: none; }
+}
+
+/* Where there's width for it, her card keeps to the left, and leaves her the rest. */
+@media (min-width: 480px) and (max-width: 680px) {
+  .corner:has(.bee-card) { align-self: start; }
 }
 
 @media (max-height: 480px) {

@@ -1,6 +1,10 @@
-.bee-card { width: 19rem; padding: 8px 12px 10px; display: grid; gap: 3px; font-size: 13px; }
+.bee-card { width: 19rem; min-height: 0; padding: 8px 12px 10px; display: flex; flex-direction: column; gap: 3px; font-size: 13px; }
 header { display: flex; align-items: center; gap: 8px; }
 header button { margin-left: auto; }
+
+/* In a low window this scrolls, while her name and the button that closes her card stay put. */
+.mind { display: grid; gap: 3px; overflow-y: auto; scrollbar-width: thin; }
+
 h2 { margin: 0; font-size: 1.25rem; }
 p { margin: 0; }
 .doing { color: var(--shallow); }
@@ -20,6 +24,6 @@ i { width: 5px; height: 9px; border-radius: 2px; background: rgb(255 255 255 / 0
 .left { background: var(--left); }
 .right { background: var(--right); }
 
-@media (max-width: 680px) {
+@media (max-width: 479px) {
   .bee-card { width: auto; }
 }

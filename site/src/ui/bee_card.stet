@@ -30,16 +30,18 @@ pub view BeeCard(who: Size) {
         <Icon name={icons.x}/>
       </button>
     </header>
-    <p class="doing">{@doing}</p>
-    <p class="caption"><span>"Time she remembers"</span><span>"Practice"</span></p>
-    for method in Method.all {
-      <Memory method={method} habit={@guest.bee.habit(method)} is_chosen={method == @choice}/>
-    }
-    <p class="choice">
-      "At a deep flower she'd choose " <strong>{words.label_of(@choice).lower_ascii()}</strong>"."
-    </p>
-    <Leaning bee={@guest.bee}/>
-    <p class="drops muted">"Drops: {@guest.sipped} by the front, {@guest.stolen} by the side"</p>
+    <div class="mind" role="group" aria-label="What she knows" tabindex="0">
+      <p class="doing">{@doing}</p>
+      <p class="caption"><span>"Time she remembers"</span><span>"Practice"</span></p>
+      for method in Method.all {
+        <Memory method={method} habit={@guest.bee.habit(method)} is_chosen={method == @choice}/>
+      }
+      <p class="choice">
+        "At a deep flower she'd choose " <strong>{words.label_of(@choice).lower_ascii()}</strong>"."
+      </p>
+      <Leaning bee={@guest.bee}/>
+      <p class="drops muted">"Drops: {@guest.sipped} by the front, {@guest.stolen} by the side"</p>
+    </div>
   </aside>
 }
 

@@ -2,16 +2,14 @@
 // drawn, and look there for her ring.
 import shading { Vec2, direction, vec2 }
 import test_tabs { BoundingBox, BrowserTab, css, wait }
-import ../helpers { Sight, find_sight, let_pass, open_meadow, sight_of }
+import ../helpers { Sight, find_sight, open_meadow, sight_of }
 import ../life/layout { millimeter }
 import ../rules/meadow { plot_count }
 import ./aim { Aim }
-import ./lens { Lens }
+import ./clearing { Area }
+import ./lens { Lens, focus_of }
 
 with test_tabs
-
-// The page has five frames a second in these tests.
-const frame_ticks = 12
 
 // The window, as the page lays it out.
 data View { canvas: BoundingBox, panels: List<BoundingBox> }
@@ -27,12 +25,41 @@ fn view_of(tab: BrowserTab) -> View {
 fn View.lens(self) -> Lens {
   var lens = Lens()
   lens.resize(@canvas.width, @canvas.height)
+  lens.avoid(@panels.map(box => Area {
+    low: vec2(F32(box.x), F32(box.y)),
+    high: vec2(F32(box.x + box.width), F32(box.y + box.height)),
+  }))
+
   lens.close_in()
   lens
 }
 
-fn chase(edit lens: Lens, sight: Sight, who: Size, seconds: F32 = 0.2) {
-  lens.glide(sight.twin.foragers[who].body.pose.at, seconds)
+fn chase(edit lens: Lens, sight: Sight, who: Size, seconds: F32, speed: Int = 1) {
+  lens.glide(focus_of(sight.twin.foragers[who]), seconds, speed: F32(speed))
+}
+
+// Resizes the window, and waits for a frame. The page's frames fall on whole fifths of a second.
+fn resize(tab: BrowserTab, edit sight: Sight, width: Int, height: Int, speed: Int) {
+  tab.resize(width, height)
+  tab.set_frame_rate(5)
+  wait(150ms)
+  sight.run(9 * speed)
+}
+
+// Lets four seconds pass on the page and for its twins, frame for frame, and draws the last.
+fn catch_up(tab: BrowserTab, edit sight: Sight, who: Size, speed: Int, rate: Int = 5) -> Lens {
+  var lens = view_of(tab).lens()
+  for _ in 0..4 * rate {
+    sight.run(speed * calendar.second / rate)
+    chase(edit lens, sight, who, 1 / F32(rate), speed: speed)
+  }
+
+  tab.set_frame_rate(rate)
+  wait(4s - 1s / rate)
+  tab.set_gpu_drawing(true)
+  wait(1s / rate)
+  tab.set_gpu_drawing(false)
+  lens
 }
 
 fn View.pixel_of(self, at: Vec2, lens: Lens) -> (F64, F64) {
@@ -86,29 +113,32 @@ test "on a phone, a watched bee is in plain view, and her card can be read and c
   set_time_limit(4m)
   (width, height) = each((667, 375), (568, 320), (844, 390), (360, 640))
   tab = open_meadow(7)
-  tab.resize(width, height)
-  let_pass(tab, 1)
+  var sight = sight_of(7)
+  resize(tab, edit sight, width, height, 1)
   tab.press("b")
-  var sight = sight_of(7), lens = view_of(tab).lens()
-  sight.run(calendar.second)
-  let_pass(tab, 4)
-  for _ in 0..20 {
-    sight.run(frame_ticks)
-    chase(edit lens, sight, 0)
-  }
-
+  lens = catch_up(tab, edit sight, 0, 1)
   expect_to_see(tab, sight, 0, lens)
 
   card = tab.bounding_box(css(".bee-card"))
   expect holds(tab.bounding_box(css("canvas")), card)
   expect holds(card, tab.bounding_box(css(".doing")))
-  expect not tab.overflows_horizontally(css(".bee-card"))
-  tab.scroll_by(css(".bee-card"), 0.0, 500.0)
+  expect not tab.overflows_horizontally(css(".bee-card, .mind"))
+  tab.scroll_by(css(".doing"), 0.0, 500.0)
   wait(1s)
   expect holds(card, tab.bounding_box(css(".drops")))
   expect holds(card, tab.bounding_box("Stop watching"))
   tab.click("Stop watching")
   expect tab.count(css(".bee-card")) == 0
+}
+
+test "the page keeps up with a bee at ten times the speed" {
+  set_time_limit(4m)
+  tab = open_meadow(7)
+  var sight = sight_of(7)
+  resize(tab, edit sight, 667, 375, 1)
+  for key in ["f", "f", "b"] { tab.press(key) }
+  lens = catch_up(tab, edit sight, 0, 10, rate: 20)
+  expect_to_see(tab, sight, 0, lens)
 }
 
 fn worker_at(plot: Int, sight: Sight) -> Size? {
@@ -118,19 +148,16 @@ fn worker_at(plot: Int, sight: Sight) -> Size? {
 }
 
 test "no panel covers a bee or her flower in any corner of the meadow" {
-  set_time_limit(4m)
+  set_time_limit(10m)
   (width, height) = each((667, 375), (1280, 800))
   plot = each(0, layout.rows[0].plots - 1, plot_count - layout.rows[5].plots, plot_count - 1)
-  sight = find_sight(found => worker_at(plot, found) is not none, within: 4)
+  var sight = find_sight(found => worker_at(plot, found) is not none, within: 4)
   who = worker_at(plot, sight) else panic("she's there")
   tab = sight.open()
   tab.press("p")
-  tab.resize(width, height)
-  wait(1s)
+  resize(tab, edit sight, width, height, 0)
   for _ in 0..=who { tab.press("b") }
-  var lens = view_of(tab).lens()
-  let_pass(tab, 4)
-  for _ in 0..20 { chase(edit lens, sight, who) }
+  lens = catch_up(tab, edit sight, who, 0)
   expect_to_see(tab, sight, who, lens)
 }
 
@@ -169,12 +196,12 @@ fn busiest_page() -> BrowserTab {
   tab
 }
 
-// The window if there were four notes, which is as many as can come at once.
+// The window if there were four notes, which is as many as can come at once, of three lines each.
 fn with_four_notes(tab: BrowserTab) -> View {
   var view = view_of(tab)
   if tab.is_visible(css(".toast")) {
     note = tab.bounding_box(css(".toast"))
-    view.panels.push(BoundingBox { ..note, height: 4.0 * (note.height + 6.0) })
+    view.panels.push(BoundingBox { ..note, height: 4.0 * 75.0 })
   }
 
   view
@@ -197,7 +224,7 @@ test "no panel covers a bee at any flower, whatever the window's size or the zoo
       var lens = view.lens()
       if zoom is some(scale) { lens.nudge(scale: scale) }
       moments.all(((sight, who)) => {
-        for _ in 0..15 { chase(edit lens, sight, who) }
+        for _ in 0..15 { chase(edit lens, sight, who, 0.2) }
         view.shows(outline_of(sight, who), lens)
       })
     })
@@ -223,10 +250,10 @@ test "once the view has caught a bee, her ring stays in sight all summer, at any
 
 fn loses_her(view: View, speed: Int) -> Bool {
   var sight = sight_of(7), lens = view.lens()
-  for _ in 0..15 { chase(edit lens, sight, 0) }
+  for _ in 0..15 { chase(edit lens, sight, 0, 0.2) }
   while sight.twin.tick < calendar.seeds_fly {
     sight.run(speed)
-    chase(edit lens, sight, 0, seconds: 1.0 / 60.0)
+    chase(edit lens, sight, 0, 1.0 / 60.0, speed: speed)
     if not view.shows(ring_of(sight, 0), lens) { return true }
   }
 

@@ -2,20 +2,28 @@
 import shading { Camera2d, Vec2, clamp, mix, vec2 }
 import extra/gestures { Motion }
 import ../draw/grass
-import ../life/layout
+import ../life/forager { Forager }
+import ../life/layout { millimeter }
+import ./clearing { Area }
 
 const closest: F32 = 5
 
 // How far the view closes in on a bee, unless it's already closer.
 const chasing_zoom: F32 = 2.2
 
+// A bee's ring and the largest flower are all within this distance of her `focus_of`.
+const elbow_room: F32 = 14
+
 // At a `zoom` of 1 the window is as high as the meadow, and `window` is its size in CSS pixels. The
-// zoom is gliding toward `goal`, if there is one.
+// zoom is gliding toward `goal`, if there is one. While a bee is watched, `clearings` are where she
+// may be shown, and the view is moved by `shift` to keep her in one, even past the meadow's edge.
 pub type Lens {
   pub readonly center: Vec2 = layout.size / 2,
   zoom: F32 = 0,
   goal: F32? = none,
   window: Vec2 = vec2(1280, 800),
+  clearings: List<Area> = [],
+  shift: Vec2 = Vec2.zero(),
 }
 
 pub fn Lens.new() -> Lens { Lens {} }
@@ -36,7 +44,7 @@ fn Lens.widest(self) -> F32 {
 
 pub fn Lens.camera(self) -> Camera2d {
   size = @window * (layout.size.y / @window.y / max(@zoom, @widest()))
-  Camera2d { top_left: @center - size / 2, size }
+  Camera2d { top_left: @center + @shift - size / 2, size }
 }
 
 // The place in the meadow that's under this pixel.
@@ -65,12 +73,46 @@ pub fn Lens.close_in(edit self) { @goal = max(@zoom, chasing_zoom) }
 
 pub fn Lens.draw_back(edit self) { @goal = 0 }
 
-// Spends this many seconds gliding toward the goal, and after a subject if there is one.
-pub fn Lens.glide(edit self, subject: Vec2?, seconds: F32) {
+// From now on it keeps its subject clear of these panels, or with none, only follows it.
+pub fn Lens.avoid(edit self, panels: List<Area>?) {
+  @clearings = if panels is some(areas) { clearing.between(areas, @window) } else { [] }
+}
+
+// The place to follow, to see a bee and any flower that she's working.
+pub fn focus_of(forager: Forager) -> Vec2 {
+  :working(job) = forager.task else return forager.body.pose.at
+  layout.spots[job.plot].point(0, F32(job.depth) * millimeter / 2 + 3)
+}
+
+// Spends this many seconds gliding toward the goal, and after a subject if there is one. The
+// subject is living at `speed` times its usual rate, so the view has to dodge that much faster.
+pub fn Lens.glide(edit self, subject: Vec2?, seconds: F32, speed: F32 = 1) {
   ease = min(seconds * 2.5, 1)
-  if @goal is some(zoom) { @zoom = mix(@zoom, max(zoom, @widest() * 0.99), ease) }
+  zoom = if @goal is some(goal) { max(goal, @widest() * 0.99) } else { @zoom }
+  @zoom = mix(@zoom, min(zoom, @tightest()), ease)
   if subject is some(at) { @center = @center.mix(at, ease) }
   @settle()
+
+  shift = if subject is some(at) { @shift_to_show(at) } else { Vec2.zero() }
+  @shift = @shift.mix(shift, min(seconds * max(speed, 1) * 6, 1))
+}
+
+// The closest zoom at which the subject has elbow room in some clearing.
+fn Lens.tightest(self) -> F32 {
+  breadth = @clearings.map(Area.breadth).max() else return closest
+  breadth / (2 * elbow_room) * layout.size.y / @window.y
+}
+
+// The least shift that puts this place in a clearing with room for it. It keeps to the clearing
+// that it's nearest to now, so that the view doesn't swing from one to another.
+fn Lens.shift_to_show(self, at: Vec2) -> Vec2 {
+  scale = @window.y / @camera().size.y
+  (unshifted, margin) = (@window / 2 + (at - @center) * scale, elbow_room * scale)
+  needed = min(2 * margin, @clearings.map(Area.breadth).max() else 0)
+  shifts = @clearings
+    .filter(area => area.breadth() >= needed)
+    .map(area => (unshifted - area.nearest_to(unshifted, margin)) / scale)
+  shifts.min_by(shift => (shift - @shift).length()) else Vec2.zero()
 }
 
 // Keeps the view on the meadow. Where there's room to spare, it goes to the sky and to both sides.

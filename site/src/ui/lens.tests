@@ -37,3 +37,18 @@ test "no gestures can lose the meadow" (width: u8, height: u8, moves: List<(i8, 
     expect 0 < camera.top_left.y + camera.size.y < layout.size.y + 0.1
   }
 }
+
+test "the view goes past the meadow's edge to keep a bee clear, and comes back when she's let go" {
+  var lens = lens_for(1280.0, 800.0)
+  lens.avoid([Area { low: vec2(0, 0), high: vec2(320, 800) }])
+  lens.close_in()
+  for _ in 0..30 { lens.glide(vec2(6, 44), 0.2) }
+
+  // There are 16 pixels to a unit, so her elbow room is 224.
+  expect is_near(lens.place_at(544.0, 400.0), vec2(6, 44))
+
+  lens.avoid(none)
+  lens.draw_back()
+  for _ in 0..30 { lens.glide(none, 0.2) }
+  expect is_near(lens.place_at(0.0, 0.0), vec2(0, 0))
+}

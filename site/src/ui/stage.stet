@@ -2,15 +2,16 @@
 import browser
 import gpu
 import graphics
-import shading { Vec2 }
+import shading { Vec2, vec2 }
 import extra/gestures
 import ../draw/light { Light }
 import ../draw/motes { Mote }
 import ../draw/scene { Scene }
 import ../life/layout
 import ./aim { Aim }
+import ./clearing { Area }
 import ./cursor { Arrow, Cursor }
-import ./lens { Lens }
+import ./lens { Lens, focus_of }
 import ./session
 
 // A drag drops a seed at least this often, in CSS pixels.
@@ -55,7 +56,8 @@ task play {
     seconds = (now - last_frame) / 1000.0
     last_frame = now
     session.pass_time(seconds)
-    @lens.glide(subject(), F32(seconds))
+    @lens.avoid(if @is_watching { panels() } else { none })
+    @lens.glide(subject(), F32(seconds), speed: F32(session.pace.speed))
     graphics.resize_to_display(canvas)
     @lens.resize(F64(canvas.client_width), F64(canvas.client_height))
     draw(scene, canvas)
@@ -70,8 +72,16 @@ task frame_the_bee {
 
 // The place that the view follows.
 fn subject() -> Vec2? {
-  if session.watched is some(who) { return session.world.foragers[who].body.pose.at }
+  if session.watched is some(who) { return focus_of(session.world.foragers[who]) }
   if session.tool == :watch { none } else { @key_cursor?.place() }
+}
+
+// All that floats over the meadow. The canvas starts at the window's top left corner.
+fn panels() -> List<Area> {
+  document.query_selector_all(".panel, .toast").map(panel => {
+    box = panel.get_bounding_client_rect()
+    Area { low: vec2(F32(box.left), F32(box.top)), high: vec2(F32(box.right), F32(box.bottom)) }
+  })
 }
 
 fn draw(scene: Scene, canvas: HTMLCanvasElement) {

@@ -1,0 +1,37 @@
+// The parts of the window that no panel covers. It's all in CSS pixels, from the top left.
+import shading { Vec2, vec2 }
+
+pub data Area { low: Vec2, high: Vec2 }
+
+// The side of the largest square that fits in it.
+pub fn Area.breadth(self) -> F32 { min(@high.x - @low.x, @high.y - @low.y) }
+
+// The rectangles that are left between the panels. They may overlap each other.
+pub fn between(panels: [Area], window: Vec2) -> List<Area> {
+  var clearings: List<Area> = [Area { low: Vec2.zero(), high: window }]
+  for panel in panels {
+    clearings = clearings.flat_map(clearing => clearing.without(panel))
+  }
+
+  clearings
+}
+
+// What's to the left of a panel, to its right, above it and below it.
+fn Area.without(self, panel: Area) -> List<Area> {
+  overlap = Area { low: @low.max(panel.low), high: @high.min(panel.high) }
+  if overlap.breadth() <= 0 { return [self] }
+
+  sides = [
+    Area { ..self, high: vec2(panel.low.x, @high.y) },
+    Area { ..self, low: vec2(panel.high.x, @low.y) },
+    Area { ..self, high: vec2(@high.x, panel.low.y) },
+    Area { ..self, low: vec2(@low.x, panel.high.y) },
+  ]
+  sides.filter(side => side.breadth() > 0)
+}
+
+// The nearest place that's at least `margin` inside it. Where it's too narrow, that's its middle.
+pub fn Area.nearest_to(self, at: Vec2, margin: F32) -> Vec2 {
+  inset = vec2(margin, margin).min((@high - @low) / 2)
+  at.max(@low + inset).min(@high - inset)
+}
