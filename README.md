@@ -23,14 +23,6 @@ To run it:
     stet test    # runs the tests, some of them in Chromium. Add --scripts for test/century.stet
     stet prove   # proves the claims
 
-## Questions for the owner
-
-The spec doesn't settle these. Each says what it does today, and then the alternative.
-- **Should a plant that you sow over still leave its seed?** It does, so a meadow that you've sown with
-  one shape can have the other next year. Its seed could go with it.
-- **Should a meadow outlive the page?** Nothing is saved, so a reload starts a new one, and loses your
-  sowing and the almanac. It could be kept in the browser.
-
 ## The rules
 
 These are proved of the running world, for every seed, and whatever you sow or snip, and whenever:
@@ -113,8 +105,13 @@ The view keeps a watched bee and her flower clear of every panel, in any window 
 an upright phone from 360×640. To do that it goes past the meadow's edge, and draws back if you zoom in
 too far for them to fit. In a low window her card scrolls.
 
-A seed that's sown in the last five seconds of summer, or later, waits for spring. The figures count the
-latest plant to come up on each plot. The almanac keeps 200 summers, and a stem shows up to ten pods.
+A seed that's sown in the last five seconds of summer, or later, waits for spring. A plant that you sow
+over still leaves the seed that it has set. The figures count the latest plant to come up on each plot.
+
+## Limits
+
+Nothing is saved, so a reload starts the meadow afresh, and loses your sowing and the almanac. The
+almanac keeps 200 summers, and a stem shows up to ten pods.
 
 ## The code
 

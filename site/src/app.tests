@@ -296,6 +296,7 @@ test "the field guide opens and closes" {
   tab.click("Guide")
   expect tab.has_text(css("dialog"), "Red tails have short tongues")
   expect tab.has_text(css("dialog"), "mites thrive in a crowded nest")
+  expect tab.has_text(css("dialog"), "A plant that you sow over still leaves the seed")
   tab.press("escape")
   expect tab.count(css("dialog")) == 0
 }

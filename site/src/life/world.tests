@@ -213,6 +213,21 @@ test "a sown seed replaces the flower that was there, holes and all, and soon bl
     and not blossom.is_holed()
 }
 
+test "a meadow that's sown with trumpets in midsummer still has about twenty shallow plants next year" {
+  var shallow = 0
+  for seed in 1..=20 {
+    var world = World(seed)
+    run_until(edit world, 40 * second)
+    seeds = world.this_summer().seeds
+    for plot in 0..plot_count { world.sow(plot, deep_seed) }
+    expect world.meadow.seeds.size == seeds
+    run_until(edit world, calendar.year + opening_tick)
+    shallow += world.this_summer().shallow
+  }
+
+  expect 17 * 20 < shallow < 25 * 20
+}
+
 test "a snip makes one hole, on one side of one flower" {
   var world = World(1)
   (plot, side) = (each(0..plot_count), each(Side.left, Side.right))

@@ -34,6 +34,11 @@ pub view Guide(on.close) {
         "young dearer. So neither colony takes over, and the deep flowers keep their pollinators. "
         "Skills and sides are forgotten each winter."
       </dd>
+      <dt class="middling">"Sowing"</dt>
+      <dd>
+        "A plant that you sow over still leaves the seed that it has set. So if you sow the whole "
+        "meadow with trumpets in midsummer, about twenty shallow plants can come up next year."
+      </dd>
       <dt class="shallow">"Try"</dt>
       <dd>
         "Pause in early summer, and snip a dozen trumpets on one side. Sow nothing but trumpets. "
