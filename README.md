@@ -54,7 +54,7 @@ These are proved of the running world, for every seed, and whatever you sow or s
   the child of a seed that last summer's flowers set, and is within 1.5 mm of the depth midway between
   its parents'.
 - **All the seed goes to the wind.** Every seed that the summer's flowers left is handed to the wind, and
-  the seedlings are just what comes of that. Each comes up in spring, unless you sow its plot.
+  the seedlings are just what comes of that. Each is its plot's plant next spring, unless you sow there.
 - **Neither colony dies out.** Each always has from 6 to 20 of the 26 bees, who hatch with no practice
   and no side.
 - **Drinking pays.** In the sum that shares out next year's bees, a colony that has drunk more, all else
@@ -74,8 +74,8 @@ doesn't panic, and not that anything ever happens. So these are only tested:
 - The figures, the almanac and the field notes, and that the page aims your taps, drags and keys at the
   right plot and draws the world.
 - That no panel hides a watched bee: at every flower and every speed, in 23 sizes of window.
-- What comes of it all, in samples of 3 to 200 meadows: that a side spreads in about seven summers of
-  ten, that your snips decide which, and that robbers alone leave a shallow meadow.
+- What comes of it all, in samples of 3 to 200 meadows: that a side spreads in about four summers of
+  five, that your snips decide which, and that robbers alone leave a shallow meadow.
 - That both trades and both shapes last a century. Of 300 untouched meadows, none ever lost its deep
   flowers, and five had a summer with ten or fewer. In year 100, 299 had more than ten deep plants, 267
   had more than ten shallow, and in 283 robbers took 20% of the nectar or more. Thirteen had at some
@@ -115,12 +115,13 @@ almanac keeps 200 summers, and a stem shows up to ten pods.
 
 ## The code
 
-It's all in site/src.
+It's all in site/src, apart from the century's script in test/.
 - **rules/** has the rules of a flower, a bee and a visit. Start with meadow.stet.
 - **life/** moves the plants and bees through the year, on the CPU. Start with world.stet.
   conduct.stet says what the claims ask of a bee from one tick to the next.
 - **draw/** has the shaders, which cut every shape out of a flat quad. Start with scene.stet.
-- **ui/** has the canvas, the tools and the panels, which app.stet puts together.
+- **ui/** has the canvas, the tools and the panels, which app.stet puts together. lens.stet moves the
+  view, and clearing.stet finds it room between the panels.
 
 The page uses Stet's look, icons, dialogs, toasts, shortcuts, data_table and gestures. It leaves out
 extra/zoomable, which scales markup in a frame, because here the GPU's camera has to zoom and to chase a
