@@ -13,9 +13,10 @@ You can:
 - **Sow** shallow or deep flowers, by tapping or dragging. A seed replaces what grew there.
 - **Watch** a bee, and see her tongue, the times that she remembers, her practice and her side.
 - **Snip** a hole yourself. A dozen in early summer will set the fashion.
-- Pause, or run at up to ten times the speed, and read past summers in the **Almanac**.
+- **Inspect** a plant, and see where it came from, who has visited it and what came of its seed.
+- Pause, or run at up to ten times the speed, and read each past summer's account in the **Almanac**.
 - Scroll or pinch to zoom. The **Guide** explains the colors and lists the keys.
-- Do it all by keyboard. The arrows aim a tool or move the view, U sows or snips, and = and - zoom.
+- Do it all by keyboard. The arrows aim a tool or move the view, U uses the tool, and = and - zoom.
 
 To run it:
 
@@ -107,6 +108,41 @@ too far for them to fit. In a low window her card scrolls.
 
 A seed that's sown in the last five seconds of summer, or later, waits for spring. A plant that you sow
 over still leaves the seed that it has set. The figures count the latest plant to come up on each plot.
+
+## A plant's card
+
+Inspect, on key 5, aims as sowing does. It rings a plot and opens a card, which stays current and gives:
+- The plant's shape, its depth and its origin: the first meadow, your sowing, a stray, or a seed, with
+  its parents' depths.
+- Its blossom's drops and seeds, and each hole's side and maker.
+- Its seeds this summer, and its visits and drops by the front and by the side, over all its blossoms.
+  A dry visit counts, but a vain search doesn't.
+- Once the seeds have flown, how many seedlings came of its own seed. Their plots are marked, even one
+  that you've since sown.
+
+The card belongs to the plot, so it stays open as you change tools and as years pass. Its button,
+Escape or a bee's card shuts it. A seed of yours that's waiting for spring is the plot's plant. A wild
+one gets a line under this year's plant, or under "Bare ground", until the thaw.
+
+A plant that you sow starts from nothing, and gets no credit for the seed of the one that it replaced.
+Sowing on a seed, a shoot or a bud of the very same depth doesn't set its growth back, but it too
+becomes yours and starts from nothing.
+
+As the card opens, the view moves just as far as it must to bring the plant clear of every panel. Then
+it's yours to move, and while the card is open it can go far enough past the meadow's edge to show
+what's under the card.
+
+## A summer's account
+
+The Almanac opens on the latest summer, and you can choose any other that it keeps. For each shape, the
+account gives its whole and holed blossoms, with their seeds and seeds per blossom, the drops that were
+drunk by each route, and how much seed was eaten by the weevil, was crowded out or became seedlings.
+
+A blossom is counted when it dies, whether it wilts or you sow over it. It's holed if it then has any
+hole, and all its seeds go with it, even those set before the hole. Seed and seedlings go under their
+mother's shape, and a seedling counts even if you sow on its plot. Seeds per blossom has one decimal,
+with halves rounded up. If a summer had at least five whole and five holed deep blossoms, the note that
+sums it up compares them.
 
 ## Limits
 
