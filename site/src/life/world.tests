@@ -403,3 +403,29 @@ test "a seed is counted in place of the plant before it once it comes up, and on
   run_until(edit world, calendar.year)
   expect world.this_summer() is Summer { shallow: 0, middling: 0, deep: 0, .. }
 }
+
+// A number that depends on every plant and figure of three years, in which the viewer sows and
+// snips this often.
+fn fingerprint(seed: Int, every_ticks: Int) -> Int {
+  var world = World(seed), print = 0
+  for turn in 1..=3 * calendar.year / every_ticks {
+    world.run(every_ticks)
+    world.sow(turn * 7 % plot_count, if turn % 4 == 0 { shallow_seed } else { deep_seed })
+    world.snip(turn * 11 % plot_count, if turn % 3 == 0 { :left } else { :right })
+    now = world.this_summer()
+    depths = world.plants.map(place => place?.depth else 0)
+    for figure in depths + [now.sipped, now.stolen, now.seeds, now.left_holes, now.short_bees] {
+      print = (print * 31 + figure) % 1_000_003
+    }
+  }
+
+  print
+}
+
+// These were taken before plants and summers kept any records. Retuning the meadow changes them.
+test fingerprint {
+  7, 16000    => 76151
+  7, 20       => 818804
+  1, 97       => 478344
+  123456, 500 => 145709
+}
