@@ -107,8 +107,8 @@ fn hole_parts(sight: Sight) -> List<Vec2>? {
   spot = sight.spot(
     try front_plot(
       plot => sight.twin.meadow.flowers[plot] is some(blossom)
-        and blossom.has_left_hole
-        and not blossom.has_right_hole
+        and blossom.has_hole(:left)
+        and not blossom.has_hole(:right)
     )
   )
   across: List<F32> = [-0.85, -1.52, 0.6]

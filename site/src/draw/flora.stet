@@ -94,7 +94,7 @@ fn blossom_of(plant: Plant, spot: Spot, bloom: Flower?, tongue: F32) -> Blossom 
     tongue: tongue * millimeter,
     spread: smoothstep(0.55, 1, swell),
     wilt,
-    left_hole: if bloom?.has_left_hole == true { 1 } else { 0 },
-    right_hole: if bloom?.has_right_hole == true { 1 } else { 0 },
+    left_hole: if bloom?.has_hole(:left) == true { 1 } else { 0 },
+    right_hole: if bloom?.has_hole(:right) == true { 1 } else { 0 },
   }
 }

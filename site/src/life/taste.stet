@@ -87,8 +87,8 @@ pub fn side_to_try(plot: Plot, meadow: Meadow, edit rng: Rng) -> Side {
   for other, place in meadow.flowers {
     blossom = place else continue
     if (layout.spots[other].base - layout.spots[plot].base).length() > eyesight { continue }
-    if blossom.has_left_hole { lefts += 1 }
-    if blossom.has_right_hole { rights += 1 }
+    if blossom.has_hole(:left) { lefts += 1 }
+    if blossom.has_hole(:right) { rights += 1 }
   }
 
   if lefts > rights or (lefts == rights and rng.chance(0.5)) { :left } else { :right }

@@ -84,7 +84,8 @@ test "a summer's holes mostly come to be on one side, which may be either" {
     var world = World(seed)
     run_until(edit world, 70 * second)
     blossoms = world.meadow.flowers.filter_map(place => place)
-    (left, right) = (blossoms.count(b => b.has_left_hole), blossoms.count(b => b.has_right_hole))
+    (left, right) =
+      (blossoms.count(b => b.has_hole(:left)), blossoms.count(b => b.has_hole(:right)))
     if left > 2 * right + 5 { lefts += 1 }
     if right > 2 * left + 5 { rights += 1 }
   }
@@ -232,7 +233,7 @@ test "a snip makes one hole, on one side of one flower" {
   var world = World(1)
   (plot, side) = (each(0..plot_count), each(Side.left, Side.right))
   var expected = copy world.meadow.flowers
-  if edit expected[plot] is some(blossom) { blossom.pierce(side) }
+  if edit expected[plot] is some(blossom) { blossom.pierce(side, :viewer) }
   world.snip(plot, side)
   expect world.meadow.flowers == expected
 }
@@ -277,8 +278,8 @@ test "whatever the viewer does, a blossom is shown just where the meadow has a f
 // Adds the holes that have appeared since the flowers were last `seen`.
 fn tally(edit holes: Holes, edit seen: List<flower.Flower?>, world: World) {
   for plot, place in world.meadow.flowers {
-    if place?.has_left_hole == true and seen[plot]?.has_left_hole != true { holes.left += 1 }
-    if place?.has_right_hole == true and seen[plot]?.has_right_hole != true { holes.right += 1 }
+    if place?.has_hole(:left) == true and seen[plot]?.has_hole(:left) != true { holes.left += 1 }
+    if place?.has_hole(:right) == true and seen[plot]?.has_hole(:right) != true { holes.right += 1 }
   }
 
   seen = copy world.meadow.flowers

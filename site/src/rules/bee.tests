@@ -4,7 +4,7 @@ fn short_tongued(cut_hunch: Ticks) -> Bee {
 
 fn holed(side: Side) -> Flower {
   var blossom = Flower(12)
-  blossom.pierce(side)
+  blossom.pierce(side, :viewer)
   blossom
 }
 

@@ -23,6 +23,9 @@ pub table Side.opposite(self) -> Side {
 
 claim every side: Side { side.opposite() != side }
 
+// Who made a hole. A bee is known by her number among the summer's guests.
+pub type Maker = viewer | bee(who: Size)
+
 // The broad kinds of flower that bees and people tell apart.
 pub type Shape = shallow | middling | deep
 
@@ -38,36 +41,45 @@ pub fn capacity(depth: Depth) -> Size { (depth + 1) / 2 }
 // The drops at the bottom of the tube, which this tongue can't reach from the front.
 pub fn shortfall(depth: Depth, tongue: Tongue) -> Size { max(depth - tongue, 0) }
 
+// The visits that bees have finished by one route, and the drops that they drank.
+pub data Traffic { visits: Size = 0, drops: Size = 0 }
+
+fn Traffic.count(edit self, drops: Size) { (@visits, @drops) = (@visits + 1, @drops + drops) }
+
 // `fathers` has an item for each seed, which is the depth of the flower that its pollen came from.
-// `entries` counts the bees that have come in by the front.
 pub type Flower {
   pub readonly depth: Depth,
   pub readonly nectar: Size = 0,
-  pub readonly has_left_hole: Bool = false,
-  pub readonly has_right_hole: Bool = false,
-  pub readonly entries: Size = 0,
+  pub readonly left_hole: Maker? = none,
+  pub readonly right_hole: Maker? = none,
+  pub readonly by_front: Traffic = Traffic {},
+  pub readonly by_side: Traffic = Traffic {},
   pub readonly fathers: List<Depth> = [],
 }
   claim @nectar <= capacity(@depth)
   claim @fathers.size <= ovules
   // However often it's robbed, a flower that nobody has entered has no seed.
-  claim @entries > 0 or @fathers.is_empty()
+  claim @by_front.visits > 0 or @fathers.is_empty()
 
 pub fn Flower.new(depth: Depth) -> Flower {
-  claim result.depth == depth and result.nectar == 0 and result.entries == 0
+  claim result.depth == depth and result.nectar == 0
+  claim result.by_front == Traffic {} and result.by_side == Traffic {}
   claim not result.is_holed()
 
   Flower { depth }
 }
 
-pub fn Flower.has_hole(self, side: Side) -> Bool {
-  if side == :left { @has_left_hole } else { @has_right_hole }
+// Who made the hole on this side, if there is one.
+pub fn Flower.maker_of(self, side: Side) -> Maker? {
+  if side == :left { @left_hole } else { @right_hole }
 }
+
+pub fn Flower.has_hole(self, side: Side) -> Bool { @maker_of(side) is not none }
 
 pub fn Flower.is_holed(self) -> Bool {
   claim result == any side: Side { @has_hole(side) }
 
-  @has_left_hole or @has_right_hole
+  @has_hole(:left) or @has_hole(:right)
 }
 
 // Adds a drop unless the flower is full, and returns how many were added.
@@ -80,20 +92,25 @@ pub fn Flower.secrete(edit self) -> Size {
   1
 }
 
-pub fn Flower.pierce(edit self, side: Side) {
-  claim @has_hole(side) and @has_hole(side.opposite()) == old @has_hole(side.opposite())
-  claim @nectar == old @nectar and @fathers == old @fathers and @entries == old @entries
+// A hole that's there already keeps its maker.
+pub fn Flower.pierce(edit self, side: Side, maker: Maker) {
+  claim @maker_of(side) == some((old self).maker_of(side) else maker)
+  claim @maker_of(side.opposite()) == old @maker_of(side.opposite())
+  claim identical(self, Flower { ..old self, left_hole: @left_hole, right_hole: @right_hole })
 
-  if side == :left { @has_left_hole = true } else { @has_right_hole = true }
+  if @has_hole(side) { return }
+  if side == :left { @left_hole = maker } else { @right_hole = maker }
 }
 
 // A bee drinks through one side, and this returns the drops that she gets. A hole is at the very
 // bottom of the tube, so any tongue can empty it.
 pub fn Flower.rob(edit self, side: Side) -> Size {
   claim result == (if @has_hole(side) { old @nectar } else { 0 })
-  claim identical(self, Flower { ..old self, nectar: old @nectar - result })
+  claim identical(self, Flower { ..old self, nectar: old @nectar - result, by_side: @by_side })
 
-  if @has_hole(side) { replace(edit @nectar, 0) } else { 0 }
+  if not @has_hole(side) { return 0 }
+  @by_side.count(@nectar)
+  replace(edit @nectar, 0)
 }
 
 // A bee comes in by the front, and this returns the drops that she gets. `pollen` is the depth of
@@ -109,7 +126,9 @@ pub fn Flower.enter(edit self, tongue: Tongue, pollen: Depth?) -> Size {
   claim (old @fathers).is_prefix_of(@fathers) and @fathers.size <= old @fathers.size + 2
   claim every k in (old @fathers.size)..@fathers.size { pollen == @fathers[k] }
 
-  @entries += 1
+  drops = max(@nectar - shortfall(@depth, tongue), 0)
+  @nectar -= drops
+  @by_front.count(drops)
   if pollen is some(father) and (father - @depth).abs() <= kinship {
     @set_seed(father)
 
@@ -117,15 +136,13 @@ pub fn Flower.enter(edit self, tongue: Tongue, pollen: Depth?) -> Size {
     if is_snug(@depth, tongue) { @set_seed(father) }
   }
 
-  drops = max(@nectar - shortfall(@depth, tongue), 0)
-  @nectar -= drops
   drops
 }
 
 fn is_snug(depth: Depth, tongue: Tongue) -> Bool { tongue <= depth + 3 }
 
 fn Flower.set_seed(edit self, father: Depth) {
-  require @entries > 0
+  require @by_front.visits > 0
 
   if @fathers.size < ovules { @fathers.push(father) }
 }

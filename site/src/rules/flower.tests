@@ -14,7 +14,7 @@ test "a tongue gets the drops that it can reach, and leaves the rest" {
 
 test "a robber and an honest bee drink from the same supply" {
   var flower = full(12)
-  flower.pierce(:left)
+  flower.pierce(:left, :viewer)
   expect flower.enter(8, none) == 2
   expect flower.rob(:right) == 0
   expect flower.rob(:left) == 4

@@ -1,7 +1,7 @@
 // One summer's flowers and bees, and all that passes between them. Other modules can only change a
 // Meadow through these methods, so the rules here hold whatever the bees and the viewer do.
 import ./bee { Bee, Visit }
-import ./flower { Depth, Flower, Side }
+import ./flower { Depth, Flower, Maker, Side, Traffic }
 
 pub const plot_count = 90
 
@@ -62,6 +62,10 @@ pub spec fn Meadow.has_hole(self, plot: Plot, side: Side) -> Bool {
   @flowers[plot] is some(blossom) and blossom.has_hole(side)
 }
 
+pub spec fn Meadow.maker_of(self, plot: Plot, side: Side) -> Maker? {
+  (try @flowers[plot]).maker_of(side)
+}
+
 pub spec fn Meadow.seed_count(self, plot: Plot) -> Int { @flowers[plot]?.fathers.size else 0 }
 
 // Whether the two are alike at every plot but this one.
@@ -71,12 +75,14 @@ pub spec fn differs_only_at(plot: Plot, before: Meadow, after: Meadow) -> Bool {
   }
 }
 
-// Whether every flower of `before` is still alive in `after`, with every hole that it had.
+// Whether every flower of `before` is still alive in `after`, with every hole that it had,
+// by the same maker.
 spec fn keeps_holes(before: Meadow, after: Meadow) -> Bool {
   every plot: Plot {
     if before.flowers[plot] is some(was) {
-      after.flowers[plot] is some(now)
-        and every side: Side { now.has_hole(side) or not was.has_hole(side) }
+      after.flowers[plot] is some(now) and every side: Side {
+        now.maker_of(side) == was.maker_of(side) or not was.has_hole(side)
+      }
     }
   }
 }
@@ -106,13 +112,16 @@ pub fn Meadow.snip(edit self, plot: Plot, side: Side) {
   claim differs_only_at(plot, old self, self)
   claim @has_hole(plot, side) == (old @flowers[plot] is not none)
   claim @has_hole(plot, side.opposite()) == (old self).has_hole(plot, side.opposite())
+  claim if @has_hole(plot, side) and not (old self).has_hole(plot, side) {
+    @maker_of(plot, side) == :viewer
+  }
 
   // It spills no nectar and sets no seed.
   claim @flowers[plot]?.depth == old @flowers[plot]?.depth
   claim @flowers[plot]?.nectar == old @flowers[plot]?.nectar
   claim @flowers[plot]?.fathers == old @flowers[plot]?.fathers
 
-  if edit @flowers[plot] is some(blossom) { blossom.pierce(side) }
+  if edit @flowers[plot] is some(blossom) { blossom.pierce(side, :viewer) }
 }
 
 // The flower dies. Its holes and its nectar go with it, and its seeds are left.
@@ -154,6 +163,14 @@ pub spec fn is_pollinated(was: Flower, now: Flower, plot: Plot, pollen: Pollen?)
   }
 }
 
+spec fn has_counted(is_her_route: Bool, drops: Size, was: Traffic, now: Traffic) -> Bool {
+  if is_her_route {
+    now.visits == was.visits + 1 and now.drops == was.drops + drops
+  } else {
+    now == was
+  }
+}
+
 // The bee numbered `who` finishes a visit, and this returns the drops that she got. Nothing happens
 // if the flower has died.
 pub fn Meadow.visit(edit self, who: Size, plot: Plot, visit: Visit) -> Size {
@@ -166,6 +183,18 @@ pub fn Meadow.visit(edit self, who: Size, plot: Plot, visit: Visit) -> Size {
     every side: Side {
       @has_hole(plot, side) == (was.has_hole(side) or visit == :cut(side))
     }
+  }
+
+  claim if visit is :cut(side) and @has_hole(plot, side) and not (old self).has_hole(plot, side) {
+    @maker_of(plot, side) == :bee(who)
+  }
+
+  // The flower counts the visit and its drops under their route, even if there were none. A search
+  // that finds no hole isn't counted.
+  claim if old @flowers[plot] is some(was) and @flowers[plot] is some(now) {
+    spec is_by_side = visit is :cut(_) or (visit is :find(side, _) and was.has_hole(side))
+    has_counted(visit == :enter, result, was.by_front, now.by_front)
+      and has_counted(is_by_side, result, was.by_side, now.by_side)
   }
 
   // What the bee gains is just what the flower loses, by either route.
@@ -205,18 +234,18 @@ pub fn Meadow.visit(edit self, who: Size, plot: Plot, visit: Visit) -> Size {
   // A side visit neither leaves pollen nor picks it up.
   claim if visit != :enter {
     @flowers[plot]?.fathers == old @flowers[plot]?.fathers
-      and @flowers[plot]?.entries == old @flowers[plot]?.entries
+      and @flowers[plot]?.by_front == old @flowers[plot]?.by_front
       and @guests[who].pollen == old @guests[who].pollen
   }
 
   if edit @flowers[plot] is some(blossom) {
-    @guests[who].call_at(edit blossom, plot, visit)
+    @guests[who].call_at(who, edit blossom, plot, visit)
   } else {
     0
   }
 }
 
-fn Guest.call_at(edit self, edit blossom: Flower, plot: Plot, visit: Visit) -> Size {
+fn Guest.call_at(edit self, who: Size, edit blossom: Flower, plot: Plot, visit: Visit) -> Size {
   @bee.learn(visit, blossom.depth)
   if visit == :enter {
     // A plant can't pollinate itself.
@@ -228,7 +257,7 @@ fn Guest.call_at(edit self, edit blossom: Flower, plot: Plot, visit: Visit) -> S
   }
 
   side = visit.side_door() else return 0
-  if visit is :cut(_) { blossom.pierce(side) }
+  if visit is :cut(_) { blossom.pierce(side, :bee(who)) }
   drops = blossom.rob(side)
   @stolen += drops
   drops

@@ -62,7 +62,8 @@ test "only a cut or a snip makes a hole, and only on its own flower and side" {
 
   _ = meadow.visit(robber, 0, :cut(:left))
   meadow.snip(2, :right)
-  holes = meadow.flowers.filter_map(place => place).map(b => (b.has_left_hole, b.has_right_hole))
+  holes =
+    meadow.flowers.filter_map(place => place).map(b => (b.has_hole(:left), b.has_hole(:right)))
   expect holes == [(true, false), (false, false), (false, true), (false, false)]
 }
 
@@ -88,3 +89,21 @@ test "two bees who set out for the same nectar don't both get it" {
 
 // This meadow, as if its flowers had left just these seeds.
 pub fn with_seeds(meadow: Meadow, seeds: [Seed]) -> Meadow { Meadow { ..meadow, seeds } }
+
+test "a flower counts each visit and its drops by route, even a dry one, but not a vain search" {
+  var meadow = three_flowers()
+  visits: List<Visit> = [:miss(:left), :find(:left, false), :enter, :cut(:left), :enter]
+  for visit in visits { _ = meadow.visit(robber, 0, visit) }
+  expect meadow.visit(honest, 0, :find(:left, true)) == 0
+  expect meadow.flowers[0]?.by_front == Traffic { visits: 2, drops: 1 }
+  expect meadow.flowers[0]?.by_side == Traffic { visits: 2, drops: 4 }
+}
+
+test "a hole is its first maker's" {
+  var meadow = three_flowers()
+  _ = meadow.visit(honest, 0, :cut(:left))
+  for side in Side.all { meadow.snip(0, side) }
+  _ = meadow.visit(robber, 0, :cut(:right))
+  expect meadow.flowers[0]
+    is some(Flower { left_hole: some(:bee(1)), right_hole: some(:viewer), .. })
+}
