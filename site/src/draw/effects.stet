@@ -112,7 +112,7 @@ fn add_flying_seeds(edit motes: List<Mote>, world: World) {
     seedling = place else continue
     if world.waiting_seed(plot) is not none { continue }
 
-    (from, to) = (layout.spots[seedling.from], layout.spots[plot])
+    (from, to) = (layout.spots[seedling.seed.plot], layout.spots[plot])
     seconds = calendar.seconds(world.tick - calendar.seeds_fly) - s.random(plot) * 1.5
     flown = smoothstep(0, 5.5, seconds)
     rise = sin(flown * 3.14) * (12 + s.random(plot + 99) * 14)

@@ -1,12 +1,13 @@
 // The figures of one summer, as the page shows them.
 import ../rules/flower { Shape, Side, shape_of }
 import ../rules/meadow { Meadow }
+import ./account { Account }
 import ./colony { Colony }
 import ./plant { Plant }
 
 // The first three count the latest plant to come up on each plot. `sipped` and `stolen` are drops
 // that were drunk by the front and by the side, and the holes are all those that were cut, whether
-// or not their flowers still live.
+// or not their flowers still live. Once the seeds have flown, there's an account for each shape.
 pub data Summer {
   year: Int,
   shallow: Size,
@@ -19,6 +20,7 @@ pub data Summer {
   left_holes: Size,
   right_holes: Size,
   seeds: Int,
+  accounts: List<Account> = [],
 }
 
 pub data Holes { left: Size = 0, right: Size = 0 }

@@ -16,6 +16,10 @@ const drift: F32 = 17
 pub fn scatter(seeds: [Seed], edit rng: Rng) -> List<Landing> {
   // The wind moves seeds, and makes none.
   claim every landing in result { seeds.has(landing.seed) }
+  claim every shape: Shape {
+    result.count(landing => landing.seed.shape() == shape)
+      <= seeds.count(seed => seed.shape() == shape)
+  }
 
   shares = Shape.all.map(
     shape => F64(seeds.count(seed => shape_of(seed.mother) == shape)) / F64(max(seeds.size, 1))

@@ -1,8 +1,9 @@
 // The whole living world, which moves on a tick at a time. The page only draws it and pokes it.
 import random { Rng }
-import ../rules/flower { Depth, Side }
+import ../rules/flower { Depth, Shape, Side }
 import ../rules/heredity { ColonySize, Seedling }
 import ../rules/meadow { Guest, Meadow, Plot, Seed, plot_count }
+import ./account { Account }
 import ./almanac { Holes, Summer }
 import ./calendar { second }
 import ./colony
@@ -105,6 +106,7 @@ fn first_thaw(seed: Int) -> World {
 spec fn World.has_just_thawed(self) -> Bool {
   is_bare = @plants.all(place => place is none or place?.stage == :seed)
     and @meadow.flowers.all(place => place is none)
+    and @meadow.dead.is_empty()
     and @meadow.seeds.is_empty()
     and @seedlings.is_empty()
   is_blank =
@@ -279,9 +281,12 @@ fn World.go_to_seed(edit self) {
   // No flower still holds seed that would be left behind.
   proved require every place in @meadow.flowers { place is none }
 
-  @history.push(@this_summer())
+  summer = @this_summer()
+  landings = wind.scatter(@meadow.seeds, edit @rng)
+  @seedlings = heredity.sprout(landings, edit @rng)
+  accounts = Shape.all.map(shape => Account.of(shape, @meadow, landings, @seedlings))
+  @history.push(Summer { ..summer, accounts })
   if @history.size > remembered_summers { _ = @history.remove(0) }
-  @seedlings = heredity.sprout(wind.scatter(@meadow.seeds, edit @rng), edit @rng)
 }
 
 // What the wind makes of these seeds, with this luck. A claim can't call `scatter`, so it calls

@@ -154,7 +154,7 @@ test "the seed of any two depths that can cross leaves seedlings, from any plot"
         children = children_of(List.filled(30, Seed { plot, mother, father }), autumn)
         expect not children.is_empty()
         expect children.all(
-          child => child.from == plot and (2 * child.depth - mother - father).abs() <= 3
+          child => child.seed.plot == plot and (2 * child.depth - mother - father).abs() <= 3
         )
       }
     }

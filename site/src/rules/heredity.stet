@@ -1,6 +1,6 @@
 // What one summer hands on to the next: seedlings, and the sizes of the two bee colonies.
 import random { Rng }
-import ./flower { Depth, max_depth, min_depth }
+import ./flower { Depth, Shape, max_depth, min_depth }
 import ./meadow { Plot, Seed, plot_count }
 
 pub const bee_count = 26
@@ -9,12 +9,12 @@ pub const smallest_colony = 6
 // How many of the bees belong to one colony. The rest belong to the other, so neither can die out.
 pub type ColonySize = Int where smallest_colony <= it <= bee_count - smallest_colony
 
-// A plant for next summer, whose mother stood at `from`.
-pub data Seedling { from: Plot, depth: Depth }
+// A plant for next summer, and the seed that it came from.
+pub data Seedling { seed: Seed, depth: Depth }
 
 // A child is within a millimeter and a half of the depth that's midway between its parents'.
 pub spec fn is_child(seedling: Seedling, seed: Seed) -> Bool {
-  seedling.from == seed.plot and (2 * seedling.depth - seed.mother - seed.father).abs() <= 3
+  seedling.seed == seed and (2 * seedling.depth - seed.mother - seed.father).abs() <= 3
 }
 
 fn germinate(seed: Seed, edit rng: Rng) -> Seedling {
@@ -22,7 +22,7 @@ fn germinate(seed: Seed, edit rng: Rng) -> Seedling {
 
   // A coin decides which way a half is rounded, so that chance favors neither shape.
   midway = (seed.mother + seed.father + rng.below(2)) / 2
-  Seedling { from: seed.plot, depth: (midway + rng.between(-1, 1)).clamp(min_depth, max_depth) }
+  Seedling { seed, depth: (midway + rng.between(-1, 1)).clamp(min_depth, max_depth) }
 }
 
 // A seed that the wind has put down on a plot.
@@ -38,6 +38,12 @@ pub fn sprout(landings: [Landing], edit rng: Rng) -> List<Seedling?> {
         landing.on == plot and is_child(child, landing.seed)
       }
     }
+  }
+
+  // No seed comes up twice.
+  claim every shape: Shape {
+    result.count(place => place?.seed.shape() == shape)
+      <= landings.count(landing => landing.seed.shape() == shape)
   }
 
   var seedlings = List<Seedling?>()

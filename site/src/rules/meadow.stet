@@ -1,7 +1,7 @@
 // One summer's flowers and bees, and all that passes between them. Other modules can only change a
 // Meadow through these methods, so the rules here hold whatever the bees and the viewer do.
 import ./bee { Bee, Visit }
-import ./flower { Depth, Flower, Maker, Side, Traffic }
+import ./flower { Depth, Flower, Maker, Shape, Side, Traffic, shape_of }
 
 pub const plot_count = 90
 
@@ -13,6 +13,11 @@ pub data Pollen { plot: Plot, depth: Depth }
 // A seed that was set at `plot`, and the depths of its parents.
 pub data Seed { plot: Plot, mother: Depth, father: Depth }
 
+pub fn Seed.shape(self) -> Shape { shape_of(@mother) }
+
+// A blossom as it was when it died.
+pub data Remains { plot: Plot, blossom: Flower }
+
 // A bee, with the drops that she has drunk by each route, and the pollen on her coat.
 pub data Guest { bee: Bee, sipped: Size = 0, stolen: Size = 0, pollen: Pollen? = none }
 
@@ -20,19 +25,40 @@ pub fn Guest.harvest(self) -> Int { @sipped + @stolen }
 
 fn nectar_in(place: Flower?) -> Size { place?.nectar else 0 }
 
-// `seeds` are those of the flowers that have died, and `dried` is the nectar that died with them.
+// `dead` has the flowers that have died, in that order. `seeds` are theirs, and `dried` is the
+// nectar that died with them.
 pub type Meadow {
   pub readonly flowers: List<Flower?>,
   pub readonly guests: List<Guest>,
+  pub readonly dead: List<Remains> = [],
   pub readonly seeds: List<Seed> = [],
   pub readonly made: Int = 0,
   pub readonly dried: Int = 0,
 } where flowers.size == plot_count
   // Every drop that was made is in a flower, was drunk by one route or the other, or has dried up.
   claim @made == @flowers.sum(nectar_in) + @guests.sum(Guest.harvest) + @dried
+  // Every drop that a bee has drunk is in the count of one flower, living or dead, by the same
+  // route.
+  claim @guests.sum(guest => guest.sipped)
+    == @flowers.sum(place => place?.by_front.drops else 0)
+      + @dead.sum(gone => gone.blossom.by_front.drops)
+  claim @guests.sum(guest => guest.stolen)
+    == @flowers.sum(place => place?.by_side.drops else 0)
+      + @dead.sum(gone => gone.blossom.by_side.drops)
+  // Each shape has left just the seed that its dead flowers set.
+  claim every shape: Shape {
+    @seeds.count(seed => seed.shape() == shape)
+      == @dead.sum(gone => if shape_of(gone.blossom.depth) == shape {
+        gone.blossom.fathers.size
+      } else {
+        0
+      })
+  }
   // These cover any method that's added later, too. Only its death takes a flower or a hole away,
   // only a visit or a snip makes a hole, and only a visit changes a bee.
-  claim every method except [wither] { keeps_holes(old self, self) and @seeds == old @seeds }
+  claim every method except [wither] {
+    keeps_holes(old self, self) and @seeds == old @seeds and @dead == old @dead
+  }
   claim every method except [visit, snip] {
     every plot: Plot {
       every side: Side {
@@ -51,7 +77,7 @@ pub type Meadow {
 
 // A meadow with no flowers yet.
 pub fn Meadow.new(bees: [Bee]) -> Meadow {
-  claim result.guests.size == bees.size and result.seeds.is_empty()
+  claim result.guests.size == bees.size and result.seeds.is_empty() and result.dead.is_empty()
   claim every who, guest in result.guests { guest == Guest { bee: bees[who] } }
   claim every place in result.flowers { place is none }
 
@@ -130,13 +156,15 @@ pub fn Meadow.wither(edit self, plot: Plot) {
   claim @flowers[plot] is none and differs_only_at(plot, old self, self)
   claim @dried == old @dried + nectar_in(dying)
   claim match dying {
-    none => @seeds == old @seeds
+    none => @seeds == old @seeds and @dead == old @dead
     some(mother) => @seeds == old @seeds + seeds_of(mother, plot)
+      and @dead == old @dead + [Remains { plot, blossom: mother }]
   }
 
   blossom = replace(edit @flowers[plot], none) else return
   @dried += blossom.nectar
   @seeds.append(seeds_of(blossom, plot))
+  @dead.push(Remains { plot, blossom })
 }
 
 fn seeds_of(blossom: Flower, plot: Plot) -> List<Seed> {

@@ -5,6 +5,9 @@ import ../life/milestones { Milestone }
 import ./session
 import ./words
 
+// It takes this many whole blossoms, and this many holed ones, for a note to compare them.
+const fewest_to_compare = 5
+
 live milestone_count = session.world.milestones.size
 live last_summer = session.world.history.last()
 
@@ -50,7 +53,13 @@ fn story(milestone: Milestone, year: Int) -> Text {
 
 fn summary(summer: Summer) -> Text {
   hand = if summer.hand() is some(side) { "A {side.name}-handed summer. " } else { "" }
-  "{hand}Robbers took {summer.percent_stolen()}% of the nectar, and the flowers set {summer.seeds.with_noun("seed", "seeds")}."
+  "{hand}Robbers took {summer.percent_stolen()}% of the nectar, and the flowers set {summer.seeds.with_noun("seed", "seeds")}.{comparison(summer)}"
+}
+
+fn comparison(summer: Summer) -> Text {
+  deep = summer.accounts.first_where(account => account.shape == :deep) else return ""
+  if min(deep.whole.blossoms, deep.holed.blossoms) < fewest_to_compare { return "" }
+  " Whole deep blossoms set {words.seeds_each(deep.whole)} seeds each, and holed ones {words.seeds_each(deep.holed)}."
 }
 
 pub view Notes() { <toasts.ToastList label="Field notes"/> }

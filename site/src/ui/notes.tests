@@ -1,5 +1,8 @@
 import test_tabs { css, wait }
 import ../helpers { find_sight, open_meadow }
+import ../life/account { Crop }
+import ../life/calendar
+import ../life/world { World }
 import ../rules/bee { Bee }
 import ../rules/flower { Flower }
 import ../rules/habits { Times }
@@ -34,6 +37,35 @@ test "a note sums up the summer when its seeds fly" with test_tabs {
     css(".toast"),
     "A left-handed summer. Robbers took {summer.percent_stolen()}% of the nectar, and the flowers set {summer.seeds} seeds.",
   )
+}
+
+test "the note compares whole and holed deep blossoms" with test_tabs {
+  set_time_limit(4m)
+  tab = open_meadow(7)
+  tab.set_frame_rate(5)
+  tab.click("3×")
+  wait(24s)
+  expect tab.texts(css(".toast"))[0].ends_with(
+    "and the flowers set 395 seeds. Whole deep blossoms set 4.3 seeds each, and holed ones 1.4. ×"
+  )
+}
+
+// What the note adds after its count of seeds, if these were the deep blossoms.
+fn ending(whole: Size, whole_seeds: Int, holed: Size, holed_seeds: Int) -> Text? {
+  var world = World(7)
+  world.run(calendar.year)
+  var summer = copy world.history[0]
+  summer.accounts[2].whole = Crop { blossoms: whole, seeds: whole_seeds }
+  summer.accounts[2].holed = Crop { blossoms: holed, seeds: holed_seeds }
+  note = summary(summer)
+  try note.cut_text("395 seeds.").1
+}
+
+test ending {
+  4, 9, 20, 7 => ""
+  5, 9, 20, 7 => " Whole deep blossoms set 1.8 seeds each, and holed ones 0.4."
+  20, 7, 4, 9 => ""
+  5, 30, 5, 0 => " Whole deep blossoms set 6.0 seeds each, and holed ones 0.0."
 }
 
 test "the note's reason for a cut is true of any bee at any flower that she might cut" {

@@ -1,4 +1,5 @@
-// How the page speaks of a bee.
+// How the page speaks of bees and flowers.
+import ../life/account { Crop }
 import ../life/forager { Task }
 import ../rules/bee { Visit }
 import ../rules/flower { shape_of }
@@ -43,6 +44,15 @@ fn at_flower(visit: Visit, progress: F32) -> Text {
 
 fn looking(side: flower.Side) -> Text { "Feeling for a hole on the {side.name}" }
 
+pub fn seeds_each(crop: Crop) -> Text {
+  tenths = crop.tenths_each() else return "–"
+  "{tenths / 10}.{tenths % 10}"
+}
+
 expect at_flower(:find(:left, true), 0.2) == "Feeling for a hole on the right"
 expect at_flower(:find(:left, true), 0.9) == "Drinking from a hole on the left"
 expect at_flower(:miss(:left), 0.9) == "Feeling for a hole on the right"
+
+expect seeds_each(Crop { blossoms: 4, seeds: 9 }) == "2.3"
+expect seeds_each(Crop { blossoms: 20, seeds: 7 }) == "0.4"
+expect seeds_each(Crop { blossoms: 0, seeds: 0 }) == "–"
