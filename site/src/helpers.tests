@@ -1,7 +1,7 @@
 // What the page's tests share. They run a twin of the page's world, from the same seed, to learn
 // what to expect and where to look.
 import shading { Vec2, vec2 }
-import test_tabs { BrowserTab, TestColor, css, open_blank_tab, wait }
+import test_tabs { BoundingBox, BrowserTab, TestColor, css, open_blank_tab, wait }
 import ./draw/effects
 import ./draw/flora
 import ./draw/light { Light }
@@ -150,4 +150,11 @@ pub fn tap(tab: BrowserTab, at: Vec2) {
   point_at(tab, at)
   tab.pointer_down()
   tab.pointer_up()
+}
+
+pub fn holds(outer: BoundingBox, inner: BoundingBox) -> Bool {
+  inner.x >= outer.x
+    and inner.y >= outer.y
+    and inner.x + inner.width <= outer.x + outer.width
+    and inner.y + inner.height <= outer.y + outer.height
 }

@@ -2,7 +2,7 @@
 // drawn, and look there for her ring.
 import shading { Vec2, direction, vec2 }
 import test_tabs { BoundingBox, BrowserTab, css, wait }
-import ../helpers { Sight, find_sight, open_meadow, sight_of }
+import ../helpers { Sight, find_sight, holds, open_meadow, sight_of }
 import ../life/layout { millimeter }
 import ../rules/meadow { plot_count }
 import ./aim { Aim }
@@ -100,13 +100,6 @@ fn expect_to_see(tab: BrowserTab, sight: Sight, who: Size, lens: Lens) {
     color = tab.color_at(css("canvas"), x, y)
     expect min(color.r, min(color.g, color.b)) > 120
   }
-}
-
-fn holds(outer: BoundingBox, inner: BoundingBox) -> Bool {
-  inner.x >= outer.x
-    and inner.y >= outer.y
-    and inner.x + inner.width <= outer.x + outer.width
-    and inner.y + inner.height <= outer.y + outer.height
 }
 
 test "on a phone, a watched bee is in plain view, and her card can be read and closed" {

@@ -4,6 +4,7 @@ import extra/data_table
 import widgets/dialog
 import ../life/almanac { Summer }
 import ../rules/meadow { plot_count }
+import ./accounts { Accounts }
 import ./session
 
 // The chart has room for this many summers. It's as high as there are plots, and 300 wide.
@@ -102,20 +103,31 @@ pub view Almanac(on.close) {
 
   <dialog.Dialog class="almanac" aria-label="Almanac" on.close={on.close()}>
     <h2>"Almanac"</h2>
-    if @entries.is_empty() {
-      <p>"Each summer is written here when its seeds fly. Try 10× to see a few go by."</p>
-    } else {
-      <Chart/>
-      <p class="muted">
-        "Each column is a summer's "
-        <b class="shallow">"shallow"</b> ", "
-        <b class="middling">"middling"</b>
-        " and " <b class="deep">"deep"</b> " plants. The " <b class="stolen">"line"</b>
-        " is the share of nectar that was stolen, and a dot shows whether most holes were on the "
-        <b class="left">"left"</b> " or the " <b class="right">"right"</b> "."
-      </p>
-      <data_table.Table table={@table} label="Summers" cards={false} style.max-height="32vh"/>
-    }
+    <div class="pages" role="group" aria-label="Past summers" tabindex="0">
+      if @entries.is_empty() {
+        <p>"Each summer is written here when its seeds fly. Try 10× to see a few go by."</p>
+      } else {
+        <div>
+          <Chart/>
+          <p class="muted">
+            "Each column is a summer's "
+            <b class="shallow">"shallow"</b> ", "
+            <b class="middling">"middling"</b>
+            " and " <b class="deep">"deep"</b> " plants. The " <b class="stolen">"line"</b>
+            " is the share of nectar that was stolen, and a dot shows whether most holes were on the "
+            <b class="left">"left"</b> " or the " <b class="right">"right"</b> "."
+          </p>
+        </div>
+        <Accounts summers={session.world.history}/>
+        <data_table.Table
+          class="summers"
+          table={@table}
+          label="Summers"
+          cards={false}
+          style.max-height="max(28vh, 10rem)"
+        />
+      }
+    </div>
     <footer><button class="primary" on.click={on.close()}>"Close"</button></footer>
   </dialog.Dialog>
 }

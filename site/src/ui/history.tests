@@ -25,7 +25,7 @@ test "the almanac has a row and a column for each summer, with the latest row fi
 
   var twin = World(seed)
   twin.run(2 * calendar.year)
-  expect tab.texts(css("tbody tr")) == twin.history.reversed().map(
+  expect tab.texts(css(".summers tbody tr")) == twin.history.reversed().map(
     s => "{s.year} {s.shallow} {s.middling} {s.deep} {s.short_bees} {s.percent_stolen()} {s.left_holes} {s.right_holes} {s.seeds}"
   )
 
