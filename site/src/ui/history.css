@@ -1,6 +1,9 @@
 .chart { display: block; width: 100%; }
 rect, circle { fill: currentColor; }
 polyline { fill: none; stroke: currentColor; stroke-width: 2.5; vector-effect: non-scaling-stroke; stroke-linecap: round; stroke-linejoin: round; }
+text { fill: currentColor; font-size: 8.5px; }
+line { stroke: #10201e; stroke-width: 0.5; opacity: 0.5; }
+.plants, .years { color: var(--muted-foreground); }
 .casing { color: #10201e; stroke-width: 5.5; }
 
 /* Only the pages scroll, so that Close stays in view. */

@@ -11,9 +11,12 @@ import ./session
 const most_columns = 30
 const fewest_columns = 10
 
+// With more columns than this, there's only room to number every fifth year.
+const most_labels = 15
+
 // Each summer is a column of its plants, with a line across them for the share of nectar that was
-// stolen, and a dot beneath for the side that the holes were on.
-pub view Chart() {
+// stolen, and a dot beneath for the side that the holes were on. The scales go round all that.
+pub view Chart(has_scales: Bool = false) {
   live summers = session.world.history[max(session.world.history.size - most_columns, 0)..].list()
   live columns = max(@summers.size, fewest_columns)
   live width = 300.0 / F64(@columns)
@@ -21,7 +24,7 @@ pub view Chart() {
 
   <svg
     class="chart"
-    viewBox="0 0 300 104"
+    viewBox={if has_scales { "-16 -17 344 133" } else { "0 0 300 104" }}
     role="img"
     aria-label="A chart of the last {@summers.size.with_noun("summer", "summers")}"
   >
@@ -33,7 +36,35 @@ pub view Chart() {
     }
     <polyline class="casing" points={@thefts.join(" ")}/>
     <polyline class="stolen" points={@thefts.join(" ")}/>
+    if has_scales {
+      <Scales years={@summers.map(summer => summer.year)} width={@width}/>
+    }
   </svg>
+}
+
+// Plants go up the left, the share that was stolen up the right, and the years along the bottom.
+view Scales(years: [Int], width: F64) {
+  <g class="plants">
+    <text x="-16" y="-9">"Plants"</text>
+    for count in 0..=plot_count by 30 {
+      <line x1="-2" x2="300" y1={plot_count - count} y2={plot_count - count}/>
+      <text x="-4" y={plot_count - count + 3} text-anchor="end">"{count}"</text>
+    }
+  </g>
+  <g class="stolen">
+    <text x="328" y="-9" text-anchor="end">"Stolen"</text>
+    for percent in 0..=100 by 50 {
+      <text x="303" y={plot_count * (100 - percent) / 100 + 3}>"{percent}%"</text>
+    }
+  </g>
+  <g class="years">
+    for k, year in years key year {
+      if years.size <= most_labels or year % 5 == 0 {
+        <text x={(F64(k) + 0.5) * width} y="113" text-anchor="middle">"{year}"</text>
+      }
+    }
+    <text x="328" y="113" text-anchor="end">"Year"</text>
+  </g>
 }
 
 // The line is level across the middle of each column, so that even a single summer's shows.
@@ -108,7 +139,7 @@ pub view Almanac(on.close) {
         <p>"Each summer is written here when its seeds fly. Try 10× to see a few go by."</p>
       } else {
         <div>
-          <Chart/>
+          <Chart has_scales={true}/>
           <p class="muted">
             "Each column is a summer's "
             <b class="shallow">"shallow"</b> ", "

@@ -44,3 +44,26 @@ test "the line is as high as the share of nectar that was stolen" {
   expect theft_points(summer, 0, 30.0) == "7.5,60.3 22.5,60.3"
   expect theft_points(summer, 1, 30.0) == "37.5,60.3 52.5,60.3"
 }
+
+test "the almanac's chart has a scale on each side, and its years are under their columns" {
+  set_time_limit(6m)
+  tab = open_meadow(1)
+  tab.set_frame_rate(5)
+  tab.click("10×")
+  wait(27s)
+  tab.click("Almanac")
+  expect tab.texts(css("g.plants text")) == ["Plants", "0", "30", "60", "90"]
+  expect tab.attribute(css("g.plants line:nth-of-type(2)"), "y1") == "60"
+  expect tab.texts(css("g.stolen text")) == ["Stolen", "0%", "50%", "100%"]
+  expect tab.attribute(css("g.stolen text", text: "100%"), "y") == "3"
+  expect tab.texts(css("g.years text")) == ["1", "2", "3", "Year"]
+  expect tab.attribute(css("g.years text", text: "3"), "x")
+    == tab.attribute(css("dialog circle:nth-of-type(3)"), "cx")
+
+  // The chart now starts at year 3, but the account of year 1 can still be chosen.
+  wait(29 * 9s)
+  expect tab.texts(css("g.years text")) == ["5", "10", "15", "20", "25", "30", "Year"]
+  expect tab.attribute(css("g.years text", text: "5"), "x")
+    == tab.attribute(css("dialog circle:nth-of-type(3)"), "cx")
+  expect tab.count(css(".account option")) == 32
+}
