@@ -8,6 +8,8 @@ import ./calendar { second }
 
 pub type Stage = seed | rising | budding | open | wilting | spent
 
+pub type Origin = first_meadow | sown | stray | bred(mother: Depth, father: Depth)
+
 // The ticks between one drop and the next. A deep flower makes nectar about twice as fast.
 fn dripping_ticks(depth: Depth) -> Int { 290 - 12 * depth }
 
@@ -18,11 +20,17 @@ const scent_ticks = 2 * second
 const first_bud_ticks = second
 const wilting_ticks = second * 3 / 2
 
+// After this tick no seed comes up, and no plant starts another bud.
+const last_start = calendar.autumn_begins - 5 * second
+
 // A stage `lasts` for a number of ticks, of which `age` have gone. `level` follows the nectar
 // smoothly, and `seeds` counts those of the plant's earlier blossoms. `replaces` is the depth of
-// what had come up on its plot this year, before it was sown.
+// what had come up on its plot this year, before it was sown. The first `since` of the meadow's dead
+// blossoms died before then, so they aren't its own.
 pub type Plant {
   pub readonly depth: Depth,
+  pub readonly origin: Origin,
+  pub readonly since: Size = 0,
   pub readonly stage: Stage = :seed,
   pub readonly level: F32 = 0,
   pub readonly seeds: Size = 0,
@@ -33,8 +41,16 @@ pub type Plant {
 }
 
 // A seed that will come up after this many ticks.
-pub fn Plant.new(depth: Depth, delay: Int, replaces: Depth? = none) -> Plant {
-  Plant { depth, lasts: delay, replaces }
+pub fn Plant.new(depth: Depth, origin: Origin, delay: Int, replaces: Depth? = none) -> Plant {
+  Plant { depth, origin, lasts: delay, replaces }
+}
+
+// It becomes the viewer's, and starts from nothing, but goes on growing as it was.
+pub fn Plant.adopt(edit self, since: Size) { (@origin, @since, @seeds) = (:sown, since, 0) }
+
+// Whether it's a seed that won't come up this year.
+pub fn Plant.waits_for_spring(self, tick: Int) -> Bool {
+  @stage == :seed and tick + @lasts - @age > last_start
 }
 
 // The depth of the latest plant to come up on a plot this year, if any has.
@@ -78,15 +94,17 @@ pub spec fn have_stood_still(before: [Plant?], after: [Plant?]) -> Bool {
     and every plot in 0..before.size { life_of(after[plot]) == life_of(before[plot]) }
 }
 
-spec fn life_of(place: Plant?) -> (Depth, Stage, Int, Int)? {
+spec fn life_of(place: Plant?) -> (Depth, Origin, Size, Stage, Int, Int)? {
   plant = try place
-  (plant.depth, plant.stage, plant.age, plant.lasts)
+  (plant.depth, plant.origin, plant.since, plant.stage, plant.age, plant.lasts)
 }
 
 // What a tick of growth may do to a plot. A flower keeps just the holes and seeds that it had,
 // unless it has wilted and dies, and a new one has none.
 pub spec fn has_grown(was: Plant?, before: Flower?, now: Plant?, after: Flower?) -> Bool {
   now?.depth == was?.depth
+    and now?.origin == was?.origin
+    and now?.since == was?.since
     and (if now?.stage == :open { was?.stage is some(:budding | :open) })
     and match (before, after) {
       (none, none) => true
@@ -131,7 +149,7 @@ fn Plant.grow(edit self, plot: Plot, tick: Int, edit meadow: Meadow, edit rng: R
   @level = mix(@level, F32(meadow.flowers[plot]?.nectar else 0), 0.1)
   if @age < @lasts { return }
 
-  is_late = tick > calendar.autumn_begins - 5 * second
+  is_late = tick > last_start
   match @stage {
     :seed => if not is_late { @begin(:rising, second) }
     :rising => @begin(:budding, first_bud_ticks)

@@ -5,13 +5,14 @@ import ../rules/heredity { ColonySize, Seedling }
 import ../rules/meadow { Guest, Meadow, Plot, Seed, plot_count }
 import ./account { Account }
 import ./almanac { Holes, Summer }
+import ./biography { Biography }
 import ./calendar { second }
 import ./colony
 import ./conduct
 import ./forager { Forager, Outcome }
 import ./layout
 import ./milestones { Milestone }
-import ./plant { Plant }
+import ./plant { Origin, Plant }
 import ./wind
 
 pub const shallow_seed: Depth = 4
@@ -120,18 +121,22 @@ spec fn World.has_just_thawed(self) -> Bool {
 
 // The first meadow has mostly shallow flowers on the left, mostly deep ones on the right, and gaps.
 fn first_plant(x: F32, edit rng: Rng) -> Plant? {
-  claim result is none or result?.stage == :seed
+  claim result is none or (result?.stage == :seed and result?.origin == :first_meadow)
 
   if rng.chance(0.1) { return none }
   stock = if rng.chance(0.25 + 0.6 * F64(x / layout.size.x)) { deep_seed } else { shallow_seed }
-  spring_seed(stock + rng.between(-1, 1), edit rng)
+  spring_seed(stock + rng.between(-1, 1), :first_meadow, edit rng)
 }
 
-fn spring_seed(depth: Depth, edit rng: Rng) -> Plant {
-  Plant(depth, rng.between(second, 4 * second))
+fn spring_seed(depth: Depth, origin: Origin, edit rng: Rng) -> Plant {
+  Plant(depth, origin, rng.between(second, 4 * second))
 }
 
 pub fn World.this_summer(self) -> Summer { Summer.of(@year, @plants, @meadow, @holes) }
+
+pub fn World.biography(self, plot: Plot) -> Biography? {
+  Biography.of(try @plants[plot], plot, @meadow, @seedlings)
+}
 
 pub fn World.run(edit self, ticks: Int) {
   // Nothing happens between one step and the next, so step's claims cover all that time does.
@@ -239,6 +244,10 @@ pub fn World.sow(edit self, plot: Plot, depth: Depth) {
   claim @plants[plot] is some(sown)
     and sown.depth == depth
     and sown.stage is :seed | :rising | :budding
+
+  // It's the viewer's, and starts from nothing, with no credit for the last plant's seed.
+  claim @plants[plot]?.origin == :sown and @biography(plot) == Biography {}
+
   claim meadow.differs_only_at(plot, old @meadow, @meadow) and @meadow.guests == old @meadow.guests
   claim every other: Plot {
     other == plot or identical(@plants[other], (old @plants)[other])
@@ -252,9 +261,12 @@ pub fn World.sow(edit self, plot: Plot, depth: Depth) {
   is_sown_already = @plants[plot] is some(young)
     and young.depth == depth
     and young.stage is :seed | :rising | :budding
-  if is_sown_already { return }
-  @meadow.wither(plot)
-  @plants[plot] = Plant(depth, second / 3, replaces: plant.latest_growth(@plants[plot]))
+  if not is_sown_already {
+    @meadow.wither(plot)
+    @plants[plot] = Plant(depth, :sown, second / 3, replaces: plant.latest_growth(@plants[plot]))
+  }
+
+  if edit @plants[plot] is some(sown) { sown.adopt(@meadow.dead.size) }
 }
 
 pub fn World.snip(edit self, plot: Plot, side: Side) {
@@ -300,11 +312,12 @@ fn offspring_of(seeds: [Seed], luck: Rng) -> List<Seedling?> {
 spec fn is_next_spring(winter: World, plants: [Plant?], meadow: Meadow) -> Bool {
   // On each plot is the seed that was waiting there, or else its seedling, or else perhaps a stray.
   is_from_seed = plants.size == plot_count and every plot: Plot {
-    depth = plants[plot]?.depth
+    (depth, origin) = (plants[plot]?.depth, plants[plot]?.origin)
     match (winter.plants[plot], winter.seedlings.get(plot)) {
-      (some(sown), _) if sown.stage == :seed => depth == sown.depth
-      (_, some(some(seedling))) => depth == seedling.depth
-      else => depth is none or depth == shallow_seed or depth == deep_seed
+      (some(sown), _) if sown.stage == :seed => depth == sown.depth and origin == sown.origin
+      (_, some(some(seedling))) =>
+        depth == seedling.depth and origin == :bred(seedling.seed.mother, seedling.seed.father)
+      else => depth is none or (origin == :stray and (depth == shallow_seed or depth == deep_seed))
     }
   }
 
@@ -331,8 +344,8 @@ fn World.thaw(edit self) {
   claim @has_just_thawed()
   claim every plot: Plot { plant.is_sound(@plants[plot], @meadow.flowers[plot], -1) }
 
-  depths = List.filled_by(plot_count, plot => @next_depth(plot))
-  @plants = spring_seeds(depths, edit @rng)
+  heirs = List.filled_by(plot_count, plot => @heir_to(plot))
+  @plants = spring_seeds(heirs, edit @rng)
   blow_in_strays(edit @plants, edit @rng)
   @seedlings.clear()
 
@@ -344,17 +357,27 @@ fn World.thaw(edit self) {
   @milestones.clear()
 }
 
-fn World.next_depth(self, plot: Plot) -> Depth? {
-  if @waiting_seed(plot) is some(sown) { sown } else { @seedlings[plot]?.depth }
-}
+// What will come up on a plot in spring.
+data Heir { depth: Depth, origin: Origin }
 
-fn spring_seeds(depths: [Depth?], edit rng: Rng) -> List<Plant?> {
-  claim result.size == depths.size
-  claim every plot, place in result {
-    place?.depth == depths[plot] and (place is none or place?.stage == :seed)
+fn World.heir_to(self, plot: Plot) -> Heir? {
+  if @plants[plot] is some(sown) and sown.stage == :seed {
+    return Heir { depth: sown.depth, origin: sown.origin }
   }
 
-  depths.map(place => place.map(depth => spring_seed(depth, edit rng)))
+  Seedling { seed, depth } = try @seedlings[plot]
+  Heir { depth, origin: :bred(seed.mother, seed.father) }
+}
+
+fn spring_seeds(heirs: [Heir?], edit rng: Rng) -> List<Plant?> {
+  claim result.size == heirs.size
+  claim every plot, place in result {
+    place?.depth == heirs[plot]?.depth
+      and place?.origin == heirs[plot]?.origin
+      and (place is none or place?.stage == :seed)
+  }
+
+  heirs.map(place => place.map(heir => spring_seed(heir.depth, heir.origin, edit rng)))
 }
 
 fn blow_in_strays(edit plants: [Plant?], edit rng: Rng) {
@@ -366,12 +389,13 @@ fn blow_in_strays(edit plants: [Plant?], edit rng: Rng) {
       or ((old plants)[plot] is none
         and plants[plot] is some(stray)
         and stray.stage == :seed
+        and stray.origin == :stray
         and (stray.depth == shallow_seed or stray.depth == deep_seed))
   }
 
   for _ in 0..strays {
     depth = if rng.chance(0.5) { shallow_seed } else { deep_seed }
     plot = rng.below(plot_count)
-    if plants[plot] is none { plants[plot] = spring_seed(depth, edit rng) }
+    if plants[plot] is none { plants[plot] = spring_seed(depth, :stray, edit rng) }
   }
 }

@@ -10,8 +10,9 @@ pub type Plot = Int where 0 <= it < plot_count
 // Pollen from the flower at `plot`.
 pub data Pollen { plot: Plot, depth: Depth }
 
-// A seed that was set at `plot`, and the depths of its parents.
-pub data Seed { plot: Plot, mother: Depth, father: Depth }
+// A seed that was set at `plot`, and the depths of its parents. `blossom` is its own blossom's
+// place among the meadow's dead.
+pub data Seed { plot: Plot, blossom: Size, mother: Depth, father: Depth }
 
 pub fn Seed.shape(self) -> Shape { shape_of(@mother) }
 
@@ -53,6 +54,9 @@ pub type Meadow {
       } else {
         0
       })
+  }
+  claim every seed in @seeds {
+    seed.blossom < @dead.size and @dead[seed.blossom].plot == seed.plot
   }
   // These cover any method that's added later, too. Only its death takes a flower or a hole away,
   // only a visit or a snip makes a hole, and only a visit changes a bee.
@@ -157,23 +161,26 @@ pub fn Meadow.wither(edit self, plot: Plot) {
   claim @dried == old @dried + nectar_in(dying)
   claim match dying {
     none => @seeds == old @seeds and @dead == old @dead
-    some(mother) => @seeds == old @seeds + seeds_of(mother, plot)
+    some(mother) => @seeds == old @seeds + seeds_of(mother, plot, old @dead.size)
       and @dead == old @dead + [Remains { plot, blossom: mother }]
   }
 
   blossom = replace(edit @flowers[plot], none) else return
   @dried += blossom.nectar
-  @seeds.append(seeds_of(blossom, plot))
+  @seeds.append(seeds_of(blossom, plot, @dead.size))
   @dead.push(Remains { plot, blossom })
 }
 
-fn seeds_of(blossom: Flower, plot: Plot) -> List<Seed> {
+fn seeds_of(blossom: Flower, plot: Plot, number: Size) -> List<Seed> {
   claim result.size == blossom.fathers.size
   claim every i, seed in result {
-    seed.plot == plot and seed.mother == blossom.depth and seed.father == blossom.fathers[i]
+    seed.plot == plot
+      and seed.blossom == number
+      and seed.mother == blossom.depth
+      and seed.father == blossom.fathers[i]
   }
 
-  blossom.fathers.map(father => Seed { plot, mother: blossom.depth, father })
+  blossom.fathers.map(father => Seed { plot, blossom: number, mother: blossom.depth, father })
 }
 
 // What pollen does to the flower at `plot`. It sets seed just if it's from another plant of about
