@@ -433,3 +433,9 @@ test fingerprint {
   1, 97       => 478344
   123456, 500 => 145709
 }
+
+// Where the seed will land, if it flies on the next tick.
+pub fn landings_to_come(world: World) -> List<heredity.Landing> {
+  var rng = copy world.rng
+  wind.scatter(world.meadow.seeds, edit rng)
+}
