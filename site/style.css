@@ -50,6 +50,15 @@ canvas { position: fixed; inset: 0; width: 100%; height: 100%; touch-action: non
   .glance { display: none; }
 }
 
+@media (max-width: 900px), (max-height: 480px) {
+  .controls button { padding-inline: 8px; gap: 4px; font-size: 13px; }
+}
+
+/* Here the tools only fit with their labels under their icons. */
+@media (max-width: 479px), (min-width: 681px) and (max-width: 800px) {
+  .controls .tools button { flex-direction: column; gap: 1px; height: auto; padding-block: 2px; font-size: 11px; line-height: 1.1; }
+}
+
 /* In a small window the toolbar goes below the meadow, where it can't hide the front row. */
 @media (max-width: 800px), (max-height: 480px) {
   main { --toolbar-height: 2.75rem; }
@@ -57,22 +66,21 @@ canvas { position: fixed; inset: 0; width: 100%; height: 100%; touch-action: non
   .toolbar { bottom: 0; }
   .hint { margin: 0 8px; font-size: 12px; }
   .controls { width: 100%; min-height: var(--toolbar-height); align-content: center; gap: 4px 8px; border-radius: 0; }
-  .controls button { padding-inline: 8px; gap: 4px; font-size: 13px; }
 }
 
-/* On a phone the toolbar takes two lines, and the figures make way for a bee's card. */
+/* On a phone the toolbar takes two lines, and the figures make way for a card. */
 @media (max-width: 680px) {
   main { --toolbar-height: 5.6rem; }
   .top { flex-direction: column; align-items: stretch; gap: 6px; }
-  main:has(.bee-card) :is(.records, .toasts) { display: none; }
+  main:has(.bee-card, .plant-card) :is(.records, .toasts) { display: none; }
   .corner { align-items: stretch; gap: 6px; }
   .toasts { --toasts-inset: 180px 10px auto 10px; width: auto; }
   .toast:not(:last-child) { display: none; }
 }
 
-/* Where there's width for it, her card keeps to the left, and leaves her the rest. */
+/* Where there's width for it, a card keeps to the left, and leaves the meadow the rest. */
 @media (min-width: 480px) and (max-width: 680px) {
-  .corner:has(.bee-card) { align-self: start; }
+  .corner:has(.bee-card, .plant-card) { align-self: start; }
 }
 
 @media (max-height: 480px) {

@@ -6,6 +6,7 @@ import ./ui/guide { Guide }
 import ./ui/history { Almanac, Chart }
 import ./ui/keys
 import ./ui/notes { Notes }
+import ./ui/plant_card { PlantCard }
 import ./ui/session
 import ./ui/stage { Stage }
 import ./ui/toolbar { Toolbar }
@@ -35,6 +36,7 @@ view Panels() {
     <div class="corner">
       <Heading/>
       if session.watched is some(who) { <BeeCard who={who}/> }
+      if session.inspected is some(plot) { <PlantCard plot={plot}/> }
     </div>
     <div class="records">
       if not session.world.history.is_empty() {

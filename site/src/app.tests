@@ -4,8 +4,8 @@ import ./draw/effects
 import ./draw/fauna
 import ./draw/motes { Mote }
 import ./helpers {
-  Sight, color_at, colors_at, find_sight, front_plot, greens_across, is_in_front, let_pass, look,
-  open_meadow, tap,
+  Sight, color_at, colors_at, find_sight, front_plot, greens_across, holds, is_in_front, let_pass,
+  look, open_meadow, tap,
 }
 import ./life/calendar
 import ./life/colony { Colony }
@@ -321,6 +321,26 @@ test "on a phone, every control is on the screen and below the meadow" {
     expect box.x >= 0.0 and box.x + box.width <= 360.0
     expect box.y >= meadow.height and box.y + box.height <= 740.0
   }
+}
+
+test "all five tools and the rest of the toolbar fit, whatever the window's size" {
+  set_time_limit(4m)
+  tab = open_tab("/")
+  for width in [360, 479, 480, 568, 680, 681, 800, 801, 900, 901, 1280] {
+    for height in [320, 481, 760] {
+      tab.resize(width, height)
+      (meadow, bar) = (tab.bounding_box(css("canvas")), tab.bounding_box(css(".controls")))
+      expect holds(tab.bounding_box(css("body")), bar)
+      expect tab.bounding_boxes(css(".controls button"))
+        .all(box => holds(bar, box) and box.height >= 24.0)
+      expect not tab.overflows_horizontally(css(".tools, .tools button"))
+
+      // It's below the meadow, or else it's a single line.
+      expect bar.y > meadow.height - 0.5 or bar.height < 50.0
+    }
+  }
+
+  expect tab.texts(css(".tools button")) == ["Watch", "Sow shallow", "Sow deep", "Snip", "Inspect"]
 }
 
 // Whether the view can be moved so that the toolbar hides no flower of the front row.

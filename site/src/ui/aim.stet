@@ -1,5 +1,5 @@
 // What a tool would do at a place in the meadow, and the mark that shows it.
-import shading { Vec2, vec2, white }
+import shading { Rgb, Vec2, vec2, white }
 import ../draw/colors
 import ../draw/effects
 import ../draw/fauna
@@ -16,9 +16,14 @@ pub table Tool | label: Str    | hint: Str {
   sow_shallow  | "Sow shallow" | "Tap or drag to sow open cups, which any tongue can empty."
   sow_deep     | "Sow deep"    | "Tap or drag to sow trumpets: rich, but too deep for a short tongue to empty."
   snip         | "Snip"        | "Tap one side of a flower to cut a hole, and see if the bees copy you."
+  inspect      | "Inspect"     | "Tap a plant to see who has visited it, and what came of its seed."
 }
 
-pub type Aim = watch(who: Size) | sow(plot: Plot, depth: Depth) | snip(plot: Plot, side: Side)
+pub type Aim =
+  | watch(who: Size)
+  | sow(plot: Plot, depth: Depth)
+  | snip(plot: Plot, side: Side)
+  | inspect(plot: Plot)
 
 // A tool does nothing to a flower that's farther away than this.
 const reach: F32 = 14
@@ -29,6 +34,7 @@ pub fn of(tool: Tool, at: Vec2, world: World, light: Light) -> Aim? {
     :sow_shallow => :sow(try plot_to_sow(at, world, light), shallow_seed)
     :sow_deep => :sow(try plot_to_sow(at, world, light), deep_seed)
     :snip => side_under(at, world, light)
+    :inspect => :inspect(try plot_to_sow(at, world, light))
   }
 }
 
@@ -73,15 +79,8 @@ pub fn Aim.mark(self, world: World, light: Light) -> Mote {
         opacity: 0.8,
       }
     }
-    :sow(plot, depth) => {
-      spot = layout.spots[plot]
-      Mote {
-        form: :ring,
-        at: spot.point(0, 3),
-        radius: 6 * spot.scale,
-        color: colors.of_depth(depth).mix(white, 0.3),
-      }
-    }
+    :sow(plot, depth) => ring_round(plot, colors.of_depth(depth).mix(white, 0.3))
+    :inspect(plot) => ring_round(plot, white)
     :snip(plot, side) => {
       spot = flora.swayed(layout.spots[plot], light)
       Mote {
@@ -92,4 +91,9 @@ pub fn Aim.mark(self, world: World, light: Light) -> Mote {
       }
     }
   }
+}
+
+fn ring_round(plot: Plot, color: Rgb) -> Mote {
+  spot = layout.spots[plot]
+  Mote { form: :ring, at: spot.point(0, 3), radius: 6 * spot.scale, color }
 }

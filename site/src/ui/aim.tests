@@ -46,6 +46,7 @@ test "a tap on any part of any flower is for that flower, unless a nearer one is
         some(:snip(hit, hit_side)) = of(:snip, at, world, light) else panic("it's a flower")
         expect (hit, hit_side) == (plot, side) or (hit > plot and is_beside(hit, depth, at, light))
         expect of(:sow_deep, at, world, light) == :sow(hit, deep_seed)
+        expect of(:inspect, at, world, light) == :inspect(hit)
       }
     }
   }
@@ -61,6 +62,7 @@ test "a tap on any seed that's lying on the ground is for that seed's plot" {
 
     grain = spot.seedbed() + vec2(0, 1.4 * spot.scale)
     expect of(:sow_deep, grain, world, light_of(world)) == :sow(plot, deep_seed)
+    expect of(:inspect, grain, world, light_of(world)) == :inspect(plot)
   }
 }
 

@@ -23,6 +23,7 @@ pub fn Cursor.aim(self, tool: Tool) -> Aim? {
     :sow_shallow => :sow(@plot, shallow_seed)
     :sow_deep => :sow(@plot, deep_seed)
     :snip => :snip(@plot, @side)
+    :inspect => :inspect(@plot)
   }
 }
 

@@ -15,7 +15,7 @@ pub type Order =
   | zoom_in
   | zoom_out
   | next_bee
-  | stop_watching
+  | close_card
   | pause
   | faster
 
@@ -24,15 +24,16 @@ pub const commands: List<Command<Order>> = [
   Command { id: :take_up(:sow_shallow), label: "Sow shallow", keys: "2" },
   Command { id: :take_up(:sow_deep), label: "Sow deep", keys: "3" },
   Command { id: :take_up(:snip), label: "Snip", keys: "4" },
+  Command { id: :take_up(:inspect), label: "Inspect", keys: "5" },
   Command { id: :move(:left), label: "Aim or look left", keys: "left" },
   Command { id: :move(:right), label: "Aim or look right", keys: "right" },
   Command { id: :move(:up), label: "Aim or look up", keys: "up" },
   Command { id: :move(:down), label: "Aim or look down", keys: "down" },
-  Command { id: :use_tool, label: "Sow or snip where you've aimed", keys: "u" },
+  Command { id: :use_tool, label: "Sow, snip or inspect where you've aimed", keys: "u" },
   Command { id: :zoom_in, label: "Zoom in", keys: "=" },
   Command { id: :zoom_out, label: "Zoom out", keys: "-" },
   Command { id: :next_bee, label: "Watch the next bee", keys: "b" },
-  Command { id: :stop_watching, label: "Stop watching", keys: "escape" },
+  Command { id: :close_card, label: "Close a bee's or a plant's card", keys: "escape" },
   Command { id: :pause, label: "Pause or go on", keys: "p" },
   Command { id: :faster, label: "Next speed", keys: "f" },
 ]
@@ -48,7 +49,7 @@ pub fn press(event: KeyEvent) {
     :zoom_in => stage.zoom(zoom_step)
     :zoom_out => stage.zoom(1.0 / zoom_step)
     :next_bee => session.watch(session.watched.map(who => (who + 1) % heredity.bee_count) else 0)
-    :stop_watching => session.stop_watching()
+    :close_card => session.close_card()
     :pause => session.set_pace(if session.pace == :paused { :easy } else { :paused })
     :faster => session.set_pace(faster(session.pace))
   }

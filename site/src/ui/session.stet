@@ -3,6 +3,7 @@
 import url
 import ../life/calendar
 import ../life/world { World }
+import ../rules/meadow { Plot }
 import ./aim { Aim, Tool }
 
 // A hidden tab gets no frames, so a longer gap than this isn't made up.
@@ -22,6 +23,9 @@ pub var pace = Pace.easy
 
 // The bee whom the view follows.
 pub var watched: Size? = none
+
+// The plot whose card is open. There's never one while a bee is watched.
+pub var inspected: Plot? = none
 
 // The viewer's own seconds, by which the wind blows.
 pub var clock = 0.0
@@ -49,15 +53,18 @@ pub fn take_up(tool: Tool) {
 
 pub fn set_pace(pace: Pace) { @pace = pace }
 
-pub fn watch(who: Size) { (@tool, @watched) = (:watch, who) }
+pub fn watch(who: Size) { (@tool, @watched, @inspected) = (:watch, who, none) }
 
 pub fn stop_watching() { @watched = none }
+
+pub fn close_card() { (@watched, @inspected) = (none, none) }
 
 pub fn carry_out(target: Aim) {
   match target {
     :watch(who) => watch(who)
     :sow(plot, depth) => @world.sow(plot, depth)
     :snip(plot, side) => @world.snip(plot, side)
+    :inspect(plot) => (@watched, @inspected) = (none, plot)
   }
 }
 

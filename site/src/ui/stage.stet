@@ -142,7 +142,7 @@ fn turn_wheel(event: PointerEvent) {
   @lens.follow(gestures.wheel(event, always_zooms: true))
 }
 
-// With seed or scissors in hand, an arrow key aims them. Otherwise it moves the view.
+// An arrow key aims the tool that's in hand, or with Watch it moves the view.
 pub fn press_arrow(arrow: Arrow) {
   if session.tool == :watch {
     @lens.nudge(across: arrow.columns, down: arrow.rows)

@@ -40,4 +40,5 @@ table icon_of(tool: Tool) -> icons.Drawing {
   :sow_shallow => icons.flower
   :sow_deep    => icons.flower_2
   :snip        => icons.scissors
+  :inspect     => icons.search
 }

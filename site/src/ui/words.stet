@@ -1,8 +1,9 @@
 // How the page speaks of bees and flowers.
 import ../life/account { Crop }
 import ../life/forager { Task }
+import ../life/plant { Origin }
 import ../rules/bee { Visit }
-import ../rules/flower { shape_of }
+import ../rules/flower { Depth, shape_of }
 import ../rules/habits { Method }
 
 const names: List<Text> = [
@@ -44,6 +45,17 @@ fn at_flower(visit: Visit, progress: F32) -> Text {
 
 fn looking(side: flower.Side) -> Text { "Feeling for a hole on the {side.name}" }
 
+pub fn origin_of(origin: Origin) -> Text {
+  match origin {
+    :first_meadow => "From the first meadow"
+    :sown => "From your sowing"
+    :stray => "From a stray seed that blew in"
+    :bred(mother, father) => "From the seed of {a_depth(mother)} mother and {a_depth(father)} father"
+  }
+}
+
+pub fn a_depth(depth: Depth) -> Text { "{if depth is 8 | 11 { "an" } else { "a" }} {depth} mm" }
+
 pub fn seeds_each(crop: Crop) -> Text {
   tenths = crop.tenths_each() else return "–"
   "{tenths / 10}.{tenths % 10}"
@@ -56,3 +68,6 @@ expect at_flower(:miss(:left), 0.9) == "Feeling for a hole on the right"
 expect seeds_each(Crop { blossoms: 4, seeds: 9 }) == "2.3"
 expect seeds_each(Crop { blossoms: 20, seeds: 7 }) == "0.4"
 expect seeds_each(Crop { blossoms: 0, seeds: 0 }) == "–"
+
+expect origin_of(:stray) == "From a stray seed that blew in"
+expect origin_of(:bred(11, 8)) == "From the seed of an 11 mm mother and an 8 mm father"

@@ -1,0 +1,17 @@
+/* Its height is fixed, so that it never grows over the plant that the view has brought clear of it. */
+.plant-card { width: 19rem; height: 12.25rem; min-height: 0; padding: 8px 12px 10px; display: flex; flex-direction: column; gap: 3px; font-size: 13px; }
+header { display: flex; align-items: center; gap: 8px; }
+header button { margin-left: auto; }
+
+/* In a low window this scrolls, while the title and the button that closes the card stay put. */
+.story { display: grid; gap: 4px; line-height: 1.35; overflow-y: auto; scrollbar-width: thin; }
+
+h2 { margin: 0; font-size: 1.25rem; }
+p, dl, dd { margin: 0; }
+dl { display: grid; grid-template-columns: auto 1fr; gap: 4px 10px; font: inherit; }
+dt { font: inherit; color: var(--muted-foreground); }
+.origin, .waiting { color: var(--shallow); }
+
+@media (max-width: 479px) {
+  .plant-card { width: auto; }
+}
