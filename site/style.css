@@ -42,6 +42,7 @@ canvas { position: fixed; inset: 0; width: 100%; height: 100%; touch-action: non
 .short { color: #ff7a45; }
 .long { color: #fff3d0; }
 .sipped { color: #a9dd6e; }
+.seedling { color: #7dff5c; }
 .stolen { color: #ffa812; }
 .left { color: var(--left); }
 .right { color: var(--right); }

@@ -8,6 +8,8 @@ import ./draw/light { Light }
 import ./life/calendar
 import ./life/layout { Spot }
 import ./life/world { World }
+import ./ui/clearing { Area }
+import ./ui/lens { Lens }
 
 // The page has run for this long by the time that `open_meadow` returns, and `look` takes this
 // long.
@@ -152,9 +154,66 @@ pub fn tap(tab: BrowserTab, at: Vec2) {
   tab.pointer_up()
 }
 
+// ## Where things are in the window
+
 pub fn holds(outer: BoundingBox, inner: BoundingBox) -> Bool {
   inner.x >= outer.x
     and inner.y >= outer.y
     and inner.x + inner.width <= outer.x + outer.width
     and inner.y + inner.height <= outer.y + outer.height
 }
+
+// The window, as the page lays it out.
+pub data View { canvas: BoundingBox, panels: List<BoundingBox> }
+
+pub fn view_of(tab: BrowserTab) -> View {
+  View {
+    canvas: tab.bounding_box(css("canvas")),
+    panels: tab.bounding_boxes(css(".panel, .toast, .hint")),
+  }
+}
+
+// A lens that knows of these panels.
+pub fn View.lens(self) -> Lens {
+  var lens = Lens()
+  lens.resize(@canvas.width, @canvas.height)
+  lens.avoid(@panels.map(box => Area {
+    low: vec2(F32(box.x), F32(box.y)),
+    high: vec2(F32(box.x + box.width), F32(box.y + box.height)),
+  }))
+
+  lens
+}
+
+pub fn View.pixel_of(self, at: Vec2, lens: Lens) -> (F64, F64) {
+  camera = lens.camera()
+  share = (at - camera.top_left) / camera.size
+  (F64(share.x) * @canvas.width, F64(share.y) * @canvas.height)
+}
+
+// Whether a box round these places is all on the canvas, and touches no panel.
+pub fn View.shows(self, places: [Vec2], lens: Lens) -> Bool {
+  var low = places[0], high = places[0]
+  for at in places { (low, high) = (low.min(at), high.max(at)) }
+  ((left, top), (right, bottom)) = (@pixel_of(low, lens), @pixel_of(high, lens))
+  box = BoundingBox { x: left, y: top, width: right - left, height: bottom - top }
+  is_on_canvas = left >= 0.0 and top >= 0.0 and right <= @canvas.width and bottom <= @canvas.height
+  is_on_canvas and not @panels.any(panel => panel.overlaps(box))
+}
+
+// The window if there were four notes, which is as many as can come at once, of three lines each.
+pub fn with_four_notes(tab: BrowserTab) -> View {
+  var view = view_of(tab)
+  if tab.is_visible(css(".toast")) {
+    note = tab.bounding_box(css(".toast"))
+    view.panels.push(BoundingBox { ..note, height: 4.0 * 75.0 })
+  }
+
+  view
+}
+
+pub const windows = [
+  (360, 640), (390, 844), (479, 640), (480, 640), (568, 320), (568, 481), (568, 1200), (667, 375),
+  (680, 481), (681, 320), (681, 481), (681, 641), (768, 1024), (800, 600), (801, 481), (844, 390),
+  (960, 481), (961, 481), (961, 1200), (1024, 640), (1280, 800), (1920, 320), (1920, 1080),
+]

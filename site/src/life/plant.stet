@@ -25,8 +25,8 @@ const last_start = calendar.autumn_begins - 5 * second
 
 // A stage `lasts` for a number of ticks, of which `age` have gone. `level` follows the nectar
 // smoothly, and `seeds` counts those of the plant's earlier blossoms. `replaces` is the depth of
-// what had come up on its plot this year, before it was sown. The first `since` of the meadow's dead
-// blossoms died before then, so they aren't its own.
+// what had come up on its plot this year, before it was sown. The first `since` of the meadow's
+// dead blossoms died before then, so they aren't its own.
 pub type Plant {
   pub readonly depth: Depth,
   pub readonly origin: Origin,

@@ -93,6 +93,20 @@ pub fn Aim.mark(self, world: World, light: Light) -> Mote {
   }
 }
 
+// While a plant's card is open, its plot has a bold ring, and its seedlings' plots have green ones.
+pub fn marks_of_card(plot: Plot, world: World) -> List<Mote> {
+  var rings = (world.biography(plot)?.seedlings else []).map(bed => {
+    spot = layout.spots[bed]
+    Mote { form: :ring, at: spot.seedbed(), radius: 3.4 * spot.scale, color: colors.seedling }
+  })
+
+  rings.push(ring_round(plot, white))
+  rings.flat_map(ring => List.filled_by(3, k => Mote {
+    ..ring,
+    radius: ring.radius - F32(k) * 0.2,
+  }))
+}
+
 fn ring_round(plot: Plot, color: Rgb) -> Mote {
   spot = layout.spots[plot]
   Mote { form: :ring, at: spot.point(0, 3), radius: 6 * spot.scale, color }

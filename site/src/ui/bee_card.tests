@@ -1,35 +1,20 @@
 // Whether a watched bee can be seen. These tests run a twin of the page's lens to learn where she's
 // drawn, and look there for her ring.
-import shading { Vec2, direction, vec2 }
-import test_tabs { BoundingBox, BrowserTab, css, wait }
-import ../helpers { Sight, find_sight, holds, open_meadow, sight_of }
+import shading { Vec2, direction }
+import test_tabs { BrowserTab, css, wait }
+import ../helpers {
+  Sight, View, find_sight, holds, open_meadow, sight_of, view_of, windows, with_four_notes,
+}
 import ../life/layout { millimeter }
 import ../rules/meadow { plot_count }
 import ./aim { Aim }
-import ./clearing { Area }
 import ./lens { Lens, focus_of }
 
 with test_tabs
 
-// The window, as the page lays it out.
-data View { canvas: BoundingBox, panels: List<BoundingBox> }
-
-fn view_of(tab: BrowserTab) -> View {
-  View {
-    canvas: tab.bounding_box(css("canvas")),
-    panels: tab.bounding_boxes(css(".panel, .toast")),
-  }
-}
-
 // A lens that has just been told to watch a bee.
-fn View.lens(self) -> Lens {
-  var lens = Lens()
-  lens.resize(@canvas.width, @canvas.height)
-  lens.avoid(@panels.map(box => Area {
-    low: vec2(F32(box.x), F32(box.y)),
-    high: vec2(F32(box.x + box.width), F32(box.y + box.height)),
-  }))
-
+fn chasing_lens(view: View) -> Lens {
+  var lens = view.lens()
   lens.close_in()
   lens
 }
@@ -48,7 +33,7 @@ fn resize(tab: BrowserTab, edit sight: Sight, width: Int, height: Int, speed: In
 
 // Lets four seconds pass on the page and for its twins, frame for frame, and draws the last.
 fn catch_up(tab: BrowserTab, edit sight: Sight, who: Size, speed: Int, rate: Int = 5) -> Lens {
-  var lens = view_of(tab).lens()
+  var lens = chasing_lens(view_of(tab))
   for _ in 0..4 * rate {
     sight.run(speed * calendar.second / rate)
     chase(edit lens, sight, who, 1 / F32(rate), speed: speed)
@@ -62,12 +47,6 @@ fn catch_up(tab: BrowserTab, edit sight: Sight, who: Size, speed: Int, rate: Int
   lens
 }
 
-fn View.pixel_of(self, at: Vec2, lens: Lens) -> (F64, F64) {
-  camera = lens.camera()
-  share = (at - camera.top_left) / camera.size
-  (F64(share.x) * @canvas.width, F64(share.y) * @canvas.height)
-}
-
 fn ring_of(sight: Sight, who: Size) -> List<Vec2> {
   ring = Aim.watch(who).mark(sight.twin, sight.light())
   List.filled_by(12, k => ring.at + direction(F32(k) * 0.5236) * ring.radius)
@@ -79,16 +58,6 @@ fn outline_of(sight: Sight, who: Size) -> List<Vec2> {
   (spot, top) = (sight.spot(job.plot), F32(job.depth) * millimeter + 5)
   ring_of(sight, who)
     + [spot.point(-5, -1), spot.point(5, -1), spot.point(-5, top), spot.point(5, top)]
-}
-
-// Whether a box round these places is all on the canvas, and touches no panel.
-fn View.shows(self, places: [Vec2], lens: Lens) -> Bool {
-  var low = places[0], high = places[0]
-  for at in places { (low, high) = (low.min(at), high.max(at)) }
-  ((left, top), (right, bottom)) = (@pixel_of(low, lens), @pixel_of(high, lens))
-  box = BoundingBox { x: left, y: top, width: right - left, height: bottom - top }
-  is_on_canvas = left >= 0.0 and top >= 0.0 and right <= @canvas.width and bottom <= @canvas.height
-  is_on_canvas and not @panels.any(panel => panel.overlaps(box))
 }
 
 // The page has drawn her ring where this lens puts it, and nothing hides that or her flower.
@@ -189,23 +158,6 @@ fn busiest_page() -> BrowserTab {
   tab
 }
 
-// The window if there were four notes, which is as many as can come at once, of three lines each.
-fn with_four_notes(tab: BrowserTab) -> View {
-  var view = view_of(tab)
-  if tab.is_visible(css(".toast")) {
-    note = tab.bounding_box(css(".toast"))
-    view.panels.push(BoundingBox { ..note, height: 4.0 * 75.0 })
-  }
-
-  view
-}
-
-const windows = [
-  (360, 640), (390, 844), (479, 640), (480, 640), (568, 320), (568, 481), (568, 1200), (667, 375),
-  (680, 481), (681, 320), (681, 481), (681, 641), (768, 1024), (800, 600), (801, 481), (844, 390),
-  (960, 481), (961, 481), (961, 1200), (1024, 640), (1280, 800), (1920, 320), (1920, 1080),
-]
-
 test "no panel covers a bee at any flower, whatever the window's size or the zoom" {
   set_time_limit(6m)
   (tab, moments) = (busiest_page(), visits())
@@ -214,7 +166,7 @@ test "no panel covers a bee at any flower, whatever the window's size or the zoo
     tab.resize(width, height)
     view = with_four_notes(tab)
     is_always_seen = [none, some(0.1), some(10.0)].all(zoom => {
-      var lens = view.lens()
+      var lens = chasing_lens(view)
       if zoom is some(scale) { lens.nudge(scale: scale) }
       moments.all(((sight, who)) => {
         for _ in 0..15 { chase(edit lens, sight, who, 0.2) }
@@ -242,7 +194,7 @@ test "once the view has caught a bee, her ring stays in sight all summer, at any
 }
 
 fn loses_her(view: View, speed: Int) -> Bool {
-  var sight = sight_of(7), lens = view.lens()
+  var sight = sight_of(7), lens = chasing_lens(view)
   for _ in 0..15 { chase(edit lens, sight, 0, 0.2) }
   while sight.twin.tick < calendar.seeds_fly {
     sight.run(speed)

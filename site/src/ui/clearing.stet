@@ -1,7 +1,16 @@
-// The parts of the window that no panel covers. It's all in CSS pixels, from the top left.
+// The parts of the window that no panel covers, in CSS pixels from the top left.
 import shading { Vec2, vec2 }
 
 pub data Area { low: Vec2, high: Vec2 }
+
+// The box round these places, with this much to spare.
+pub fn around(places: [Vec2], margin: F32) -> Area {
+  var low = places[0], high = places[0]
+  for at in places { (low, high) = (low.min(at), high.max(at)) }
+  Area { low: low - margin, high: high + margin }
+}
+
+pub fn Area.size(self) -> Vec2 { @high - @low }
 
 // The side of the largest square that fits in it.
 pub fn Area.breadth(self) -> F32 { min(@high.x - @low.x, @high.y - @low.y) }
@@ -34,4 +43,16 @@ fn Area.without(self, panel: Area) -> List<Area> {
 pub fn Area.nearest_to(self, at: Vec2, margin: F32) -> Vec2 {
   inset = vec2(margin, margin).min((@high - @low) / 2)
   at.max(@low + inset).min(@high - inset)
+}
+
+// How many times larger a box could be, and still fit in it.
+pub fn Area.room_for(self, box: Area) -> F32 {
+  room = @size() / box.size()
+  min(room.x, room.y)
+}
+
+// The least move that takes a box inside it. Where it's too narrow, the box goes to its middle.
+pub fn Area.way_in(self, box: Area) -> Vec2 {
+  (middle, inset) = ((box.low + box.high) / 2, box.size().min(@size()) / 2)
+  middle.max(@low + inset).min(@high - inset) - middle
 }

@@ -4,6 +4,8 @@ import extra/gestures { Motion }
 import ../draw/grass
 import ../life/forager { Forager }
 import ../life/layout { millimeter }
+import ../rules/flower { Depth }
+import ../rules/meadow { Plot }
 import ./clearing { Area }
 
 const closest: F32 = 5
@@ -17,6 +19,7 @@ const elbow_room: F32 = 14
 // At a `zoom` of 1 the window is as high as the meadow, and `window` is its size in CSS pixels. The
 // zoom is gliding toward `goal`, if there is one. While a bee is watched, `clearings` are where she
 // may be shown, and the view is moved by `shift` to keep her in one, even past the meadow's edge.
+// While a plant's card is open, the view stays wherever it's put, and has `slide` left to go.
 pub type Lens {
   pub readonly center: Vec2 = layout.size / 2,
   zoom: F32 = 0,
@@ -24,6 +27,7 @@ pub type Lens {
   window: Vec2 = vec2(1280, 800),
   clearings: List<Area> = [],
   shift: Vec2 = Vec2.zero(),
+  slide: Vec2? = none,
 }
 
 pub fn Lens.new() -> Lens { Lens {} }
@@ -47,6 +51,9 @@ pub fn Lens.camera(self) -> Camera2d {
   Camera2d { top_left: @center + @shift - size / 2, size }
 }
 
+// The pixels to each of the meadow's units.
+fn Lens.scale(self) -> F32 { @window.y / @camera().size.y }
+
 // The place in the meadow that's under this pixel.
 pub fn Lens.place_at(self, x: F64, y: F64) -> Vec2 {
   camera = @camera()
@@ -58,8 +65,25 @@ pub fn Lens.follow(edit self, motion: Motion) {
   @goal = none
   held = @place_at(motion.x - motion.dx, motion.y - motion.dy)
   @zoom = clamp(@zoom * F32(motion.scale), @widest(), closest)
-  @center += held - @place_at(motion.x, motion.y)
+  way = held - @place_at(motion.x, motion.y)
+  if @slide is none {
+    @center += way
+    return @settle()
+  }
+
+  // It may go as far past the edge as it takes to get the meadow out from under the card.
+  room = @clearings.max_by(Area.breadth) else Area { low: Vec2.zero(), high: @window }
+  (least, most) = (@shift.min(-room.low / @scale()), @shift.max((@window - room.high) / @scale()))
+  @move_by(way)
+  (@shift, @slide) = (@shift.max(least).min(most), Vec2.zero())
+}
+
+// Moves the view, past the meadow's edge if need be.
+fn Lens.move_by(edit self, way: Vec2) {
+  middle = @center + @shift + way
+  @center = middle
   @settle()
+  @shift = middle - @center
 }
 
 // Moves the view by this many tenths of the window, and zooms about its middle.
@@ -78,10 +102,50 @@ pub fn Lens.avoid(edit self, panels: List<Area>?) {
   @clearings = if panels is some(areas) { clearing.between(areas, @window) } else { [] }
 }
 
+// Sets off to bring this part of the meadow into a clearing, by the shortest way, and then stays
+// there. It only draws back if no clearing is large enough.
+pub fn Lens.reveal(edit self, part: Area) {
+  // It may still be drawing back from a bee, so this goes by where it will come to rest.
+  var later = copy self
+  later.zoom = @goal else @zoom
+  room = @clearings.map(area => area.room_for(later.on_screen(part))).max() else 1
+  if room < 1 {
+    later.zoom = max(later.zoom, @widest()) * room * 0.95
+    @goal = later.zoom
+  }
+
+  later.settle()
+  box = later.on_screen(part)
+  needed = min(@clearings.map(area => area.room_for(box)).max() else 1, 1)
+  ways = @clearings.filter(area => area.room_for(box) >= needed).map(area => area.way_in(box))
+  way = ways.min_by(Vec2.length) else Vec2.zero()
+  @slide = later.center - @center - way / later.scale()
+}
+
+// The view comes back within the meadow's edges.
+pub fn Lens.release(edit self) { @slide = none }
+
+fn Lens.on_screen(self, part: Area) -> Area {
+  (corner, scale) = (@camera().top_left, @scale())
+  Area { low: (part.low - corner) * scale, high: (part.high - corner) * scale }
+}
+
 // The place to follow, to see a bee and any flower that she's working.
 pub fn focus_of(forager: Forager) -> Vec2 {
   :working(job) = forager.task else return forager.body.pose.at
   layout.spots[job.plot].point(0, F32(job.depth) * millimeter / 2 + 3)
+}
+
+// All of a plot's ring, and of any plant there, however the wind sways it.
+pub fn extent_of(plot: Plot, depth: Depth?) -> Area {
+  spot = layout.spots[plot]
+  (ring, top) = (spot.point(0, 3), F32(depth else 0) * millimeter + 4)
+  reach = vec2(5, 5) * spot.scale
+  places = [ring - reach, ring + reach, spot.point(-4.5, top), spot.point(4.5, top), spot.root]
+  box = clearing.around(places, 1.5 * spot.scale)
+
+  // The front row's stems run off the bottom of the meadow.
+  Area { ..box, high: box.high.min(vec2(box.high.x, layout.size.y - 0.1)) }
 }
 
 // Spends this many seconds gliding toward the goal, and after a subject if there is one. The
@@ -89,6 +153,13 @@ pub fn focus_of(forager: Forager) -> Vec2 {
 pub fn Lens.glide(edit self, subject: Vec2?, seconds: F32, speed: F32 = 1) {
   ease = min(seconds * 2.5, 1)
   zoom = if @goal is some(goal) { max(goal, @widest() * 0.99) } else { @zoom }
+  if @slide is some(way) {
+    @zoom = mix(@zoom, zoom, ease)
+    @move_by(way * ease)
+    @slide = way * (1 - ease)
+    return
+  }
+
   @zoom = mix(@zoom, min(zoom, @tightest()), ease)
   if subject is some(at) { @center = @center.mix(at, ease) }
   @settle()
@@ -106,7 +177,7 @@ fn Lens.tightest(self) -> F32 {
 // The least shift that puts this place in a clearing with room for it. It keeps to the clearing
 // that it's nearest to now, so that the view doesn't swing from one to another.
 fn Lens.shift_to_show(self, at: Vec2) -> Vec2 {
-  scale = @window.y / @camera().size.y
+  scale = @scale()
   (unshifted, margin) = (@window / 2 + (at - @center) * scale, elbow_room * scale)
   needed = min(2 * margin, @clearings.map(Area.breadth).max() else 0)
   shifts = @clearings

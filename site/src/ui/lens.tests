@@ -52,3 +52,47 @@ test "the view goes past the meadow's edge to keep a bee clear, and comes back w
   for _ in 0..30 { lens.glide(none, 0.2) }
   expect is_near(lens.place_at(0.0, 0.0), vec2(0, 0))
 }
+
+// A window with a card down its left side, which has had time to show a plot's plant.
+fn showing(plot: Plot, take lens: Lens) -> Lens {
+  lens.avoid([Area { low: vec2(0, 0), high: vec2(320, 800) }])
+  lens.reveal(extent_of(plot, 13))
+  for _ in 0..30 { lens.glide(none, 0.2) }
+  lens
+}
+
+test "the view doesn't move for a plant that's clear already, at any zoom" {
+  var lens = lens_for(1280.0, 800.0)
+  lens.nudge(scale: each(1.0, 2.0, 3.0))
+  (before, after) = (lens.camera(), showing(43, lens).camera())
+  expect is_near(after.top_left, before.top_left) and is_near(after.size, before.size)
+}
+
+test "the view moves just far enough for a plant under the card, and comes back when that's shut" {
+  var lens = showing(0, lens_for(1280.0, 800.0))
+  expect is_near(lens.place_at(320.0, 0.0), vec2(extent_of(0, 13).low.x, 0))
+  lens.release()
+  for _ in 0..30 { lens.glide(none, 0.2) }
+  expect is_near(lens.place_at(0.0, 0.0), vec2(0, 0))
+}
+
+test "with a card open the view stays where it's put, and reaches both edges and the closest zoom" {
+  var lens = showing(0, lens_for(1280.0, 800.0))
+  for (across, x, edge) in [(20, 1280.0, F32(176)), (-20, 320.0, 0)] {
+    lens.nudge(across: across)
+    for _ in 0..30 { lens.glide(vec2(88, 70), 0.2) }
+    expect is_near(lens.place_at(x, 0.0), vec2(edge, 0))
+  }
+
+  lens.nudge(scale: 10.0)
+  for _ in 0..30 { lens.glide(none, 0.2) }
+  expect is_near(lens.camera().size, layout.size / closest)
+}
+
+test "a plant that's inspected as the view draws back from a bee is clear once it has" {
+  var lens = lens_for(1280.0, 800.0)
+  lens.close_in()
+  for _ in 0..30 { lens.glide(vec2(6, 44), 0.2) }
+  lens.draw_back()
+  expect is_near(showing(2, lens).place_at(320.0, 0.0), vec2(extent_of(2, 13).low.x, 0))
+}

@@ -86,7 +86,7 @@ view Life(life: Biography, have_seeds_flown: Bool) {
         "No seedlings"
       } else {
         "{life.seedlings.size.with_noun("seedling", "seedlings")}, ringed in "
-        <b class="sipped">"green"</b>
+        <b class="seedling">"green"</b>
       }
     </dd>
   }

@@ -1,7 +1,13 @@
+import shading { Vec2, direction, vec2 }
 import test_tabs { BrowserTab, css, open_tab, wait }
-import ../helpers { Sight, find_sight, front_plot, open_meadow, sight_of, tap }
-import ../life/layout
+import extra/gestures { Motion }
+import ../helpers {
+  Sight, View, find_sight, front_plot, holds, let_pass, look, open_meadow, sight_of, tap, view_of,
+  windows, with_four_notes,
+}
+import ../life/layout { millimeter }
 import ../life/world { World }
+import ./lens { Lens, extent_of }
 
 with test_tabs
 
@@ -189,4 +195,157 @@ test "inspecting changes nothing in the meadow" {
     "{summer.sipped} by the front {summer.stolen} by the side",
     "{summer.left_holes} on the left {summer.right_holes} on the right",
   ]
+}
+
+// ## In the meadow
+
+fn circle(middle: Vec2, radius: F32) -> List<Vec2> {
+  List.filled_by(12, k => middle + direction(F32(k) * 0.5236) * radius)
+}
+
+fn ring_of(plot: Plot) -> List<Vec2> {
+  circle(layout.spots[plot].point(0, 3), 5.8 * layout.spots[plot].scale)
+}
+
+fn is_marked(tab: BrowserTab, plot: Plot, view: View, lens: Lens) -> Bool {
+  spot = layout.spots[plot]
+  (x, y) = view.pixel_of(spot.seedbed() - vec2(3.2 * spot.scale, 0), lens)
+  color = tab.color_at(css("canvas"), x, y)
+  color.g > 230 and color.r < 170 and color.b < 140
+}
+
+test "the plots of a plant's seedlings are marked, until the plant is sown over" {
+  set_time_limit(4m)
+  tab = racing()
+  wait(7200ms)
+  tab.click("Pause")
+  inspect(tab, front_right - 1)
+  let_pass(tab, 3)
+  view = view_of(tab)
+  lens = lens_on(front_right - 1, 13, view.lens())
+  expect List
+      .filled_by(meadow.plot_count, plot => plot)
+      .filter(plot => is_marked(tab, plot, view, lens))
+    == [87, 88, 89]
+  tab.click("Sow deep")
+  tab.press("u")
+  look(tab)
+  expect not is_marked(tab, 89, view, lens)
+}
+
+// A twin of the page's lens, once it has brought a plant of this depth clear.
+fn lens_on(plot: Plot, depth: flower.Depth?, take lens: Lens) -> Lens {
+  lens.reveal(extent_of(plot, depth))
+  for _ in 0..15 { lens.glide(none, 0.2) }
+  lens
+}
+
+// Places all round a plot's ring, its swaying blossom and its seedbed.
+fn outline_of(plot: Plot, depth: Int, sight: Sight) -> List<Vec2> {
+  (spot, top) = (sight.spot(plot), F32(depth) * millimeter + 4)
+  ring_of(plot) + [spot.point(-4.5, top), spot.point(4.5, top), layout.spots[plot].seedbed()]
+}
+
+fn has_ring(tab: BrowserTab, plot: Plot, view: View, lens: Lens) -> Bool {
+  ring_of(plot).all(at => {
+    (x, y) = view.pixel_of(at, lens)
+    color = tab.color_at(css("canvas"), x, y)
+    min(color.r, min(color.g, color.b)) > 150
+  })
+}
+
+test "in each corner the plant is clear of every panel, and the card and the tools can be used" {
+  set_time_limit(10m)
+  (width, height) = each((568, 320), (360, 640), (1280, 760))
+  tab = racing()
+  wait(5200ms)
+  tab.click("Pause")
+  tab.resize(width, height)
+  var sight = sight_of(7), last: Lens? = none
+  sight.twin = twin_at(60)
+  for plot in [0, back_right, front_left, front_right] {
+    // No frame passes while the keys are pressed, so the view only moves once the card is open.
+    inspect(tab, plot)
+    let_pass(tab, 3)
+
+    (view, depth) = (view_of(tab), sight.twin.plants[plot]?.depth)
+    lens = lens_on(plot, depth, last else view.lens())
+    last = lens
+    expect view.shows(outline_of(plot, depth else 0, sight), lens)
+      and has_ring(tab, plot, view, lens)
+
+    box = tab.bounding_box(css(".plant-card"))
+    expect holds(view.canvas, box) and not tab.overflows_horizontally(css(".plant-card, .story"))
+    for tool in ["Watch", "Sow shallow", "Sow deep", "Snip", "Inspect"] { tab.click(tool) }
+    expect holds(box, tab.bounding_box("Stop inspecting"))
+  }
+}
+
+test "in a low window, the fullest card can be read by scrolling" {
+  set_time_limit(4m)
+  tab = racing()
+  wait(9s)
+  tab.click("Pause")
+  tab.resize(568, 320)
+  inspect(tab, front_left)
+  for key in ["4", "left", "u", "right", "u"] { tab.press(key) }
+  expect card(tab).size == 9
+
+  (story, lines) = (tab.bounding_box(css(".story")), tab.bounding_boxes(css(".story p")))
+  expect holds(story, lines[0]) and not holds(story, lines[6])
+  tab.scroll_by(css(".origin"), 0.0, 500.0)
+  wait(1s)
+  expect tab.bounding_boxes(css(".story p"))[1..]
+    .all(line => line.y + line.height < story.y + story.height + 1.0)
+}
+
+test "no panel covers a plant as its card opens, whatever its plot, the window's size or the zoom" {
+  set_time_limit(6m)
+  tab = racing()
+  tab.click("3×")
+  wait(28s)
+  for key in ["p", "5", "up", "u"] { tab.press(key) }
+  tab.resize(1280, 800)
+  expect [".plant-card", ".figures", ".glance", ".toast"].all(part => tab.is_visible(css(part)))
+
+  var hidden = List<(Int, Int)>()
+  sight = sight_of(7)
+  for (width, height) in windows {
+    tab.resize(width, height)
+    view = with_four_notes(tab)
+    is_always_seen = [1.0, 2.0, 10.0].all(scale => {
+      var lens = view.lens()
+      lens.nudge(scale: scale)
+      List
+        .filled_by(meadow.plot_count, plot => plot)
+        .all(plot => view.shows(outline_of(plot, 15, sight), lens_on(plot, 15, lens)))
+    })
+
+    if not is_always_seen { hidden.push((width, height)) }
+  }
+
+  expect hidden == []
+}
+
+test "the view keeps the keyboard's ring in sight while a card is open, and can be dragged away" {
+  set_time_limit(4m)
+  tab = racing()
+  tab.click("Pause")
+  tab.resize(568, 320)
+  inspect(tab, 0)
+  wait(3s)
+  press(tab, "right", back_right)
+  let_pass(tab, 3)
+  view = view_of(tab)
+  var lens = lens_on(back_right, none, lens_on(0, twin_at(8).plants[0]?.depth, view.lens()))
+  expect view.shows(ring_of(back_right), lens) and not view.shows(ring_of(0), lens)
+
+  // The inspected plant's ring goes with the drag, and stays there.
+  tab.point_at(css("canvas"), 400.0, 200.0)
+  tab.pointer_down()
+  tab.point_at(css("canvas"), 450.0, 200.0)
+  tab.pointer_up()
+  let_pass(tab, 3)
+  lens.follow(Motion { x: 450.0, y: 200.0, dx: 50.0 })
+  expect has_ring(tab, 0, view, lens)
 }

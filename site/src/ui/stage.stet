@@ -11,7 +11,7 @@ import ../life/layout
 import ./aim { Aim }
 import ./clearing { Area }
 import ./cursor { Arrow, Cursor }
-import ./lens { Lens, focus_of }
+import ./lens { Lens, extent_of, focus_of }
 import ./session
 
 // A drag drops a seed at least this often, in CSS pixels.
@@ -31,7 +31,11 @@ var hover: (F64, F64)? = none
 // Where the keyboard is aiming, until a pointer takes over.
 var key_cursor: Cursor? = none
 
+// What the next frame has to bring clear of the panels, by when a plant's card is among them.
+var to_reveal: Area? = none
+
 live is_watching = session.watched is not none
+live is_inspecting = session.inspected is not none
 
 // A browser may take its GPU away, as after a long sleep, and then have none for a while.
 task find_gpu {
@@ -56,7 +60,9 @@ task play {
     seconds = (now - last_frame) / 1000.0
     last_frame = now
     session.pass_time(seconds)
-    @lens.avoid(if @is_watching { panels() } else { none })
+    @lens.avoid(if @is_watching or @is_inspecting { panels() } else { none })
+    if @to_reveal.take() is some(part) { @lens.reveal(part) }
+    if not @is_inspecting { @lens.release() }
     @lens.glide(subject(), F32(seconds), speed: F32(session.pace.speed))
     graphics.resize_to_display(canvas)
     @lens.resize(F64(canvas.client_width), F64(canvas.client_height))
@@ -78,7 +84,7 @@ fn subject() -> Vec2? {
 
 // All that floats over the meadow. The canvas starts at the window's top left corner.
 fn panels() -> List<Area> {
-  document.query_selector_all(".panel, .toast").map(panel => {
+  document.query_selector_all(".panel, .toast, .hint").map(panel => {
     box = panel.get_bounding_client_rect()
     Area { low: vec2(F32(box.left), F32(box.top)), high: vec2(F32(box.right), F32(box.bottom)) }
   })
@@ -87,7 +93,9 @@ fn panels() -> List<Area> {
 fn draw(scene: Scene, canvas: HTMLCanvasElement) {
   camera = @lens.camera()
   light = light_now(camera.size.y / F32(max(canvas.height, 1)))
-  marks = if marked() is some(target) { [target.mark(session.world, light)] } else { List<Mote>() }
+  var marks =
+    session.inspected.map(plot => aim.marks_of_card(plot, session.world)) else List<Mote>()
+  if marked() is some(target) { marks.push(target.mark(session.world, light)) }
   scene.draw(canvas, camera, session.world, light, marks)
 }
 
@@ -106,7 +114,14 @@ fn aim_at(x: F64, y: F64) -> Aim? {
 }
 
 fn use_tool(x: F64, y: F64) {
-  if aim_at(x, y) is some(target) { session.carry_out(target) }
+  if aim_at(x, y) is some(target) { carry_out(target) }
+}
+
+fn carry_out(target: Aim) {
+  session.carry_out(target)
+  if target is :inspect(plot) {
+    @to_reveal = extent_of(plot, session.world.plants[plot]?.depth)
+  }
 }
 
 fn press_pointer(event: PointerEvent) {
@@ -147,13 +162,17 @@ pub fn press_arrow(arrow: Arrow) {
   if session.tool == :watch {
     @lens.nudge(across: arrow.columns, down: arrow.rows)
   } else {
-    @key_cursor = @key_cursor?.moved(arrow, session.tool)
+    at = @key_cursor?.moved(arrow, session.tool)
       else Cursor { plot: layout.nearest_plot(@lens.center) }
+    @key_cursor = at
+
+    // With a card open, the view doesn't follow the ring, but still keeps it in sight.
+    if @is_inspecting { @to_reveal = extent_of(at.plot, none) }
   }
 }
 
 pub fn use_tool_at_cursor() {
-  if @key_cursor is some(at) and at.aim(session.tool) is some(target) { session.carry_out(target) }
+  if @key_cursor is some(at) and at.aim(session.tool) is some(target) { carry_out(target) }
 }
 
 pub fn zoom(scale: F64) { @lens.nudge(scale: scale) }

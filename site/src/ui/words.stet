@@ -50,7 +50,8 @@ pub fn origin_of(origin: Origin) -> Text {
     :first_meadow => "From the first meadow"
     :sown => "From your sowing"
     :stray => "From a stray seed that blew in"
-    :bred(mother, father) => "From the seed of {a_depth(mother)} mother and {a_depth(father)} father"
+    :bred(mother, father) =>
+      "From the seed of {a_depth(mother)} mother and {a_depth(father)} father"
   }
 }
 
