@@ -1,5 +1,6 @@
 // The figures of one summer, as the page shows them.
 import ../rules/flower { Shape, Side, shape_of }
+import ../rules/heredity { Landing, Seedling }
 import ../rules/meadow { Meadow }
 import ./account { Account }
 import ./colony { Colony }
@@ -47,6 +48,50 @@ fn count_plants(plants: [Plant?], shape: Shape) -> Size {
 
 fn count_bees(meadow: Meadow, kind: Colony) -> Size {
   meadow.guests.count(guest => colony.of(guest.bee) == kind)
+}
+
+// Closes the books, once every flower has died and the seed has flown.
+pub fn Summer.with_accounts(
+  self,
+  meadow: Meadow,
+  landings: [Landing],
+  seedlings: [Seedling?],
+) -> Summer {
+  proved require @seeds == meadow.seeds.size
+  proved require @sipped == meadow.dead.sum(gone => gone.blossom.by_front.drops)
+  proved require @stolen == meadow.dead.sum(gone => gone.blossom.by_side.drops)
+  proved require every shape: Shape {
+    seedlings.count(place => place?.seed.shape() == shape)
+      <= landings.count(landing => landing.seed.shape() == shape)
+      <= meadow.seeds.count(seed => seed.shape() == shape)
+  }
+
+  claim result.is_balanced() and identical(result, Summer { ..self, accounts: result.accounts })
+  claim every account in result.accounts { account.is_true_of(meadow.dead, seedlings) }
+
+  proof account.shapes_add_up(meadow.dead, meadow.seeds)
+  Summer {
+    ..self,
+    accounts: [
+      Account.of(:shallow, meadow, landings, seedlings),
+      Account.of(:middling, meadow, landings, seedlings),
+      Account.of(:deep, meadow, landings, seedlings),
+    ],
+  }
+}
+
+// Whether the three shapes add up to the summer's totals, and each one's seeds to their fates.
+pub spec fn Summer.is_balanced(self) -> Bool {
+  [shallow, middling, deep] = @accounts else return false
+  shallow.shape == :shallow
+    and middling.shape == :middling
+    and deep.shape == :deep
+    and shallow.is_balanced()
+    and middling.is_balanced()
+    and deep.is_balanced()
+    and @accounts.sum(account => account.whole.seeds + account.holed.seeds) == @seeds
+    and @accounts.sum(account => account.sipped) == @sipped
+    and @accounts.sum(account => account.stolen) == @stolen
 }
 
 // The share of the nectar that was drunk by the side, to the nearest percent.

@@ -13,6 +13,13 @@ pub data Biography {
 }
 
 pub fn Biography.of(plant: Plant, plot: Plot, meadow: Meadow, seedlings: [Seedling?]) -> Biography {
+  // A plant that has had no blossom has no figures and no seedlings.
+  claim if plant.since == meadow.dead.size
+      and meadow.flowers[plot] is none
+      and seedlings.all(place => place is none or (place?.seed.blossom else 0) < plant.since) {
+    result == Biography {}
+  }
+
   var life = Biography {}
   for gone in meadow.dead[plant.since..] {
     if gone.plot == plot { life.add(gone.blossom) }

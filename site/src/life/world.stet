@@ -1,9 +1,8 @@
 // The whole living world, which moves on a tick at a time. The page only draws it and pokes it.
 import random { Rng }
-import ../rules/flower { Depth, Shape, Side }
+import ../rules/flower { Depth, Side }
 import ../rules/heredity { ColonySize, Seedling }
 import ../rules/meadow { Guest, Meadow, Plot, Seed, plot_count }
-import ./account { Account }
 import ./almanac { Holes, Summer }
 import ./biography { Biography }
 import ./calendar { second }
@@ -73,6 +72,8 @@ pub type World {
       any seed in @meadow.seeds { heredity.is_child(child, seed) }
     }
   }
+  // The books balance.
+  claim every summer in @history { summer.is_balanced() }
   // Only time and the viewer's two tools touch the meadow, and only time the seedlings, even if
   // another method is added.
   claim every method except [run, step, thaw, sow, snip] { identical(@meadow, old @meadow) }
@@ -90,6 +91,7 @@ pub fn World.new(seed: Int) -> World {
 
 fn first_thaw(seed: Int) -> World {
   claim result.has_just_thawed() and result.year == 1 and result.history.is_empty()
+  claim every place in result.plants { place is none or place?.origin == :first_meadow }
 
   var rng = random.new(seed)
   plants = List.filled_by(plot_count, plot => first_plant(layout.spots[plot].base.x, edit rng))
@@ -163,14 +165,25 @@ fn World.having_stepped(self) -> World {
 fn World.step(edit self) {
   claim @tick == (old @tick + 1) % calendar.year
 
-  // No plant comes, goes or changes its shape until the year turns.
+  // No plant comes, goes or changes its shape or its origin until the year turns.
   claim if @tick > 0 {
-    every plot: Plot { @plants[plot]?.depth == old @plants[plot]?.depth }
+    every plot: Plot {
+      @plants[plot]?.depth == old @plants[plot]?.depth
+        and @plants[plot]?.origin == old @plants[plot]?.origin
+    }
   }
 
   // All of the summer's seed goes to the wind, and whatever comes of it lies there until spring.
   claim if @tick == calendar.seeds_fly { @seedlings == offspring_of(old @meadow.seeds, old @rng) }
   claim if @tick > calendar.seeds_fly { @seedlings == old @seedlings }
+
+  // Then the summer's account is written, from all its blossoms and the seedlings that came of
+  // them.
+  claim if @tick == calendar.seeds_fly {
+    @history.last() is some(summer)
+      and summer.year == @year
+      and every account in summer.accounts { account.is_true_of((old @meadow).dead, @seedlings) }
+  }
 
   // As it turns, the plants come from seed, and the bees are new.
   claim if @tick == 0 { is_next_spring(old self, @plants, @meadow) }
@@ -246,7 +259,8 @@ pub fn World.sow(edit self, plot: Plot, depth: Depth) {
     and sown.stage is :seed | :rising | :budding
 
   // It's the viewer's, and starts from nothing, with no credit for the last plant's seed.
-  claim @plants[plot]?.origin == :sown and @biography(plot) == Biography {}
+  claim @plants[plot]?.origin == :sown
+  claim if @biography(plot) returns life { life == Biography {} }
 
   claim meadow.differs_only_at(plot, old @meadow, @meadow) and @meadow.guests == old @meadow.guests
   claim every other: Plot {
@@ -296,8 +310,7 @@ fn World.go_to_seed(edit self) {
   summer = @this_summer()
   landings = wind.scatter(@meadow.seeds, edit @rng)
   @seedlings = heredity.sprout(landings, edit @rng)
-  accounts = Shape.all.map(shape => Account.of(shape, @meadow, landings, @seedlings))
-  @history.push(Summer { ..summer, accounts })
+  @history.push(summer.with_accounts(@meadow, landings, @seedlings))
   if @history.size > remembered_summers { _ = @history.remove(0) }
 }
 

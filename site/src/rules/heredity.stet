@@ -47,7 +47,20 @@ pub fn sprout(landings: [Landing], edit rng: Rng) -> List<Seedling?> {
   }
 
   var seedlings = List<Seedling?>()
-  for plot in 0..plot_count { seedlings.push(winner_at(plot, landings, edit rng)) }
+  for plot in 0..plot_count {
+    invariant every shape: Shape {
+      seedlings.count(place => place?.seed.shape() == shape)
+        <= landings.count(landing => landing.seed.shape() == shape and landing.on < plot)
+    }
+
+    seedlings.push(winner_at(plot, landings, edit rng))
+    prove every shape: Shape {
+      landings.count(landing => landing.seed.shape() == shape and landing.on < plot + 1)
+        == landings.count(landing => landing.seed.shape() == shape and landing.on < plot)
+          + landings.count(landing => landing.seed.shape() == shape and landing.on == plot)
+    }
+  }
+
   seedlings
 }
 

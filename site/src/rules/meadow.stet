@@ -19,6 +19,8 @@ pub fn Seed.shape(self) -> Shape { shape_of(@mother) }
 // A blossom as it was when it died.
 pub data Remains { plot: Plot, blossom: Flower }
 
+pub spec fn Remains.is_a(self, shape: Shape) -> Bool { shape_of(@blossom.depth) == shape }
+
 // A bee, with the drops that she has drunk by each route, and the pollen on her coat.
 pub data Guest { bee: Bee, sipped: Size = 0, stolen: Size = 0, pollen: Pollen? = none }
 
@@ -49,11 +51,7 @@ pub type Meadow {
   // Each shape has left just the seed that its dead flowers set.
   claim every shape: Shape {
     @seeds.count(seed => seed.shape() == shape)
-      == @dead.sum(gone => if shape_of(gone.blossom.depth) == shape {
-        gone.blossom.fathers.size
-      } else {
-        0
-      })
+      == @dead.sum(gone => if gone.is_a(shape) { gone.blossom.fathers.size } else { 0 })
   }
   claim every seed in @seeds {
     seed.blossom < @dead.size and @dead[seed.blossom].plot == seed.plot
