@@ -63,6 +63,13 @@ These are proved of the running world, for every seed, and whatever you sow or s
 - **The first meadow is like any other.** It starts from a thaw, with no flower, hole or nectar and with
   new bees, and only time has touched it when you first see it.
 - **Sowing changes none of the summer's figures** at the moment that you sow, and touches no other plot.
+- **The books balance.** A summer's account has each blossom that died just once, under its own shape,
+  as whole or holed, and with all its seeds and drops. The shapes add up to the summer's seeds and to
+  the drops that the bees drank by each route. Each shape's seeds add up to their three fates, none of
+  which is below zero, and its seedlings are those whose mothers had that shape. Seeds per blossom is
+  to the nearest tenth, with halves rounded up.
+- **A plant's origin is true,** and only sowing changes it within a year. One that you sow has no
+  visits, seeds or seedlings at that moment.
 
 The proofs stop at a `World` (life/world.stet). They say what a tick, a sowing or a snip may do, if it
 doesn't panic, and not that anything ever happens. So these are only tested:
@@ -72,9 +79,15 @@ doesn't panic, and not that anything ever happens. So these are only tested:
 - What the wind does with the seed: where it lands, and that only the weevil's share is lost, whatever
   its depth or plot.
 - That the bees are shared out by that sum, from each colony's own nectar and size.
-- The figures, the almanac and the field notes, and that the page aims your taps, drags and keys at the
+- That a card's visits, drops, seeds, seedlings and holes' makers are its own plant's, and how the seed
+  that didn't come up is split between the weevil and crowding. A slow model that only watches the
+  meadow checks these and the accounts, under random sowing and snipping.
+- That inspecting changes nothing, and that some seeds give the meadows that they did before there
+  were cards.
+- The figures, the cards, the almanac and the field notes, and that the page aims your taps, drags and keys at the
   right plot and draws the world.
-- That no panel hides a watched bee: at every flower and every speed, in 23 sizes of window.
+- That no panel hides a watched bee: at every flower and every speed, in 23 sizes of window. Nor
+  does one hide a plant as its card opens: at every plot and three zooms, in the same windows.
 - What comes of it all, in samples of 3 to 200 meadows: that a side spreads in about four summers of
   five, that your snips decide which, and that robbers alone leave a shallow meadow.
 - That both trades and both shapes last a century. Of 300 untouched meadows, none ever lost its deep
@@ -88,8 +101,8 @@ held by the tests.
 
 The page's tests read its text, and look in the picture for flowers, nectar, tongues, holes, pods,
 bees, trails, ripples, crumbs, pollen, seeds and snow. They search the seeds for a meadow that shows
-what they need, so retuning the bees or the plants shouldn't break them. It has only been run on
-Chromium's software GPU.
+what they need, so retuning the bees or the plants shouldn't break them. The tests of cards and
+accounts do name seed 7's figures, and so would change. It has only been run on Chromium's software GPU.
 
 A few rules are this world's own. Pollen takes only between flowers of about the same depth.
 A colony's share of next year's bees follows the young that it can rear on its nectar. In an empty nest
@@ -130,12 +143,13 @@ becomes yours and starts from nothing.
 
 As the card opens, the view moves just as far as it must to bring the plant clear of every panel. Then
 it's yours to move, and while the card is open it can go far enough past the meadow's edge to show
-what's under the card.
+what's under the card. The arrows move it only to keep their ring in sight. On a phone the figures and
+the notes make way for the card, as they do for a bee's.
 
 ## A summer's account
 
-The Almanac opens on the latest summer, and you can choose any other that it keeps. For each shape, the
-account gives its whole and holed blossoms, with their seeds and seeds per blossom, the drops that were
+The Almanac opens on the latest summer, and you can choose any other that it keeps. It stays on that
+one as more are added. For each shape, the account gives its whole and holed blossoms, with their seeds and seeds per blossom, the drops that were
 drunk by each route, and how much seed was eaten by the weevil, was crowded out or became seedlings.
 
 A blossom is counted when it dies, whether it wilts or you sow over it. It's holed if it then has any
@@ -154,7 +168,8 @@ almanac keeps 200 summers, and a stem shows up to ten pods.
 It's all in site/src, apart from the century's script in test/.
 - **rules/** has the rules of a flower, a bee and a visit. Start with meadow.stet.
 - **life/** moves the plants and bees through the year, on the CPU. Start with world.stet.
-  conduct.stet says what the claims ask of a bee from one tick to the next.
+  conduct.stet says what the claims ask of a bee from one tick to the next. account.stet adds up a
+  summer, and biography.stet one plant's share of it.
 - **draw/** has the shaders, which cut every shape out of a flat quad. Start with scene.stet.
 - **ui/** has the canvas, the tools and the panels, which app.stet puts together. lens.stet moves the
   view, and clearing.stet finds it room between the panels.

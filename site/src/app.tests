@@ -297,6 +297,8 @@ test "the field guide opens and closes" {
   expect tab.has_text(css("dialog"), "Red tails have short tongues")
   expect tab.has_text(css("dialog"), "mites thrive in a crowded nest")
   expect tab.has_text(css("dialog"), "A plant that you sow over still leaves the seed")
+  expect tab.has_text(css("dialog"), "green rings mark its own seedlings")
+  expect tab.has_text(css("dialog"), "A blossom is counted when it dies")
   tab.press("escape")
   expect tab.count(css("dialog")) == 0
 }
