@@ -1,7 +1,7 @@
 .account { display: grid; gap: 4px; grid-template-columns: minmax(0, 1fr); }
 label { display: flex; align-items: center; gap: 8px; white-space: nowrap; }
 select { width: auto; }
-.account :global(:is(th, td)) { height: auto; padding: 2px 0 2px 8px; font-size: 13px; }
+.account :global(:is(th, td)) { height: auto; padding: 1px 0 1px 8px; font-size: 13px; }
 .account :global(:is(th, td):first-child) { padding-left: 0; }
 
 /* The lines are in four groups: whole blossoms, holed ones, drops, and the fates of the seed. */

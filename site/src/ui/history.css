@@ -1,4 +1,4 @@
-.chart { display: block; width: 100%; }
+.chart { display: block; width: 100%; max-height: 50dvh; overflow: visible; }
 rect, circle { fill: currentColor; }
 polyline { fill: none; stroke: currentColor; stroke-width: 2.5; vector-effect: non-scaling-stroke; stroke-linecap: round; stroke-linejoin: round; }
 text { fill: currentColor; font-size: 8.5px; }
@@ -15,6 +15,10 @@ line { stroke: #10201e; stroke-width: 0.5; opacity: 0.5; }
 .almanac > .pages { margin-inline: -10px; padding-inline: 10px; }
 .pages > p, .summers { grid-column: 1 / -1; }
 .to-come { opacity: 0.07; }
+
+@media (max-width: 479px) {
+  text { font-size: 10.5px; }
+}
 
 @media (min-width: 760px) {
   .pages { grid-template-columns: minmax(0, 1fr) 20rem; }
