@@ -14,6 +14,7 @@ You can:
 - **Watch** a bee, and see her tongue, the times that she remembers, her practice and her side.
 - **Snip** a hole yourself. A dozen in early summer will set the fashion.
 - **Inspect** a plant, and see where it came from, who has visited it and what came of its seed.
+- **Collar** a plant from its card, so that it can't be robbed, and compare it with its bare neighbors.
 - Pause, or run at up to ten times the speed, and read each past summer's account in the **Almanac**.
 - Scroll or pinch to zoom. The **Guide** explains the colors and lists the keys.
 - Do it all by keyboard. The arrows aim a tool or move the view, U uses the tool, and = and - zoom.
@@ -145,6 +146,27 @@ As the card opens, the view moves just as far as it must to bring the plant clea
 it's yours to move, and while the card is open it can go far enough past the meadow's edge to show
 what's under the card. The arrows move it only to keep their ring in sight. On a phone the figures and
 the notes make way for the card, as they do for a bee's.
+
+## Collars
+
+The Collar button on a plant's card, or the C key while that card is open, puts a collar on the plant or
+takes it off. It works while paused, on any number of plants, and on a seed that has yet to come up.
+"Bare ground" has no plant to collar, even once a wild seed has landed there. The collar is drawn as a band
+round the base of each blossom.
+
+While a plant wears one, no bee drinks from it by the side or cuts it, and your snip does nothing to it.
+Bees still go in by its front, and it makes nectar and sets seed as any other plant does. A hole that it
+had already is shut, but is still there. So its blossom counts as holed, and can be robbed through that
+hole once the collar is off.
+
+A collar doesn't change how a bee picks her method. If she would cut the flower or use its hole, she
+passes it by. If you collar it while she's on her way or at work, she gives up, and learns nothing from
+it. A bee who searches may still search a whole one in vain, as she would any whole flower, and so can
+learn to go back to the front.
+
+The collar belongs to the plant. It goes when you sow on that plot, even with the same seed, and when the
+plant is gone in spring. Seedlings don't inherit it, but a collared seed that's waiting for spring comes
+up collared.
 
 ## A summer's account
 
