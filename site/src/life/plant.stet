@@ -34,6 +34,7 @@ pub type Plant {
   pub readonly stage: Stage = :seed,
   pub readonly level: F32 = 0,
   pub readonly seeds: Size = 0,
+  pub readonly has_collar: Bool = false,
   age: Int = 0,
   lasts: Int,
   scent: Size = 0,
@@ -46,7 +47,13 @@ pub fn Plant.new(depth: Depth, origin: Origin, delay: Int, replaces: Depth? = no
 }
 
 // It becomes the viewer's, and starts from nothing, but goes on growing as it was.
-pub fn Plant.adopt(edit self, since: Size) { (@origin, @since, @seeds) = (:sown, since, 0) }
+pub fn Plant.adopt(edit self, since: Size) {
+  (@origin, @since, @seeds, @has_collar) = (:sown, since, 0, false)
+}
+
+pub fn Plant.set_collar(edit self, is_on: Bool) { @has_collar = is_on }
+
+pub fn is_collared(place: Plant?) -> Bool { place is some(plant) and plant.has_collar }
 
 // Whether it's a seed that won't come up this year.
 pub fn Plant.waits_for_spring(self, tick: Int) -> Bool {

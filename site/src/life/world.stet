@@ -11,7 +11,7 @@ import ./conduct
 import ./forager { Forager, Outcome }
 import ./layout
 import ./milestones { Milestone }
-import ./plant { Origin, Plant }
+import ./plant { Origin, Plant, is_collared }
 import ./wind
 
 pub const shallow_seed: Depth = 4
@@ -291,9 +291,14 @@ pub fn World.snip(edit self, plot: Plot, side: Side) {
   claim @meadow.flowers[plot]?.nectar == (old @meadow).flowers[plot]?.nectar
   claim identical(self, World { ..old self, meadow: @meadow, holes: @holes })
 
-  if @meadow.flowers[plot]?.has_hole(side) != false { return }
+  if is_collared(@plants[plot]) or @meadow.flowers[plot]?.has_hole(side) != false { return }
   @meadow.snip(plot, side)
   @count_hole(side)
+}
+
+// Puts a collar on the plot's plant, or takes it off. The bees only notice on their next tick.
+pub fn World.toggle_collar(edit self, plot: Plot) {
+  if edit @plants[plot] is some(wearer) { wearer.set_collar(not wearer.has_collar) }
 }
 
 // ## From one year to the next
@@ -371,11 +376,11 @@ fn World.thaw(edit self) {
 }
 
 // What will come up on a plot in spring.
-data Heir { depth: Depth, origin: Origin }
+data Heir { depth: Depth, origin: Origin, has_collar: Bool = false }
 
 fn World.heir_to(self, plot: Plot) -> Heir? {
   if @plants[plot] is some(sown) and sown.stage == :seed {
-    return Heir { depth: sown.depth, origin: sown.origin }
+    return Heir { depth: sown.depth, origin: sown.origin, has_collar: sown.has_collar }
   }
 
   Seedling { seed, depth } = try @seedlings[plot]
@@ -390,7 +395,11 @@ fn spring_seeds(heirs: [Heir?], edit rng: Rng) -> List<Plant?> {
       and (place is none or place?.stage == :seed)
   }
 
-  heirs.map(place => place.map(heir => spring_seed(heir.depth, heir.origin, edit rng)))
+  heirs.map(place => place.map(heir => {
+    var seed = spring_seed(heir.depth, heir.origin, edit rng)
+    seed.set_collar(heir.has_collar)
+    seed
+  }))
 }
 
 fn blow_in_strays(edit plants: [Plant?], edit rng: Rng) {
