@@ -52,11 +52,13 @@ test "a seedling counts even if the viewer sows on its plot, before the seeds fl
 
 // He reads none of the world's own counts. `tallies` has nine figures for each shape, in the order
 // of `figures_of`, and `owners` says for each seed whether its plant is still on its plot.
+// `collars` has the plots whose plants wear one.
 data Clerk {
   tallies: List<List<Int>> = List.filled(3, List.filled(9, 0)),
   lives: List<Biography> = List.filled(plot_count, Biography {}),
   makers: Map<(Plot, Side), Maker> = Map(),
   owners: List<Plot?> = [],
+  collars: Set<Plot> = Set(),
 }
 
 fn row_of(depth: Int) -> Int {
@@ -78,11 +80,25 @@ fn Clerk.sow(edit self, edit world: World, plot: Plot, depth: Depth) {
   }
 
   @lives[plot] = Biography {}
+  _ = @collars.swap_remove(plot)
   world.sow(plot, depth)
 }
 
+fn Clerk.toggle_collar(edit self, edit world: World, plot: Plot) {
+  if @collars.has(plot) {
+    _ = @collars.swap_remove(plot)
+  } else if world.plants[plot] is not none {
+    @collars.add(plot)
+  }
+
+  world.toggle_collar(plot)
+}
+
 fn Clerk.snip(edit self, edit world: World, plot: Plot, side: Side) {
-  if world.meadow.flowers[plot] is not none { _ = @makers.get_or_insert((plot, side), :viewer) }
+  if world.meadow.flowers[plot] is not none and not @collars.has(plot) {
+    _ = @makers.get_or_insert((plot, side), :viewer)
+  }
+
   world.snip(plot, side)
 }
 
@@ -90,9 +106,12 @@ fn Clerk.watch_a_tick(edit self, edit world: World) {
   flowers = copy world.meadow.flowers
   harvests = world.meadow.guests.map(guest => guest.harvest())
   if world.tick + 1 == calendar.seeds_fly { @count_landings(world) }
+
+  // Only a seed keeps its collar into the next year.
+  if world.tick + 1 == calendar.year { @collars.retain(plot => world.plants[plot]?.stage == :seed) }
   world.run(1)
   if world.tick == 0 {
-    self = Clerk {}
+    self = Clerk { collars: @collars }
     return
   }
 
@@ -106,6 +125,7 @@ fn Clerk.watch_a_tick(edit self, edit world: World) {
 
   for news in world.news {
     if news.tick != world.tick or news.visit is :miss(_) { continue }
+    expect news.visit == :enter or not @collars.has(news.plot)
     drops = world.meadow.guests[news.who].harvest() - harvests[news.who]
     edit route = if news.visit == :enter {
       @lives[news.plot].by_front
@@ -144,6 +164,7 @@ fn Clerk.move_on(edit self, mother: Depth, from: Int) {
 fn Clerk.audit(self, world: World) {
   for plot, place in world.meadow.flowers {
     expect (world.biography(plot) else Biography {}) == @lives[plot]
+    expect (world.plants[plot]?.has_collar else false) == @collars.has(plot)
     for side in Side.all {
       expect (place else Flower(3)).maker_of(side) == @makers.get((plot, side))
     }
@@ -157,9 +178,10 @@ fn Clerk.audit(self, world: World) {
     == (summer.sipped, summer.stolen)
 }
 
-test "the cards and the accounts agree with the clerk, whatever is sown or snipped, and whenever" {
+test "the cards and the accounts agree with the clerk, whatever is sown, snipped or collared" {
   set_time_limit(4m)
   (seed, ticks_between) = (each(1..=4), each(5, 40, 300, 100_000))
+  has_collars = each(false, true)
   var world = World(seed), clerk = Clerk {}, rng = random.new(seed)
   world.run(calendar.year - world.tick)
   for tick in 1..=2 * calendar.year {
@@ -171,6 +193,8 @@ test "the cards and the accounts agree with the clerk, whatever is sown or snipp
         else => clerk.snip(edit world, plot, Side.all[rng.below(2)])
       }
     }
+
+    if has_collars and rng.below(10) == 0 { clerk.toggle_collar(edit world, plot) }
 
     clerk.watch_a_tick(edit world)
     if tick % second == 0 { clerk.audit(world) }

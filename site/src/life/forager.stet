@@ -13,7 +13,7 @@ import ./conduct {
   keeps_time, knows_her_flower, starts_by_looking,
 }
 import ./layout
-import ./plant { Plant }
+import ./plant { Plant, is_collared }
 import ./taste { Taste }
 
 // Once she's in, she stays this long to drink.
@@ -37,6 +37,11 @@ pub fn Job.progress(self) -> F32 { min(F32(@elapsed) / F32(@ticks), 1) }
 // Whether a hole has appeared while she's still cutting one, or searching in vain.
 fn Job.is_overtaken(self, meadow: Meadow) -> Bool {
   @visit is :cut(_) | :miss(_) and @elapsed < @ticks and meadow.flowers[@plot]?.is_holed() == true
+}
+
+// Whether she means to cut a flower that wears a collar, or to use its hole.
+fn Job.is_barred(self, plants: [Plant?]) -> Bool {
+  @visit.side_door() is not none and is_collared(plants[@plot])
 }
 
 fn Job.perch(self) -> Pose { body.perch(@visit, @progress(), layout.spots[@plot], @depth) }
@@ -221,7 +226,9 @@ fn Forager.step(
   claim starts_by_looking(@task, meadow.guests[@who].bee, meadow)
 
   has_lost_flower = @job() is some(job) and plants[job.plot]?.stage != :open
-  if has_lost_flower or @carry_on(tick, meadow) {
+
+  // A collar is checked for last, since she may change her plan as she carries on.
+  if has_lost_flower or @carry_on(tick, meadow) or @job()?.is_barred(plants) == true {
     @task = @next_task(tick, plants, meadow, edit rng)
   }
 
@@ -281,13 +288,13 @@ fn Forager.next_task(self, tick: Int, plants: [Plant?], meadow: Meadow, edit rng
 
   // After a vain search she thinks again, and stays if she has now had enough of searching.
   if @task is :working(job) and job.visit is :miss(_) and plants[job.plot]?.stage == :open {
-    if @plan(job.plot, meadow, edit rng) is some(again) and again.visit is not :miss(_) {
+    if @plan(job.plot, plants, meadow, edit rng) is some(again) and again.visit is not :miss(_) {
       return :working(again)
     }
   }
 
   choice = @taste.pick(meadow.guests[@who].bee, @body.pose.at, plants, meadow, edit rng)
-  if choice is some(plot) and @plan(plot, meadow, edit rng) is some(job) {
+  if choice is some(plot) and @plan(plot, plants, meadow, edit rng) is some(job) {
     return :approaching(job)
   }
 
@@ -295,7 +302,8 @@ fn Forager.next_task(self, tick: Int, plants: [Plant?], meadow: Meadow, edit rng
   :roaming(vec2(mix(@body.pose.at.x, across * layout.size.x, 0.4), mix(35, 85, down)))
 }
 
-fn Forager.plan(self, plot: Plot, meadow: Meadow, edit rng: Rng) -> Job? {
+fn Forager.plan(self, plot: Plot, plants: [Plant?], meadow: Meadow, edit rng: Rng) -> Job? {
   blossom = try meadow.flowers[plot]
-  Job.of(meadow.guests[@who].bee, plot, blossom, taste.side_to_try(plot, meadow, edit rng))
+  job = Job.of(meadow.guests[@who].bee, plot, blossom, taste.side_to_try(plot, meadow, edit rng))
+  if job.is_barred(plants) { none } else { job }
 }

@@ -1,3 +1,6 @@
+import ../rules/bee { Visit }
+import ../rules/flower { Traffic }
+import ./forager { Task }
 import ./world { World, deep_seed, shallow_seed }
 
 // In seed 7's first year, the back row ends with a 13 mm plant, and the front row with bare ground.
@@ -64,4 +67,128 @@ test "a collar lasts until spring, and then only on a seed that was waiting for 
   expect collared_plots(world) == [back_right] and world.plants[back_right]?.stage == :open
   world.run(calendar.year)
   expect collared_plots(world) == []
+}
+
+// ## Bees and collars
+
+test "a collared plant's blossoms all stay whole, and it's still visited by the front" {
+  var world = World(7)
+  world.toggle_collar(back_right)
+  run_until(edit world, calendar.seeds_fly)
+  blossoms = world.meadow.dead.filter(gone => gone.plot == back_right)
+  expect blossoms.size >= 2 and not blossoms.any(gone => gone.blossom.is_holed())
+
+  life = world.biography(back_right) else panic("it's there")
+  expect life.by_side == Traffic {} and life.by_front.drops > 0 and life.seeds > 0
+  world.run(20 * second)
+  expect world.plants[back_right]?.has_collar == false
+}
+
+fn collar_all(edit world: World) {
+  for plot in 0..plot_count { world.toggle_collar(plot) }
+}
+
+test "a meadow that's collared in spring isn't robbed that summer, and both shapes set seed" {
+  var world = World(7)
+  run_until(edit world, calendar.year + each(0, second, 2 * second))
+  collar_all(edit world)
+  world.run(calendar.year)
+  summer = world.history[1]
+  expect (summer.left_holes, summer.right_holes, summer.stolen) == (0, 0, 0)
+  expect summer.accounts.all(account => account.holed.blossoms == 0)
+  for account in [summer.accounts[0], summer.accounts[2]] {
+    expect account.sipped > 0 and account.whole.seeds > 0
+  }
+
+  expect world.year == 3 and collared_plots(world) == []
+}
+
+test "when the whole meadow is collared in midsummer, every bee goes on to feed by the front" {
+  var world = World(each(1..=10))
+  run_until(edit world, 35 * second)
+  collar_all(edit world)
+  guests = copy world.meadow.guests
+  run_until(edit world, calendar.autumn_begins)
+  for who, guest in world.meadow.guests {
+    expect guest.sipped > guests[who].sipped and guest.stolen == guests[who].stolen
+  }
+}
+
+type Moment = on_her_way | just_landed | about_to_finish
+
+fn is_at(moment: Moment, task: Task) -> Bool {
+  match task {
+    :approaching(_) => moment == :on_her_way
+    :working(job) if job.elapsed == 0 => moment == :just_landed
+    :working(job) => moment == :about_to_finish and job.elapsed == job.ticks - 1
+    else => false
+  }
+}
+
+// Runs until some bee is at this moment of such a visit, and returns her number and its plot.
+fn await_bee(edit world: World, moment: Moment, is_wanted: fn(Visit) -> Bool) -> (Size, Plot) {
+  while world.tick < calendar.autumn_begins {
+    for forager in world.foragers {
+      if forager.job() is some(job) and is_wanted(job.visit) and is_at(moment, forager.task) {
+        return (forager.who, job.plot)
+      }
+    }
+
+    world.run(1)
+  }
+
+  panic("no bee did that all summer")
+}
+
+test "a robber gives up a flower that's collared under her, and gets and learns nothing" {
+  var world = World(each(1, 2, 3))
+  is_cut = each(true, false)
+  (who, plot) = await_bee(
+    edit world,
+    each(Moment.on_her_way, Moment.just_landed, Moment.about_to_finish),
+    visit => if is_cut { visit is :cut(_) } else { visit is :find(_, _) },
+  )
+  (guest, blossom) = (copy world.meadow.guests[who], copy world.meadow.flowers[plot])
+  world.toggle_collar(plot)
+  world.run(1)
+  expect world.foragers[who].job()?.plot != plot and world.meadow.guests[who] == guest
+
+  world.run(5 * second)
+  expect world.meadow.flowers[plot]?.by_side == blossom?.by_side
+  expect world.meadow.flowers[plot]?.is_holed() == not is_cut
+}
+
+test "a searcher doesn't turn to a hole that was snipped just before the collar went on" {
+  var world = World(each(1, 2, 3))
+  moment = each(Moment.on_her_way, Moment.just_landed, Moment.about_to_finish)
+  (_, plot) = await_bee(edit world, moment, visit => visit is :miss(_))
+  world.snip(plot, each(Side.left, Side.right))
+  world.toggle_collar(plot)
+  world.run(8 * second)
+  expect world.meadow.flowers[plot]?.by_side == Traffic {}
+}
+
+test "a bee who's going in by the front takes no notice of a collar" {
+  var world = World(each(1, 2, 3))
+  (who, plot) = await_bee(edit world, :about_to_finish, visit => visit == :enter)
+  var untouched = copy world
+  world.toggle_collar(plot)
+  world.run(1)
+  untouched.run(1)
+  expect world.news.any(news => news.who == who and news.tick == world.tick)
+  expect world.meadow == untouched.meadow
+}
+
+test "a hole stays under a collar, and is robbed again once the collar is off" {
+  var world = World(7)
+  for plot in 0..plot_count { world.snip(plot, :left) }
+  collar_all(edit world)
+  stolen = world.this_summer().stolen
+  world.run(10 * second)
+  expect world.meadow.flowers.all(place => place?.has_hole(:left) != false)
+  expect world.this_summer().stolen == stolen
+
+  collar_all(edit world)
+  world.run(10 * second)
+  expect world.this_summer().stolen > stolen + 50
 }

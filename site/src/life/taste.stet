@@ -7,7 +7,7 @@ import ../rules/flower { Flower, Shape, Side, shape_of }
 import ../rules/habits { Method }
 import ../rules/meadow { Meadow, Plot }
 import ./layout
-import ./plant { Plant }
+import ./plant { Plant, is_collared }
 
 // The drops that a new bee expects of a shallow, a middling and a deep flower.
 const first_hopes: [F32; 3] = [2, 3, 4.5]
@@ -49,6 +49,10 @@ pub fn Taste.pick(
   for plot, place in meadow.flowers {
     blossom = place else continue
     if plants[plot]?.is_inviting() != true { continue }
+
+    // She passes by a collared flower that she would rob, from whichever side. She may still search
+    // a whole one in vain, or a bee who had taken to searching would never go back to the front.
+    if is_collared(plants[plot]) and bee.plan(blossom, :left).side_door() is not none { continue }
 
     distance = (layout.spots[plot].base - from).length()
     appeal = @appeal(bee, blossom, distance) * F32(0.5 + rng.float())
