@@ -9,6 +9,7 @@
   --deep: #8f84ff;
   --left: #45e6e0;
   --right: #ff3d94;
+  --collar: #d8140a;
   --glass: rgb(16 32 30 / 0.88);
   --radius: 10px;
   --font-size: 14px;
@@ -43,6 +44,7 @@ canvas { position: fixed; inset: 0; width: 100%; height: 100%; touch-action: non
 .long { color: #fff3d0; }
 .sipped { color: #a9dd6e; }
 .seedling { color: #7dff5c; }
+.collar { color: #ff8a7a; }
 .stolen { color: #ffa812; }
 .left { color: var(--left); }
 .right { color: var(--right); }

@@ -12,6 +12,7 @@ pub type Order =
   | take_up(Tool)
   | move(Arrow)
   | use_tool
+  | collar
   | zoom_in
   | zoom_out
   | next_bee
@@ -30,6 +31,7 @@ pub const commands: List<Command<Order>> = [
   Command { id: :move(:up), label: "Aim or look up", keys: "up" },
   Command { id: :move(:down), label: "Aim or look down", keys: "down" },
   Command { id: :use_tool, label: "Sow, snip or inspect where you've aimed", keys: "u" },
+  Command { id: :collar, label: "Put a collar on the card's plant, or take it off", keys: "c" },
   Command { id: :zoom_in, label: "Zoom in", keys: "=" },
   Command { id: :zoom_out, label: "Zoom out", keys: "-" },
   Command { id: :next_bee, label: "Watch the next bee", keys: "b" },
@@ -46,6 +48,7 @@ pub fn press(event: KeyEvent) {
     :take_up(tool) => session.take_up(tool)
     :move(arrow) => stage.press_arrow(arrow)
     :use_tool => stage.use_tool_at_cursor()
+    :collar => session.toggle_collar()
     :zoom_in => stage.zoom(zoom_step)
     :zoom_out => stage.zoom(1.0 / zoom_step)
     :next_bee => session.watch(session.watched.map(who => (who + 1) % heredity.bee_count) else 0)

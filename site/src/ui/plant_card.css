@@ -1,7 +1,9 @@
 /* Its height is fixed, so that it never grows over the plant that the view has brought clear of it. */
 .plant-card { width: 19rem; height: 12.25rem; min-height: 0; padding: 8px 12px 10px; display: flex; flex-direction: column; gap: 3px; font-size: 13px; }
-header { display: flex; align-items: center; gap: 8px; }
-header button { margin-left: auto; }
+header { display: flex; align-items: center; gap: 6px; }
+header button:first-of-type { margin-left: auto; }
+header [aria-pressed] { flex: none; padding-inline: 8px; }
+header [aria-pressed="true"] { background: var(--collar); border-color: white; color: white; }
 
 /* In a low window this scrolls, while the title and the button that closes the card stay put. */
 .story { display: grid; gap: 4px; line-height: 1.35; overflow-y: auto; scrollbar-width: thin; }

@@ -26,6 +26,9 @@ pub view PlantCard(plot: Plot) {
       if @plant is some(plant) {
         <h2>{title_of(shape_of(plant.depth))}</h2>
         <span class="depth muted">"{plant.depth} mm"</span>
+        <button class="small" aria-pressed={plant.has_collar} on.click={session.toggle_collar()}>
+          "Collar"
+        </button>
       } else {
         <h2>"Bare ground"</h2>
       }
@@ -34,6 +37,7 @@ pub view PlantCard(plot: Plot) {
       </button>
     </header>
     <div class="story" role="group" aria-label="Its story" tabindex="0">
+      if @plant?.has_collar == true { <p class="collar">"Collared, so it can't be robbed"</p> }
       if @plant is some(plant) { <p class="origin">{words.origin_of(plant.origin)}</p> }
       <dl>
         if @blossom is some(blossom) { <Blossom blossom={blossom}/> }

@@ -349,3 +349,117 @@ test "the view keeps the keyboard's ring in sight while a card is open, and can 
   lens.follow(Motion { x: 450.0, y: 200.0, dx: 50.0 })
   expect has_ring(tab, 0, view, lens)
 }
+
+// ## Collars
+
+// Seed 7's meadow, paused as the page opens, with a plot's card open.
+fn paused_at(plot: Plot) -> BrowserTab {
+  tab = open_meadow(7)
+  tab.set_frame_rate(5)
+  tab.click("Pause")
+  inspect(tab, plot)
+  tab
+}
+
+// Whether the card says that its plant is collared. Its button has to agree.
+fn shows_collar(tab: BrowserTab) -> Bool {
+  is_said = card(tab).has("Collared, so it can't be robbed")
+  expect tab.attribute("Collar", "aria-pressed") == "{is_said}"
+  is_said
+}
+
+test "a collared plant loses nothing by the side, and next spring's plant has no collar" {
+  set_time_limit(4m)
+  tab = paused_at(back_right)
+  expect card(tab)[..2] == ["Deep plant", "13 mm"] and not shows_collar(tab)
+  tab.click("Collar")
+  expect shows_collar(tab)
+
+  tab.click("10×")
+  for _ in 0..36 {
+    wait(200ms)
+    expect shows_collar(tab) and not card(tab).any(line => line.starts_with("A hole"))
+  }
+
+  expect tab.count(css(".seedlings")) == 1 and card(tab).has("0 visits and 0 drops by the side")
+  wait(2s)
+  expect tab.texts(css(".date")) == ["Year 2, summer"] and not shows_collar(tab)
+}
+
+test "C puts on a collar that stops a snip, and takes it off again" {
+  set_time_limit(4m)
+  tab = paused_at(back_right)
+  holes = tab.texts(css(".amounts"))[3]
+  for key in ["c", "4", "u"] { tab.press(key) }
+  expect shows_collar(tab) and tab.is_visible("No holes") and tab.texts(css(".amounts"))[3] == holes
+
+  for key in ["c", "u"] { tab.press(key) }
+  expect not shows_collar(tab)
+    and tab.texts(css(".blossom p"))[1..] == ["A hole on the left by you"]
+}
+
+test "a collar that comes off before time goes on leaves the year as it was" {
+  set_time_limit(4m)
+  tab = paused_at(back_right)
+  for _ in 0..2 { tab.click("Collar") }
+  tab.click("10×")
+  wait(6600ms)
+  tab.click("3×")
+  wait(2s)
+  expect card(tab).has("2 visits and 10 drops by the side")
+  expect tab.has_text(css(".toasts"), "the flowers set 395 seeds")
+}
+
+test "sowing on a collared bud takes its collar off, even with the same seed" {
+  set_time_limit(4m)
+  tab = paused_at(back_right)
+  for key in ["3", "u", "p"] { tab.press(key) }
+  wait(1800ms)
+  for key in ["p", "c"] { tab.press(key) }
+  expect shows_collar(tab) and tab.count(css(".blossom")) == 0
+  for key in [each("3", "2"), "u"] { tab.press(key) }
+  expect not shows_collar(tab)
+}
+
+test "bare ground has no Collar button, and C does nothing there or without a plant's card" {
+  set_time_limit(4m)
+  tab = paused_at(front_right)
+  tab.press("c")
+  expect card(tab) == ["Bare ground", "Sow here, or wait for the wind to bring a seed."]
+  expect not tab.is_visible("Collar")
+
+  inspect(tab, back_right)
+  for key in [each("b", "escape"), "c"] { tab.press(key) }
+  expect not tab.is_visible("Collar")
+  for plot in [back_right, 0] {
+    inspect(tab, plot)
+    expect not shows_collar(tab)
+  }
+}
+
+test "in every window, Collar can be pressed, and the fullest card can still be read" {
+  set_time_limit(6m)
+  tab = racing()
+  wait(9s)
+  tab.click("Pause")
+  inspect(tab, front_left)
+  for key in ["4", "left", "u", "right", "u"] { tab.press(key) }
+  for (width, height) in windows[..] + [(1280, 760)] {
+    tab.resize(width, height)
+    tab.click("Collar")
+    expect shows_collar(tab) and card(tab).size == 10
+
+    (box, story) = (tab.bounding_box(css(".plant-card")), tab.bounding_box(css(".story")))
+    expect holds(view_of(tab).canvas, box) and holds(box, story)
+    expect tab.bounding_boxes(css(".plant-card header > *")).all(part => holds(box, part))
+    expect tab.bounding_box("Collar").height >= 24.0
+    expect not tab.overflows_horizontally(css(".plant-card, .story"))
+
+    tab.scroll_by(css(".story"), 0.0, -500.0)
+    expect holds(story, tab.bounding_boxes(css(".story p"))[0])
+    tab.scroll_by(css(".story"), 0.0, 500.0)
+    last = tab.bounding_boxes(css(".story p"))[7]
+    expect last.y + last.height < story.y + story.height + 1.0
+    tab.click("Collar")
+  }
+}

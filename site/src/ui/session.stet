@@ -59,6 +59,11 @@ pub fn stop_watching() { @watched = none }
 
 pub fn close_card() { (@watched, @inspected) = (none, none) }
 
+// Puts a collar on the plant whose card is open, or takes it off.
+pub fn toggle_collar() {
+  if @inspected is some(plot) { @world.toggle_collar(plot) }
+}
+
 pub fn carry_out(target: Aim) {
   match target {
     :watch(who) => watch(who)
