@@ -19,7 +19,7 @@ const reach: F32 = 5
 
 // `length` and `nectar` are measured up the tube from `base`, and `tongue` down it from the mouth,
 // before they're scaled. `spread` and
-// `wilt` run from 0 to 1, and each hole is 0 or 1.
+// `wilt` run from 0 to 1, and the collar and each hole are 0 or 1.
 pub data Blossom {
   base: Vec2,
   tilt: F32,
@@ -32,6 +32,7 @@ pub data Blossom {
   wilt: F32,
   left_hole: F32,
   right_hole: F32,
+  collar: F32,
 }
 
 pub fn Blossom.quad(self) -> Quad {
@@ -122,7 +123,7 @@ fn Blossom.paint_back(self, edit brush: Brush, at: Vec2) {
   }
 }
 
-// The tube and what's in it, the sepals, the holes and the near petals.
+// The tube and what's in it, the sepals, the near petals, the holes and the collar.
 fn Blossom.paint_front(self, edit brush: Brush, at: Vec2, time: F32) {
   @paint_tube(edit brush, at)
   @paint_tongue(edit brush, at, time)
@@ -131,6 +132,7 @@ fn Blossom.paint_front(self, edit brush: Brush, at: Vec2, time: F32) {
   for angle in [-0.62, 3.76] { @paint_petal(edit brush, at, F32(angle)) }
   @paint_hole(edit brush, at, -1, @left_hole, colors.of_side(:left))
   @paint_hole(edit brush, at, 1, @right_hole, colors.of_side(:right))
+  @paint_collar(edit brush, at)
 }
 
 fn Blossom.paint_tube(self, edit brush: Brush, at: Vec2) {
@@ -167,6 +169,14 @@ fn Blossom.paint_hole(self, edit brush: Brush, at: Vec2, side: F32, is_cut: F32,
   ragged = offset.length() + sin(offset.x * 9 + offset.y * 7) * 0.04
   brush.fill(offset.length() - 0.82, ring, is_cut)
   brush.fill(ragged - 0.52, hole_black, is_cut)
+}
+
+// A collar is a red band with a white edge, which stands well out from the tube. It leaves the top
+// of a hole showing.
+fn Blossom.paint_collar(self, edit brush: Brush, at: Vec2) {
+  band = max(abs(at.x) - 1.85, abs(at.y - 0.2 - at.x * at.x * 0.07) - 0.95)
+  brush.fill(band, white, @collar)
+  brush.fill(band + 0.28, colors.collar, @collar)
 }
 
 fn Blossom.finish(self, brush: Brush, light: Light) -> Rgba? {

@@ -5,6 +5,7 @@ import ../rules/flower { Depth, Side }
 pub const nectar = srgb(0xffa812)
 pub const pollen = srgb(0xffe95c)
 pub const seedling = srgb(0x7dff5c)
+pub const collar = srgb(0xd8140a)
 
 const left = srgb(0x45e6e0)
 const right = srgb(0xff3d94)

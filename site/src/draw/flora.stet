@@ -96,5 +96,6 @@ fn blossom_of(plant: Plant, spot: Spot, bloom: Flower?, tongue: F32) -> Blossom 
     wilt,
     left_hole: if bloom?.has_hole(:left) == true { 1 } else { 0 },
     right_hole: if bloom?.has_hole(:right) == true { 1 } else { 0 },
+    collar: if plant.has_collar { 1 } else { 0 },
   }
 }

@@ -463,3 +463,54 @@ test "in every window, Collar can be pressed, and the fullest card can still be 
     tab.click("Collar")
   }
 }
+
+// How many pixels of a collar's red there are, on a line across the base of the card's blossom. No
+// hole, nectar or bee has that color.
+fn band_width(tab: BrowserTab, plot: Plot) -> Int {
+  view = view_of(tab)
+  (x, y) = view.pixel_of(layout.spots[plot].point(0, 0.25), lens_on(plot, 13, view.lens()))
+  colors = List.filled_by(31, k => tab.color_at(css("canvas"), x + F64(k - 15), y))
+  colors.count(color => color.r > 170 and color.g < 50 and color.b < 40)
+}
+
+test "a collar is a band that's easy to see in the back row, on one blossom and on the next" {
+  set_time_limit(6m)
+  tab = paused_at(back_right)
+  tab.resize(1280, 760)
+  look(tab)
+  expect band_width(tab, back_right) == 0
+  tab.click("Collar")
+  look(tab)
+  expect band_width(tab, back_right) >= 12
+
+  var twin = sight_of(7).twin
+  twin.toggle_collar(back_right)
+  tab.click("10×")
+  while twin.meadow.flowers[back_right] is none
+      or twin.meadow.dead.all(gone => gone.plot != back_right) {
+    twin.run(2 * calendar.second)
+    wait(200ms)
+  }
+
+  tab.click("Pause")
+  look(tab)
+  expect tab.is_visible("No holes") and band_width(tab, back_right) >= 12
+  tab.click("Collar")
+  look(tab)
+  expect band_width(tab, back_right) == 0
+}
+
+test "a seed that's sown and collared in winter comes up collared, and its blossom has a band" {
+  set_time_limit(6m)
+  tab = racing()
+  tab.resize(1280, 760)
+  wait(7800ms)
+  inspect(tab, back_right)
+  for key in ["3", "u", "c"] { tab.press(key) }
+  expect tab.texts(css(".date")) == ["Year 1, winter"] and shows_collar(tab)
+  wait(1400ms)
+  tab.click("Pause")
+  look(tab)
+  expect tab.texts(css(".date")) == ["Year 2, summer"] and shows_collar(tab)
+  expect band_width(tab, back_right) >= 12
+}
