@@ -41,14 +41,37 @@ pub spec fn has_open_flower(task: Task, plants: [Plant?]) -> Bool {
 }
 
 // Whether she has spent one tick. Her work on a flower starts from nothing, and she keeps at it for
-// as long as the flower is open, unless she breaks off to use a hole in it.
-pub spec fn keeps_time(before: Task, after: Task, plants: [Plant?]) -> Bool {
+// as long as the flower is open, unless she breaks off to use a hole in it, or a collar shuts her
+// out. `meadow` is as it was before the tick.
+pub spec fn keeps_time(before: Task, after: Task, plants: [Plant?], meadow: Meadow) -> Bool {
   (if before is :working(job) and job.elapsed < job.ticks and stage_at(job.plot, plants) == :open {
-    after is :working(later) and (is_next_tick(job, later) or turns_to_a_hole(job, later))
+    is_shut_out(job, plants, meadow)
+      or (after is :working(later) and (is_next_tick(job, later) or turns_to_a_hole(job, later)))
   })
     and if after is :working(later) and later.elapsed > 0 {
       before is :working(job) and is_next_tick(job, later)
     }
+}
+
+pub spec fn wears_collar(plot: Plot, plants: [Plant?]) -> Bool {
+  plants.get(plot) is some(some(plant)) and plant.has_collar
+}
+
+// Whether a collar is in the way of her cut, or of a hole that she would come to.
+spec fn is_shut_out(job: Job, plants: [Plant?], meadow: Meadow) -> Bool {
+  wears_collar(job.plot, plants) and match job.visit {
+    :enter => false
+    :cut(_) | :find(_, _) => true
+    :miss(_) => meadow.has_hole(job.plot, :left) or meadow.has_hole(job.plot, :right)
+  }
+}
+
+// Whether, if she's on a collared flower or making for one, it's to go in by the front or to search
+// in vain.
+pub spec fn heeds_collars(task: Task, plants: [Plant?]) -> Bool {
+  if task is :approaching(job) | :working(job) and wears_collar(job.plot, plants) {
+    job.visit is :enter | :miss(_)
+  }
 }
 
 spec fn is_next_tick(job: Job, later: Job) -> Bool {

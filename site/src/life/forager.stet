@@ -4,13 +4,13 @@ import shading { Vec2, mix, vec2 }
 import ../rules/bee { Bee, Visit }
 import ../rules/flower { Depth, Flower, Side, shape_of }
 import ../rules/habits { Ticks }
-import ../rules/meadow { Meadow, Plot, plot_count }
+import ../rules/meadow { Meadow, Plot, is_unrobbed, plot_count }
 import ./body { Body, Pose }
 import ./calendar { second }
 import ./colony
 import ./conduct {
-  any_finishes, finished, finishes, follows_her_mind, has_open_flower, heeds_holes, is_changed_by,
-  keeps_time, knows_her_flower, starts_by_looking,
+  any_finishes, finished, finishes, follows_her_mind, has_open_flower, heeds_collars, heeds_holes,
+  is_changed_by, keeps_time, knows_her_flower, starts_by_looking, wears_collar,
 }
 import ./layout
 import ./plant { Plant, is_collared }
@@ -112,7 +112,8 @@ pub fn step_all(
       and knows_her_flower(forager.task, plants, meadow)
       and has_open_flower(forager.task, plants)
       and heeds_holes(forager.task, old meadow)
-      and keeps_time((old foragers)[who].task, forager.task, plants)
+      and heeds_collars(forager.task, plants)
+      and keeps_time((old foragers)[who].task, forager.task, plants, old meadow)
       and is_changed_by(finished(forager.task), (old meadow).guests[who], meadow.guests[who])
   }
 
@@ -136,6 +137,15 @@ pub fn step_all(
 
   claim meadow.seeds == old meadow.seeds
 
+  // A collared flower is only drunk from by the front.
+  claim every plot: Plot {
+    if wears_collar(plot, plants) {
+      is_unrobbed(plot, old meadow, meadow)
+        and (meadow.nectar_at(plot) == (old meadow).nectar_at(plot)
+          or any_finishes(foragers, :enter, plot))
+    }
+  }
+
   // They make no nectar, so by either route they only get what the flowers already held.
   claim meadow.made == old meadow.made
 
@@ -147,7 +157,8 @@ pub fn step_all(
         and knows_her_flower(foragers[done].task, old plants, old meadow)
         and has_open_flower(foragers[done].task, old plants)
         and heeds_holes(foragers[done].task, old meadow)
-        and keeps_time((old foragers)[done].task, foragers[done].task, old plants)
+        and heeds_collars(foragers[done].task, old plants)
+        and keeps_time((old foragers)[done].task, foragers[done].task, old plants, old meadow)
         and is_changed_by(
           finished(foragers[done].task),
           (old meadow).guests[done],
@@ -197,8 +208,8 @@ fn Forager.step(
   claim @who == old @who and meadow.guests.size == old meadow.guests.size
   claim follows_her_mind(@task, meadow.guests[@who].bee)
   claim knows_her_flower(@task, plants, meadow) and has_open_flower(@task, plants)
-  claim heeds_holes(@task, old meadow)
-  claim keeps_time(old @task, @task, plants)
+  claim heeds_holes(@task, old meadow) and heeds_collars(@task, plants)
+  claim keeps_time(old @task, @task, plants, old meadow)
   claim is_changed_by(finished(@task), (old meadow).guests[@who], meadow.guests[@who])
   claim every other in 0..meadow.guests.size {
     other == @who or meadow.guests[other] == (old meadow).guests[other]
@@ -221,6 +232,13 @@ fn Forager.step(
   }
 
   claim meadow.seeds == old meadow.seeds and meadow.made == old meadow.made
+  claim every plot: Plot {
+    if wears_collar(plot, plants) {
+      is_unrobbed(plot, old meadow, meadow)
+        and (meadow.nectar_at(plot) == (old meadow).nectar_at(plot)
+          or finishes(@task, :enter, plot))
+    }
+  }
 
   // She uses a hole that's there when she lands.
   claim starts_by_looking(@task, meadow.guests[@who].bee, meadow)

@@ -2,7 +2,7 @@
 // seed.
 import random { Rng }
 import shading { mix }
-import ../rules/flower { Depth, Flower, Side }
+import ../rules/flower { Depth, Flower, Side, Traffic }
 import ../rules/meadow { Meadow, Plot, differs_only_at, plot_count }
 import ./calendar { second }
 
@@ -53,6 +53,8 @@ pub fn Plant.adopt(edit self, since: Size) {
 
 pub fn Plant.set_collar(edit self, is_on: Bool) { @has_collar = is_on }
 
+pub spec fn Plant.with_collar(self, is_on: Bool) -> Plant { Plant { ..self, has_collar: is_on } }
+
 pub fn is_collared(place: Plant?) -> Bool { place is some(plant) and plant.has_collar }
 
 // Whether it's a seed that won't come up this year.
@@ -95,30 +97,36 @@ pub spec fn is_sound(place: Plant?, blossom: Flower?, tick: Int) -> Bool {
   }
 }
 
-// Whether each plant is as far through its life as it was.
+// Whether each plant is as far through its life as it was, with or without a collar as it was.
 pub spec fn have_stood_still(before: [Plant?], after: [Plant?]) -> Bool {
   after.size == before.size
     and every plot in 0..before.size { life_of(after[plot]) == life_of(before[plot]) }
 }
 
-spec fn life_of(place: Plant?) -> (Depth, Origin, Size, Stage, Int, Int)? {
+spec fn life_of(place: Plant?) -> (Depth, Origin, Size, Stage, Int, Int, Bool)? {
   plant = try place
-  (plant.depth, plant.origin, plant.since, plant.stage, plant.age, plant.lasts)
+  (plant.depth, plant.origin, plant.since, plant.stage, plant.age, plant.lasts, plant.has_collar)
 }
 
 // What a tick of growth may do to a plot. A flower keeps just the holes and seeds that it had,
-// unless it has wilted and dies, and a new one has none.
+// unless it has wilted and dies, and a new one has none. Growing takes no drop, by either route.
 pub spec fn has_grown(was: Plant?, before: Flower?, now: Plant?, after: Flower?) -> Bool {
   now?.depth == was?.depth
     and now?.origin == was?.origin
     and now?.since == was?.since
+    and now?.has_collar == was?.has_collar
     and (if now?.stage == :open { was?.stage is some(:budding | :open) })
     and match (before, after) {
       (none, none) => true
-      (none, some(young)) => not young.is_holed() and young.fathers.is_empty()
+      (none, some(young)) => was?.stage == :budding
+        and not young.is_holed()
+        and young.fathers.is_empty()
+        and young.by_side == Traffic {}
       (some(_), none) => was?.stage == :wilting
       (some(earlier), some(later)) => later.depth == earlier.depth
         and later.fathers == earlier.fathers
+        and later.by_side == earlier.by_side
+        and later.nectar >= earlier.nectar
         and every side: Side { later.has_hole(side) == earlier.has_hole(side) }
     }
 }

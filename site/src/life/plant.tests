@@ -1,5 +1,4 @@
 import ../rules/bee { Visit }
-import ../rules/flower { Traffic }
 import ./forager { Task }
 import ./world { World, deep_seed, shallow_seed }
 

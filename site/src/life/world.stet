@@ -78,6 +78,10 @@ pub type World {
   // another method is added.
   claim every method except [run, step, thaw, sow, snip] { identical(@meadow, old @meadow) }
   claim every method except [run, step, go_to_seed, thaw] { @seedlings == old @seedlings }
+  // Only time, sowing and collaring touch a plant, and so its collar.
+  claim every method except [run, step, thaw, sow, toggle_collar] {
+    identical(@plants, old @plants)
+  }
 
 // A world whose first flowers have just opened.
 pub fn World.new(seed: Int) -> World {
@@ -92,6 +96,7 @@ pub fn World.new(seed: Int) -> World {
 fn first_thaw(seed: Int) -> World {
   claim result.has_just_thawed() and result.year == 1 and result.history.is_empty()
   claim every place in result.plants { place is none or place?.origin == :first_meadow }
+  claim every place in result.plants { place?.has_collar != true }
 
   var rng = random.new(seed)
   plants = List.filled_by(plot_count, plot => first_plant(layout.spots[plot].base.x, edit rng))
@@ -124,6 +129,7 @@ spec fn World.has_just_thawed(self) -> Bool {
 // The first meadow has mostly shallow flowers on the left, mostly deep ones on the right, and gaps.
 fn first_plant(x: F32, edit rng: Rng) -> Plant? {
   claim result is none or (result?.stage == :seed and result?.origin == :first_meadow)
+  claim result?.has_collar != true
 
   if rng.chance(0.1) { return none }
   stock = if rng.chance(0.25 + 0.6 * F64(x / layout.size.x)) { deep_seed } else { shallow_seed }
@@ -165,11 +171,12 @@ fn World.having_stepped(self) -> World {
 fn World.step(edit self) {
   claim @tick == (old @tick + 1) % calendar.year
 
-  // No plant comes, goes or changes its shape or its origin until the year turns.
+  // No plant comes, goes or changes its shape, its origin or its collar until the year turns.
   claim if @tick > 0 {
     every plot: Plot {
       @plants[plot]?.depth == old @plants[plot]?.depth
         and @plants[plot]?.origin == old @plants[plot]?.origin
+        and @plants[plot]?.has_collar == old @plants[plot]?.has_collar
     }
   }
 
@@ -191,7 +198,7 @@ fn World.step(edit self) {
   // Each bee spends a tick, and changes just as the visit that she finishes should change her.
   claim if @tick > 0 {
     @foragers.size == old @foragers.size and every who, forager in @foragers {
-      conduct.keeps_time((old @foragers)[who].task, forager.task, @plants)
+      conduct.keeps_time((old @foragers)[who].task, forager.task, @plants, old @meadow)
         and conduct.is_changed_by(
           conduct.finished(forager.task),
           (old @meadow).guests[who],
@@ -202,6 +209,20 @@ fn World.step(edit self) {
 
   // No bee cuts a flower that had a hole, or searches it in vain, however new the hole is.
   claim every forager in @foragers { conduct.heeds_holes(forager.task, old @meadow) }
+
+  // No bee is robbing a collared flower, or is on her way to.
+  claim every forager in @foragers { conduct.heeds_collars(forager.task, @plants) }
+
+  // Whatever the bees are about, a collared plant's flower gains no hole and loses no drop by the
+  // side. It only loses any as it dies, or to a bee who finishes going in by its front.
+  claim every plot: Plot {
+    if old @plants[plot]?.has_collar == true {
+      meadow.is_unrobbed(plot, old @meadow, @meadow)
+        and (@meadow.nectar_at(plot) >= (old @meadow).nectar_at(plot)
+          or @meadow.flowers[plot] is none
+          or conduct.any_finishes(@foragers, :enter, plot))
+    }
+  }
 
   // A flower only dies once it has wilted. Until then it keeps its holes, and gains one just where
   // a bee finishes a cut.
@@ -259,7 +280,7 @@ pub fn World.sow(edit self, plot: Plot, depth: Depth) {
     and sown.stage is :seed | :rising | :budding
 
   // It's the viewer's, and starts from nothing, with no credit for the last plant's seed.
-  claim @plants[plot]?.origin == :sown
+  claim @plants[plot]?.origin == :sown and @plants[plot]?.has_collar == false
   claim if @biography(plot) returns life { life == Biography {} }
 
   claim meadow.differs_only_at(plot, old @meadow, @meadow) and @meadow.guests == old @meadow.guests
@@ -284,7 +305,12 @@ pub fn World.sow(edit self, plot: Plot, depth: Depth) {
 }
 
 pub fn World.snip(edit self, plot: Plot, side: Side) {
-  claim @meadow.has_hole(plot, side) == (old @meadow.flowers[plot] is not none)
+  claim if old @plants[plot]?.has_collar == true {
+    identical(self, old self)
+  } else {
+    @meadow.has_hole(plot, side) == (old @meadow.flowers[plot] is not none)
+  }
+
   claim @meadow.has_hole(plot, side.opposite()) == (old @meadow).has_hole(plot, side.opposite())
   claim @meadow.seed_count(plot) == (old @meadow).seed_count(plot)
   claim meadow.differs_only_at(plot, old @meadow, @meadow) and @meadow.guests == old @meadow.guests
@@ -298,6 +324,15 @@ pub fn World.snip(edit self, plot: Plot, side: Side) {
 
 // Puts a collar on the plot's plant, or takes it off. The bees only notice on their next tick.
 pub fn World.toggle_collar(edit self, plot: Plot) {
+  claim identical(self, World { ..old self, plants: @plants })
+  claim identical(
+    @plants[plot],
+    (old @plants)[plot].map(was => was.with_collar(not was.has_collar)),
+  )
+  claim every other: Plot {
+    other == plot or identical(@plants[other], (old @plants)[other])
+  }
+
   if edit @plants[plot] is some(wearer) { wearer.set_collar(not wearer.has_collar) }
 }
 
@@ -311,6 +346,12 @@ pub fn World.waiting_seed(self, plot: Plot) -> Depth? {
 fn World.go_to_seed(edit self) {
   // No flower still holds seed that would be left behind.
   proved require every place in @meadow.flowers { place is none }
+
+  claim @seedlings == offspring_of(old @meadow.seeds, old @rng)
+  claim @history.last() is some(summer)
+    and summer.year == @year
+    and every account in summer.accounts { account.is_true_of(@meadow.dead, @seedlings) }
+  claim identical(self, World { ..old self, seedlings: @seedlings, history: @history, rng: @rng })
 
   summer = @this_summer()
   landings = wind.scatter(@meadow.seeds, edit @rng)
@@ -339,6 +380,12 @@ spec fn is_next_spring(winter: World, plants: [Plant?], meadow: Meadow) -> Bool 
     }
   }
 
+  // Only a seed that was waiting in a collar has one.
+  are_collars_kept = plants.size == plot_count and every plot: Plot {
+    (plants[plot]?.has_collar == true)
+      == (winter.plants[plot] is some(sown) and sown.stage == :seed and sown.has_collar)
+  }
+
   // No more than a few of the plants are strays.
   seeded = range_list(0, plot_count).count(
     plot => winter.plants[plot]?.stage == :seed or winter.seedlings.get(plot) is some(some(_))
@@ -347,6 +394,7 @@ spec fn is_next_spring(winter: World, plants: [Plant?], meadow: Meadow) -> Bool 
 
   // The new bees know nothing, and carry no pollen.
   is_from_seed
+    and are_collars_kept
     and has_few_strays
     and every guest in meadow.guests { colony.is_newborn(guest.bee) and guest.pollen is none }
 }
@@ -392,6 +440,7 @@ fn spring_seeds(heirs: [Heir?], edit rng: Rng) -> List<Plant?> {
   claim every plot, place in result {
     place?.depth == heirs[plot]?.depth
       and place?.origin == heirs[plot]?.origin
+      and place?.has_collar == heirs[plot]?.has_collar
       and (place is none or place?.stage == :seed)
   }
 
@@ -412,6 +461,7 @@ fn blow_in_strays(edit plants: [Plant?], edit rng: Rng) {
         and plants[plot] is some(stray)
         and stray.stage == :seed
         and stray.origin == :stray
+        and not stray.has_collar
         and (stray.depth == shallow_seed or stray.depth == deep_seed))
   }
 

@@ -96,6 +96,17 @@ pub spec fn Meadow.maker_of(self, plot: Plot, side: Side) -> Maker? {
 
 pub spec fn Meadow.seed_count(self, plot: Plot) -> Int { @flowers[plot]?.fathers.size else 0 }
 
+pub spec fn Meadow.nectar_at(self, plot: Plot) -> Int { @flowers[plot]?.nectar else 0 }
+
+// Whether the flower that's at this plot now, if any, has had no visit, lost no drop and gained no
+// hole by the side since `before`.
+pub spec fn is_unrobbed(plot: Plot, before: Meadow, after: Meadow) -> Bool {
+  if after.flowers[plot] is some(now) {
+    now.by_side == (before.flowers[plot]?.by_side else Traffic {})
+      and every side: Side { now.has_hole(side) == before.has_hole(plot, side) }
+  }
+}
+
 // Whether the two are alike at every plot but this one.
 pub spec fn differs_only_at(plot: Plot, before: Meadow, after: Meadow) -> Bool {
   every other: Plot {
@@ -131,6 +142,8 @@ pub fn Meadow.secrete(edit self, plot: Plot) {
   claim differs_only_at(plot, old self, self)
   claim @flowers[plot]?.depth == old @flowers[plot]?.depth
   claim @flowers[plot]?.fathers == old @flowers[plot]?.fathers
+  claim @flowers[plot]?.by_side == old @flowers[plot]?.by_side
+  claim @nectar_at(plot) >= (old self).nectar_at(plot)
 
   if edit @flowers[plot] is some(blossom) { @made += blossom.secrete() }
 }
