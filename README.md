@@ -17,7 +17,8 @@ You can:
 - **Collar** a plant from its card, so that it can't be robbed, and compare it with its bare neighbors.
 - Pause, or run at up to ten times the speed, and read each past summer's account in the **Almanac**.
 - Scroll or pinch to zoom. The **Guide** explains the colors and lists the keys.
-- Do it all by keyboard. The arrows aim a tool or move the view, U uses the tool, and = and - zoom.
+- Do it all by keyboard. The arrows aim a tool or move the view, U uses the tool, C collars the
+  plant whose card is open, and = and - zoom.
 
 To run it:
 
@@ -27,7 +28,8 @@ To run it:
 
 ## The rules
 
-These are proved of the running world, for every seed, and whatever you sow or snip, and whenever:
+These are proved of the running world, for every seed, and whatever you sow, snip or collar, and
+whenever:
 - **There's one supply of nectar.** Every drop made in a summer is in a flower, has been drunk, or
   dried up when its flower died. A bee gains just what the flower loses: all of it through a hole, and
   by the front only what her tongue reaches. Her drops are counted under the route that they came by.
@@ -39,12 +41,18 @@ These are proved of the running world, for every seed, and whatever you sow or s
   pollen's flower is the father.
 - **A hole stays until its flower dies,** which it only does by wilting or by being sown over. Every
   flower has died before the seeds fly, however late it was sown, so none is cut short as the year turns.
-- **Holes come from cuts and snips.** Each finished cut or snip leaves a hole on its own flower and
-  side, and nothing else makes one.
+- **Holes come from cuts and snips.** Each finished cut, and each snip of a flower with no collar,
+  leaves a hole on its own flower and side, and nothing else makes one.
+- **A collar shuts the side door.** While a plant wears one, it gains no hole and loses no drop by the
+  side, even through a hole that it had, and a snip changes nothing. Its blossom only loses nectar to a
+  bee who goes in by the front, or by dying. From the next tick on, no bee is robbing it or on her way to.
+- **A collar belongs to its plant.** Putting one on or taking it off changes nothing else. Within a year
+  only you can do either, and sowing takes it off. The first meadow has none, and in spring a plant has
+  one just if it's a seed that was waiting in one.
 - **A bee picks her method by her own tongue and remembered times.** Given a flower's depth, she takes
   the method that promises the most nectar for her time, and the gentler in a tie, except that she never
   cuts a flower that she could empty from the front. She never cuts a flower that has a hole, or searches
-  it in vain. If you snip one while she's at it, she starts over and uses that.
+  it in vain. If you snip one while she's at it, she starts over and uses that, unless you collar it.
 - **She improves at what she practices,** and at nothing else. Each of her first eight tries at a
   method makes it quicker, and she finishes a visit after just the time that her practice has earned.
 - **She remembers how long it took.** A finished visit moves her memory of that method a third of the
@@ -72,19 +80,20 @@ These are proved of the running world, for every seed, and whatever you sow or s
 - **A plant's origin is true,** and only sowing changes it within a year. One that you sow has no
   visits, seeds or seedlings at that moment.
 
-The proofs stop at a `World` (life/world.stet). They say what a tick, a sowing or a snip may do, if it
-doesn't panic, and not that anything ever happens. So these are only tested:
+The proofs stop at a `World` (life/world.stet). They say what a tick, a sowing, a snip or a collar may do,
+if it doesn't panic, and not that anything ever happens. So these are only tested:
 - That plants bloom and fill with nectar, and that bees find flowers, reach them and feed.
 - Which flower a bee picks, that no two pick the same, and which side she tries with no favorite.
+- That bees still go in by a collared flower's front, and that it's robbed again once the collar is off.
 - Which plants the first meadow starts with.
 - What the wind does with the seed: where it lands, and that only the weevil's share is lost, whatever
   its depth or plot.
 - That the bees are shared out by that sum, from each colony's own nectar and size.
 - That a card's visits, drops, seeds, seedlings and holes' makers are its own plant's, and how the seed
   that didn't come up is split between the weevil and crowding. A slow model that only watches the
-  meadow checks these and the accounts, under random sowing and snipping.
+  meadow checks these and the accounts, under random sowing, snipping and collaring.
 - That inspecting changes nothing, and that some seeds give the meadows that they did before there
-  were cards.
+  were cards or collars.
 - The figures, the cards, the almanac and the field notes, and that the page aims your taps, drags and keys at the
   right plot and draws the world.
 - That no panel hides a watched bee: at every flower and every speed, in 23 sizes of window. Nor
@@ -100,10 +109,11 @@ No rule rests on a check at run time, though indexes and ranges are checked ther
 hasn't proved them. The claims name the same constants as the code, so a number such as the 3 mm is
 held by the tests.
 
-The page's tests read its text, and look in the picture for flowers, nectar, tongues, holes, pods,
-bees, trails, ripples, crumbs, pollen, seeds and snow. They search the seeds for a meadow that shows
-what they need, so retuning the bees or the plants shouldn't break them. The tests of cards and
-accounts do name seed 7's figures, and so would change. It has only been run on Chromium's software GPU.
+The page's tests read its text, and look in the picture for flowers, nectar, tongues, holes, collars,
+pods, bees, trails, ripples, crumbs, pollen, seeds and snow. They search the seeds for a meadow that shows
+what they need, so retuning the bees or the plants shouldn't break them. The tests of cards,
+collars and accounts do name seed 7's figures, and so would change. It has only been run on Chromium's
+software GPU.
 
 A few rules are this world's own. Pollen takes only between flowers of about the same depth.
 A colony's share of next year's bees follows the young that it can rear on its nectar. In an empty nest
@@ -128,6 +138,7 @@ over still leaves the seed that it has set. The figures count the latest plant t
 Inspect, on key 5, aims as sowing does. It rings a plot and opens a card, which stays current and gives:
 - The plant's shape, its depth and its origin: the first meadow, your sowing, a stray, or a seed, with
   its parents' depths.
+- Whether it wears a collar.
 - Its blossom's drops and seeds, and each hole's side and maker.
 - Its seeds this summer, and its visits and drops by the front and by the side, over all its blossoms.
   A dry visit counts, but a vain search doesn't.
@@ -151,8 +162,8 @@ the notes make way for the card, as they do for a bee's.
 
 The Collar button on a plant's card, or the C key while that card is open, puts a collar on the plant or
 takes it off. It works while paused, on any number of plants, and on a seed that has yet to come up.
-"Bare ground" has no plant to collar, even once a wild seed has landed there. The collar is drawn as a band
-round the base of each blossom.
+"Bare ground" has no plant to collar, even once a wild seed has landed there. The collar is drawn as a red
+band round the base of each blossom.
 
 While a plant wears one, no bee drinks from it by the side or cuts it, and your snip does nothing to it.
 Bees still go in by its front, and it makes nectar and sets seed as any other plant does. A hole that it
@@ -162,7 +173,8 @@ hole once the collar is off.
 A collar doesn't change how a bee picks her method. If she would cut the flower or use its hole, she
 passes it by. If you collar it while she's on her way or at work, she gives up, and learns nothing from
 it. A bee who searches may still search a whole one in vain, as she would any whole flower, and so can
-learn to go back to the front.
+learn to go back to the front. One who would cut every flower in the meadow gets nothing if you collar
+them all.
 
 The collar belongs to the plant. It goes when you sow on that plot, even with the same seed, and when the
 plant is gone in spring. Seedlings don't inherit it, but a collared seed that's waiting for spring comes

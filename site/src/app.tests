@@ -299,6 +299,9 @@ test "the field guide opens and closes" {
   expect tab.has_text(css("dialog"), "A plant that you sow over still leaves the seed")
   expect tab.has_text(css("dialog"), "green rings mark its own seedlings")
   expect tab.has_text(css("dialog"), "A blossom is counted when it dies")
+  expect tab.has_text(css("dialog"), "A collared plant can't be cut, snipped or robbed")
+  tab.click("Keys")
+  expect tab.has_text(css("dialog details"), "Put a collar on the card's plant, or take it off")
   tab.press("escape")
   expect tab.count(css("dialog")) == 0
 }

@@ -46,6 +46,13 @@ pub view Guide(on.close) {
           "have taken and set. A dry visit counts, but a vain search doesn't. Once the seeds have flown, "
           "green rings mark its own seedlings. A plant that you sow starts from nothing."
         </dd>
+        <dt class="collar">"Collars"</dt>
+        <dd>
+          "Press Collar on a plant's card, or C, to put a red band round the base of its blossoms, and "
+          "again to take it off. A collared plant can't be cut, snipped or robbed, even through a hole "
+          "that it has, but bees still go in by its front. The collar goes when you sow there, or with "
+          "the plant in spring. A collared seed comes up collared, but seedlings don't inherit it."
+        </dd>
         <dt class="stolen">"Accounts"</dt>
         <dd>
           "The Almanac has an account of each summer, shape by shape. A blossom is counted when it dies, "
@@ -55,6 +62,7 @@ pub view Guide(on.close) {
         <dt class="shallow">"Try"</dt>
         <dd>
           "Pause in early summer, and snip a dozen trumpets on one side. Sow nothing but trumpets. "
+          "Collar every other trumpet, and compare their seed with their neighbors'. "
           "Or let fifteen years race by, and see what new shapes turn up."
         </dd>
       </dl>
