@@ -28,8 +28,8 @@ To run it:
 
 ## The rules
 
-These are proved of the running world, for every seed, and whatever you sow, snip or collar, and
-whenever:
+These are proved for every meadow, whatever you sow, snip or collar, and whenever you do. Time passes in
+ticks, 60 to a second.
 - **There's one supply of nectar.** Every drop made in a summer is in a flower, has been drunk, or
   dried up when its flower died. A bee gains just what the flower loses: all of it through a hole, and
   by the front only what her tongue reaches. Her drops are counted under the route that they came by.
@@ -37,8 +37,8 @@ whenever:
 - **Side visits never pollinate.** They neither leave pollen nor pick it up, and a flower only gains
   seed when a bee finishes going in by its front.
 - **A bee carries the pollen of the last flower that she entered,** even a dry one. It sets seed in the
-  next just if that's on another plot, is within 3 mm of the same depth, and has room for more. The
-  pollen's flower is the father.
+  next if that's on another plot, is within 3 mm of the same depth, and has room for more, and never
+  otherwise. The pollen's flower is the father.
 - **A hole stays until its flower dies,** which it only does by wilting or by being sown over. Every
   flower has died before the seeds fly, however late it was sown, so none is cut short as the year turns.
 - **Holes come from cuts and snips.** Each finished cut, and each snip of a flower with no collar,
@@ -47,48 +47,53 @@ whenever:
   side, even through a hole that it had, and a snip changes nothing. Its blossom only loses nectar to a
   bee who goes in by the front, or by dying. From the next tick on, no bee is robbing it or on her way to.
 - **A collar belongs to its plant.** Putting one on or taking it off changes nothing else. Within a year
-  only you can do either, and sowing takes it off. The first meadow has none, and in spring a plant has
-  one just if it's a seed that was waiting in one.
-- **A bee picks her method by her own tongue and remembered times.** Given a flower's depth, she takes
-  the method that promises the most nectar for her time, and the gentler in a tie, except that she never
-  cuts a flower that she could empty from the front. She never cuts a flower that has a hole, or searches
-  it in vain. If you snip one while she's at it, she starts over and uses that, unless you collar it.
+  only you can do either, and sowing takes it off. The first meadow has none. A collared seed that's
+  waiting for spring keeps its collar, and every other plant starts the year with none. So a wild seed
+  comes up with no collar, even on a collared plant's plot.
+- **A bee picks her method by her own tongue and remembered times.** She takes the one that would get
+  the most nectar for her time from a full flower of that depth. In a tie she'd rather go in than search,
+  and search than cut. But she never cuts a flower that she could empty from the front.
+- **She never cuts a flower that has a hole,** or searches it in vain. If you snip a flower while she's
+  doing either, she starts over and uses your hole, unless you then collar it.
 - **She improves at what she practices,** and at nothing else. Each of her first eight tries at a
-  method makes it quicker, and she finishes a visit after just the time that her practice has earned.
+  method makes it quicker. A visit takes the time that her practice has earned, and a little more if she
+  has to try both sides.
 - **She remembers how long it took.** A finished visit moves her memory of that method a third of the
-  way to its time, which counts treble for a vain search, and bad memories of the others fade. Nothing
-  else changes her.
+  way to the time that it took, or to three times that for a vain search. Bad memories of the other
+  methods fade. Only a finished visit changes her times, her practice or her side.
 - **Holes teach a side.** Each hole that she finds moves her a step toward its side, up to three steps,
   and so does her own cut if she has no favorite. She cuts and searches first on the side that she favors.
-- **Seedlings come from seed.** Apart from up to three strays and what you sow, each spring's plant is
-  the child of a seed that last summer's flowers set, and is within 1.5 mm of the depth midway between
-  its parents'.
-- **All the seed goes to the wind.** Every seed that the summer's flowers left is handed to the wind, and
-  the seedlings are just what comes of that. Each is its plot's plant next spring, unless you sow there.
+- **Seedlings come from seed.** Each spring's plant grows from a seed that last summer's flowers set,
+  and is within 1.5 mm of the depth midway between its parents'. The exceptions are up to three strays,
+  and any seed that hadn't yet come up, such as one that you sowed late.
+- **All the seed goes to the wind,** and every seedling comes from a seed that the wind put down. It's
+  its plot's plant next spring, unless another seed is waiting to come up there.
 - **Neither colony dies out.** Each always has from 6 to 20 of the 26 bees, who hatch with no practice
   and no side.
-- **Drinking pays.** In the sum that shares out next year's bees, a colony that has drunk more, all else
-  equal, never gets fewer.
+- **Drinking more never costs a colony a bee** in the formula that shares out next year's bees, if all
+  else is equal.
 - **The first meadow is like any other.** It starts from a thaw, with no flower, hole or nectar and with
   new bees, and only time has touched it when you first see it.
 - **Sowing changes none of the summer's figures** at the moment that you sow, and touches no other plot.
-- **The books balance.** A summer's account has each blossom that died just once, under its own shape,
-  as whole or holed, and with all its seeds and drops. The shapes add up to the summer's seeds and to
-  the drops that the bees drank by each route. Each shape's seeds add up to their three fates, none of
-  which is below zero, and its seedlings are those whose mothers had that shape. Seeds per blossom is
-  to the nearest tenth, with halves rounded up.
-- **A plant's origin is true,** and only sowing changes it within a year. One that you sow has no
-  visits, seeds or seedlings at that moment.
+- **The books balance.** When a summer's account is written, it counts each dead blossom once, under its
+  own shape, as whole or holed, and with all its seeds and drops. The shapes add up to the summer's seeds
+  and to the drops that the bees drank by each route. A shape's seeds add up to those eaten, those crowded
+  out and its seedlings, which are the ones whose mothers had that shape. None of those is below zero.
+  Seeds per blossom is to the nearest tenth, with halves rounded up.
+- **A plant knows where it came from:** the first meadow, your sowing, a stray, or a seed of two parents.
+  Only sowing changes that within a year, and what you sow starts with no visits, seeds or seedlings.
 
-The proofs stop at a `World` (life/world.stet). They say what a tick, a sowing, a snip or a collar may do,
-if it doesn't panic, and not that anything ever happens. So these are only tested:
-- That plants bloom and fill with nectar, and that bees find flowers, reach them and feed.
+The proofs cover the simulation (`World`, in life/world.stet), and not the page that shows it. They say
+what a tick, a sowing, a snip or a collar may do, if it doesn't panic, and not that anything ever happens.
+So these are only tested:
+- That seeds come up, that flowers open and fill with nectar, and that bees find them, reach them and feed.
 - Which flower a bee picks, that no two pick the same, and which side she tries with no favorite.
 - That bees still go in by a collared flower's front, and that it's robbed again once the collar is off.
 - Which plants the first meadow starts with.
 - What the wind does with the seed: where it lands, and that only the weevil's share is lost, whatever
   its depth or plot.
-- That the bees are shared out by that sum, from each colony's own nectar and size.
+- That the bees are shared out by that formula, from each colony's own nectar and size, and that
+  drinking more can win a colony more bees.
 - That a card's visits, drops, seeds, seedlings and holes' makers are its own plant's, and how the seed
   that didn't come up is split between the weevil and crowding. A slow model that only watches the
   meadow checks these and the accounts, under random sowing, snipping and collaring.
