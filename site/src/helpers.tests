@@ -100,6 +100,20 @@ pub fn open_meadow(seed: Int) -> BrowserTab {
   tab
 }
 
+// Seed 7's meadow on a touch screen, paused as the page opens.
+pub fn open_by_touch(width: Int, height: Int) -> BrowserTab {
+  tab = open_blank_tab()
+  tab.add_gpu()
+  tab.add_touch_screen()
+  tab.resize(width, height)
+  tab.set_gpu_drawing(false)
+  tab.visit("/?seed=7")
+  wait(50ms)
+  tab.tap("Pause")
+  tab.set_frame_rate(5)
+  tab
+}
+
 // Opens the page and lets it run to this moment, without drawing.
 pub fn Sight.open(self) -> BrowserTab {
   tab = open_meadow(@seed)
@@ -152,6 +166,17 @@ pub fn tap(tab: BrowserTab, at: Vec2) {
   point_at(tab, at)
   tab.pointer_down()
   tab.pointer_up()
+}
+
+// Taps a pixel with a finger.
+pub fn touch(tab: BrowserTab, x: F64, y: F64) {
+  tab.finger_down(css("canvas"), x, y)
+  tab.finger_up()
+}
+
+// The lines of the plant's card that's open.
+pub fn card(tab: BrowserTab) -> List<Text> {
+  tab.texts(css(".plant-card :is(h2, .depth, p, .seedlings)"))
 }
 
 // ## Where things are in the window

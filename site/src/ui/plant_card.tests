@@ -2,7 +2,7 @@ import shading { Vec2, direction, vec2 }
 import test_tabs { BrowserTab, css, open_tab, wait }
 import extra/gestures { Motion }
 import ../helpers {
-  Sight, View, find_sight, front_plot, holds, let_pass, look, open_meadow, sight_of, tap, view_of,
+  Sight, View, card, find_sight, front_plot, holds, let_pass, look, open_meadow, sight_of, tap, view_of,
   windows, with_four_notes,
 }
 import ../life/layout { millimeter }
@@ -28,10 +28,6 @@ fn inspect(tab: BrowserTab, plot: Plot) {
   press(tab, "left", layout.rows[row].plots)
   press(tab, "right", plot - layout.rows[..row].sum(earlier => earlier.plots))
   tab.press("u")
-}
-
-fn card(tab: BrowserTab) -> List<Text> {
-  tab.texts(css(".plant-card :is(h2, .depth, p, .seedlings)"))
 }
 
 // Seed 7's meadow, 8 s into its year, with two seconds passing in each frame.

@@ -1,0 +1,69 @@
+// The page on a touch screen.
+import test_tabs { BrowserTab, css, wait }
+import ../helpers { card, open_by_touch, sight_of, touch, view_of }
+import ../life/layout { millimeter }
+
+with test_tabs
+
+fn is_collared(tab: BrowserTab) -> Bool { card(tab).has("Collared, so it can't be robbed") }
+
+test "a finger that inspects a plant doesn't collar it, and the year goes as it would have" {
+  set_time_limit(4m)
+  tab = open_by_touch(844, 390)
+  tab.tap("Inspect")
+  touch(tab, 233.0, 125.0)
+  expect card(tab)[..2] == ["Deep plant", "13 mm"] and not is_collared(tab)
+
+  tab.tap("10×")
+  wait(7200ms)
+  tab.resize(1280, 800)
+  expect tab.has_text(css(".toasts"), "the flowers set 395 seeds")
+}
+
+test "a finger can press Collar, and inspecting that plant again leaves the collar on" {
+  set_time_limit(4m)
+  tab = open_by_touch(844, 390)
+  tab.tap("Inspect")
+  touch(tab, 233.0, 125.0)
+  tab.tap("Collar")
+  expect is_collared(tab)
+
+  tab.tap("Stop inspecting")
+  wait(2s)
+  touch(tab, 233.0, 125.0)
+  expect card(tab)[..2] == ["Deep plant", "13 mm"] and is_collared(tab)
+}
+
+test "a card stays open, though its × comes up under the finger" {
+  set_time_limit(4m)
+  tab = open_by_touch(844, 390)
+  tab.tap("Inspect")
+  touch(tab, 289.0, 133.0)
+  expect card(tab).get(0) == "Shallow plant" and card(tab)[1] == "3 mm"
+
+  tab.tap("Stop inspecting")
+  tab.tap("Watch")
+  touch(tab, 284.0, 125.0)
+  expect tab.texts(css(".bee-card h2")) == ["Hazel"]
+}
+
+// Whether a finger on this pixel opens a card for a plant of this depth, with no collar.
+fn opens_own_card(tab: BrowserTab, depth: Int, pixel: (F64, F64)) -> Bool {
+  touch(tab, pixel.0, pixel.1)
+  is_right = card(tab).get(1) == "{depth} mm" and not is_collared(tab)
+  tab.press("escape")
+  is_right
+}
+
+test "on a small phone, a finger on any blossom of the two back rows just opens its card" {
+  set_time_limit(4m)
+  (width, height) = each((568, 320), (667, 375))
+  (tab, sight) = (open_by_touch(width, height), sight_of(7))
+  tab.tap("Inspect")
+  view = view_of(tab)
+  for plot in 0..layout.rows[0].plots + layout.rows[1].plots {
+    depth = sight.twin.plants[plot]?.depth else continue
+    middle = sight.spot(plot).point(0, F32(depth) * millimeter / 2)
+    expect opens_own_card(tab, depth, view.pixel_of(middle, view.lens()))
+  }
+}
