@@ -1,6 +1,6 @@
 // The page on a touch screen.
-import test_tabs { BrowserTab, css, wait }
-import ../helpers { card, open_by_touch, sight_of, touch, view_of }
+import test_tabs { BoundingBox, BrowserTab, css, open_blank_tab, wait }
+import ../helpers { card, open_by_touch, sight_of, touch, view_of, windows }
 import ../life/layout { millimeter }
 
 with test_tabs
@@ -66,4 +66,55 @@ test "on a small phone, a finger on any blossom of the two back rows just opens 
     middle = sight.spot(plot).point(0, F32(depth) * millimeter / 2)
     expect opens_own_card(tab, depth, view.pixel_of(middle, view.lens()))
   }
+}
+
+// The page on a touch screen with no GPU. That's quicker, and its panels are laid out the same.
+fn open_panels() -> BrowserTab {
+  tab = open_blank_tab()
+  tab.add_touch_screen()
+  tab.visit("/?seed=7")
+  tab
+}
+
+fn middle_of(box: BoundingBox) -> BoundingBox {
+  BoundingBox { x: box.x + box.width / 2.0, y: box.y + box.height / 2.0, width: 1.0, height: 1.0 }
+}
+
+// All that the page shows, and then all that it shows once any card has been shut.
+fn outcome(tab: BrowserTab) -> (Text, Text) {
+  with_card = tab.screen()
+  tab.press("escape")
+  (with_card, tab.screen())
+}
+
+test "in any window, a finger does just what a mouse does, whatever button comes up under it" {
+  set_time_limit(6m)
+  (tool, opening_keys) = each(("5", ["up", "u"]), ("1", ["b", "b"]))
+  tab = open_panels()
+
+  // Close in, so that there's a plant behind every part of the window.
+  for _ in 0..8 { tab.press("=") }
+  tab.press(tool)
+  var tried = 0
+  for (width, height) in windows {
+    tab.resize(width, height)
+    for key in opening_keys { tab.press(key) }
+    buttons = tab.bounding_boxes(css("aside button")).map(middle_of)
+    tab.press("escape")
+    panels = view_of(tab).panels
+    for at in buttons {
+      if panels.any(panel => panel.overlaps(at)) { continue }
+
+      tab.point_at(css("canvas"), at.x, at.y)
+      tab.pointer_down()
+      tab.pointer_up()
+      expect tab.count(css("aside")) == 1
+      by_mouse = outcome(tab)
+      touch(tab, at.x, at.y)
+      expect outcome(tab) == by_mouse
+      tried += 1
+    }
+  }
+
+  expect tried >= 15
 }
