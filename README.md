@@ -130,6 +130,7 @@ no favorite side tries the one where she can see more holes. Skills and sides ar
 A bee may cut a flower whose top drops she could reach, if she can't reach them all.
 
 A tool acts on the flower or the lying seed that's drawn under the pointer, or else on the nearest plot.
+A tap that opens a card does nothing else, even if one of the card's buttons comes up under your finger.
 
 The view keeps a watched bee and her flower clear of every panel, in any window from 568×320 up and on
 an upright phone from 360×640. To do that it goes past the meadow's edge, and draws back if you zoom in

@@ -177,6 +177,8 @@ pub fn use_tool_at_cursor() {
 
 pub fn zoom(scale: F64) { @lens.nudge(scale: scale) }
 
+// A browser follows a finger's tap with a click, on whatever is there by then. That may be a button
+// of the card that the tap has just opened, so the touch's end is told not to make one.
 pub view Stage() {
   <canvas
     role="img"
@@ -185,6 +187,7 @@ pub view Stage() {
     on.pointerdown={press_pointer(event)}
     on.pointermove={move_pointer(event)}
     on.pointerup={if @pointers.lift(event) { use_tool(event.x, event.y) }}
+    on.touchend={event.prevent_default()}
     on.pointerleave={@hover = none}
     on.pointercancel={@pointers.cancel(event)}
     on.wheel.prevent={turn_wheel(event)}

@@ -14,9 +14,12 @@ test "a finger that inspects a plant doesn't collar it, and the year goes as it 
   touch(tab, 233.0, 125.0)
   expect card(tab)[..2] == ["Deep plant", "13 mm"] and not is_collared(tab)
 
+  // Notes only show in a taller window, and not while the years race.
   tab.tap("10×")
-  wait(7200ms)
+  wait(6600ms)
   tab.resize(1280, 800)
+  tab.tap("3×")
+  wait(2s)
   expect tab.has_text(css(".toasts"), "the flowers set 395 seeds")
 }
 
