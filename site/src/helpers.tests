@@ -8,8 +8,10 @@ import ./draw/light { Light }
 import ./life/calendar
 import ./life/layout { Spot }
 import ./life/world { World }
+import ./rules/flower { Depth }
+import ./rules/meadow { Plot }
 import ./ui/clearing { Area }
-import ./ui/lens { Lens }
+import ./ui/lens { Lens, extent_of }
 
 // The page has run for this long by the time that `open_meadow` returns, and `look` takes this
 // long.
@@ -97,6 +99,14 @@ pub fn open_meadow(seed: Int) -> BrowserTab {
   tab.set_gpu_drawing(false)
   tab.visit("/?seed={seed}")
   wait(50ms)
+  tab
+}
+
+// Seed 7's meadow, 8 s into its year, with two seconds passing in each frame.
+pub fn racing() -> BrowserTab {
+  tab = open_meadow(7)
+  tab.set_frame_rate(5)
+  tab.click("10×")
   tab
 }
 
@@ -207,6 +217,13 @@ pub fn View.lens(self) -> Lens {
     high: vec2(F32(box.x + box.width), F32(box.y + box.height)),
   }))
 
+  lens
+}
+
+// A twin of the page's lens, once it has brought a plant of this depth clear.
+pub fn lens_on(plot: Plot, depth: Depth?, take lens: Lens) -> Lens {
+  lens.reveal(extent_of(plot, depth))
+  for _ in 0..15 { lens.glide(none, 0.2) }
   lens
 }
 

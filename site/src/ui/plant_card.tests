@@ -2,12 +2,12 @@ import shading { Vec2, direction, vec2 }
 import test_tabs { BrowserTab, css, open_tab, wait }
 import extra/gestures { Motion }
 import ../helpers {
-  Sight, View, card, find_sight, front_plot, holds, let_pass, look, open_meadow, sight_of, tap, view_of,
+  Sight, View, card, find_sight, front_plot, holds, lens_on, let_pass, look, open_meadow, racing, sight_of, tap, view_of,
   windows, with_four_notes,
 }
 import ../life/layout { millimeter }
 import ../life/world { World }
-import ./lens { Lens, extent_of }
+import ./lens { Lens }
 
 with test_tabs
 
@@ -30,15 +30,7 @@ fn inspect(tab: BrowserTab, plot: Plot) {
   tab.press("u")
 }
 
-// Seed 7's meadow, 8 s into its year, with two seconds passing in each frame.
-fn racing() -> BrowserTab {
-  tab = open_meadow(7)
-  tab.set_frame_rate(5)
-  tab.click("10×")
-  tab
-}
-
-// That meadow's world, this many seconds after its first thaw.
+// Seed 7's world, this many seconds after its first thaw.
 fn twin_at(seconds: Int) -> World {
   var twin = sight_of(7).twin
   twin.run((seconds - 8) * calendar.second)
@@ -227,13 +219,6 @@ test "the plots of a plant's seedlings are marked, until the plant is sown over"
   tab.press("u")
   look(tab)
   expect not is_marked(tab, 89, view, lens)
-}
-
-// A twin of the page's lens, once it has brought a plant of this depth clear.
-fn lens_on(plot: Plot, depth: flower.Depth?, take lens: Lens) -> Lens {
-  lens.reveal(extent_of(plot, depth))
-  for _ in 0..15 { lens.glide(none, 0.2) }
-  lens
 }
 
 // Places all round a plot's ring, its swaying blossom and its seedbed.

@@ -1,0 +1,96 @@
+// Taps on seed 7's meadow once its blossoms have gone, in a window of 1280 by 800.
+import test_tabs { BrowserTab, css, wait }
+import ../helpers { card, lens_on, look, racing, view_of }
+
+with test_tabs
+
+// The page, paused this many seconds into year 1, with Inspect in hand.
+fn paused_at(seconds: Int) -> BrowserTab {
+  tab = racing()
+  wait(200ms * ((seconds - 8) / 2))
+  tab.click("1×")
+  tab.resize(1280, 800)
+  wait(1s * (seconds % 2))
+  for button in ["Pause", "Inspect"] { tab.click(button) }
+  wait(200ms)
+  tab
+}
+
+// Clicks a pixel, and takes the mouse away, so that its own ring isn't drawn.
+fn click_at(tab: BrowserTab, x: F64, y: F64) {
+  tab.point_at(css("canvas"), x, y)
+  tab.pointer_down()
+  tab.pointer_up()
+  tab.hover("Pause")
+}
+
+// Whether the white ring passes on both sides of a pixel. Nothing else is so white.
+fn is_ringed(tab: BrowserTab, pixel: (F64, F64)) -> Bool {
+  [-3.0, 3.0].all(stride => List.filled_by(30, k => F64(k) * stride).any(across => {
+    color = tab.color_at(css("canvas"), pixel.0 + across, pixel.1)
+    min(color.r, min(color.g, color.b)) > 250
+  }))
+}
+
+const ten_pods: List<Text> = [
+  "Deep plant",
+  "14 mm",
+  "From the first meadow",
+  "12 seeds",
+  "6 visits and 31 drops by the front",
+  "0 visits and 0 drops by the side",
+  "2 seedlings, ringed in green",
+]
+
+const two_pods: List<Text> = [
+  "Deep plant",
+  "14 mm",
+  "From the first meadow",
+  "2 seeds",
+  "2 visits and 10 drops by the front",
+  "6 visits and 25 drops by the side",
+  "No seedlings",
+]
+
+test "a tap on a plant's pods opens its own card, and the white ring goes round them" {
+  set_time_limit(4m)
+  tab = paused_at(80)
+  click_at(tab, 902.0, 620.0)
+  expect card(tab)[..7] == ten_pods
+  look(tab)
+  expect is_ringed(tab, (909.0, 620.0))
+
+  tab.click("Stop inspecting")
+  click_at(tab, 912.0, 688.0)
+  expect card(tab)[..7] == two_pods
+
+  // The view moves, to bring that plant's stem clear of the toolbar.
+  wait(3s)
+  look(tab)
+  view = view_of(tab)
+  (before, after) = (view.lens(), lens_on(86, 14, view.lens()))
+  expect is_ringed(tab, view.pixel_of(before.place_at(912.0, 688.0), after))
+  expect not is_ringed(tab, view.pixel_of(before.place_at(909.0, 620.0), after))
+}
+
+test "sowing on a plant's pods digs up that plant, and not the one in front" {
+  set_time_limit(4m)
+  tab = paused_at(80)
+  click_at(tab, 902.0, 620.0)
+  tab.click("Sow shallow")
+  click_at(tab, 902.0, 620.0)
+  expect card(tab)[..3] == ["Shallow plant", "4 mm", "From your sowing"]
+  expect tab.texts(css(".waiting")) == ["This seed is waiting for spring."]
+
+  tab.click("Inspect")
+  click_at(tab, 912.0, 688.0)
+  expect card(tab)[..7] == two_pods
+}
+
+test "in winter the white ring goes round the plot's own seed" {
+  set_time_limit(4m)
+  tab = paused_at(87)
+  click_at(tab, 1046.0, 565.0)
+  look(tab)
+  expect is_ringed(tab, (1046.0, 565.0)) and not is_ringed(tab, (1047.0, 487.0))
+}
