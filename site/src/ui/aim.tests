@@ -1,3 +1,6 @@
+import shading { direction }
+import ../draw/blossoms { Blossom }
+import ../draw/stems { Stem }
 import ../life/calendar
 import ../life/layout { millimeter }
 import ../rules/meadow
@@ -30,7 +33,7 @@ test "a seed that's sown on a seed replaces that one" {
 // Whether a place is in the box round a plot's blossom.
 fn is_beside(plot: Plot, depth: Depth, at: Vec2, light: Light) -> Bool {
   spot = flora.swayed(layout.spots[plot], light)
-  on_flower = (at - spot.base).rotate(shading.direction(-spot.tilt)) / spot.scale
+  on_flower = (at - spot.base).rotate(direction(-spot.tilt)) / spot.scale
   on_flower.x.abs() < 5 and -1 < -on_flower.y < F32(depth) * millimeter + 4
 }
 
@@ -71,5 +74,128 @@ test "a tap on bare ground sows the plot whose flower would stand there" {
   world.run(calendar.seeds_fly - world.tick)
   for plot, spot in layout.spots {
     expect of(:sow_deep, spot.point(0, 3), world, light_of(world)) == :sow(plot, deep_seed)
+  }
+}
+
+// ## Whatever is drawn, at any time of year
+
+// A meadow at some moment, and what the scene is given to draw for it.
+data Picture {
+  world: World,
+  light: Light,
+  stems: List<Stem>,
+  blossoms: List<Blossom>,
+  seeds: List<Mote>,
+}
+
+// It tries summer, the last wilting, the seeds' flight and landing, the snow and the next spring,
+// in more than one breeze. A few plots were sown late, so that seeds lie among the flowers.
+fn each_picture() -> Picture {
+  var world = World(each(7, 1, 2))
+  tenths = each(400, 700, 750, 800, 838, 845, 855, 870, 910, 930)
+  for tick in world.tick..tenths * 6 {
+    if tick == 695 * 6 {
+      for plot in 2..meadow.plot_count by 7 { world.sow(plot, deep_seed) }
+    }
+
+    world.run(1)
+  }
+
+  light = Light(world.tick, each(F32(7.2), 72), 0.2)
+  rows = List.filled_by(layout.rows.size, row => flora.in_row(row, world, light))
+  Picture {
+    stems: rows.flat_map(row => row.stems),
+    blossoms: rows.flat_map(row => row.blossoms),
+    seeds: effects.in_the_air(world, light).filter(mote => mote.form == :seed),
+    world,
+    light,
+  }
+}
+
+fn Picture.stem_on(self, plot: Plot) -> Stem? {
+  @stems.first_where(stem => stem.root == layout.spots[plot].root)
+}
+
+fn Picture.seed_on(self, plot: Plot) -> Mote? {
+  @seeds.first_where(seed => (seed.at - layout.spots[plot].seedbed()).length() < 0.01)
+}
+
+// Whether a seed's parachute or its grain may be over a place.
+fn may_hide(seed: Mote, at: Vec2) -> Bool {
+  offset = (at - seed.at) / seed.radius
+  offset.length() < 1.1 and (offset.y < 0 or offset.x.abs() < 0.4)
+}
+
+// The middle and the far end of each pod that's above the snow.
+fn pods_of(stem: Stem) -> List<Vec2> {
+  var places = List<Vec2>()
+  for number in 0..min(stem.pods.to_int_clamped(), 10) {
+    up = 1 - (1.6 + F32(number / 2) * 1.05) * stem.scale / (stem.root.y - stem.tip.y)
+    if up <= 0 { continue }
+
+    on_stalk =
+      stem.root.mix(stem.tip, up) - vec2((stem.tip.x - stem.root.x) * up * (1 - up) * 0.6, 0)
+    outward = vec2(if number % 2 == 0 { stem.hand } else { -stem.hand }, 0) * stem.scale
+    places.extend([on_stalk + outward * 0.62, on_stalk + outward * 1.05])
+  }
+
+  places
+}
+
+// Whether every tool that acts on a plot would act on this one. Only an open flower takes a snip.
+fn Picture.is_for(self, plot: Plot, at: Vec2) -> Bool {
+  snipped = if of(:snip, at, @world, @light) is some(:snip(hit, _)) { some(hit) } else { none }
+  of(:inspect, at, @world, @light) == :inspect(plot)
+    and of(:sow_shallow, at, @world, @light) == :sow(plot, shallow_seed)
+    and of(:sow_deep, at, @world, @light) == :sow(plot, deep_seed)
+    and snipped == (if @world.plants[plot]?.stage == :open { some(plot) } else { none })
+}
+
+test "a tap on any pod that can be seen is for its own plant, in any season" {
+  set_time_limit(4m)
+  picture = each_picture()
+  for plot in 0..meadow.plot_count {
+    for at in picture.stem_on(plot).map(pods_of) else List<Vec2>() {
+      is_hidden = picture.blossoms.any(blossom => blossom.covers(at))
+        or picture.seeds.any(seed => may_hide(seed, at))
+      expect is_hidden or picture.is_for(plot, at)
+    }
+  }
+}
+
+test "a tap on a seed is for its own plot from the moment that it lands, whatever is behind it" {
+  set_time_limit(4m)
+  picture = each_picture()
+  for plot in 0..meadow.plot_count {
+    seed = picture.seed_on(plot) else continue
+    for part in [vec2(0, 0.62), vec2(0, 0), vec2(-0.6, -0.5), vec2(0.6, -0.5)] {
+      at = seed.at + part * seed.radius
+      expect picture.seeds.count(other => may_hide(other, at)) > 1 or picture.is_for(plot, at)
+    }
+  }
+}
+
+// Places on a plot's blossom, or else on its pods or its stalk, or else on its lying seed.
+fn Picture.parts_to_ring(self, plot: Plot) -> List<Vec2> {
+  if @stem_on(plot) is some(stem) {
+    if @blossoms.first_where(blossom => (blossom.base - stem.tip).length() < 0.01) is some(own) {
+      return [own.base, own.base + vec2(0, -own.length / 2).rotate(direction(own.tilt)) * own.scale]
+    }
+
+    return pods_of(stem) + [stem.tip.mix(stem.root, 0.2)]
+  }
+
+  seed = @seed_on(plot) else return []
+  [seed.at - vec2(0, seed.radius), seed.at + vec2(0, seed.radius)]
+}
+
+test "a plot's ring goes round its own blossom, or else its pods or stalk, or else its seed" {
+  set_time_limit(4m)
+  picture = each_picture()
+  for plot in 0..meadow.plot_count {
+    for target in [Aim.inspect(plot), Aim.sow(plot, deep_seed)] {
+      ring = target.mark(picture.world, picture.light)
+      expect picture.parts_to_ring(plot).all(at => (at - ring.at).length() < ring.radius - 0.5)
+    }
   }
 }
