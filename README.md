@@ -129,7 +129,8 @@ in each spring. Each summer's firstborn bee is bold enough to cut without search
 no favorite side tries the one where she can see more holes. Skills and sides aren't inherited.
 A bee may cut a flower whose top drops she could reach, if she can't reach them all.
 
-A tool acts on the flower or the lying seed that's drawn under the pointer, or else on the nearest plot.
+A tool acts on the plot whose lying seed, blossom or pods you see under the pointer, or else on the nearest
+plot. A near miss counts for a seed, and for the pods of a plant that has finished flowering.
 A tap that opens a card does nothing else, even if one of the card's buttons comes up under your finger.
 
 The view keeps a watched bee and her flower clear of every panel, in any window from 568×320 up and on

@@ -60,6 +60,8 @@ fn Blossom.half_width(self, y: F32) -> F32 {
   mix(1, @mouth(), up.pow(mix(2.2, 1, @cupness()))) + waist
 }
 
+fn Blossom.opacity(self) -> F32 { smoothstep(1, 0.7, @wilt) }
+
 fn Blossom.petal_color(self) -> Rgb { @color.mix(withered, saturate(@wilt * 1.5)) }
 
 // Paints the petal that points this way round the mouth. The back of the flower is at a quarter
@@ -98,10 +100,10 @@ pub fn Blossom.front_at(self, pixel: g.Fragment, light: Light) -> Rgba? {
   @finish(brush, light)
 }
 
-// Whether it's painted at this place in the meadow.
+// Whether it can be seen at this place in the meadow.
 pub fn Blossom.covers(self, place: Vec2) -> Bool {
   at = (place - @base).rotate(direction(-@tilt)) * vec2(1, -1) / @scale
-  if abs(at.x) > reach { return false }
+  if abs(at.x) > reach or @opacity() < 0.1 { return false }
 
   var brush = Brush { blur: 0.01 }
   @paint_back(edit brush, at)
@@ -180,5 +182,5 @@ fn Blossom.paint_collar(self, edit brush: Brush, at: Vec2) {
 }
 
 fn Blossom.finish(self, brush: Brush, light: Light) -> Rgba? {
-  try brush.lit_by(light.sky.tint) * smoothstep(1, 0.7, @wilt)
+  try brush.lit_by(light.sky.tint) * @opacity()
 }

@@ -23,8 +23,7 @@ pub fn in_the_air(world: World, light: Light) -> List<Mote> {
   }
 
   for outcome in world.news { add_splash(edit motes, outcome, world.tick, light) }
-  add_flying_seeds(edit motes, world)
-  add_lying_seeds(edit motes, world)
+  add_seeds(edit motes, world)
   add_snow(edit motes, light)
   motes
 }
@@ -106,50 +105,58 @@ fn add_ripple(edit motes: List<Mote>, spot: Spot, side: Side, age: F32, size: F3
   })
 }
 
+fn add_seeds(edit motes: List<Mote>, world: World) {
+  for plot in 0..plot_count {
+    if wild_seed(plot, world) is some(seed) { motes.push(seed) }
+  }
+
+  for plot in 0..plot_count {
+    if planted_seed(plot, world) is some(seed) { motes.push(seed) }
+  }
+}
+
+// The seed that's seen lying on a plot. One that's on the wind counts once it has all but landed.
+pub fn lying_seed(plot: Plot, world: World) -> Mote? {
+  if planted_seed(plot, world) is some(seed) { return seed }
+  if flight_of(plot, world).flown > 0.97 { wild_seed(plot, world) } else { none }
+}
+
+// The `seconds` since a plot's wild seed set off, and the share of its way that it has `flown`.
+data Flight { seconds: F32, flown: F32 }
+
+fn flight_of(plot: Plot, world: World) -> Flight {
+  seconds = calendar.seconds(world.tick - calendar.seeds_fly) - s.random(plot) * 1.5
+  Flight { seconds, flown: smoothstep(0, 5.5, seconds) }
+}
+
 // Each seed that will come up floats from its mother to its own plot.
-fn add_flying_seeds(edit motes: List<Mote>, world: World) {
-  for plot, place in world.seedlings {
-    seedling = place else continue
-    if world.waiting_seed(plot) is not none { continue }
+fn wild_seed(plot: Plot, world: World) -> Mote? {
+  some(some(seedling)) = world.seedlings.get(plot) else return none
+  if world.waiting_seed(plot) is not none { return none }
 
-    (from, to) = (layout.spots[seedling.seed.plot], layout.spots[plot])
-    seconds = calendar.seconds(world.tick - calendar.seeds_fly) - s.random(plot) * 1.5
-    flown = smoothstep(0, 5.5, seconds)
-    rise = sin(flown * 3.14) * (12 + s.random(plot + 99) * 14)
-    drift = sin(seconds * 1.6 + F32(plot)) * sin(flown * 3.14)
-    motes.push(Mote {
-      form: :seed,
-      at: from.base.mix(to.seedbed(), flown) + vec2(drift * 4, -rise),
-      radius: seed_radius * s.mix(from.scale, to.scale, flown),
-      color: colors.of_depth(seedling.depth),
-      opacity: smoothstep(0, 0.5, seconds),
-      turn: drift * 0.5,
-    })
+  (from, to) = (layout.spots[seedling.seed.plot], layout.spots[plot])
+  Flight { seconds, flown } = flight_of(plot, world)
+  rise = sin(flown * 3.14) * (12 + s.random(plot + 99) * 14)
+  drift = sin(seconds * 1.6 + F32(plot)) * sin(flown * 3.14)
+  Mote {
+    form: :seed,
+    at: from.base.mix(to.seedbed(), flown) + vec2(drift * 4, -rise),
+    radius: seed_radius * s.mix(from.scale, to.scale, flown),
+    color: colors.of_depth(seedling.depth),
+    opacity: smoothstep(0, 0.5, seconds),
+    turn: drift * 0.5,
   }
 }
 
-fn add_lying_seeds(edit motes: List<Mote>, world: World) {
-  for plot, spot in layout.spots {
-    depth = world.waiting_seed(plot) else continue
-    motes.push(Mote {
-      form: :seed,
-      at: spot.seedbed(),
-      radius: seed_radius * spot.scale,
-      color: colors.of_depth(depth),
-    })
+// The plot's own plant, while that's still a seed.
+fn planted_seed(plot: Plot, world: World) -> Mote? {
+  (spot, depth) = (layout.spots[plot], try world.waiting_seed(plot))
+  Mote {
+    form: :seed,
+    at: spot.seedbed(),
+    radius: seed_radius * spot.scale,
+    color: colors.of_depth(depth),
   }
-}
-
-// The plot whose seed is seen lying at this place. Those on the wind have come down by winter.
-pub fn seed_seen_at(at: Vec2, world: World) -> Plot? {
-  for plot in reverse 0..plot_count {
-    spot = layout.spots[plot]
-    is_lying = world.waiting_seed(plot) is not none
-      or (world.tick >= calendar.winter_begins and world.seedlings[plot] is not none)
-    if is_lying and (at - spot.seedbed()).length() < seed_radius * spot.scale { return plot }
-  }
-
-  none
 }
 
 fn add_snow(edit motes: List<Mote>, light: Light) {

@@ -14,36 +14,31 @@ pub data Flora { stems: List<Stem> = [], blossoms: List<Blossom> = [] }
 
 pub fn in_row(row: Size, world: World, light: Light) -> Flora {
   var flora = Flora {}
-  for plot, place in world.plants {
-    plant = place else continue
-    is_hidden = plant.stage == :seed or (plant.stage == :spent and light.snow > 0.9)
-    if layout.spots[plot].row != row or is_hidden { continue }
-
-    spot = swayed(layout.spots[plot], light)
-    bloom = world.meadow.flowers[plot]
-    flora.stems.push(stem_of(plant, spot, plant.seeds + (bloom?.fathers.size else 0), light))
-    if has_blossom(plant) {
-      flora.blossoms.push(blossom_of(plant, spot, bloom, tongue_in(plot, world)))
-    }
+  for plot in 0..plot_count {
+    if layout.spots[plot].row != row { continue }
+    if stem_on(plot, world, light) is some(stem) { flora.stems.push(stem) }
+    if blossom_on(plot, world, light) is some(blossom) { flora.blossoms.push(blossom) }
   }
 
   flora
 }
 
-// The plot whose blossom is seen at this place. Later plots are drawn over earlier ones.
-pub fn plot_seen_at(at: Vec2, world: World, light: Light) -> Plot? {
-  for plot in reverse 0..plot_count {
-    plant = world.plants[plot] else continue
-    if not has_blossom(plant) { continue }
+// A seed has no stem yet, and the snow buries last year's.
+pub fn stem_on(plot: Plot, world: World, light: Light) -> Stem? {
+  plant = try world.plants[plot]
+  if plant.stage == :seed or (plant.stage == :spent and light.snow > 0.9) { return none }
 
-    spot = swayed(layout.spots[plot], light)
-    if blossom_of(plant, spot, world.meadow.flowers[plot], 0).covers(at) { return plot }
-  }
-
-  none
+  pods = plant.seeds + (world.meadow.flowers[plot]?.fathers.size else 0)
+  stem_of(plant, swayed(layout.spots[plot], light), pods, light)
 }
 
-fn has_blossom(plant: Plant) -> Bool { plant.stage is :budding | :open | :wilting }
+pub fn blossom_on(plot: Plot, world: World, light: Light) -> Blossom? {
+  plant = try world.plants[plot]
+  if plant.stage is not :budding | :open | :wilting { return none }
+
+  spot = swayed(layout.spots[plot], light)
+  blossom_of(plant, spot, world.meadow.flowers[plot], tongue_in(plot, world))
+}
 
 // The spot as the wind has moved it.
 pub fn swayed(spot: Spot, light: Light) -> Spot {

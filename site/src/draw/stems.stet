@@ -11,6 +11,10 @@ const pod_green = srgb(0xe2f2a8)
 const most_pods = 10
 const reach: F32 = 4.4
 
+// How far the first pair of pods is below the tip, and each pair below the last, before scaling.
+const first_pair: F32 = 1.6
+const pair_gap: F32 = 1.05
+
 // `grown` and `dry` run from 0 to 1, and `hand` is -1 or 1, for the side that has the lowest leaf.
 pub data Stem { root: Vec2, tip: Vec2, scale: F32, grown: F32, dry: F32, pods: F32, hand: F32 }
 
@@ -19,12 +23,36 @@ pub fn Stem.quad(self) -> Quad {
   Quad { center: @root + span * 0.55, across: vec2(reach * @scale, 0), down: span * -0.55 }
 }
 
+// Its height, and how far it bows to the left at this share of the way up, before scaling.
+fn Stem.height(self) -> F32 { (@root.y - @tip.y) / @scale }
+fn Stem.bow(self, up: F32) -> F32 { (@tip.x - @root.x) / @scale * up * (1 - up) * 0.6 }
+
+// The place on the stalk that's this far below its tip, before scaling.
+fn Stem.below_tip(self, down: F32) -> Vec2 {
+  up = 1 - down / @height()
+  @root.mix(@tip, up) - vec2(@bow(up) * @scale, 0)
+}
+
+fn Stem.last_pair(self) -> F32 {
+  first_pair + max((min(@pods, most_pods) / 2).ceil() - 1, 0) * pair_gap
+}
+
+// The middle of its pods, or with none, where the first would be. A short stalk gives its own.
+pub fn Stem.head(self) -> Vec2 { @below_tip(min(first_pair + @last_pair(), @height()) / 2) }
+
+// Whether this place in the meadow is on its pods, or between them.
+pub fn Stem.has_pods_at(self, place: Vec2) -> Bool {
+  down = (place.y - @tip.y) / @scale
+  @pods > 0
+    and first_pair - pair_gap / 2 < down < min(@last_pair() + pair_gap / 2, @height())
+    and abs(place.x - @below_tip(down).x) < 1.2 * @scale
+}
+
 pub fn Stem.color_at(self, pixel: g.Fragment, light: Light) -> Rgba? {
   // The stem is bowed, and everything on it is placed as though it were straight.
   up = (1 - pixel.uv.y) * 1.1
-  bow = (@tip.x - @root.x) / @scale * up * (1 - up) * 0.6
-  height = (@root.y - @tip.y) / @scale
-  at = vec2(((pixel.uv.x * 2 - 1) * reach + bow) * @hand, up * height)
+  height = @height()
+  at = vec2(((pixel.uv.x * 2 - 1) * reach + @bow(up)) * @hand, up * height)
 
   var brush = Brush { blur: light.pixel / @scale }
 
@@ -49,11 +77,11 @@ fn Stem.paint_leaf(self, edit brush: Brush, at: Vec2, size: F32, color: Rgb) {
 
 // The pods go down the stem in pairs. `at.y` is measured down from its tip.
 fn Stem.paint_pods(self, edit brush: Brush, at: Vec2) {
-  pair = ((at.y - 1.6) / 1.05).round()
+  pair = ((at.y - first_pair) / pair_gap).round()
   number = pair * 2 + (if at.x < 0 { 1 } else { 0 })
   if pair < 0 or number >= min(@pods, most_pods) { return }
 
-  from_stalk = vec2(abs(at.x) - 0.62, at.y - 1.6 - pair * 1.05).rotate(direction(0.55))
+  from_stalk = vec2(abs(at.x) - 0.62, at.y - first_pair - pair * pair_gap).rotate(direction(0.55))
   brush.outline(
     ellipse(from_stalk, Vec2.zero(), vec2(0.58, 0.38)),
     pod_green.mix(straw * 1.5, @dry),

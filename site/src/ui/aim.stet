@@ -9,7 +9,7 @@ import ../draw/motes { Mote }
 import ../life/layout
 import ../life/world { World, deep_seed, shallow_seed }
 import ../rules/flower { Depth, Side }
-import ../rules/meadow { Plot }
+import ../rules/meadow { Plot, plot_count }
 
 pub table Tool | label: Str    | hint: Str {
   watch        | "Watch"       | "Tap a bee to follow her and see what she has learned. Scroll or pinch to zoom."
@@ -28,13 +28,16 @@ pub type Aim =
 // A tool does nothing to a flower that's farther away than this.
 const reach: F32 = 14
 
+// A tap may be this far from the middle of a seed, or of a bare stalk's pods, before scaling.
+const leeway: F32 = 2.3
+
 pub fn of(tool: Tool, at: Vec2, world: World, light: Light) -> Aim? {
   match tool {
     :watch => :watch(try nearest_bee(at, world))
-    :sow_shallow => :sow(try plot_to_sow(at, world, light), shallow_seed)
-    :sow_deep => :sow(try plot_to_sow(at, world, light), deep_seed)
+    :sow_shallow => :sow(try plot_under(at, world, light), shallow_seed)
+    :sow_deep => :sow(try plot_under(at, world, light), deep_seed)
     :snip => side_under(at, world, light)
-    :inspect => :inspect(try plot_to_sow(at, world, light))
+    :inspect => :inspect(try plot_under(at, world, light))
   }
 }
 
@@ -44,19 +47,60 @@ fn nearest_bee(at: Vec2, world: World) -> Size? {
   out.min_by(forager => (forager.body.pose.at - at).length())?.who
 }
 
-// Seeds are drawn over flowers.
-fn plot_to_sow(at: Vec2, world: World, light: Light) -> Plot? {
-  if effects.seed_seen_at(at, world) is some(plot) { plot } else { plot_under(at, world, light) }
-}
-
-// The flower that's seen here, or else the nearest. People point at the middle of a blossom, which
-// is a little above its base.
+// Every tool but Watch acts on this plot.
 fn plot_under(at: Vec2, world: World, light: Light) -> Plot? {
-  if flora.plot_seen_at(at, world, light) is some(seen) { return seen }
+  if plot_seen_at(at, world, light) is some(seen) { return seen }
+  if plot_just_missed(at, world, light) is some(missed) { return missed }
 
+  // People point at the middle of a blossom, which is a little above its base.
   base = at + vec2(0, 3)
   plot = layout.nearest_plot(base)
   if (layout.spots[plot].base - base).length() < reach { plot } else { none }
+}
+
+// Seeds are drawn over blossoms, blossoms over pods, and later plots over earlier ones.
+fn plot_seen_at(at: Vec2, world: World, light: Light) -> Plot? {
+  for plot in reverse 0..plot_count {
+    if effects.lying_seed(plot, world)?.has_seed_at(at) == true { return plot }
+  }
+
+  for plot in reverse 0..plot_count {
+    if flora.blossom_on(plot, world, light)?.covers(at) == true { return plot }
+  }
+
+  for plot in reverse 0..plot_count {
+    if flora.stem_on(plot, world, light)?.has_pods_at(at) == true { return plot }
+  }
+
+  none
+}
+
+// A seed is a small thing to hit, and so are the pods of a plant that has nothing else left.
+fn plot_just_missed(at: Vec2, world: World, light: Light) -> Plot? {
+  var targets = List<Target>()
+  for plot in 0..plot_count {
+    radius = leeway * layout.spots[plot].scale
+    if effects.lying_seed(plot, world) is some(seed) {
+      targets.push(Target { plot, middle: seed.at, radius })
+    }
+
+    if world.plants[plot]?.stage == :spent
+        and flora.stem_on(plot, world, light) is some(stem)
+        and stem.pods > 0 {
+      targets.push(Target { plot, middle: stem.head(), radius })
+    }
+  }
+
+  plot_hit(at, targets)
+}
+
+// A circle that stands for a plot.
+data Target { plot: Plot, middle: Vec2, radius: F32 }
+
+// Where two overlap, the one with the nearer middle is hit.
+fn plot_hit(at: Vec2, targets: [Target]) -> Plot? {
+  hits = targets.filter(target => (target.middle - at).length() < target.radius)
+  hits.min_by(target => (target.middle - at).length())?.plot
 }
 
 fn side_under(at: Vec2, world: World, light: Light) -> Aim? {

@@ -72,8 +72,15 @@ test "a tap on any seed that's lying on the ground is for that seed's plot" {
 test "a tap on bare ground sows the plot whose flower would stand there" {
   var world = World(1)
   world.run(calendar.seeds_fly - world.tick)
+
+  // A few such places are on the pods of the row behind, unless snow has buried those.
+  light = Light { ..light_of(world), snow: each(F32(0), 1) }
+  stems = List.filled_by(layout.rows.size, row => flora.in_row(row, world, light).stems)
+  pods = stems.flat_map(row => row.flat_map(pods_of))
   for plot, spot in layout.spots {
-    expect of(:sow_deep, spot.point(0, 3), world, light_of(world)) == :sow(plot, deep_seed)
+    at = spot.point(0, 3)
+    if pods.any(pod => (pod - at).length() < 2 * spot.scale) { continue }
+    expect of(:sow_deep, at, world, light) == :sow(plot, deep_seed)
   }
 }
 
@@ -101,7 +108,11 @@ fn each_picture() -> Picture {
     world.run(1)
   }
 
-  light = Light(world.tick, each(F32(7.2), 72), 0.2)
+  picture_of(world, each(F32(7.2), 72))
+}
+
+fn picture_of(take world: World, clock: F32) -> Picture {
+  light = Light(world.tick, clock, 0.2)
   rows = List.filled_by(layout.rows.size, row => flora.in_row(row, world, light))
   Picture {
     stems: rows.flat_map(row => row.stems),
@@ -196,6 +207,25 @@ test "a plot's ring goes round its own blossom, or else its pods or stalk, or el
     for target in [Aim.inspect(plot), Aim.sow(plot, deep_seed)] {
       ring = target.mark(picture.world, picture.light)
       expect picture.parts_to_ring(plot).all(at => (at - ring.at).length() < ring.radius - 0.5)
+    }
+  }
+}
+
+test "a blossom that has faded from sight hides no pods" {
+  var world = World(each(7, 1, 2))
+  world.run(calendar.autumn_begins - world.tick)
+  while world.tick < calendar.seeds_fly {
+    world.run(3)
+    picture = picture_of(world, 72)
+    (seen, faded) = (
+      picture.blossoms.filter(blossom => blossom.wilt < 0.95),
+      picture.blossoms.filter(blossom => blossom.wilt >= 0.95),
+    )
+    for plot in 0..meadow.plot_count {
+      for at in picture.stem_on(plot).map(pods_of) else List<Vec2>() {
+        if faded.all(blossom => (blossom.base - at).length() > 12) { continue }
+        expect seen.any(blossom => blossom.covers(at)) or picture.is_for(plot, at)
+      }
     }
   }
 }
