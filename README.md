@@ -142,7 +142,9 @@ over still leaves the seed that it has set. The figures count the latest plant t
 
 ## A plant's card
 
-Inspect, on key 5, aims as sowing does. It rings a plot and opens a card, which stays current and gives:
+Inspect, on key 5, aims as sowing does. Its white ring goes round the plot's own blossom, or else its pods
+or stalk, or else its lying seed, and on bare ground where a blossom would be. It opens a card, which stays
+current and gives:
 - The plant's shape, its depth and its origin: the first meadow, your sowing, a stray, or a seed, with
   its parents' depths.
 - Whether it wears a collar.

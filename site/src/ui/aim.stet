@@ -123,8 +123,8 @@ pub fn Aim.mark(self, world: World, light: Light) -> Mote {
         opacity: 0.8,
       }
     }
-    :sow(plot, depth) => ring_round(plot, colors.of_depth(depth).mix(white, 0.3))
-    :inspect(plot) => ring_round(plot, white)
+    :sow(plot, depth) => ring_round(plot, world, light, colors.of_depth(depth).mix(white, 0.3))
+    :inspect(plot) => ring_round(plot, world, light, white)
     :snip(plot, side) => {
       spot = flora.swayed(layout.spots[plot], light)
       Mote {
@@ -138,20 +138,31 @@ pub fn Aim.mark(self, world: World, light: Light) -> Mote {
 }
 
 // While a plant's card is open, its plot has a bold ring, and its seedlings' plots have green ones.
-pub fn marks_of_card(plot: Plot, world: World) -> List<Mote> {
+pub fn marks_of_card(plot: Plot, world: World, light: Light) -> List<Mote> {
   var rings = (world.biography(plot)?.seedlings else []).map(bed => {
     spot = layout.spots[bed]
     Mote { form: :ring, at: spot.seedbed(), radius: 3.4 * spot.scale, color: colors.seedling }
   })
 
-  rings.push(ring_round(plot, white))
+  rings.push(ring_round(plot, world, light, white))
   rings.flat_map(ring => List.filled_by(3, k => Mote {
     ..ring,
     radius: ring.radius - F32(k) * 0.2,
   }))
 }
 
-fn ring_round(plot: Plot, color: Rgb) -> Mote {
+// On bare ground it goes where a blossom would be.
+fn ring_round(plot: Plot, world: World, light: Light, color: Rgb) -> Mote {
   spot = layout.spots[plot]
+  if flora.blossom_on(plot, world, light) is none
+      and stalk_or_seed(plot, world, light) is some(at) {
+    return Mote { form: :ring, at, radius: 4.2 * spot.scale, color }
+  }
+
   Mote { form: :ring, at: spot.point(0, 3), radius: 6 * spot.scale, color }
+}
+
+fn stalk_or_seed(plot: Plot, world: World, light: Light) -> Vec2? {
+  if flora.stem_on(plot, world, light) is some(stem) { return stem.head() }
+  effects.lying_seed(plot, world)?.at
 }

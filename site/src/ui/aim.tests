@@ -4,6 +4,7 @@ import ../draw/stems { Stem }
 import ../life/calendar
 import ../life/layout { millimeter }
 import ../rules/meadow
+import ./lens { extent_of }
 
 fn light_of(world: World) -> Light { Light(world.tick, 0, 0.2) }
 
@@ -204,8 +205,9 @@ test "a plot's ring goes round its own blossom, or else its pods or stalk, or el
   set_time_limit(4m)
   picture = each_picture()
   for plot in 0..meadow.plot_count {
-    for target in [Aim.inspect(plot), Aim.sow(plot, deep_seed)] {
-      ring = target.mark(picture.world, picture.light)
+    (world, light) = (picture.world, picture.light)
+    aimed = [Aim.inspect(plot), Aim.sow(plot, deep_seed)].map(target => target.mark(world, light))
+    for ring in aimed + marks_of_card(plot, world, light).filter(mark => mark.color == white) {
       expect picture.parts_to_ring(plot).all(at => (at - ring.at).length() < ring.radius - 0.5)
     }
   }
@@ -227,5 +229,15 @@ test "a blossom that has faded from sight hides no pods" {
         expect seen.any(blossom => blossom.covers(at)) or picture.is_for(plot, at)
       }
     }
+  }
+}
+
+test "the ring round a lying seed is in the part of the meadow that a card brings into view" {
+  var world = World(7)
+  for plot in 0..meadow.plot_count { world.sow(plot, shallow_seed) }
+  for plot in 0..meadow.plot_count {
+    (ring, part) = (Aim.inspect(plot).mark(world, light_of(world)), extent_of(plot, shallow_seed))
+    expect part.low.x < ring.at.x - ring.radius and ring.at.x + ring.radius < part.high.x
+    expect min(ring.at.y + ring.radius, layout.size.y - 0.2) < part.high.y
   }
 }

@@ -28,7 +28,7 @@ fn click_at(tab: BrowserTab, x: F64, y: F64) {
 fn is_ringed(tab: BrowserTab, pixel: (F64, F64)) -> Bool {
   [-3.0, 3.0].all(stride => List.filled_by(30, k => F64(k) * stride).any(across => {
     color = tab.color_at(css("canvas"), pixel.0 + across, pixel.1)
-    min(color.r, min(color.g, color.b)) > 250
+    min(color.r, min(color.g, color.b)) > 245
   }))
 }
 

@@ -2,8 +2,8 @@ import shading { Vec2, direction, vec2 }
 import test_tabs { BrowserTab, css, open_tab, wait }
 import extra/gestures { Motion }
 import ../helpers {
-  Sight, View, card, find_sight, front_plot, holds, lens_on, let_pass, look, open_meadow, racing, sight_of, tap, view_of,
-  windows, with_four_notes,
+  Sight, View, card, find_sight, front_plot, holds, lens_on, let_pass, look, open_meadow, racing,
+  sight_of, tap, view_of, windows, with_four_notes,
 }
 import ../life/layout { millimeter }
 import ../life/world { World }

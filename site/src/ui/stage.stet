@@ -94,7 +94,7 @@ fn draw(scene: Scene, canvas: HTMLCanvasElement) {
   camera = @lens.camera()
   light = light_now(camera.size.y / F32(max(canvas.height, 1)))
   var marks =
-    session.inspected.map(plot => aim.marks_of_card(plot, session.world)) else List<Mote>()
+    session.inspected.map(plot => aim.marks_of_card(plot, session.world, light)) else List<Mote>()
   if marked() is some(target) { marks.push(target.mark(session.world, light)) }
   scene.draw(canvas, camera, session.world, light, marks)
 }
