@@ -94,3 +94,24 @@ test "in winter the white ring goes round the plot's own seed" {
   look(tab)
   expect is_ringed(tab, (1046.0, 565.0)) and not is_ringed(tab, (1047.0, 487.0))
 }
+
+// The depth and the seeds of the card's plant, and the line on the seed that's waiting there.
+fn summary(tab: BrowserTab) -> List<Text> {
+  [card(tab)[1], card(tab)[3]] + tab.texts(css(".waiting"))
+}
+
+test "a tap in a green ring opens the card of the plot that it marks" {
+  set_time_limit(4m)
+  tab = paused_at(80)
+  rings: List<(F64, F64, List<Text>)> = [
+    (262.0, 562.0, ["5 mm", "4 seeds", "Here a 4 mm seed is waiting for spring."]),
+    (237.0, 690.0, ["3 mm", "1 seed", "Here a 3 mm seed is waiting for spring."]),
+  ]
+  for (x, y, marked) in rings {
+    click_at(tab, 157.0, 633.0)
+    expect summary(tab)[..2] == ["4 mm", "6 seeds"]
+      and card(tab).has("2 seedlings, ringed in green")
+    click_at(tab, x, y)
+    expect summary(tab) == marked
+  }
+}
