@@ -87,13 +87,15 @@ test "a tap on bare ground sows the plot whose flower would stand there" {
 
 // ## Whatever is drawn, at any time of year
 
-// A meadow at some moment, and what the scene is given to draw for it.
+// A meadow at some moment, and what the scene is given to draw for it. `inspected` is the plot
+// whose card is open.
 data Picture {
   world: World,
   light: Light,
   stems: List<Stem>,
   blossoms: List<Blossom>,
   seeds: List<Mote>,
+  inspected: Plot? = none,
 }
 
 // It tries summer, the last wilting, the seeds' flight and landing, the snow and the next spring,
@@ -240,4 +242,60 @@ test "the ring round a lying seed is in the part of the meadow that a card bring
     expect part.low.x < ring.at.x - ring.radius and ring.at.x + ring.radius < part.high.x
     expect min(ring.at.y + ring.radius, layout.size.y - 0.2) < part.high.y
   }
+}
+
+// Each green ring that's drawn, with the plot whose seedbed it's round.
+fn Picture.green_rings(self) -> List<(Plot, Mote)> {
+  marks = marks_of_card(@inspected else return [], @world, @light)
+  List.filled_by(meadow.plot_count, plot => plot).filter_map(plot => {
+    rings = marks.filter(mark => mark.color != white and mark.at == layout.spots[plot].seedbed())
+    (plot, try rings.max_by(ring => ring.radius))
+  })
+}
+
+// Taps all over each green ring, and returns how many of those taps were in two of them.
+fn Picture.try_green_rings(self) -> Int {
+  var overlaps = 0
+  rings = @green_rings()
+  for (_, ring) in rings {
+    for k in 0..=40 {
+      at = ring.at + direction(F32(k) * 2.4) * (ring.radius * (F32(k) / 40.1).sqrt())
+      round_it = rings.filter(((_, other)) => (other.at - at).length() < other.radius)
+      (nearest, _) = round_it.min_by(((_, other)) => (other.at - at).length()) else panic("one is")
+      expect @is_for(nearest, at)
+      if round_it.size > 1 { overlaps += 1 }
+    }
+  }
+
+  overlaps
+}
+
+test "a tap inside any green ring is for the plot that it marks, whatever stands behind it" {
+  set_time_limit(4m)
+  var world = World(each(7, 1, 2))
+  world.run(each(79, 83, 85, 88) * calendar.second - world.tick)
+  for plot in 2..meadow.plot_count by 7 { world.sow(plot, deep_seed) }
+  without_card = picture_of(world, 72)
+  for mother in 0..meadow.plot_count {
+    picture = Picture { ..without_card, inspected: mother }
+    expect picture.green_rings().size == (world.biography(mother)?.seedlings.size else 0)
+    _ = picture.try_green_rings()
+  }
+}
+
+test "where two green rings overlap, a tap is for the one with the nearer middle" {
+  set_time_limit(4m)
+
+  // These two plots' rings overlap. It takes a plant with a seedling on each.
+  for seed in 1..=200 {
+    var world = World(seed)
+    world.run(calendar.seeds_fly - world.tick)
+    mother = world.seedlings[65]?.seed.plot else continue
+    if world.seedlings[78]?.seed.plot != mother { continue }
+
+    expect Picture { ..picture_of(world, 72), inspected: mother }.try_green_rings() > 0
+    return
+  }
+
+  panic("it didn't happen in any meadow")
 }
