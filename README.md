@@ -129,8 +129,9 @@ in each spring. Each summer's firstborn bee is bold enough to cut without search
 no favorite side tries the one where she can see more holes. Skills and sides aren't inherited.
 A bee may cut a flower whose top drops she could reach, if she can't reach them all.
 
-A tool acts on the plot whose lying seed, blossom or pods you see under the pointer, or else on the nearest
-plot. A near miss counts for a seed, and for the pods of a plant that has finished flowering.
+A tool acts on the plot whose green ring, lying seed, blossom or pods you see under the pointer, or else on
+the nearest plot. All that's inside a green ring is that ring's, and where two overlap, the nearer middle
+wins. A near miss counts for a seed, and for the pods of a plant that has finished flowering.
 A tap that opens a card does nothing else, even if one of the card's buttons comes up under your finger.
 
 The view keeps a watched bee and her flower clear of every panel, in any window from 568×320 up and on
@@ -151,7 +152,7 @@ current and gives:
 - Its blossom's drops and seeds, and each hole's side and maker.
 - Its seeds this summer, and its visits and drops by the front and by the side, over all its blossoms.
   A dry visit counts, but a vain search doesn't.
-- Once the seeds have flown, how many seedlings came of its own seed. Their plots are marked, even one
+- Once the seeds have flown, how many seedlings came of its own seed. Their plots are ringed in green, even one
   that you've since sown.
 
 The card belongs to the plot, so it stays open as you change tools and as years pass. Its button,

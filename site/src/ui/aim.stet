@@ -31,13 +31,14 @@ const reach: F32 = 14
 // A tap may be this far from the middle of a seed, or of a bare stalk's pods, before scaling.
 const leeway: F32 = 2.3
 
-pub fn of(tool: Tool, at: Vec2, world: World, light: Light) -> Aim? {
+// `inspected` is the plot whose card is open.
+pub fn of(tool: Tool, at: Vec2, world: World, light: Light, inspected: Plot? = none) -> Aim? {
   match tool {
     :watch => :watch(try nearest_bee(at, world))
-    :sow_shallow => :sow(try plot_under(at, world, light), shallow_seed)
-    :sow_deep => :sow(try plot_under(at, world, light), deep_seed)
-    :snip => side_under(at, world, light)
-    :inspect => :inspect(try plot_under(at, world, light))
+    :sow_shallow => :sow(try plot_under(at, world, light, inspected), shallow_seed)
+    :sow_deep => :sow(try plot_under(at, world, light, inspected), deep_seed)
+    :snip => side_under(at, try plot_under(at, world, light, inspected), world, light)
+    :inspect => :inspect(try plot_under(at, world, light, inspected))
   }
 }
 
@@ -47,8 +48,12 @@ fn nearest_bee(at: Vec2, world: World) -> Size? {
   out.min_by(forager => (forager.body.pose.at - at).length())?.who
 }
 
-// Every tool but Watch acts on this plot.
-fn plot_under(at: Vec2, world: World, light: Light) -> Plot? {
+// Every tool but Watch acts on this plot. Green rings are drawn over everything else.
+fn plot_under(at: Vec2, world: World, light: Light, inspected: Plot?) -> Plot? {
+  if inspected is some(mother) and plot_hit(at, seedling_rings(mother, world)) is some(ringed) {
+    return ringed
+  }
+
   if plot_seen_at(at, world, light) is some(seen) { return seen }
   if plot_just_missed(at, world, light) is some(missed) { return missed }
 
@@ -103,8 +108,7 @@ fn plot_hit(at: Vec2, targets: [Target]) -> Plot? {
   hits.min_by(target => (target.middle - at).length())?.plot
 }
 
-fn side_under(at: Vec2, world: World, light: Light) -> Aim? {
-  plot = try plot_under(at, world, light)
+fn side_under(at: Vec2, plot: Plot, world: World, light: Light) -> Aim? {
   if world.plants[plot]?.stage != :open { return none }
   spot = flora.swayed(layout.spots[plot], light)
   is_left = (spot.hole(:left) - at).length() < (spot.hole(:right) - at).length()
@@ -139,16 +143,20 @@ pub fn Aim.mark(self, world: World, light: Light) -> Mote {
 
 // While a plant's card is open, its plot has a bold ring, and its seedlings' plots have green ones.
 pub fn marks_of_card(plot: Plot, world: World, light: Light) -> List<Mote> {
-  var rings = (world.biography(plot)?.seedlings else []).map(bed => {
-    spot = layout.spots[bed]
-    Mote { form: :ring, at: spot.seedbed(), radius: 3.4 * spot.scale, color: colors.seedling }
-  })
-
+  var rings = seedling_rings(plot, world)
+    .map(ring => Mote { form: :ring, at: ring.middle, radius: ring.radius, color: colors.seedling })
   rings.push(ring_round(plot, world, light, white))
   rings.flat_map(ring => List.filled_by(3, k => Mote {
     ..ring,
     radius: ring.radius - F32(k) * 0.2,
   }))
+}
+
+fn seedling_rings(mother: Plot, world: World) -> List<Target> {
+  (world.biography(mother)?.seedlings else []).map(plot => {
+    spot = layout.spots[plot]
+    Target { plot, middle: spot.seedbed(), radius: 3.4 * spot.scale }
+  })
 }
 
 // On bare ground it goes where a blossom would be.

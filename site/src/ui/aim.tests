@@ -156,12 +156,14 @@ fn pods_of(stem: Stem) -> List<Vec2> {
   places
 }
 
+fn Picture.aim(self, tool: Tool, at: Vec2) -> Aim? { of(tool, at, @world, @light, @inspected) }
+
 // Whether every tool that acts on a plot would act on this one. Only an open flower takes a snip.
 fn Picture.is_for(self, plot: Plot, at: Vec2) -> Bool {
-  snipped = if of(:snip, at, @world, @light) is some(:snip(hit, _)) { some(hit) } else { none }
-  of(:inspect, at, @world, @light) == :inspect(plot)
-    and of(:sow_shallow, at, @world, @light) == :sow(plot, shallow_seed)
-    and of(:sow_deep, at, @world, @light) == :sow(plot, deep_seed)
+  snipped = if @aim(:snip, at) is some(:snip(hit, _)) { some(hit) } else { none }
+  @aim(:inspect, at) == :inspect(plot)
+    and @aim(:sow_shallow, at) == :sow(plot, shallow_seed)
+    and @aim(:sow_deep, at) == :sow(plot, deep_seed)
     and snipped == (if @world.plants[plot]?.stage == :open { some(plot) } else { none })
 }
 

@@ -110,7 +110,7 @@ fn marked() -> Aim? {
 fn light_now(pixel: F32) -> Light { Light(session.world.tick, F32(session.clock), pixel) }
 
 fn aim_at(x: F64, y: F64) -> Aim? {
-  aim.of(session.tool, @lens.place_at(x, y), session.world, light_now(1))
+  aim.of(session.tool, @lens.place_at(x, y), session.world, light_now(1), session.inspected)
 }
 
 fn use_tool(x: F64, y: F64) {
