@@ -189,6 +189,8 @@ pub fn card(tab: BrowserTab) -> List<Text> {
   tab.texts(css(".plant-card :is(h2, .depth, p, .seedlings)"))
 }
 
+pub fn is_collared(tab: BrowserTab) -> Bool { card(tab).has("Collared, so it can't be robbed") }
+
 // ## Where things are in the window
 
 pub fn holds(outer: BoundingBox, inner: BoundingBox) -> Bool {

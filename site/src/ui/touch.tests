@@ -1,11 +1,9 @@
 // The page on a touch screen.
 import test_tabs { BoundingBox, BrowserTab, css, open_blank_tab, wait }
-import ../helpers { card, open_by_touch, sight_of, touch, view_of, windows }
+import ../helpers { card, is_collared, open_by_touch, sight_of, touch, view_of, windows }
 import ../life/layout { millimeter }
 
 with test_tabs
-
-fn is_collared(tab: BrowserTab) -> Bool { card(tab).has("Collared, so it can't be robbed") }
 
 test "a finger that inspects a plant doesn't collar it, and the year goes as it would have" {
   set_time_limit(4m)
