@@ -27,7 +27,8 @@ pub fn Mote.color_at(self, pixel: g.Fragment, pixel_size: F32) -> Rgba {
   brush.paint * @opacity
 }
 
-// Whether this place in the meadow is within a seed's outline: its parachute, its stalk or its grain.
+// Whether this place in the meadow is within a seed's outline: its parachute, its stalk or its
+// grain.
 pub fn Mote.has_seed_at(self, place: Vec2) -> Bool {
   at = (place - @at).rotate(direction(-@turn)) / @radius
   at.length() < 1.05 and (at.y < hub.y or abs(at.x) < 0.3)

@@ -82,6 +82,15 @@ pub type World {
   claim every method except [run, step, thaw, sow, toggle_collar] {
     identical(@plants, old @plants)
   }
+  // No collar is put on in vain. Once the seeds have flown, one only goes on a waiting seed, which
+  // `is_next_spring` says will come up wearing it.
+  claim every method except [run, step, thaw] {
+    every plot: Plot {
+      if @tick >= calendar.seeds_fly and is_collared(@plants[plot]) {
+        is_collared((old @plants)[plot]) or @plants[plot]?.stage == :seed
+      }
+    }
+  }
 
 // A world whose first flowers have just opened.
 pub fn World.new(seed: Int) -> World {

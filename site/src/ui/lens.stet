@@ -136,7 +136,8 @@ pub fn focus_of(forager: Forager) -> Vec2 {
   layout.spots[job.plot].point(0, F32(job.depth) * millimeter / 2 + 3)
 }
 
-// All of a plot's ring, round a blossom or a seed, and of any plant there, however the wind sways it.
+// All of a plot's ring, round a blossom or a seed, and of any plant there, however the wind sways
+// it.
 pub fn extent_of(plot: Plot, depth: Depth?) -> Area {
   spot = layout.spots[plot]
   (ring, top) = (spot.point(0, 3), F32(depth else 0) * millimeter + 4)
