@@ -49,7 +49,9 @@ ticks, 60 to a second.
 - **A collar belongs to its plant.** Putting one on or taking it off changes nothing else. Within a year
   only you can do either, and sowing takes it off. The first meadow has none. A collared seed that's
   waiting for spring keeps its collar, and every other plant starts the year with none. So a wild seed
-  comes up with no collar, even on a collared plant's plot.
+  comes up with no collar, even on a collared plant's plot. From when the seeds fly until the thaw, only
+  a seed that you sowed can gain or lose one, so any that you put on then is still on in spring, unless you
+  take it off or sow there again.
 - **A bee picks her method by her own tongue and remembered times.** She takes the one that would get
   the most nectar for her time from a full flower of that depth. In a tie she'd rather go in than search,
   and search than cut. But she never cuts a flower that she could empty from the front.
@@ -174,6 +176,10 @@ The Collar button on a plant's card, or the C key while that card is open, puts 
 takes it off. It works while paused, on any number of plants, and on a seed that has yet to come up.
 "Bare ground" has no plant to collar, even once a wild seed has landed there. The collar is drawn as a red
 band round the base of each blossom.
+
+From when the seeds fly until the thaw, only a seed that you sowed can gain or lose a collar. Any other card
+then has no Collar button, and C does nothing, though a plant that was collared still says so. The line
+about a wild seed tells you that you can collar it in spring.
 
 While a plant wears one, no bee drinks from it by the side or cuts it, and your snip does nothing to it.
 Bees still go in by its front, and it makes nectar and sets seed as any other plant does. A hole that it

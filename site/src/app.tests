@@ -300,6 +300,7 @@ test "the field guide opens and closes" {
   expect tab.has_text(css("dialog"), "green rings mark its own seedlings")
   expect tab.has_text(css("dialog"), "A blossom is counted when it dies")
   expect tab.has_text(css("dialog"), "A collared plant can't be cut, snipped or robbed")
+  expect tab.has_text(css("dialog"), "you can only collar a seed that you've sown")
   tab.click("Keys")
   expect tab.has_text(css("dialog details"), "Put a collar on the card's plant, or take it off")
   tab.press("escape")

@@ -85,9 +85,11 @@ fn Clerk.sow(edit self, edit world: World, plot: Plot, depth: Depth) {
 }
 
 fn Clerk.toggle_collar(edit self, edit world: World, plot: Plot) {
-  if @collars.has(plot) {
+  is_allowed = world.plants[plot] is some(plant)
+    and (world.tick < calendar.seeds_fly or (plant.origin == :sown and plant.stage == :seed))
+  if is_allowed and @collars.has(plot) {
     _ = @collars.swap_remove(plot)
-  } else if world.plants[plot] is not none {
+  } else if is_allowed {
     @collars.add(plot)
   }
 

@@ -68,6 +68,25 @@ test "a collar lasts until spring, and then only on a seed that was waiting for 
   expect collared_plots(world) == []
 }
 
+test "from when the seeds fly until the thaw, only a sown seed can gain or lose a collar" {
+  var world = World(7)
+  (collared, sown_in_summer, sown_late) = (3, 4, 5)
+  world.sow(sown_in_summer, deep_seed)
+  run_until(edit world, calendar.seeds_fly - 1)
+  world.toggle_collar(collared)
+  run_until(edit world, each(calendar.seeds_fly, calendar.year - 1))
+  world.sow(sown_late, deep_seed)
+  for plot in 0..plot_count { world.toggle_collar(plot) }
+  expect collared_plots(world) == [collared, sown_late]
+  for plot in 0..plot_count { world.toggle_collar(plot) }
+  expect collared_plots(world) == [collared]
+
+  run_until(edit world, calendar.year - 1)
+  world.run(1)
+  world.toggle_collar(back_right)
+  expect world.tick == 0 and collared_plots(world) == [back_right]
+}
+
 // ## Bees and collars
 
 test "a collared plant's blossoms all stay whole, and it's still visited by the front" {

@@ -104,8 +104,8 @@ test "a tap in a green ring opens the card of the plot that it marks" {
   set_time_limit(4m)
   tab = paused_at(80)
   rings: List<(F64, F64, List<Text>)> = [
-    (262.0, 562.0, ["5 mm", "4 seeds", "Here a 4 mm seed is waiting for spring."]),
-    (237.0, 690.0, ["3 mm", "1 seed", "Here a 3 mm seed is waiting for spring."]),
+    (262.0, 562.0, ["5 mm", "4 seeds", "Here a 4 mm seed is waiting for spring. You can collar it then."]),
+    (237.0, 690.0, ["3 mm", "1 seed", "Here a 3 mm seed is waiting for spring. You can collar it then."]),
   ]
   for (x, y, marked) in rings {
     click_at(tab, 157.0, 633.0)

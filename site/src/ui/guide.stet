@@ -51,7 +51,8 @@ pub view Guide(on.close) {
           "Press Collar on a plant's card, or C, to put a red band round the base of its blossoms, and "
           "again to take it off. A collared plant can't be cut, snipped or robbed, even through a hole "
           "that it has, but bees still go in by its front. The collar goes when you sow there, or with "
-          "the plant in spring. A collared seed comes up collared, but seedlings don't inherit it."
+          "the plant in spring. A collared seed comes up collared, but seedlings don't inherit it. "
+          "From when the seeds fly until the thaw, you can only collar a seed that you've sown."
         </dd>
         <dt class="stolen">"Accounts"</dt>
         <dd>

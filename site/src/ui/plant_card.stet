@@ -26,9 +26,11 @@ pub view PlantCard(plot: Plot) {
       if @plant is some(plant) {
         <h2>{title_of(shape_of(plant.depth))}</h2>
         <span class="depth muted">"{plant.depth} mm"</span>
-        <button class="small" aria-pressed={plant.has_collar} on.click={session.toggle_collar()}>
-          "Collar"
-        </button>
+        if session.world.can_collar(plot) {
+          <button class="small" aria-pressed={plant.has_collar} on.click={session.toggle_collar()}>
+            "Collar"
+          </button>
+        }
       } else {
         <h2>"Bare ground"</h2>
       }
@@ -46,7 +48,9 @@ pub view PlantCard(plot: Plot) {
       if @is_waiting {
         <p class="waiting">"This seed is waiting for spring."</p>
       } else if @wild_seed is some(depth) {
-        <p class="waiting">"Here {words.a_depth(depth)} seed is waiting for spring."</p>
+        <p class="waiting">
+          "Here {words.a_depth(depth)} seed is waiting for spring. You can collar it then."
+        </p>
       } else if @plant is none {
         <p class="muted">"Sow here, or wait for the wind to bring a seed."</p>
       }

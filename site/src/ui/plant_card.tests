@@ -68,7 +68,7 @@ test "bare ground says so, and a plant's seedlings are counted once the seeds ha
   expect card(tab) == ["Bare ground", "Sow here, or wait for the wind to bring a seed."]
   wait(7200ms)
   depth = twin_at(80).seedlings[front_right]?.depth else panic("a seed has landed there")
-  expect card(tab) == ["Bare ground", "Here a {depth} mm seed is waiting for spring."]
+  expect card(tab) == ["Bare ground", "Here a {depth} mm seed is waiting for spring. You can collar it then."]
   inspect(tab, front_right - 1)
   expect card(tab)[3..7] == [
     "10 seeds",
