@@ -115,6 +115,7 @@ pub spec fn has_grown(was: Plant?, before: Flower?, now: Plant?, after: Flower?)
     and now?.origin == was?.origin
     and now?.since == was?.since
     and now?.has_collar == was?.has_collar
+    and (if was?.stage == :seed { now?.stage is some(:seed | :rising) })
     and (if now?.stage == :open { was?.stage is some(:budding | :open) })
     and match (before, after) {
       (none, none) => true

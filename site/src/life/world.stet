@@ -193,6 +193,13 @@ fn World.step(edit self) {
   claim if @tick == calendar.seeds_fly { @seedlings == offspring_of(old @meadow.seeds, old @rng) }
   claim if @tick > calendar.seeds_fly { @seedlings == old @seedlings }
 
+  // A sown seed waits as well.
+  claim every plot: Plot {
+    if @tick > calendar.seeds_fly and old @plants[plot]?.stage == :seed {
+      @plants[plot]?.stage == :seed
+    }
+  }
+
   // Then the summer's account is written, from all its blossoms and the seedlings that came of
   // them.
   claim if @tick == calendar.seeds_fly {
