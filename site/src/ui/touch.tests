@@ -1,6 +1,8 @@
 // The page on a touch screen.
 import test_tabs { BoundingBox, BrowserTab, css, open_blank_tab, wait }
-import ../helpers { card, is_collared, open_by_touch, sight_of, touch, view_of, windows }
+import ../helpers {
+  card, is_collared, is_in_front, open_by_touch, sight_of, touch, view_of, windows,
+}
 import ../life/layout { millimeter }
 
 with test_tabs
@@ -66,6 +68,39 @@ test "on a small phone, a finger on any blossom of the two back rows just opens 
     depth = sight.twin.plants[plot]?.depth else continue
     middle = sight.spot(plot).point(0, F32(depth) * millimeter / 2)
     expect opens_own_card(tab, depth, view.pixel_of(middle, view.lens()))
+  }
+}
+
+test "on a small tablet, the front row can be seen and tapped, and so can every button" {
+  set_time_limit(4m)
+  (width, height) = each((962, 601), (901, 601), (1024, 600))
+  (tab, sight) = (open_by_touch(width, height), sight_of(7))
+  tab.finger_down(css("canvas"), 450.0, 450.0)
+  tab.finger_move(css("canvas"), 450.0, 250.0)
+  tab.finger_up()
+  tab.tap("Inspect")
+
+  (view, bar) = (view_of(tab), tab.bounding_box(css(".controls")))
+  var lens = view.lens()
+  lens.nudge(down: 10)
+  for plot in 0..layout.spots.size {
+    if not is_in_front(plot) { continue }
+    expect view.pixel_of(sight.spot(plot).point(0, -1), lens).1 < bar.y
+    depth = sight.twin.plants[plot]?.depth else continue
+    expect opens_own_card(tab, depth, view.pixel_of(sight.spot(plot).point(0, 1), lens))
+  }
+
+  for button in [
+    "Watch", "Sow shallow", "Sow deep", "Snip", "Inspect", "1×", "3×", "10×", "Pause",
+  ] {
+    tab.tap(button)
+    expect tab.attribute(button, "aria-pressed") == "true"
+  }
+
+  for book in ["Almanac", "Guide"] {
+    tab.tap(book)
+    expect tab.count(css("dialog")) == 1
+    tab.tap("Close")
   }
 }
 
