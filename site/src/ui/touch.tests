@@ -1,7 +1,7 @@
 // The page on a touch screen.
 import test_tabs { BoundingBox, BrowserTab, css, open_blank_tab, wait }
 import ../helpers {
-  card, is_collared, is_in_front, open_by_touch, sight_of, touch, view_of, windows,
+  card, holds, is_collared, is_in_front, open_by_touch, sight_of, touch, view_of, windows,
 }
 import ../life/layout { millimeter }
 
@@ -153,4 +153,40 @@ test "in any window, a finger does just what a mouse does, whatever button comes
   }
 
   expect tried >= 15
+}
+
+// Whether the view can be dragged so that the toolbar covers no blossom's nectar, holes or collar.
+fn shows_front_row(tab: BrowserTab) -> Bool {
+  (view, bar) = (view_of(tab), tab.bounding_box(css(".controls")))
+  var lens = view.lens()
+  lens.nudge(down: 10)
+  layout.spots.all(spot => view.pixel_of(spot.point(0, -1), lens).1 < bar.y)
+}
+
+// Whether each button is all in the window, and large enough. Only a phone has any under 40 wide.
+fn suits_a_finger(tab: BrowserTab, width: Int, height: Int) -> Bool {
+  window = BoundingBox { x: 0.0, y: 0.0, width: F64(width), height: F64(height) }
+  narrowest = if width > 900 and height > 480 { 40.0 } else { 28.0 }
+  tab.bounding_boxes(css(".controls button"))
+    .all(box => holds(window, box) and box.width >= narrowest and box.height >= 38.0)
+}
+
+test "in any window, the toolbar leaves the front row in sight, and its buttons suit a finger" {
+  set_time_limit(6m)
+  tab = open_panels()
+  var sizes = windows.list(), cramped = List<(Int, Int)>()
+
+  // These go either side of each place where the layout changes.
+  for width in [568, 680, 681, 800, 801, 900, 901, 962, 1000, 1001, 1200, 1201, 1920] {
+    for height in [320, 480, 481, 601, 760, 761, 1200] { sizes.push((width, height)) }
+  }
+
+  for (width, height) in sizes {
+    tab.resize(width, height)
+    if not (shows_front_row(tab) and suits_a_finger(tab, width, height)) {
+      cramped.push((width, height))
+    }
+  }
+
+  expect cramped == []
 }
