@@ -140,6 +140,10 @@ The view keeps a watched bee and her flower clear of every panel, in any window 
 an upright phone from 360×640. To do that it goes past the meadow's edge, and draws back if you zoom in
 too far for them to fit. In a low window her card scrolls.
 
+In all those windows the toolbar leaves the front row's nectar, holes and collars in sight, after a drag
+upward if need be. In a small one it goes below the meadow. A touch screen has larger buttons, so there it
+does that in any window that's at most 1200 pixels wide or 760 high.
+
 A seed that's sown in the last five seconds of summer, or later, waits for spring. A plant that you sow
 over still leaves the seed that it has set. The figures count the latest plant to come up on each plot.
 

@@ -53,8 +53,19 @@ canvas { position: fixed; inset: 0; width: 100%; height: 100%; touch-action: non
   .glance { display: none; }
 }
 
-@media (max-width: 900px), (max-height: 480px) {
+/* A touch screen's buttons are larger, so it runs out of room sooner. */
+@media (max-width: 900px), (max-height: 480px), (pointer: coarse) and (max-width: 1000px) {
   .controls button { padding-inline: 8px; gap: 4px; font-size: 13px; }
+}
+
+/* A tablet has room to keep even the shortest labels a finger wide. */
+@media (pointer: coarse) and (min-width: 801px) and (max-width: 1000px) and (min-height: 481px) {
+  .controls .speeds button { padding-inline: 14px; }
+}
+
+/* The meadow makes way for those taller buttons, except in a low window, where they cover a little stem. */
+@media (pointer: coarse) and (min-height: 481px) {
+  main { --finger-room: 0.75rem; }
 }
 
 /* Here the tools only fit with their labels under their icons. */
@@ -63,8 +74,8 @@ canvas { position: fixed; inset: 0; width: 100%; height: 100%; touch-action: non
 }
 
 /* In a small window the toolbar goes below the meadow, where it can't hide the front row. */
-@media (max-width: 800px), (max-height: 480px) {
-  main { --toolbar-height: 2.75rem; }
+@media (max-width: 800px), (max-height: 480px), (pointer: coarse) and (max-width: 1200px), (pointer: coarse) and (max-height: 760px) {
+  main { --toolbar-height: calc(2.75rem + var(--finger-room, 0px)); }
   canvas { height: calc(100% - var(--toolbar-height)); }
   .toolbar { bottom: 0; }
   .hint { margin: 0 8px; font-size: 12px; }
@@ -73,7 +84,7 @@ canvas { position: fixed; inset: 0; width: 100%; height: 100%; touch-action: non
 
 /* On a phone the toolbar takes two lines, and the figures make way for a card. */
 @media (max-width: 680px) {
-  main { --toolbar-height: 5.6rem; }
+  main { --toolbar-height: calc(5.6rem + var(--finger-room, 0px)); }
   .top { flex-direction: column; align-items: stretch; gap: 6px; }
   main:has(.bee-card, .plant-card) :is(.records, .toasts) { display: none; }
   .corner { align-items: stretch; gap: 6px; }

@@ -19,7 +19,7 @@ pub view Toolbar(children: view()) {
           </button>
         }
       </div>
-      <div class="segmented" role="group" aria-label="Speed">
+      <div class="segmented speeds" role="group" aria-label="Speed">
         for pace in Pace.all {
           <button
             aria-label={pace.label}

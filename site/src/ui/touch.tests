@@ -166,7 +166,7 @@ fn shows_front_row(tab: BrowserTab) -> Bool {
 // Whether each button is all in the window, and large enough. Only a phone has any under 40 wide.
 fn suits_a_finger(tab: BrowserTab, width: Int, height: Int) -> Bool {
   window = BoundingBox { x: 0.0, y: 0.0, width: F64(width), height: F64(height) }
-  narrowest = if width > 900 and height > 480 { 40.0 } else { 28.0 }
+  narrowest = if width > 800 and height > 480 { 40.0 } else { 28.0 }
   tab.bounding_boxes(css(".controls button"))
     .all(box => holds(window, box) and box.width >= narrowest and box.height >= 38.0)
 }
@@ -183,6 +183,7 @@ test "in any window, the toolbar leaves the front row in sight, and its buttons 
 
   for (width, height) in sizes {
     tab.resize(width, height)
+    expect not tab.overflows_horizontally(css(".controls, .controls button"))
     if not (shows_front_row(tab) and suits_a_finger(tab, width, height)) {
       cramped.push((width, height))
     }
