@@ -1,6 +1,6 @@
 // Taps on seed 7's meadow once its blossoms have gone, in a window of 1280 by 800.
 import test_tabs { BrowserTab, css, wait }
-import ../helpers { card, is_collared, lens_on, look, racing, view_of }
+import ../helpers { card, holds, is_collared, lens_on, look, racing, view_of }
 
 with test_tabs
 
@@ -104,8 +104,16 @@ test "a tap in a green ring opens the card of the plot that it marks" {
   set_time_limit(4m)
   tab = paused_at(80)
   rings: List<(F64, F64, List<Text>)> = [
-    (262.0, 562.0, ["5 mm", "4 seeds", "Here a 4 mm seed is waiting for spring. You can collar it then."]),
-    (237.0, 690.0, ["3 mm", "1 seed", "Here a 3 mm seed is waiting for spring. You can collar it then."]),
+    (
+      262.0,
+      562.0,
+      ["5 mm", "4 seeds", "Here a 4 mm seed is waiting for spring. You can collar it then."],
+    ),
+    (
+      237.0,
+      690.0,
+      ["3 mm", "1 seed", "Here a 3 mm seed is waiting for spring. You can collar it then."],
+    ),
   ]
   for (x, y, marked) in rings {
     click_at(tab, 157.0, 633.0)
@@ -165,6 +173,7 @@ test "a dead plant keeps its collar, and a seed that's sown in its place can hav
     tab.press("c")
     expect tab.texts(css(".date")) == ["Year 1, {season}"]
     expect is_collared(tab) and not tab.is_visible("Collar")
+    expect holds(tab.bounding_box(css(".story")), tab.bounding_box(css(".waiting")))
   }
 
   tab.click("Sow deep")

@@ -8,6 +8,9 @@ header [aria-pressed="true"] { background: var(--collar); border-color: white; c
 /* In a low window this scrolls, while the title and the button that closes the card stay put. */
 .story { display: grid; gap: 4px; line-height: 1.35; overflow-y: auto; scrollbar-width: thin; }
 
+/* The line about a waiting seed wraps, so the rest close up for it. */
+.story:has(.waiting) { gap: 2px; line-height: 1.2; }
+
 h2 { margin: 0; font-size: 1.25rem; }
 p, dl, dd { margin: 0; }
 dl { display: grid; grid-template-columns: auto 1fr; gap: 4px 10px; font: inherit; }
