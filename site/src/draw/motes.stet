@@ -10,6 +10,9 @@ pub data Mote { form: Form, at: Vec2, radius: F32, color: Rgb, opacity: F32 = 1,
 // The quad is a little larger than the mote, so that its edge can be smoothed.
 const padding: F32 = 1.3
 
+// A ring's line reaches this far to each side of its radius, in the meadow's units.
+pub const half_stroke: F32 = 0.14
+
 // Where the ribs of a seed's parachute meet, at a radius of 1.
 const hub: Vec2 = vec2(0, -0.15)
 
@@ -20,7 +23,7 @@ pub fn Mote.color_at(self, pixel: g.Fragment, pixel_size: F32) -> Rgba {
   var brush = Brush { blur: pixel_size / @radius }
   match @form {
     :speck => brush.fill(at.length() - 1, @color)
-    :ring => brush.fill(abs(at.length() - 1) - 0.14 / @radius, @color)
+    :ring => brush.fill(abs(at.length() - 1) - half_stroke / @radius, @color)
     :seed => @paint_seed(edit brush, at)
   }
 

@@ -5,7 +5,7 @@ import ../draw/effects
 import ../draw/fauna
 import ../draw/flora
 import ../draw/light { Light }
-import ../draw/motes { Mote }
+import ../draw/motes { Mote, half_stroke }
 import ../life/layout
 import ../life/world { World, deep_seed, shallow_seed }
 import ../rules/flower { Depth, Side }
@@ -143,8 +143,13 @@ pub fn Aim.mark(self, world: World, light: Light) -> Mote {
 
 // While a plant's card is open, its plot has a bold ring, and its seedlings' plots have green ones.
 pub fn marks_of_card(plot: Plot, world: World, light: Light) -> List<Mote> {
-  var rings = seedling_rings(plot, world)
-    .map(ring => Mote { form: :ring, at: ring.middle, radius: ring.radius, color: colors.seedling })
+  var rings = seedling_rings(plot, world).map(ring => Mote {
+    form: :ring,
+    at: ring.middle,
+    radius: ring.radius - half_stroke,
+    color: colors.seedling,
+  })
+
   rings.push(ring_round(plot, world, light, white))
   rings.flat_map(ring => List.filled_by(3, k => Mote {
     ..ring,
@@ -152,10 +157,11 @@ pub fn marks_of_card(plot: Plot, world: World, light: Light) -> List<Mote> {
   }))
 }
 
+// Each reaches to the outer edge of its green line.
 fn seedling_rings(mother: Plot, world: World) -> List<Target> {
   (world.biography(mother)?.seedlings else []).map(plot => {
     spot = layout.spots[plot]
-    Target { plot, middle: spot.seedbed(), radius: 3.4 * spot.scale }
+    Target { plot, middle: spot.seedbed(), radius: 3.4 * spot.scale + half_stroke }
   })
 }
 

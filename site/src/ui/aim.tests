@@ -255,14 +255,15 @@ fn Picture.green_rings(self) -> List<(Plot, Mote)> {
   })
 }
 
-// Taps all over each green ring, and returns how many of those taps were in two of them.
+// Taps all over each green ring, out to the edge of its line, and returns how many of those taps
+// were in two of them.
 fn Picture.try_green_rings(self) -> Int {
   var overlaps = 0
   rings = @green_rings()
   for (_, ring) in rings {
     for k in 0..=40 {
-      at = ring.at + direction(F32(k) * 2.4) * (ring.radius * (F32(k) / 40.1).sqrt())
-      round_it = rings.filter(((_, other)) => (other.at - at).length() < other.radius)
+      at = ring.at + direction(F32(k) * 2.4) * ((ring.radius + 0.14) * (F32(k) / 40.1).sqrt())
+      round_it = rings.filter(((_, other)) => (other.at - at).length() < other.radius + 0.14)
       (nearest, _) = round_it.min_by(((_, other)) => (other.at - at).length()) else panic("one is")
       expect @is_for(nearest, at)
       if round_it.size > 1 { overlaps += 1 }
