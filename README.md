@@ -99,8 +99,13 @@ So these are only tested:
 - That a card's visits, drops, seeds, seedlings and holes' makers are its own plant's, and how the seed
   that didn't come up is split between the weevil and crowding. A slow model that only watches the
   meadow checks these and the accounts, under random sowing, snipping and collaring.
-- That inspecting changes nothing, and that some seeds give the meadows that they did before there
-  were cards or collars.
+- That inspecting and watching change nothing, by finger, mouse or keyboard, and that some seeds give the
+  meadows that they did before there were cards or collars.
+- That a finger does just what a mouse does, whichever of a card's buttons comes up under it, in 23 sizes of
+  window, and that a touch screen's toolbar leaves the front row in sight, in over 100.
+- That each tool takes every pod, lying seed and green ring for its own plot, and that the white ring is
+  round that plot's plant or seed, in three meadows at moments all through the year.
+- That a card has a Collar button just when it would work.
 - The figures, the cards, the almanac and the field notes, and that the page aims your taps, drags and keys at the
   right plot and draws the world.
 - That no panel hides a watched bee: at every flower and every speed, in 23 sizes of window. Nor
@@ -119,8 +124,8 @@ held by the tests.
 The page's tests read its text, and look in the picture for flowers, nectar, tongues, holes, collars,
 pods, bees, trails, ripples, crumbs, pollen, seeds and snow. They search the seeds for a meadow that shows
 what they need, so retuning the bees or the plants shouldn't break them. The tests of cards,
-collars and accounts do name seed 7's figures, and so would change. It has only been run on Chromium's
-software GPU.
+taps, collars and accounts do name seed 7's figures, and so would change. It has only been run on Chromium's
+software GPU, and with its emulated touch screen.
 
 A few rules are this world's own. Pollen takes only between flowers of about the same depth.
 A colony's share of next year's bees follows the young that it can rear on its nectar. In an empty nest
@@ -144,8 +149,9 @@ In all those windows the toolbar leaves the front row's nectar, holes and collar
 upward if need be. In a small one it goes below the meadow. A touch screen has larger buttons, so there it
 does that in any window that's at most 1200 pixels wide or 760 high.
 
-A seed that's sown in the last five seconds of summer, or later, waits for spring. A plant that you sow
-over still leaves the seed that it has set. The figures count the latest plant to come up on each plot.
+A seed that's sown in the last five seconds of summer, or later, waits for spring, unless it's sown on a
+shoot or bud of the same depth. A plant that you sow over still leaves the seed that it has set. The figures
+count the latest plant to come up on each plot.
 
 ## A plant's card
 
@@ -177,7 +183,7 @@ the notes make way for the card, as they do for a bee's.
 ## Collars
 
 The Collar button on a plant's card, or the C key while that card is open, puts a collar on the plant or
-takes it off. It works while paused, on any number of plants, and on a seed that has yet to come up.
+takes it off. It works while paused, on any number of plants, and on a plant that's still a seed.
 "Bare ground" has no plant to collar, even once a wild seed has landed there. The collar is drawn as a red
 band round the base of each blossom.
 
@@ -216,6 +222,11 @@ sums it up compares them.
 
 Nothing is saved, so a reload starts the meadow afresh, and loses your sowing and the almanac. The
 almanac keeps 200 summers, and a stem shows up to ten pods.
+- A bee may go hungry among collared flowers.
+- Sowing on a shoot or bud of the same depth keeps it growing, however late, so it doesn't wait for spring.
+- Only the keyboard can snip a wilting flower.
+- A double click is two taps.
+- A gray dot on the chart means few holes, or no side with two thirds.
 
 ## The code
 
