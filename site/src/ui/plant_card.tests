@@ -2,8 +2,8 @@ import shading { Vec2, direction, vec2 }
 import test_tabs { BrowserTab, css, open_tab, wait }
 import extra/gestures { Motion }
 import ../helpers {
-  Sight, View, card, find_sight, front_plot, holds, lens_on, let_pass, look, open_meadow, racing,
-  sight_of, tap, view_of, windows, with_four_notes,
+  Sight, View, card, find_sight, front_plot, holds, is_collared, lens_on, let_pass, look,
+  open_meadow, racing, sight_of, tap, view_of, windows, with_four_notes,
 }
 import ../life/layout { millimeter }
 import ../life/world { World }
@@ -68,7 +68,8 @@ test "bare ground says so, and a plant's seedlings are counted once the seeds ha
   expect card(tab) == ["Bare ground", "Sow here, or wait for the wind to bring a seed."]
   wait(7200ms)
   depth = twin_at(80).seedlings[front_right]?.depth else panic("a seed has landed there")
-  expect card(tab) == ["Bare ground", "Here a {depth} mm seed is waiting for spring. You can collar it then."]
+  expect card(tab)
+    == ["Bare ground", "Here a {depth} mm seed is waiting for spring. You can collar it then."]
   inspect(tab, front_right - 1)
   expect card(tab)[3..7] == [
     "10 seeds",
@@ -344,7 +345,7 @@ fn paused_at(plot: Plot) -> BrowserTab {
 
 // Whether the card says that its plant is collared. Its button has to agree.
 fn shows_collar(tab: BrowserTab) -> Bool {
-  is_said = card(tab).has("Collared, so it can't be robbed")
+  is_said = is_collared(tab)
   expect tab.attribute("Collar", "aria-pressed") == "{is_said}"
   is_said
 }
@@ -357,9 +358,17 @@ test "a collared plant loses nothing by the side, and next spring's plant has no
   expect shows_collar(tab)
 
   tab.click("10×")
-  for _ in 0..36 {
+  for seconds in 10..=80 by 2 {
     wait(200ms)
-    expect shows_collar(tab) and not card(tab).any(line => line.starts_with("A hole"))
+
+    // The button goes when the seeds fly.
+    expect if seconds < 78 {
+      shows_collar(tab)
+    } else {
+      is_collared(tab) and not tab.is_visible("Collar")
+    }
+
+    expect not card(tab).any(line => line.starts_with("A hole"))
   }
 
   expect tab.count(css(".seedlings")) == 1 and card(tab).has("0 visits and 0 drops by the side")
