@@ -1,7 +1,7 @@
 // Leaves forty meadows alone for a century, and checks the story that they tell.
 import parallel
-import /site/src/life/almanac { Summer }
 import /site/src/life/calendar
+import /site/src/life/summer { Summer }
 import /site/src/life/world { World }
 
 const meadow_count = 40

@@ -1,9 +1,9 @@
 // The page: the meadow fills the window, and the panels float over it.
 import icons { Icon }
+import ./ui/almanac { Almanac, Chart }
 import ./ui/bee_card { BeeCard }
 import ./ui/figures { Figures, Heading }
 import ./ui/guide { Guide }
-import ./ui/history { Almanac, Chart }
 import ./ui/keys
 import ./ui/notes { Notes }
 import ./ui/plant_card { PlantCard }

@@ -4,7 +4,6 @@ import random { Rng }
 import ../rules/flower { Depth, Side }
 import ../rules/heredity { ColonySize, Seedling }
 import ../rules/meadow { Guest, Meadow, Plot, Seed, plot_count }
-import ./almanac { Holes, Summer }
 import ./biography { Biography }
 import ./calendar { second }
 import ./colony
@@ -13,6 +12,7 @@ import ./forager { Forager, Outcome }
 import ./layout
 import ./milestones { Milestone }
 import ./plant { Origin, Plant, is_collared }
+import ./summer { Holes, Summer }
 import ./wind
 
 part world/spring, world/tick, world/autumn, world/sowing, world/snipping, world/collars

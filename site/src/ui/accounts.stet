@@ -2,7 +2,7 @@
 import fields
 import extra/data_table
 import ../life/account { Account }
-import ../life/almanac { Summer }
+import ../life/summer { Summer }
 import ./words
 
 // A line of the account. The shapes go across, so that it all fits on a phone.

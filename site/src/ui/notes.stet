@@ -1,7 +1,7 @@
 // Field notes, which tell the summer's story as it happens.
 import widgets/toasts
-import ../life/almanac { Summer }
 import ../life/milestones { Milestone }
+import ../life/summer { Summer }
 import ./session
 import ./words
 

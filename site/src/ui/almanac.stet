@@ -2,7 +2,7 @@
 import fields
 import extra/data_table
 import widgets/dialog
-import ../life/almanac { Summer }
+import ../life/summer { Summer }
 import ../rules/meadow { plot_count }
 import ./accounts { Accounts }
 import ./session
