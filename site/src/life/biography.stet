@@ -14,20 +14,24 @@ pub data Biography {
 
 pub fn Biography.of(plant: Plant, plot: Plot, meadow: Meadow, seedlings: [Seedling?]) -> Biography {
   // A plant that has had no blossom has no figures and no seedlings.
-  claim if plant.since == meadow.dead.size
+  claim if plant.first_dead_index == meadow.dead.size
       and meadow.flowers[plot] is none
-      and seedlings.all(place => place is none or (place?.seed.blossom else 0) < plant.since) {
+      and seedlings.all(
+        place => place is none or (place?.seed.dead_index else 0) < plant.first_dead_index
+      ) {
     result == Biography {}
   }
 
   var life = Biography {}
-  for gone in meadow.dead[plant.since..] {
+  for gone in meadow.dead[plant.first_dead_index..] {
     if gone.plot == plot { life.add(gone.blossom) }
   }
 
   if meadow.flowers[plot] is some(blossom) { life.add(blossom) }
   for bed, place in seedlings {
-    if place is some(child) and child.seed.plot == plot and child.seed.blossom >= plant.since {
+    if place is some(child)
+        and child.seed.plot == plot
+        and child.seed.dead_index >= plant.first_dead_index {
       life.seedlings.push(bed)
     }
   }

@@ -69,7 +69,7 @@ test "a blossom that's snipped and sown over is counted once, and its seed isn't
     run_until(edit world, calendar.seeds_fly)
     for bed, place in world.seedlings {
       if place?.seed.plot != plot { continue }
-      is_orphan = place?.seed.blossom == 0
+      is_orphan = place?.seed.dead_index == 0
       expect world.biography(plot)?.seedlings.has(bed) == not is_orphan
       if is_orphan { orphans += 1 }
     }

@@ -25,12 +25,12 @@ const last_start = calendar.autumn_begins - 5 * second
 
 // A stage `lasts` for a number of ticks, of which `age` have gone. `level` follows the nectar
 // smoothly, and `seeds` counts those of the plant's earlier blossoms. `replaces` is the depth of
-// what had come up on its plot this year, before it was sown. The first `since` of the meadow's
-// dead blossoms died before then, so they aren't its own.
+// what had come up on its plot this year, before it was sown. The meadow's dead blossoms that
+// come before `first_dead_index` had died by then, so they aren't its own.
 pub type Plant {
   pub readonly depth: Depth,
   pub readonly origin: Origin,
-  pub readonly since: Size = 0,
+  pub readonly first_dead_index: Size = 0,
   pub readonly stage: Stage = :seed,
   pub readonly level: F32 = 0,
   pub readonly seeds: Size = 0,
@@ -47,8 +47,8 @@ pub fn Plant.new(depth: Depth, origin: Origin, delay: Int, replaces: Depth? = no
 }
 
 // It becomes the viewer's, and starts from nothing, but goes on growing as it was.
-pub fn Plant.adopt(edit self, since: Size) {
-  (@origin, @since, @seeds, @has_collar) = (:sown, since, 0, false)
+pub fn Plant.adopt(edit self, first_dead_index: Size) {
+  (@origin, @first_dead_index, @seeds, @has_collar) = (:sown, first_dead_index, 0, false)
 }
 
 pub fn Plant.set_collar(edit self, is_on: Bool) { @has_collar = is_on }
@@ -105,7 +105,15 @@ pub spec fn have_stood_still(before: [Plant?], after: [Plant?]) -> Bool {
 
 spec fn life_of(place: Plant?) -> (Depth, Origin, Size, Stage, Int, Int, Bool)? {
   plant = try place
-  (plant.depth, plant.origin, plant.since, plant.stage, plant.age, plant.lasts, plant.has_collar)
+  (
+    plant.depth,
+    plant.origin,
+    plant.first_dead_index,
+    plant.stage,
+    plant.age,
+    plant.lasts,
+    plant.has_collar,
+  )
 }
 
 // What a tick of growth may do to a plot. A flower keeps just the holes and seeds that it had,
@@ -113,7 +121,7 @@ spec fn life_of(place: Plant?) -> (Depth, Origin, Size, Stage, Int, Int, Bool)? 
 pub spec fn has_grown(was: Plant?, before: Flower?, now: Plant?, after: Flower?) -> Bool {
   now?.depth == was?.depth
     and now?.origin == was?.origin
-    and now?.since == was?.since
+    and now?.first_dead_index == was?.first_dead_index
     and now?.has_collar == was?.has_collar
     and (if was?.stage == :seed { now?.stage is some(:seed | :rising) })
     and (if now?.stage == :open { was?.stage is some(:budding | :open) })

@@ -2,7 +2,7 @@ import ../rules/flower { Depth }
 import ../rules/meadow { Plot }
 
 fn seeds_at(plot: Plot, depth: Depth, count: Size) -> List<Seed> {
-  List.filled(count, Seed { plot, blossom: 0, mother: depth, father: depth })
+  List.filled(count, Seed { plot, dead_index: 0, mother: depth, father: depth })
 }
 
 test "no seed makes no landings" {

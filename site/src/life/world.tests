@@ -142,7 +142,7 @@ fn children_of(seeds: [Seed], take world: World) -> List<Seedling> {
 
 test "the seed of two 8 mm flowers leaves seedlings of 7 to 9 mm" {
   children = children_of(
-    List.filled(300, Seed { plot: 40, blossom: 0, mother: 8, father: 8 }),
+    List.filled(300, Seed { plot: 40, dead_index: 0, mother: 8, father: 8 }),
     late_autumn(),
   )
   expect not children.is_empty() and children.all(child => 7 <= child.depth <= 9)
@@ -154,7 +154,8 @@ test "the seed of any two depths that can cross leaves seedlings, from any plot"
     for gap in -flower.kinship..=flower.kinship {
       father = Depth.of(mother + gap) else continue
       for plot in 0..plot_count {
-        children = children_of(List.filled(30, Seed { plot, blossom: 0, mother, father }), autumn)
+        children =
+          children_of(List.filled(30, Seed { plot, dead_index: 0, mother, father }), autumn)
         expect not children.is_empty()
         expect children.all(
           child => child.seed.plot == plot and (2 * child.depth - mother - father).abs() <= 3

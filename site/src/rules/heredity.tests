@@ -1,5 +1,5 @@
 fn landing(mother: Depth, father: Depth, on: Plot) -> Landing {
-  Landing { seed: Seed { plot: 0, blossom: 0, mother, father }, on }
+  Landing { seed: Seed { plot: 0, dead_index: 0, mother, father }, on }
 }
 
 // What comes up on the first plot, in each of a thousand trials.

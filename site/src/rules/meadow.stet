@@ -10,9 +10,9 @@ pub type Plot = Int where 0 <= it < plot_count
 // Pollen from the flower at `plot`.
 pub data Pollen { plot: Plot, depth: Depth }
 
-// A seed that was set at `plot`, and the depths of its parents. `blossom` is its own blossom's
-// place among the meadow's dead.
-pub data Seed { plot: Plot, blossom: Size, mother: Depth, father: Depth }
+// A seed that was set at `plot`, and the depths of its parents. `dead_index` is its own
+// blossom's place among the meadow's `dead`.
+pub data Seed { plot: Plot, dead_index: Size, mother: Depth, father: Depth }
 
 pub fn Seed.shape(self) -> Shape { shape_of(@mother) }
 
@@ -54,7 +54,7 @@ pub type Meadow {
       == @dead.sum(gone => if gone.is_a(shape) { gone.blossom.fathers.size } else { 0 })
   }
   claim every seed in @seeds {
-    seed.blossom < @dead.size and @dead[seed.blossom].plot == seed.plot
+    seed.dead_index < @dead.size and @dead[seed.dead_index].plot == seed.plot
   }
   // These cover any method that's added later, too. Only its death takes a flower or a hole away,
   // only a visit or a snip makes a hole, and only a visit changes a bee.
@@ -182,16 +182,16 @@ pub fn Meadow.wither(edit self, plot: Plot) {
   @dead.push(Remains { plot, blossom })
 }
 
-fn seeds_of(blossom: Flower, plot: Plot, number: Size) -> List<Seed> {
+fn seeds_of(blossom: Flower, plot: Plot, dead_index: Size) -> List<Seed> {
   claim result.size == blossom.fathers.size
   claim every i, seed in result {
     seed.plot == plot
-      and seed.blossom == number
+      and seed.dead_index == dead_index
       and seed.mother == blossom.depth
       and seed.father == blossom.fathers[i]
   }
 
-  blossom.fathers.map(father => Seed { plot, blossom: number, mother: blossom.depth, father })
+  blossom.fathers.map(father => Seed { plot, dead_index, mother: blossom.depth, father })
 }
 
 // What pollen does to the flower at `plot`. It sets seed just if it's from another plant of about

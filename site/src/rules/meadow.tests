@@ -20,7 +20,7 @@ test "pollen goes from one flower to the next by the front, and the seed is left
   expect meadow.visit(honest, 0, :enter) == 5
   expect meadow.visit(honest, 2, :enter) == 6
   for plot in 0..3 { meadow.wither(plot) }
-  expect meadow.seeds == List.filled(2, Seed { plot: 2, blossom: 2, mother: 12, father: 10 })
+  expect meadow.seeds == List.filled(2, Seed { plot: 2, dead_index: 2, mother: 12, father: 10 })
   expect (meadow.made, meadow.dried, meadow.guests[honest].sipped) == (17, 6, 11)
 }
 

@@ -23,10 +23,11 @@ pub fn World.sow(edit self, plot: Plot, depth: Depth) {
   // It takes nothing from the record of the summer so far.
   claim @this_summer() == (old self).this_summer()
 
-  is_sown_already = @plants[plot] is some(young)
+  // A seed, a shoot or a bud of this depth isn't set back, even if it's wild.
+  keeps_growing = @plants[plot] is some(young)
     and young.depth == depth
     and young.stage is :seed | :rising | :budding
-  if not is_sown_already {
+  if not keeps_growing {
     @meadow.wither(plot)
     @plants[plot] = Plant(depth, :sown, second / 3, replaces: plant.latest_growth(@plants[plot]))
   }
