@@ -6,13 +6,12 @@ import ../life/forager { Forager, Job, Outcome, trail_ticks }
 import ../life/layout { Spot, millimeter }
 import ../life/world { World, news_ticks }
 import ../rules/flower { Side }
-import ../rules/meadow { Plot, plot_count }
 import ./colors
 import ./flora
 import ./light { Light }
 import ./motes { Mote }
+import ./seeds
 
-const seed_radius: F32 = 2.3
 const snowflakes = 900
 
 pub fn in_the_air(world: World, light: Light) -> List<Mote> {
@@ -23,7 +22,7 @@ pub fn in_the_air(world: World, light: Light) -> List<Mote> {
   }
 
   for outcome in world.news { add_splash(edit motes, outcome, world.tick, light) }
-  add_seeds(edit motes, world)
+  seeds.add_all(edit motes, world)
   add_snow(edit motes, light)
   motes
 }
@@ -103,60 +102,6 @@ fn add_ripple(edit motes: List<Mote>, spot: Spot, side: Side, age: F32, size: F3
     color: colors.of_side(side),
     opacity: 1 - age,
   })
-}
-
-fn add_seeds(edit motes: List<Mote>, world: World) {
-  for plot in 0..plot_count {
-    if wild_seed(plot, world) is some(seed) { motes.push(seed) }
-  }
-
-  for plot in 0..plot_count {
-    if planted_seed(plot, world) is some(seed) { motes.push(seed) }
-  }
-}
-
-// The seed that's seen lying on a plot. One that's on the wind counts once it has all but landed.
-pub fn lying_seed(plot: Plot, world: World) -> Mote? {
-  if planted_seed(plot, world) is some(seed) { return seed }
-  if flight_of(plot, world).flown > 0.97 { wild_seed(plot, world) } else { none }
-}
-
-// The `seconds` since a plot's wild seed set off, and the share of its way that it has `flown`.
-data Flight { seconds: F32, flown: F32 }
-
-fn flight_of(plot: Plot, world: World) -> Flight {
-  seconds = calendar.seconds(world.tick - calendar.seeds_fly) - s.random(plot) * 1.5
-  Flight { seconds, flown: smoothstep(0, 5.5, seconds) }
-}
-
-// Each seed that will come up floats from its mother to its own plot.
-fn wild_seed(plot: Plot, world: World) -> Mote? {
-  some(some(seedling)) = world.seedlings.get(plot) else return none
-  if world.waiting_seed(plot) is not none { return none }
-
-  (from, to) = (layout.spots[seedling.seed.plot], layout.spots[plot])
-  Flight { seconds, flown } = flight_of(plot, world)
-  rise = sin(flown * 3.14) * (12 + s.random(plot + 99) * 14)
-  drift = sin(seconds * 1.6 + F32(plot)) * sin(flown * 3.14)
-  Mote {
-    form: :seed,
-    at: from.base.mix(to.seedbed(), flown) + vec2(drift * 4, -rise),
-    radius: seed_radius * s.mix(from.scale, to.scale, flown),
-    color: colors.of_depth(seedling.depth),
-    opacity: smoothstep(0, 0.5, seconds),
-    turn: drift * 0.5,
-  }
-}
-
-// The plot's own plant, while that's still a seed.
-fn planted_seed(plot: Plot, world: World) -> Mote? {
-  (spot, depth) = (layout.spots[plot], try world.waiting_seed(plot))
-  Mote {
-    form: :seed,
-    at: spot.seedbed(),
-    radius: seed_radius * spot.scale,
-    color: colors.of_depth(depth),
-  }
 }
 
 fn add_snow(edit motes: List<Mote>, light: Light) {

@@ -106,7 +106,11 @@ fn World.count_hole(edit self, side: Side) {
   if side == :left { @holes.left += 1 } else { @holes.right += 1 }
 }
 
-// The depth of the seed that's lying on a plot, if there is one.
-pub fn World.waiting_seed(self, plot: Plot) -> Depth? {
-  if @plants[plot] is some(plant) and plant.stage == :seed { plant.depth } else { none }
+// A plot's seed is its `plant`, while that has yet to come up. Failing that, from when the seeds
+// fly until the thaw, it may have a `wild` one, which the wind is bringing or has put down.
+pub type PlotSeed = plant(Depth) | wild(Seedling)
+
+pub fn World.seed_on(self, plot: Plot) -> PlotSeed? {
+  if @plants[plot] is some(plant) and plant.stage == :seed { return :plant(plant.depth) }
+  :wild(try try @seedlings.get(plot))
 }

@@ -1,11 +1,11 @@
 // What a tool would do at a place in the meadow, and the mark that shows it.
 import shading { Rgb, Vec2, vec2, white }
 import ../draw/colors
-import ../draw/effects
 import ../draw/fauna
 import ../draw/flora
 import ../draw/light { Light }
 import ../draw/motes { Mote, half_stroke }
+import ../draw/seeds
 import ../life/layout
 import ../life/world { World, deep_seed, shallow_seed }
 import ../rules/flower { Depth, Side }
@@ -66,7 +66,7 @@ fn plot_under(at: Vec2, world: World, light: Light, inspected: Plot?) -> Plot? {
 // Seeds are drawn over blossoms, blossoms over pods, and later plots over earlier ones.
 fn plot_seen_at(at: Vec2, world: World, light: Light) -> Plot? {
   for plot in reverse 0..plot_count {
-    if effects.lying_seed(plot, world)?.has_seed_at(at) == true { return plot }
+    if seeds.lying_on(plot, world)?.has_seed_at(at) == true { return plot }
   }
 
   for plot in reverse 0..plot_count {
@@ -85,7 +85,7 @@ fn plot_just_missed(at: Vec2, world: World, light: Light) -> Plot? {
   var targets = List<Target>()
   for plot in 0..plot_count {
     radius = leeway * layout.spots[plot].scale
-    if effects.lying_seed(plot, world) is some(seed) {
+    if seeds.lying_on(plot, world) is some(seed) {
       targets.push(Target { plot, middle: seed.at, radius })
     }
 
@@ -178,5 +178,5 @@ fn ring_round(plot: Plot, world: World, light: Light, color: Rgb) -> Mote {
 
 fn stalk_or_seed(plot: Plot, world: World, light: Light) -> Vec2? {
   if flora.stem_on(plot, world, light) is some(stem) { return stem.head() }
-  effects.lying_seed(plot, world)?.at
+  seeds.lying_on(plot, world)?.at
 }

@@ -1,5 +1,6 @@
 import shading { direction }
 import ../draw/blossoms { Blossom }
+import ../draw/effects
 import ../draw/stems { Stem }
 import ../life/calendar
 import ../life/layout { millimeter }
@@ -60,7 +61,7 @@ test "a tap on any seed that's lying on the ground is for that seed's plot" {
   var world = World(each(1, 2))
   world.run(each(86, 90) * calendar.second - world.tick)
   for plot, spot in layout.spots {
-    if world.waiting_seed(plot) is none and world.seedlings.get(plot) is not some(some(_)) {
+    if world.plants[plot]?.stage != :seed and world.seedlings.get(plot) is not some(some(_)) {
       continue
     }
 

@@ -19,7 +19,7 @@ pub view PlantCard(plot: Plot) {
   live blossom = session.world.meadow.flowers[plot]
   live life = session.world.biography(plot)
   live have_seeds_flown = session.world.tick >= calendar.seeds_fly
-  live wild_seed = if @have_seeds_flown { session.world.seedlings[plot]?.depth } else { none }
+  live seed = session.world.seed_on(plot)
 
   <aside class="panel plant-card" aria-label="The plant you're inspecting">
     <header>
@@ -47,9 +47,9 @@ pub view PlantCard(plot: Plot) {
       </dl>
       if @is_waiting {
         <p class="waiting">"This seed is waiting for spring."</p>
-      } else if @wild_seed is some(depth) {
+      } else if @seed is some(:wild(seedling)) {
         <p class="waiting">
-          "Here {words.a_depth(depth)} seed is waiting for spring. You can collar it then."
+          "Here {words.a_depth(seedling.depth)} seed is waiting for spring. You can collar it then."
         </p>
       } else if @plant is none {
         <p class="muted">"Sow here, or wait for the wind to bring a seed."</p>
