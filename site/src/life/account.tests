@@ -3,6 +3,7 @@ import ../rules/flower { Depth, Maker, Side, Traffic }
 import ../rules/meadow { Plot, plot_count }
 import ./biography { Biography }
 import ./calendar { second }
+import ./fixtures { run_until }
 import ./world { World }
 
 test Crop.tenths_each {
@@ -42,7 +43,7 @@ test "the first two summers of seed 7 have these accounts" {
 
 test "a seedling counts even if the viewer sows on its plot, before the seeds fly or after" {
   var world = World(7)
-  world.run(calendar.seeds_fly + each(-1, 1) - world.tick)
+  run_until(edit world, calendar.seeds_fly + each(-1, 1))
   for plot in 0..plot_count { world.sow(plot, 9) }
   world.run(20 * second)
   expect world.history[0].accounts.map(account => account.seedlings) == [37, 0, 48]
@@ -185,7 +186,7 @@ test "the cards and the accounts agree with the clerk, whatever is sown, snipped
   (seed, ticks_between) = (each(1..=4), each(5, 40, 300, 100_000))
   has_collars = each(false, true)
   var world = World(seed), clerk = Clerk {}, rng = random.new(seed)
-  world.run(calendar.year - world.tick)
+  run_until(edit world, calendar.year)
   for tick in 1..=2 * calendar.year {
     plot = rng.below(plot_count)
     if rng.below(ticks_between) == 0 {

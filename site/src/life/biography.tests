@@ -2,9 +2,8 @@ import ../rules/flower { Side }
 import ../rules/meadow { plot_count }
 import ./account { Crop }
 import ./calendar { second }
+import ./fixtures { four_seeds, run_until }
 import ./world { World, deep_seed, shallow_seed }
-
-fn run_until(edit world: World, tick: Int) { world.run(tick - world.tick) }
 
 test "a plant's summer adds up all its blossoms, and its seedlings are those of its own seed" {
   var world = World(7)
@@ -37,16 +36,6 @@ test "each plant knows where it came from, and starts the year from nothing" {
     expect (plant.origin == :stray) == (plot != 5 and seedlings[plot] is none)
     expect world.biography(plot) == Biography {}
   }
-}
-
-// A plot whose first blossom is 13 mm deep, is whole, and has set four seeds.
-fn four_seeds(world: World) -> Plot? {
-  world.meadow.flowers.find_where(
-    place => place is some(blossom)
-      and blossom.depth == 13
-      and blossom.fathers.size == 4
-      and not blossom.is_holed()
-  )
 }
 
 test "a blossom that's snipped and sown over is counted once, and its seed isn't the new plant's" {

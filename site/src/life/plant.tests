@@ -1,15 +1,9 @@
-import ../rules/bee { Visit }
-import ./forager { Task }
+import ./fixtures { Moment, await_bee, back_right, front_right, plots_where, run_until }
+import ./forager { Job }
 import ./world { World, deep_seed, shallow_seed }
 
-// In seed 7's first year, the back row ends with a 13 mm plant, and the front row with bare ground.
-const back_right = 18
-const front_right = 89
-
-fn run_until(edit world: World, tick: Int) { world.run(tick - world.tick) }
-
-fn collared_plots(world: World) -> List<Int> {
-  List.filled_by(plot_count, plot => plot).filter(plot => is_collared(world.plants[plot]))
+fn collared_plots(world: World) -> List<Plot> {
+  plots_where(plot => is_collared(world.plants[plot]))
 }
 
 test "a collar goes on one plant and comes off again, and bare ground takes none" {
@@ -132,36 +126,10 @@ test "when the whole meadow is collared in midsummer, every bee goes on to feed 
   }
 }
 
-type Moment = on_her_way | just_landed | about_to_finish
-
-fn is_at(moment: Moment, task: Task) -> Bool {
-  match task {
-    :approaching(_) => moment == :on_her_way
-    :working(job) if job.elapsed == 0 => moment == :just_landed
-    :working(job) => moment == :about_to_finish and job.elapsed == job.ticks - 1
-    else => false
-  }
-}
-
-// Runs until some bee is at this moment of such a visit, and returns her number and its plot.
-fn await_bee(edit world: World, moment: Moment, is_wanted: fn(Visit) -> Bool) -> (Size, Plot) {
-  while world.tick < calendar.autumn_begins {
-    for forager in world.foragers {
-      if forager.job() is some(job) and is_wanted(job.visit) and is_at(moment, forager.task) {
-        return (forager.who, job.plot)
-      }
-    }
-
-    world.run(1)
-  }
-
-  panic("no bee did that all summer")
-}
-
 test "a robber gives up a flower that's collared under her, and gets and learns nothing" {
   var world = World(each(1, 2, 3))
   is_cut = each(true, false)
-  (who, plot) = await_bee(
+  (who, Job { plot, .. }) = await_bee(
     edit world,
     each(Moment.on_her_way, Moment.just_landed, Moment.about_to_finish),
     visit => if is_cut { visit is :cut(_) } else { visit is :find(_, _) },
@@ -179,7 +147,7 @@ test "a robber gives up a flower that's collared under her, and gets and learns 
 test "a searcher doesn't turn to a hole that was snipped just before the collar went on" {
   var world = World(each(1, 2, 3))
   moment = each(Moment.on_her_way, Moment.just_landed, Moment.about_to_finish)
-  (_, plot) = await_bee(edit world, moment, visit => visit is :miss(_))
+  (_, Job { plot, .. }) = await_bee(edit world, moment, visit => visit is :miss(_))
   world.snip(plot, each(Side.left, Side.right))
   world.toggle_collar(plot)
   world.run(8 * second)
@@ -188,7 +156,7 @@ test "a searcher doesn't turn to a hole that was snipped just before the collar 
 
 test "a bee who's going in by the front takes no notice of a collar" {
   var world = World(each(1, 2, 3))
-  (who, plot) = await_bee(edit world, :about_to_finish, visit => visit == :enter)
+  (who, Job { plot, .. }) = await_bee(edit world, :about_to_finish, visit => visit == :enter)
   var untouched = copy world
   world.toggle_collar(plot)
   world.run(1)

@@ -1,7 +1,5 @@
 import ../rules/habits { Method }
-import ./forager { Job, Task }
-
-fn run_until(edit world: World, tick: Int) { world.run(tick - world.tick) }
+import ./fixtures { await_bee, plots_where, run_until }
 
 test "every plant is in bloom when the world begins, and every bee is out" {
   world = World(1)
@@ -306,25 +304,11 @@ test "the summer's figures count each hole once, on its own side, whoever made i
 test "a dozen snips in early summer decide which side the bees take up" {
   var world = World(each(1, 2, 3, 4))
   side = each(Side.left, Side.right)
-  deep =
-    List.filled_by(plot_count, plot => plot).filter(plot => (world.plants[plot]?.depth else 0) > 9)
+  deep = plots_where(plot => (world.plants[plot]?.depth else 0) > 9)
   for k in 0..12 { world.snip(deep[k * deep.size / 12], side) }
   run_until(edit world, calendar.autumn_begins)
   expect world.this_summer().hand() == side
   expect world.meadow.guests.count(guest => guest.bee.favorite_side() == side) >= 9
-}
-
-// Runs until some bee has a task like this, and returns her number and her job.
-fn await_task(edit world: World, is_wanted: fn(Task) -> Bool) -> (Size, Job) {
-  while world.tick < calendar.autumn_begins {
-    if world.foragers.first_where(forager => is_wanted(forager.task)) is some(found) {
-      return (found.who, found.job() else panic("the task is at a flower"))
-    }
-
-    world.step()
-  }
-
-  panic("no bee had that task all summer")
 }
 
 // Runs until this bee finishes a visit.
@@ -342,7 +326,7 @@ fn await_visit(edit world: World, who: Size) -> Outcome {
 
 test "a hole that the viewer snips while a bee is chewing it is counted once" {
   var world = World(7)
-  (who, job) = await_task(edit world, task => task is :working(Job { visit: :cut(_), .. }))
+  (who, job) = await_bee(edit world, :at_work, visit => visit is :cut(_))
   :cut(side) = job.visit else panic("she's cutting")
   world.snip(job.plot, side)
   expect await_visit(edit world, who).visit == :find(side, false)
@@ -353,11 +337,10 @@ test "a hole that the viewer snips while a bee is chewing it is counted once" {
 test "a bee uses a hole that was snipped while she was on her way to cut or to search" {
   var world = World(each(1, 2, 3))
   (method, side) = (each(Method.cut, Method.search), each(Side.left, Side.right))
-  (who, job) = await_task(
+  (who, job) = await_bee(
     edit world,
-    task => task is :approaching(job)
-      and job.visit.method() == method
-      and job.visit is not :find(_, _),
+    :on_her_way,
+    visit => visit.method() == method and visit is not :find(_, _),
   )
   world.snip(job.plot, side)
   went_round = job.visit != :cut(side) and job.visit != :miss(side)
@@ -368,13 +351,8 @@ test "a bee uses a hole that was snipped while she was on her way to cut or to s
 test "a bee uses a hole that's snipped while she's cutting, or searching in vain" {
   var world = World(each(1, 2, 3))
   (method, side) = (each(Method.cut, Method.search), each(Side.left, Side.right))
-  (who, job) = await_task(
-    edit world,
-    task => task is :working(job)
-      and job.visit.method() == method
-      and job.visit is not :find(_, _)
-      and job.elapsed == 10,
-  )
+  (who, job) =
+    await_bee(edit world, :at_work, visit => visit.method() == method and visit is not :find(_, _))
   world.snip(job.plot, side)
   went_round = job.visit != :cut(side) and job.visit != :miss(side)
   outcome = await_visit(edit world, who)

@@ -3,6 +3,7 @@ import ../draw/blossoms { Blossom }
 import ../draw/effects
 import ../draw/stems { Stem }
 import ../life/calendar
+import ../life/fixtures { run_until }
 import ../life/layout { millimeter }
 import ../rules/meadow
 import ./lens { extent_of }
@@ -59,7 +60,7 @@ test "a tap on any part of any flower is for that flower, unless a nearer one is
 
 test "a tap on any seed that's lying on the ground is for that seed's plot" {
   var world = World(each(1, 2))
-  world.run(each(86, 90) * calendar.second - world.tick)
+  run_until(edit world, each(86, 90) * calendar.second)
   for plot, spot in layout.spots {
     if world.plants[plot]?.stage != :seed and world.seedlings.get(plot) is not some(some(_)) {
       continue
@@ -73,7 +74,7 @@ test "a tap on any seed that's lying on the ground is for that seed's plot" {
 
 test "a tap on bare ground sows the plot whose flower would stand there" {
   var world = World(1)
-  world.run(calendar.seeds_fly - world.tick)
+  run_until(edit world, calendar.seeds_fly)
 
   // A few such places are on the pods of the row behind, unless snow has buried those.
   light = Light { ..light_of(world), snow: each(F32(0), 1) }
@@ -220,7 +221,7 @@ test "a plot's ring goes round its own blossom, or else its pods or stalk, or el
 
 test "a blossom that has faded from sight hides no pods" {
   var world = World(each(7, 1, 2))
-  world.run(calendar.autumn_begins - world.tick)
+  run_until(edit world, calendar.autumn_begins)
   while world.tick < calendar.seeds_fly {
     world.run(3)
     picture = picture_of(world, 72)
@@ -277,7 +278,7 @@ fn Picture.try_green_rings(self) -> Int {
 test "a tap inside any green ring is for the plot that it marks, whatever stands behind it" {
   set_time_limit(4m)
   var world = World(each(7, 1, 2))
-  world.run(each(79, 83, 85, 88) * calendar.second - world.tick)
+  run_until(edit world, each(79, 83, 85, 88) * calendar.second)
   for plot in 2..meadow.plot_count by 7 { world.sow(plot, deep_seed) }
   without_card = picture_of(world, 72)
   for mother in 0..meadow.plot_count {
@@ -293,7 +294,7 @@ test "where two green rings overlap, a tap is for the one with the nearer middle
   // These two plots' rings overlap. It takes a plant with a seedling on each.
   for seed in 1..=200 {
     var world = World(seed)
-    world.run(calendar.seeds_fly - world.tick)
+    run_until(edit world, calendar.seeds_fly)
     mother = world.seedlings[65]?.seed.plot else continue
     if world.seedlings[78]?.seed.plot != mother { continue }
 

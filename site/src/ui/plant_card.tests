@@ -2,18 +2,15 @@ import shading { Vec2, direction, vec2 }
 import test_tabs { BrowserTab, css, open_tab, wait }
 import extra/gestures { Motion }
 import ../helpers {
-  Sight, View, card, find_sight, front_plot, holds, is_collared, lens_on, let_pass, look,
-  open_meadow, racing, sight_of, tap, view_of, windows, with_four_notes,
+  Sight, View, card, find_sight, holds, is_collared, lens_on, let_pass, look, open_meadow, racing,
+  sight_of, tap, view_of, windows, with_four_notes,
 }
+import ../life/fixtures { back_right, four_seeds, front_left, front_right, plots_where }
 import ../life/layout { millimeter }
 import ../life/world { World }
 import ./lens { Lens }
 
 with test_tabs
-
-const back_right = 18
-const front_left = 78
-const front_right = 89
 
 fn press(tab: BrowserTab, key: Str, times: Int) {
   for _ in 0..times { tab.press(key) }
@@ -97,20 +94,10 @@ test "the card stays with its plot, and shows the next year's plant" {
   expect card(tab)[3..] == nothing_yet
 }
 
-fn four_seeds(sight: Sight) -> Int? {
-  front_plot(
-    plot => plot > 82
-      and sight.twin.meadow.flowers[plot] is some(blossom)
-      and blossom.depth == 13
-      and blossom.fathers.size == 4
-      and not blossom.is_holed()
-  )
-}
-
 test "the viewer is named for her holes, and what she sows starts from nothing" {
   set_time_limit(4m)
-  sight = find_sight(found => four_seeds(found) is not none)
-  plot = four_seeds(sight) else panic("it's there")
+  sight = find_sight(found => four_seeds(found.twin, from: 83) is not none)
+  plot = four_seeds(sight.twin, from: 83) else panic("it's there")
   tab = sight.open()
   tab.click("Inspect")
   tap(tab, sight.spot(plot).point(0, 3))
@@ -212,10 +199,7 @@ test "the plots of a plant's seedlings are marked, until the plant is sown over"
   let_pass(tab, 3)
   view = view_of(tab)
   lens = lens_on(front_right - 1, 13, view.lens())
-  expect List
-      .filled_by(meadow.plot_count, plot => plot)
-      .filter(plot => is_marked(tab, plot, view, lens))
-    == [87, 88, 89]
+  expect plots_where(plot => is_marked(tab, plot, view, lens)) == [87, 88, 89]
   tab.click("Sow deep")
   tab.press("u")
   look(tab)
