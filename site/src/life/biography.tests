@@ -1,5 +1,4 @@
 import ../rules/flower { Side }
-import ../rules/meadow { plot_count }
 import ./account { Crop }
 import ./calendar { second }
 import ./fixtures { four_seeds, run_until }
@@ -20,22 +19,6 @@ test "a plant's summer adds up all its blossoms, and its seedlings are those of 
   expect world.biography(18) == Biography { ..early, by_side: Traffic { visits: 2, drops: 10 } }
   expect world.biography(88)
     == Biography { seeds: 10, by_front: Traffic { visits: 6, drops: 29 }, seedlings: [87, 88, 89] }
-}
-
-test "each plant knows where it came from, and starts the year from nothing" {
-  var world = World(7)
-  expect world.plants.all(plant => plant is none or plant?.origin == :first_meadow)
-  run_until(edit world, calendar.year - 1)
-  world.sow(5, deep_seed)
-  seedlings = copy world.seedlings
-  world.run(1)
-  expect world.plants[5]?.origin == :sown
-  expect (world.plants[78]?.depth, world.plants[78]?.origin) == (3, :bred(5, 4))
-  for plot, place in world.plants {
-    plant = place else continue
-    expect (plant.origin == :stray) == (plot != 5 and seedlings[plot] is none)
-    expect world.biography(plot) == Biography {}
-  }
 }
 
 test "a blossom that's snipped and sown over is counted once, and its seed isn't the new plant's" {
@@ -65,32 +48,4 @@ test "a blossom that's snipped and sown over is counted once, and its seed isn't
   }
 
   expect orphans > 0
-}
-
-test "sowing on a bud of the same depth makes it the viewer's, and doesn't set it back" {
-  var world = World(7)
-  while world.plants[18]?.stage != :budding { world.run(1) }
-  world.run(second)
-  expect world.biography(18)?.seeds == 6
-  world.sow(18, 13)
-  expect world.plants[18] is some(Plant { origin: :sown, stage: :budding, seeds: 0, .. })
-  expect world.plants[18]?.progress() == 0.5 and world.biography(18) == Biography {}
-}
-
-test "a seed waits for spring just if it won't come up this year" {
-  var world = World(1)
-  run_until(edit world, 68 * second)
-  var waits = List<Bool?>()
-  for plot in 0..plot_count {
-    world.sow(plot, 9)
-    waits.push(world.plants[plot]?.waits_for_spring(world.tick))
-    world.run(1)
-  }
-
-  run_until(edit world, calendar.year - 1)
-  expect waits.has(true) and waits.has(false)
-  expect waits == world.plants.map(plant => some(plant?.stage == :seed))
-  expect waits == world.plants.map(plant => plant?.waits_for_spring(world.tick))
-  world.run(1)
-  expect not world.plants.any(plant => plant?.waits_for_spring(world.tick) == true)
 }

@@ -1,4 +1,5 @@
 import ../rules/habits { Method, mastery }
+import ./fixtures { run_until }
 import ./world { World }
 
 // The claims would hold of bees who never finished anything. This watches real ones, with a
@@ -35,4 +36,22 @@ test "all summer, each bee does what she'd choose, for as long as her practice s
 
   // Each method was timed both for a novice and for a bee with some practice.
   expect timed.size == 2 * Method.all.size
+}
+
+test "no two bees are ever after the same flower" {
+  var world = World(1)
+  for _ in 0..30 * second {
+    world.run(1)
+    plots = world.foragers.filter_map(forager => forager.job()?.plot)
+    expect Set.of(plots).size == plots.size
+  }
+}
+
+test "in one summer, every bee feeds, and short tongues steal the most" {
+  var world = World(each(1, 2, 3))
+  run_until(edit world, calendar.autumn_begins)
+  guests = world.meadow.guests
+  expect guests.all(guest => guest.harvest() > 10)
+  short = guests.filter(guest => colony.of(guest.bee) == :short).sum(guest => guest.stolen)
+  expect short > guests.sum(guest => guest.stolen) / 2
 }
