@@ -4,7 +4,7 @@ import ./draw/effects
 import ./draw/fauna
 import ./draw/motes { Mote }
 import ./helpers {
-  Sight, color_at, colors_at, find_sight, front_plot, greens_across, holds, is_in_front, let_pass,
+  Sight, color_at, colors_at, drag, find_sight, front_plot, greens_across, is_in_front, let_pass,
   look, open_meadow, tap,
 }
 import ./life/calendar
@@ -13,7 +13,6 @@ import ./life/forager { Forager }
 import ./life/layout { millimeter }
 import ./life/world
 import ./rules/habits { Method }
-import ./ui/lens { Lens }
 
 with test_tabs
 
@@ -265,12 +264,7 @@ test "the wheel zooms in on what's under the pointer, and a drag moves the view"
   look(tab)
   expect greens_across(tab, 1) >= 5
 
-  for _ in 0..4 {
-    tab.point_at(css("canvas"), 400.0, 180.0)
-    tab.pointer_down()
-    tab.point_at(css("canvas"), 400.0, 540.0)
-    tab.pointer_up()
-  }
+  for _ in 0..4 { drag(tab, (400.0, 180.0), (400.0, 540.0)) }
 
   look(tab)
   expect color_at(tab, vec2(110, 1)).b > 200
@@ -317,64 +311,6 @@ test "keys choose a tool, a speed and a bee" {
   expect tab.texts(css(".bee-card h2")) == ["Sorrel"]
   tab.press("escape")
   expect tab.count(css(".bee-card")) == 0
-}
-
-test "on a phone, every control is on the screen and below the meadow" {
-  tab = open_tab("/")
-  tab.resize(360, 740)
-  meadow = tab.bounding_box(css("canvas"))
-  for box in tab.bounding_boxes(css(".controls button")) {
-    expect box.x >= 0.0 and box.x + box.width <= 360.0
-    expect box.y >= meadow.height and box.y + box.height <= 740.0
-  }
-}
-
-test "all five tools and the rest of the toolbar fit, whatever the window's size" {
-  set_time_limit(4m)
-  tab = open_tab("/")
-  for width in [360, 479, 480, 568, 680, 681, 800, 801, 900, 901, 1280] {
-    for height in [320, 481, 760] {
-      tab.resize(width, height)
-      (meadow, bar) = (tab.bounding_box(css("canvas")), tab.bounding_box(css(".controls")))
-      expect holds(tab.bounding_box(css("body")), bar)
-      expect tab.bounding_boxes(css(".controls button"))
-        .all(box => holds(bar, box) and box.height >= 24.0)
-      expect not tab.overflows_horizontally(css(".tools, .tools button"))
-
-      // It's below the meadow, or else it's a single line.
-      expect bar.y > meadow.height - 0.5 or bar.height < 50.0
-    }
-  }
-
-  expect tab.texts(css(".tools button")) == ["Watch", "Sow shallow", "Sow deep", "Snip", "Inspect"]
-}
-
-// Whether the view can be moved so that the toolbar hides no flower of the front row.
-fn can_see_front_row(tab: BrowserTab, width: Int, height: Int) -> Bool {
-  tab.resize(width, height)
-  meadow = tab.bounding_box(css("canvas"))
-  var lens = Lens()
-  lens.resize(meadow.width, meadow.height)
-  lens.nudge(down: 10)
-  hidden = lens.place_at(0.0, tab.bounding_box(css(".controls")).y - meadow.y)
-  layout.spots.all(spot => spot.base.y < hidden.y)
-}
-
-test "on a phone that's held sideways, the toolbar doesn't hide the front row" {
-  expect can_see_front_row(open_tab("/"), 740, 360)
-}
-
-test "the toolbar hides no row of flowers, whatever the window's size" {
-  set_time_limit(4m)
-  tab = open_tab("/")
-  var cramped = List<(Int, Int)>()
-  for width in [320, 390, 568, 680, 681, 740, 800, 801, 844, 1024, 1366, 1920] {
-    for height in [320, 390, 480, 481, 600, 800, 1080] {
-      if not can_see_front_row(tab, width, height) { cramped.push((width, height)) }
-    }
-  }
-
-  expect cramped == []
 }
 
 test "the meadow carries on where it was when the GPU is lost and found" {

@@ -6,6 +6,7 @@ import ./draw/effects
 import ./draw/flora
 import ./draw/light { Light }
 import ./life/calendar
+import ./life/fixtures { plots_where }
 import ./life/layout { Spot }
 import ./life/world { World }
 import ./rules/flower { Depth }
@@ -31,6 +32,13 @@ pub fn sight_of(seed: Int) -> Sight {
   var twin = World(seed)
   twin.run(opening_ticks)
   Sight { seed, ticks: 0, twin }
+}
+
+// Seed 7's world, this many seconds after its first thaw.
+pub fn twin_at(seconds: Int) -> World {
+  var twin = sight_of(7).twin
+  twin.run((seconds - 8) * calendar.second)
+  twin
 }
 
 // The first whole second, in any meadow, that has what a test needs. So no test relies on what one
@@ -82,10 +90,8 @@ pub fn Sight.is_clear(self, places: [Vec2], bees: Int = 0, motes: Int = 0) -> Bo
 // No other flower hides those of the front row.
 pub fn is_in_front(plot: Int) -> Bool { layout.spots[plot].row == layout.rows.size - 1 }
 
-pub fn front_plot(is_apt: fn(Int) -> Bool) -> Int? {
-  List
-    .filled_by(layout.spots.size, plot => plot)
-    .first_where(plot => is_in_front(plot) and is_apt(plot))
+pub fn front_plot(is_apt: fn(Plot) -> Bool) -> Plot? {
+  plots_where(plot => is_in_front(plot) and is_apt(plot)).first()
 }
 
 // ## Driving the page
@@ -102,11 +108,34 @@ pub fn open_meadow(seed: Int) -> BrowserTab {
   tab
 }
 
-// Seed 7's meadow, 8 s into its year, with two seconds passing in each frame.
-pub fn racing() -> BrowserTab {
-  tab = open_meadow(7)
+// A meadow 8 s into this year, with two seconds passing in each frame.
+pub fn racing(seed: Int = 7, year: Int = 1) -> BrowserTab {
+  tab = open_meadow(seed)
   tab.set_frame_rate(5)
   tab.click("10×")
+  wait(9s * (year - 1))
+  tab
+}
+
+// Seed 7's meadow in a window of 1280 by 800, paused this many seconds into year 1, with Inspect in
+// hand.
+pub fn paused_at(seconds: Int) -> BrowserTab {
+  tab = racing()
+  wait(200ms * ((seconds - 8) / 2))
+  tab.click("1×")
+  tab.resize(1280, 800)
+  wait(1s * (seconds % 2))
+  for button in ["Pause", "Inspect"] { tab.click(button) }
+  wait(200ms)
+  tab
+}
+
+// Seed 7's meadow, paused as the page opens, with a plot's card open.
+pub fn paused_with_card(plot: Plot) -> BrowserTab {
+  tab = open_meadow(7)
+  tab.set_frame_rate(5)
+  tab.click("Pause")
+  inspect(tab, plot)
   tab
 }
 
@@ -121,6 +150,14 @@ pub fn open_by_touch(width: Int, height: Int) -> BrowserTab {
   wait(50ms)
   tab.tap("Pause")
   tab.set_frame_rate(5)
+  tab
+}
+
+// The page on a touch screen with no GPU. That's quicker, and its panels are laid out the same.
+pub fn open_panels() -> BrowserTab {
+  tab = open_blank_tab()
+  tab.add_touch_screen()
+  tab.visit("/?seed=7")
   tab
 }
 
@@ -154,6 +191,13 @@ pub fn let_pass(tab: BrowserTab, seconds: Int) {
   look(tab)
 }
 
+// Runs the page at this speed for this long, and pauses it again.
+pub fn go_on(tab: BrowserTab, speed: Str, time: Duration) {
+  tab.click(speed)
+  wait(time)
+  tab.click("Pause")
+}
+
 pub fn color_at(tab: BrowserTab, at: Vec2) -> TestColor {
   tab.color_at(css("canvas"), F64(at.x) * 5.0, F64(at.y) * 5.0)
 }
@@ -172,9 +216,20 @@ pub fn point_at(tab: BrowserTab, at: Vec2) {
   tab.point_at(css("canvas"), F64(at.x) * 5.0, F64(at.y) * 5.0)
 }
 
-pub fn tap(tab: BrowserTab, at: Vec2) {
-  point_at(tab, at)
+pub fn tap(tab: BrowserTab, at: Vec2) { click_at(tab, F64(at.x) * 5.0, F64(at.y) * 5.0) }
+
+// Clicks a pixel with the mouse.
+pub fn click_at(tab: BrowserTab, x: F64, y: F64) {
+  tab.point_at(css("canvas"), x, y)
   tab.pointer_down()
+  tab.pointer_up()
+}
+
+// Drags the mouse from one pixel to another, in a single stride.
+pub fn drag(tab: BrowserTab, from: (F64, F64), to: (F64, F64)) {
+  tab.point_at(css("canvas"), from.0, from.1)
+  tab.pointer_down()
+  tab.point_at(css("canvas"), to.0, to.1)
   tab.pointer_up()
 }
 
@@ -184,12 +239,35 @@ pub fn touch(tab: BrowserTab, x: F64, y: F64) {
   tab.finger_up()
 }
 
+pub fn press(tab: BrowserTab, key: Str, times: Int) {
+  for _ in 0..times { tab.press(key) }
+}
+
+// Takes up Inspect, walks its ring to a plot, and uses it there.
+pub fn inspect(tab: BrowserTab, plot: Plot) {
+  row = layout.spots[plot].row
+  tab.press("5")
+  press(tab, "up", layout.rows.size)
+  press(tab, "down", row)
+  press(tab, "left", layout.rows[row].plots)
+  press(tab, "right", plot - layout.rows[..row].sum(earlier => earlier.plots))
+  tab.press("u")
+}
+
 // The lines of the plant's card that's open.
 pub fn card(tab: BrowserTab) -> List<Text> {
   tab.texts(css(".plant-card :is(h2, .depth, p, .seedlings)"))
 }
 
 pub fn is_collared(tab: BrowserTab) -> Bool { card(tab).has("Collared, so it can't be robbed") }
+
+// Whether a finger on this pixel opens a card for a plant of this depth, with no collar.
+pub fn opens_own_card(tab: BrowserTab, depth: Int, pixel: (F64, F64)) -> Bool {
+  touch(tab, pixel.0, pixel.1)
+  is_right = card(tab).get(1) == "{depth} mm" and not is_collared(tab)
+  tab.press("escape")
+  is_right
+}
 
 // ## Where things are in the window
 

@@ -1,16 +1,7 @@
 import test_tabs { BrowserTab, css, wait }
-import ../helpers { holds, open_meadow }
+import ../helpers { holds, racing }
 
 with test_tabs
-
-// Seed 7's meadow, racing on from early in this year.
-fn early_in_year(year: Int) -> BrowserTab {
-  tab = open_meadow(7)
-  tab.set_frame_rate(5)
-  tab.click("10×")
-  wait(9s * (year - 1))
-  tab
-}
 
 fn lines(tab: BrowserTab) -> List<Text> { tab.texts(css(".account tbody tr")) }
 
@@ -30,7 +21,7 @@ const first_account: List<Text> = [
 
 test "the almanac opens on the latest summer's account, and shows another once it's chosen" {
   set_time_limit(4m)
-  tab = early_in_year(3)
+  tab = racing(year: 3)
   tab.click("Almanac")
   expect tab.value("Account of") == "2"
   expect tab.texts(css(".account thead tr")) == ["Shape Shallow Middling Deep"]
@@ -50,7 +41,7 @@ test "the almanac opens on the latest summer's account, and shows another once i
 
 test "an almanac that was opened empty shows the first account when it comes" {
   set_time_limit(4m)
-  tab = early_in_year(1)
+  tab = racing()
   tab.click("Almanac")
   wait(8s)
   expect lines(tab) == first_account
@@ -58,7 +49,7 @@ test "an almanac that was opened empty shows the first account when it comes" {
 
 test "with eight summers, all of an account can be read, and Close is always in view" {
   set_time_limit(6m)
-  tab = early_in_year(9)
+  tab = racing(year: 9)
   tab.click("Pause")
   for (width, height) in [(568, 320), (360, 640), (760, 481), (1280, 760)] {
     tab.resize(width, height)

@@ -1,5 +1,5 @@
 import test_tabs { css, open_tab, wait }
-import ../helpers { find_sight, open_meadow }
+import ../helpers { find_sight, open_meadow, racing }
 import ../life/calendar
 import ../life/world { World }
 
@@ -47,10 +47,7 @@ test "the line is as high as the share of nectar that was stolen" {
 
 test "the almanac's chart has a scale on each side, and its years are under their columns" {
   set_time_limit(6m)
-  tab = open_meadow(1)
-  tab.set_frame_rate(5)
-  tab.click("10×")
-  wait(27s)
+  tab = racing(seed: 1, year: 4)
   tab.click("Almanac")
   expect tab.texts(css("g.plants text")) == ["Plants", "0", "30", "60", "90"]
   expect tab.attribute(css("g.plants line:nth-of-type(2)"), "y1") == "60"

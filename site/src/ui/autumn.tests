@@ -1,27 +1,13 @@
 // Taps on seed 7's meadow once its blossoms have gone, in a window of 1280 by 800.
 import test_tabs { BrowserTab, css, wait }
-import ../helpers { card, holds, is_collared, lens_on, look, racing, view_of }
+import ../helpers { card, click_at, go_on, holds, is_collared, lens_on, look, paused_at, view_of }
 
 with test_tabs
 
-// The page, paused this many seconds into year 1, with Inspect in hand.
-fn paused_at(seconds: Int) -> BrowserTab {
-  tab = racing()
-  wait(200ms * ((seconds - 8) / 2))
-  tab.click("1×")
-  tab.resize(1280, 800)
-  wait(1s * (seconds % 2))
-  for button in ["Pause", "Inspect"] { tab.click(button) }
-  wait(200ms)
-  tab
-}
-
-// Clicks a pixel, and takes the mouse away, so that its own ring isn't drawn.
-fn click_at(tab: BrowserTab, x: F64, y: F64) {
-  tab.point_at(css("canvas"), x, y)
-  tab.pointer_down()
-  tab.pointer_up()
+// The mouse is taken off the meadow first, so that its own ring isn't drawn.
+fn look_without_mouse(tab: BrowserTab) {
   tab.hover("Pause")
+  look(tab)
 }
 
 // Whether the white ring passes on both sides of a pixel. Nothing else is so white.
@@ -57,7 +43,7 @@ test "a tap on a plant's pods opens its own card, and the white ring goes round 
   tab = paused_at(80)
   click_at(tab, 902.0, 620.0)
   expect card(tab)[..7] == ten_pods
-  look(tab)
+  look_without_mouse(tab)
   expect is_ringed(tab, (909.0, 620.0))
 
   tab.click("Stop inspecting")
@@ -66,7 +52,7 @@ test "a tap on a plant's pods opens its own card, and the white ring goes round 
 
   // The view moves, to bring that plant's stem clear of the toolbar.
   wait(3s)
-  look(tab)
+  look_without_mouse(tab)
   view = view_of(tab)
   (before, after) = (view.lens(), lens_on(86, 14, view.lens()))
   expect is_ringed(tab, view.pixel_of(before.place_at(912.0, 688.0), after))
@@ -91,7 +77,7 @@ test "in winter the white ring goes round the plot's own seed" {
   set_time_limit(4m)
   tab = paused_at(87)
   click_at(tab, 1046.0, 565.0)
-  look(tab)
+  look_without_mouse(tab)
   expect is_ringed(tab, (1046.0, 565.0)) and not is_ringed(tab, (1047.0, 487.0))
 }
 
@@ -125,13 +111,6 @@ test "a tap in a green ring opens the card of the plot that it marks" {
 }
 
 // ## Collars, once the seeds have flown
-
-// Runs the page at this speed for this long, and pauses it again.
-fn go_on(tab: BrowserTab, speed: Str, time: Duration) {
-  tab.click(speed)
-  wait(time)
-  tab.click("Pause")
-}
 
 fn expect_collared_blossom(tab: BrowserTab) {
   expect tab.texts(css(".date")) == ["Year 2, summer"]

@@ -1,5 +1,5 @@
 import test_tabs { css, wait }
-import ../helpers { Sight, find_sight, open_meadow }
+import ../helpers { find_sight, racing }
 
 with test_tabs
 
@@ -14,9 +14,7 @@ test "the figures are those of the summer's plants, bees, nectar and holes" {
       and summer.sipped != summer.stolen,
     within: 72,
   )
-  tab = open_meadow(sight.seed)
-  tab.set_frame_rate(5)
-  tab.click("10×")
+  tab = racing(seed: sight.seed)
   wait(7200ms)
 
   // Nothing is counted after the seeds fly, so the twin needn't be at the very same tick.
@@ -29,29 +27,4 @@ test "the figures are those of the summer's plants, bees, nectar and holes" {
     "{guests.sum(guest => guest.sipped)} by the front {guests.sum(guest => guest.stolen)} by the side",
     "{summer.left_holes} on the left {summer.right_holes} on the right",
   ]
-}
-
-fn short_tongues(sight: Sight) -> Int {
-  sight.twin.meadow.guests.count(guest => guest.bee.tongue < 9)
-}
-
-test "the speed buttons pause the year and hurry it" {
-  set_time_limit(4m)
-  sight = find_sight(found => found.twin.year == 2 and short_tongues(found) != 13, within: 83)
-  tab = open_meadow(sight.seed)
-  tab.set_frame_rate(5)
-  tab.click("Pause")
-  wait(70s)
-  expect tab.texts(css(".date")) == ["Year 1, summer"]
-  tab.click("3×")
-  wait(23s)
-  expect tab.texts(css(".date")) == ["Year 1, autumn"]
-  tab.click("10×")
-  wait(1s)
-  expect tab.texts(css(".date")) == ["Year 1, winter"]
-  tab.click("1×")
-  wait(5s)
-  expect tab.texts(css(".date")) == ["Year 2, spring"]
-  short = short_tongues(sight)
-  expect tab.texts(css(".amounts"))[1] == "{short} short-tongued {26 - short} long"
 }

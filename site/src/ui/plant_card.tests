@@ -2,37 +2,14 @@ import shading { Vec2, direction, vec2 }
 import test_tabs { BrowserTab, css, open_tab, wait }
 import extra/gestures { Motion }
 import ../helpers {
-  Sight, View, card, find_sight, holds, is_collared, lens_on, let_pass, look, open_meadow, racing,
-  sight_of, tap, view_of, windows, with_four_notes,
+  Sight, View, card, drag, find_sight, holds, inspect, is_collared, lens_on, let_pass, look,
+  paused_with_card, press, racing, sight_of, tap, twin_at, view_of, windows, with_four_notes,
 }
 import ../life/fixtures { back_right, four_seeds, front_left, front_right, plots_where }
 import ../life/layout { millimeter }
-import ../life/world { World }
 import ./lens { Lens }
 
 with test_tabs
-
-fn press(tab: BrowserTab, key: Str, times: Int) {
-  for _ in 0..times { tab.press(key) }
-}
-
-// Takes up Inspect, walks its ring to a plot, and uses it there.
-fn inspect(tab: BrowserTab, plot: Plot) {
-  row = layout.spots[plot].row
-  tab.press("5")
-  press(tab, "up", layout.rows.size)
-  press(tab, "down", row)
-  press(tab, "left", layout.rows[row].plots)
-  press(tab, "right", plot - layout.rows[..row].sum(earlier => earlier.plots))
-  tab.press("u")
-}
-
-// Seed 7's world, this many seconds after its first thaw.
-fn twin_at(seconds: Int) -> World {
-  var twin = sight_of(7).twin
-  twin.run((seconds - 8) * calendar.second)
-  twin
-}
 
 test "a card gives a plant's origin, its blossom and its summer, and stays current" {
   set_time_limit(4m)
@@ -307,25 +284,13 @@ test "the view keeps the keyboard's ring in sight while a card is open, and can 
   expect view.shows(ring_of(back_right), lens) and not view.shows(ring_of(0), lens)
 
   // The inspected plant's ring goes with the drag, and stays there.
-  tab.point_at(css("canvas"), 400.0, 200.0)
-  tab.pointer_down()
-  tab.point_at(css("canvas"), 450.0, 200.0)
-  tab.pointer_up()
+  drag(tab, (400.0, 200.0), (450.0, 200.0))
   let_pass(tab, 3)
   lens.follow(Motion { x: 450.0, y: 200.0, dx: 50.0 })
   expect has_ring(tab, 0, view, lens)
 }
 
 // ## Collars
-
-// Seed 7's meadow, paused as the page opens, with a plot's card open.
-fn paused_at(plot: Plot) -> BrowserTab {
-  tab = open_meadow(7)
-  tab.set_frame_rate(5)
-  tab.click("Pause")
-  inspect(tab, plot)
-  tab
-}
 
 // Whether the card says that its plant is collared. Its button has to agree.
 fn shows_collar(tab: BrowserTab) -> Bool {
@@ -336,7 +301,7 @@ fn shows_collar(tab: BrowserTab) -> Bool {
 
 test "a collared plant loses nothing by the side, and next spring's plant has no collar" {
   set_time_limit(4m)
-  tab = paused_at(back_right)
+  tab = paused_with_card(back_right)
   expect card(tab)[..2] == ["Deep plant", "13 mm"] and not shows_collar(tab)
   tab.click("Collar")
   expect shows_collar(tab)
@@ -362,7 +327,7 @@ test "a collared plant loses nothing by the side, and next spring's plant has no
 
 test "C puts on a collar that stops a snip, and takes it off again" {
   set_time_limit(4m)
-  tab = paused_at(back_right)
+  tab = paused_with_card(back_right)
   holes = tab.texts(css(".amounts"))[3]
   for key in ["c", "4", "u"] { tab.press(key) }
   expect shows_collar(tab) and tab.is_visible("No holes") and tab.texts(css(".amounts"))[3] == holes
@@ -374,7 +339,7 @@ test "C puts on a collar that stops a snip, and takes it off again" {
 
 test "a collar that comes off before time goes on leaves the year as it was" {
   set_time_limit(4m)
-  tab = paused_at(back_right)
+  tab = paused_with_card(back_right)
   for _ in 0..2 { tab.click("Collar") }
   tab.click("10×")
   wait(6600ms)
@@ -386,7 +351,7 @@ test "a collar that comes off before time goes on leaves the year as it was" {
 
 test "sowing on a collared bud takes its collar off, even with the same seed" {
   set_time_limit(4m)
-  tab = paused_at(back_right)
+  tab = paused_with_card(back_right)
   for key in ["3", "u", "p"] { tab.press(key) }
   wait(1800ms)
   for key in ["p", "c"] { tab.press(key) }
@@ -397,7 +362,7 @@ test "sowing on a collared bud takes its collar off, even with the same seed" {
 
 test "bare ground has no Collar button, and C does nothing there or without a plant's card" {
   set_time_limit(4m)
-  tab = paused_at(front_right)
+  tab = paused_with_card(front_right)
   tab.press("c")
   expect card(tab) == ["Bare ground", "Sow here, or wait for the wind to bring a seed."]
   expect not tab.is_visible("Collar")
@@ -449,7 +414,7 @@ fn band_width(tab: BrowserTab, plot: Plot) -> Int {
 
 test "a collar is a band that's easy to see in the back row, on one blossom and on the next" {
   set_time_limit(6m)
-  tab = paused_at(back_right)
+  tab = paused_with_card(back_right)
   tab.resize(1280, 760)
   look(tab)
   expect band_width(tab, back_right) == 0

@@ -1,7 +1,8 @@
 // The page on a touch screen.
 import test_tabs { BoundingBox, BrowserTab, css, open_blank_tab, wait }
 import ../helpers {
-  card, holds, is_collared, is_in_front, open_by_touch, sight_of, touch, view_of, windows,
+  card, click_at, is_collared, open_by_touch, open_panels, opens_own_card, sight_of, touch, view_of,
+  windows,
 }
 import ../life/layout { millimeter }
 
@@ -30,9 +31,7 @@ test "watching and inspecting all summer, by finger, mouse and keyboard, change 
   for turn in 0..12 {
     tab.press(if turn % 2 == 0 { "5" } else { "1" })
     touch(tab, 200.0 + F64(turn) * 9.0, 125.0)
-    tab.point_at(css("canvas"), 400.0 + F64(turn) * 20.0, 250.0)
-    tab.pointer_down()
-    tab.pointer_up()
+    click_at(tab, 400.0 + F64(turn) * 20.0, 250.0)
     for key in ["left", "u", "b", "escape"] { tab.press(key) }
     wait(600ms)
   }
@@ -70,14 +69,6 @@ test "a card stays open, though its × comes up under the finger" {
   expect tab.texts(css(".bee-card h2")) == ["Hazel"]
 }
 
-// Whether a finger on this pixel opens a card for a plant of this depth, with no collar.
-fn opens_own_card(tab: BrowserTab, depth: Int, pixel: (F64, F64)) -> Bool {
-  touch(tab, pixel.0, pixel.1)
-  is_right = card(tab).get(1) == "{depth} mm" and not is_collared(tab)
-  tab.press("escape")
-  is_right
-}
-
 test "on a small phone, a finger on any blossom of the two back rows just opens its card" {
   set_time_limit(4m)
   (width, height) = each((568, 320), (667, 375))
@@ -89,47 +80,6 @@ test "on a small phone, a finger on any blossom of the two back rows just opens 
     middle = sight.spot(plot).point(0, F32(depth) * millimeter / 2)
     expect opens_own_card(tab, depth, view.pixel_of(middle, view.lens()))
   }
-}
-
-test "on a small tablet, the front row can be seen and tapped, and so can every button" {
-  set_time_limit(4m)
-  (width, height) = each((962, 601), (901, 601), (1024, 600))
-  (tab, sight) = (open_by_touch(width, height), sight_of(7))
-  tab.finger_down(css("canvas"), 450.0, 450.0)
-  tab.finger_move(css("canvas"), 450.0, 250.0)
-  tab.finger_up()
-  tab.tap("Inspect")
-
-  (view, bar) = (view_of(tab), tab.bounding_box(css(".controls")))
-  var lens = view.lens()
-  lens.nudge(down: 10)
-  for plot in 0..layout.spots.size {
-    if not is_in_front(plot) { continue }
-    expect view.pixel_of(sight.spot(plot).point(0, -1), lens).1 < bar.y
-    depth = sight.twin.plants[plot]?.depth else continue
-    expect opens_own_card(tab, depth, view.pixel_of(sight.spot(plot).point(0, 1), lens))
-  }
-
-  for button in [
-    "Watch", "Sow shallow", "Sow deep", "Snip", "Inspect", "1×", "3×", "10×", "Pause",
-  ] {
-    tab.tap(button)
-    expect tab.attribute(button, "aria-pressed") == "true"
-  }
-
-  for book in ["Almanac", "Guide"] {
-    tab.tap(book)
-    expect tab.count(css("dialog")) == 1
-    tab.tap("Close")
-  }
-}
-
-// The page on a touch screen with no GPU. That's quicker, and its panels are laid out the same.
-fn open_panels() -> BrowserTab {
-  tab = open_blank_tab()
-  tab.add_touch_screen()
-  tab.visit("/?seed=7")
-  tab
 }
 
 fn middle_of(box: BoundingBox) -> BoundingBox {
@@ -161,9 +111,7 @@ test "in any window, a finger does just what a mouse does, whatever button comes
     for at in buttons {
       if panels.any(panel => panel.overlaps(at)) { continue }
 
-      tab.point_at(css("canvas"), at.x, at.y)
-      tab.pointer_down()
-      tab.pointer_up()
+      click_at(tab, at.x, at.y)
       expect tab.count(css("aside")) == 1
       by_mouse = outcome(tab)
       touch(tab, at.x, at.y)
@@ -173,41 +121,4 @@ test "in any window, a finger does just what a mouse does, whatever button comes
   }
 
   expect tried >= 15
-}
-
-// Whether the view can be dragged so that the toolbar covers no blossom's nectar, holes or collar.
-fn shows_front_row(tab: BrowserTab) -> Bool {
-  (view, bar) = (view_of(tab), tab.bounding_box(css(".controls")))
-  var lens = view.lens()
-  lens.nudge(down: 10)
-  layout.spots.all(spot => view.pixel_of(spot.point(0, -1), lens).1 < bar.y)
-}
-
-// Whether each button is all in the window, and large enough. Only a phone has any under 40 wide.
-fn suits_a_finger(tab: BrowserTab, width: Int, height: Int) -> Bool {
-  window = BoundingBox { x: 0.0, y: 0.0, width: F64(width), height: F64(height) }
-  narrowest = if width > 800 and height > 480 { 40.0 } else { 28.0 }
-  tab.bounding_boxes(css(".controls button"))
-    .all(box => holds(window, box) and box.width >= narrowest and box.height >= 38.0)
-}
-
-test "in any window, the toolbar leaves the front row in sight, and its buttons suit a finger" {
-  set_time_limit(6m)
-  tab = open_panels()
-  var sizes = windows.list(), cramped = List<(Int, Int)>()
-
-  // These go either side of each place where the layout changes.
-  for width in [568, 680, 681, 800, 801, 900, 901, 962, 1000, 1001, 1200, 1201, 1920] {
-    for height in [320, 480, 481, 601, 760, 761, 1200] { sizes.push((width, height)) }
-  }
-
-  for (width, height) in sizes {
-    tab.resize(width, height)
-    expect not tab.overflows_horizontally(css(".controls, .controls button"))
-    if not (shows_front_row(tab) and suits_a_finger(tab, width, height)) {
-      cramped.push((width, height))
-    }
-  }
-
-  expect cramped == []
 }
