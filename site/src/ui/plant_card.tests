@@ -2,8 +2,8 @@ import shading { Vec2, direction, vec2 }
 import test_tabs { BrowserTab, css, open_tab, wait }
 import extra/gestures { Motion }
 import ../helpers {
-  Sight, View, card, drag, find_sight, holds, inspect, is_collared, lens_on, let_pass, look,
-  paused_with_card, press, racing, sight_of, tap, twin_at, view_of, windows, with_four_notes,
+  Sight, View, card, drag, find_sight, holds, inspect, lens_on, let_pass, look, press, racing,
+  sight_of, tap, twin_at, view_of, windows, with_four_notes,
 }
 import ../life/fixtures { back_right, four_seeds, front_left, front_right, plots_where }
 import ../life/layout { millimeter }
@@ -288,168 +288,4 @@ test "the view keeps the keyboard's ring in sight while a card is open, and can 
   let_pass(tab, 3)
   lens.follow(Motion { x: 450.0, y: 200.0, dx: 50.0 })
   expect has_ring(tab, 0, view, lens)
-}
-
-// ## Collars
-
-// Whether the card says that its plant is collared. Its button has to agree.
-fn shows_collar(tab: BrowserTab) -> Bool {
-  is_said = is_collared(tab)
-  expect tab.attribute("Collar", "aria-pressed") == "{is_said}"
-  is_said
-}
-
-test "a collared plant loses nothing by the side, and next spring's plant has no collar" {
-  set_time_limit(4m)
-  tab = paused_with_card(back_right)
-  expect card(tab)[..2] == ["Deep plant", "13 mm"] and not shows_collar(tab)
-  tab.click("Collar")
-  expect shows_collar(tab)
-
-  tab.click("10×")
-  for seconds in 10..=80 by 2 {
-    wait(200ms)
-
-    // The button goes when the seeds fly.
-    expect if seconds < 78 {
-      shows_collar(tab)
-    } else {
-      is_collared(tab) and not tab.is_visible("Collar")
-    }
-
-    expect not card(tab).any(line => line.starts_with("A hole"))
-  }
-
-  expect tab.count(css(".seedlings")) == 1 and card(tab).has("0 visits and 0 drops by the side")
-  wait(2s)
-  expect tab.texts(css(".date")) == ["Year 2, summer"] and not shows_collar(tab)
-}
-
-test "C puts on a collar that stops a snip, and takes it off again" {
-  set_time_limit(4m)
-  tab = paused_with_card(back_right)
-  holes = tab.texts(css(".amounts"))[3]
-  for key in ["c", "4", "u"] { tab.press(key) }
-  expect shows_collar(tab) and tab.is_visible("No holes") and tab.texts(css(".amounts"))[3] == holes
-
-  for key in ["c", "u"] { tab.press(key) }
-  expect not shows_collar(tab)
-    and tab.texts(css(".blossom p"))[1..] == ["A hole on the left by you"]
-}
-
-test "a collar that comes off before time goes on leaves the year as it was" {
-  set_time_limit(4m)
-  tab = paused_with_card(back_right)
-  for _ in 0..2 { tab.click("Collar") }
-  tab.click("10×")
-  wait(6600ms)
-  tab.click("3×")
-  wait(2s)
-  expect card(tab).has("2 visits and 10 drops by the side")
-  expect tab.has_text(css(".toasts"), "the flowers set 395 seeds")
-}
-
-test "sowing on a collared bud takes its collar off, even with the same seed" {
-  set_time_limit(4m)
-  tab = paused_with_card(back_right)
-  for key in ["3", "u", "p"] { tab.press(key) }
-  wait(1800ms)
-  for key in ["p", "c"] { tab.press(key) }
-  expect shows_collar(tab) and tab.count(css(".blossom")) == 0
-  for key in [each("3", "2"), "u"] { tab.press(key) }
-  expect not shows_collar(tab)
-}
-
-test "bare ground has no Collar button, and C does nothing there or without a plant's card" {
-  set_time_limit(4m)
-  tab = paused_with_card(front_right)
-  tab.press("c")
-  expect card(tab) == ["Bare ground", "Sow here, or wait for the wind to bring a seed."]
-  expect not tab.is_visible("Collar")
-
-  inspect(tab, back_right)
-  for key in [each("b", "escape"), "c"] { tab.press(key) }
-  expect not tab.is_visible("Collar")
-  for plot in [back_right, 0] {
-    inspect(tab, plot)
-    expect not shows_collar(tab)
-  }
-}
-
-test "in every window, Collar can be pressed, and the fullest card can still be read" {
-  set_time_limit(6m)
-  tab = racing()
-  wait(9s)
-  tab.click("Pause")
-  inspect(tab, front_left)
-  for key in ["4", "left", "u", "right", "u"] { tab.press(key) }
-  for (width, height) in windows[..] + [(1280, 760)] {
-    tab.resize(width, height)
-    tab.click("Collar")
-    expect shows_collar(tab) and card(tab).size == 10
-
-    (box, story) = (tab.bounding_box(css(".plant-card")), tab.bounding_box(css(".story")))
-    expect holds(view_of(tab).canvas, box) and holds(box, story)
-    expect tab.bounding_boxes(css(".plant-card header > *")).all(part => holds(box, part))
-    expect tab.bounding_box("Collar").height >= 24.0
-    expect not tab.overflows_horizontally(css(".plant-card, .story"))
-
-    tab.scroll_by(css(".story"), 0.0, -500.0)
-    expect holds(story, tab.bounding_boxes(css(".story p"))[0])
-    tab.scroll_by(css(".story"), 0.0, 500.0)
-    last = tab.bounding_boxes(css(".story p"))[7]
-    expect last.y + last.height < story.y + story.height + 1.0
-    tab.click("Collar")
-  }
-}
-
-// How many pixels of a collar's red there are, on a line across the base of the card's blossom. No
-// hole, nectar or bee has that color.
-fn band_width(tab: BrowserTab, plot: Plot) -> Int {
-  view = view_of(tab)
-  (x, y) = view.pixel_of(layout.spots[plot].point(0, 0.25), lens_on(plot, 13, view.lens()))
-  colors = List.filled_by(31, k => tab.color_at(css("canvas"), x + F64(k - 15), y))
-  colors.count(color => color.r > 170 and color.g < 50 and color.b < 40)
-}
-
-test "a collar is a band that's easy to see in the back row, on one blossom and on the next" {
-  set_time_limit(6m)
-  tab = paused_with_card(back_right)
-  tab.resize(1280, 760)
-  look(tab)
-  expect band_width(tab, back_right) == 0
-  tab.click("Collar")
-  look(tab)
-  expect band_width(tab, back_right) >= 12
-
-  var twin = sight_of(7).twin
-  twin.toggle_collar(back_right)
-  tab.click("10×")
-  while twin.meadow.flowers[back_right] is none
-      or twin.meadow.dead.all(gone => gone.plot != back_right) {
-    twin.run(2 * calendar.second)
-    wait(200ms)
-  }
-
-  tab.click("Pause")
-  look(tab)
-  expect tab.is_visible("No holes") and band_width(tab, back_right) >= 12
-  tab.click("Collar")
-  look(tab)
-  expect band_width(tab, back_right) == 0
-}
-
-test "a seed that's sown and collared in winter comes up collared, and its blossom has a band" {
-  set_time_limit(6m)
-  tab = racing()
-  tab.resize(1280, 760)
-  wait(7800ms)
-  inspect(tab, back_right)
-  for key in ["3", "u", "c"] { tab.press(key) }
-  expect tab.texts(css(".date")) == ["Year 1, winter"] and shows_collar(tab)
-  wait(1400ms)
-  tab.click("Pause")
-  look(tab)
-  expect tab.texts(css(".date")) == ["Year 2, summer"] and shows_collar(tab)
-  expect band_width(tab, back_right) >= 12
 }

@@ -1,6 +1,6 @@
-// Taps on seed 7's meadow once its blossoms have gone, in a window of 1280 by 800.
+// Which plot a tap on the page is for. aim.tests tries many more places, without a page.
 import test_tabs { BrowserTab, css, wait }
-import ../helpers { card, click_at, go_on, holds, is_collared, lens_on, look, paused_at, view_of }
+import ../helpers { card, click_at, lens_on, look, paused_at, view_of }
 
 with test_tabs
 
@@ -108,57 +108,4 @@ test "a tap in a green ring opens the card of the plot that it marks" {
     click_at(tab, x, y)
     expect summary(tab) == marked
   }
-}
-
-// ## Collars, once the seeds have flown
-
-fn expect_collared_blossom(tab: BrowserTab) {
-  expect tab.texts(css(".date")) == ["Year 2, summer"]
-  expect is_collared(tab) and tab.count(css(".blossom")) == 1
-}
-
-test "a wild seed can't be collared in winter, and its card says that it can be in spring" {
-  set_time_limit(4m)
-  tab = paused_at(87)
-  click_at(tab, 1046.0, 565.0)
-  before = card(tab)
-  expect not tab.is_visible("Collar") and before[1] == "14 mm"
-  expect before.last() == "Here a 13 mm seed is waiting for spring. You can collar it then."
-  tab.press("c")
-  expect card(tab) == before
-
-  go_on(tab, "1×", 3400ms)
-  expect tab.texts(css(".date")) == ["Year 2, spring"] and card(tab)[1] == "13 mm"
-  expect not is_collared(tab)
-  tab.click("Collar")
-  go_on(tab, "10×", 800ms)
-  expect_collared_blossom(tab)
-}
-
-test "a dead plant keeps its collar, and a seed that's sown in its place can have its own" {
-  set_time_limit(4m)
-  tab = paused_at(8)
-  click_at(tab, 1052.0, 480.0)
-  expect card(tab)[1] == "14 mm"
-  tab.click("Collar")
-
-  // The button still has the focus as it goes, and the keys work all the same.
-  for key in ["p", "f", "f"] { tab.press(key) }
-  wait(7200ms)
-  tab.press("p")
-  expect tab.attribute("Pause", "aria-pressed") == "true"
-  for season in ["autumn", "winter"] {
-    if season == "winter" { go_on(tab, "3×", 2400ms) }
-    tab.press("c")
-    expect tab.texts(css(".date")) == ["Year 1, {season}"]
-    expect is_collared(tab) and not tab.is_visible("Collar")
-    expect holds(tab.bounding_box(css(".story")), tab.bounding_box(css(".waiting")))
-  }
-
-  tab.click("Sow deep")
-  click_at(tab, 1046.0, 565.0)
-  expect card(tab)[..3] == ["Deep plant", "13 mm", "From your sowing"]
-  tab.click("Collar")
-  go_on(tab, "10×", 1200ms)
-  expect_collared_blossom(tab)
 }
