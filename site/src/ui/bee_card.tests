@@ -1,9 +1,8 @@
-// Whether a watched bee can be seen. These tests run a twin of the page's lens to learn where she's
-// drawn, and look there for her ring.
-import shading { Vec2, direction }
+import shading { Vec2, direction, vec2 }
 import test_tabs { BrowserTab, css, wait }
 import ../helpers {
-  Sight, View, find_sight, holds, open_meadow, sight_of, view_of, windows, with_four_notes,
+  Sight, View, color_at, find_sight, greens_across, holds, let_pass, open_meadow, sight_of, tap,
+  view_of, windows, with_four_notes,
 }
 import ../life/layout { millimeter }
 import ../rules/meadow { plot_count }
@@ -11,6 +10,58 @@ import ./aim { Aim }
 import ./lens { Lens, focus_of }
 
 with test_tabs
+
+// The rows of the firstborn's card, as they should read.
+fn memories(sight: Sight) -> List<Text> {
+  bee = sight.twin.meadow.guests[0].bee
+  seconds =
+    Method.all.map(method => F64(calendar.seconds(bee.habit(method).remembered)).to_fixed(1))
+  ["Going in {seconds[0]} s", "Searching {seconds[1]} s", "Cutting {seconds[2]} s"]
+}
+
+test "tapping a bee shows her mind and closes in on her, until she's let go" {
+  set_time_limit(4m)
+
+  // The firstborn is starting on her very first visit, well down the meadow.
+  var sight = find_sight(
+    found => found.twin.foragers[0].task is :working(job)
+      and job.visit == :cut(:left)
+      and 0.1 < job.progress() < 0.3
+      and layout.spots[job.plot].row >= 2
+      and Method.all.all(method => found.twin.meadow.guests[0].bee.habit(method).practice == 0),
+    within: 4,
+  )
+  tab = sight.open()
+  tap(tab, sight.twin.foragers[0].body.pose.at)
+
+  before = memories(sight)
+  expect tab.texts(css(".bee-card h2")) == ["Bramble"]
+  expect tab.texts(css(".tongue")) == ["short tongue, {sight.twin.meadow.guests[0].bee.tongue} mm"]
+  expect tab.texts(css(".doing")) == ["Cutting a hole on the left"]
+  expect tab.texts(css(".choice")) == ["At a deep flower she'd choose cutting."]
+  expect tab.texts(css(".memory")) == before
+  expect tab.texts(css(".chosen")) == [before[2]]
+  expect tab.texts(css(".leaning")) == ["No favorite side yet"]
+
+  // By now she has finished, and has found that cutting doesn't take the time that she'd expected.
+  let_pass(tab, 4)
+  sight.run(4 * calendar.second)
+  expect tab.texts(css(".memory")) == memories(sight) and memories(sight)[2] != before[2]
+  expect tab.texts(css(".leaning")) == ["Favors the left"]
+  expect tab.count(css(".memory .lit")) == 1
+
+  // The view has closed in, so there's green where the blue mountains were.
+  expect greens_across(tab, 20) >= 5
+
+  tab.click("Stop watching")
+  let_pass(tab, 3)
+  expect tab.count(css(".bee-card")) == 0
+  far = color_at(tab, vec2(88, 20))
+  expect far.b > far.g + 15
+}
+
+// ## Keeping her in sight
+// These run a twin of the page's lens to learn where she's drawn, and look there for her ring.
 
 // A lens that has just been told to watch a bee.
 fn chasing_lens(view: View) -> Lens {

@@ -1,4 +1,4 @@
-import test_tabs { css, wait }
+import test_tabs { css, open_tab, wait }
 import ../helpers { find_sight, racing }
 
 with test_tabs
@@ -27,4 +27,8 @@ test "the figures are those of the summer's plants, bees, nectar and holes" {
     "{guests.sum(guest => guest.sipped)} by the front {guests.sum(guest => guest.stolen)} by the side",
     "{summer.left_holes} on the left {summer.right_holes} on the right",
   ]
+}
+
+test "the figures begin with no hole that nobody made" {
+  expect open_tab("/?seed=123456").texts(css(".amounts"))[3] == "0 on the left 0 on the right"
 }

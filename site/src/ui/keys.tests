@@ -6,6 +6,18 @@ import ../life/world { World }
 
 with test_tabs
 
+test "keys choose a tool, a speed and a bee" {
+  tab = open_tab("/")
+  for key in ["3", "f", "f"] { tab.press(key) }
+  expect tab.texts(css("[aria-pressed=true]")) == ["Sow deep", "10×"]
+  expect tab.has_text(css(".hint"), "sow trumpets")
+  for key in ["p", "p", "b", "b"] { tab.press(key) }
+  expect tab.texts(css("[aria-pressed=true]")) == ["Watch", "1×"]
+  expect tab.texts(css(".bee-card h2")) == ["Sorrel"]
+  tab.press("escape")
+  expect tab.count(css(".bee-card")) == 0
+}
+
 test "the keyboard can snip a hole" {
   tab = open_tab("/?seed=1")
   for key in ["4", "up", "u", "right", "u"] { tab.press(key) }

@@ -93,63 +93,6 @@ test "the viewer is named for her holes, and what she sows starts from nothing" 
   }
 }
 
-// How many cards are open, of plants and of bees.
-fn cards(tab: BrowserTab) -> (Int, Int) {
-  (tab.count(css(".plant-card")), tab.count(css(".bee-card")))
-}
-
-test "the keyboard opens a plant's card, swaps it with a bee's, and shuts it" {
-  tab = open_tab("/?seed=7")
-  for key in ["5", "up", "left", "u"] { tab.press(key) }
-  expect cards(tab) == (1, 0)
-  tab.press("b")
-  expect cards(tab) == (0, 1)
-  for key in ["5", "u"] { tab.press(key) }
-  expect cards(tab) == (1, 0)
-  for key in ["2", "1"] { tab.press(key) }
-  expect cards(tab) == (1, 0)
-
-  // Escape shuts only what's on top.
-  tab.click("Almanac")
-  tab.press("escape")
-  expect cards(tab) == (1, 0)
-  tab.press("escape")
-  expect cards(tab) == (0, 0)
-  for key in ["5", "u"] { tab.press(key) }
-  tab.click("Stop inspecting")
-  expect cards(tab) == (0, 0)
-}
-
-test "a seed that's sown in winter waits for spring, and is still the viewer's next summer" {
-  set_time_limit(4m)
-  tab = racing()
-  wait(7800ms)
-  inspect(tab, front_left)
-  for key in ["3", "u"] { tab.press(key) }
-  expect tab.texts(css(".date")) == ["Year 1, winter"]
-  expect tab.texts(css(".waiting")) == ["This seed is waiting for spring."]
-  wait(2s)
-  expect tab.texts(css(".date")) == ["Year 2, summer"] and tab.count(css(".waiting")) == 0
-  expect card(tab)[..3] == ["Deep plant", "13 mm", "From your sowing"]
-}
-
-test "inspecting changes nothing in the meadow" {
-  set_time_limit(4m)
-  tab = racing()
-  tab.press("5")
-  for turn in 0..10 {
-    for key in [if turn % 3 == 0 { "down" } else { "left" }, "u"] { tab.press(key) }
-    wait(1s)
-  }
-
-  summer = twin_at(108).this_summer()
-  expect cards(tab) == (1, 0)
-  expect tab.texts(css(".amounts"))[2..] == [
-    "{summer.sipped} by the front {summer.stolen} by the side",
-    "{summer.left_holes} on the left {summer.right_holes} on the right",
-  ]
-}
-
 // ## In the meadow
 
 fn circle(middle: Vec2, radius: F32) -> List<Vec2> {

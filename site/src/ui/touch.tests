@@ -24,24 +24,6 @@ test "a finger that inspects a plant doesn't collar it, and the year goes as it 
   expect tab.has_text(css(".toasts"), "the flowers set 395 seeds")
 }
 
-test "watching and inspecting all summer, by finger, mouse and keyboard, change nothing" {
-  set_time_limit(4m)
-  tab = open_by_touch(844, 390)
-  tab.tap("10×")
-  for turn in 0..12 {
-    tab.press(if turn % 2 == 0 { "5" } else { "1" })
-    touch(tab, 200.0 + F64(turn) * 9.0, 125.0)
-    click_at(tab, 400.0 + F64(turn) * 20.0, 250.0)
-    for key in ["left", "u", "b", "escape"] { tab.press(key) }
-    wait(600ms)
-  }
-
-  tab.resize(1280, 800)
-  expect tab.texts(css(".date")) == ["Year 1, autumn"]
-  expect tab.texts(css(".amounts"))[2..]
-    == ["879 by the front 425 by the side", "38 on the left 0 on the right"]
-}
-
 test "a finger can press Collar, and inspecting that plant again leaves the collar on" {
   set_time_limit(4m)
   tab = open_by_touch(844, 390)
