@@ -64,3 +64,23 @@ test "the almanac's chart has a scale on each side, and its years are under thei
     == tab.attribute(css("dialog circle:nth-of-type(3)"), "cx")
   expect tab.count(css(".account option")) == 32
 }
+
+test "a summer's dot has the color of the side with two holes in three, or else is gray" {
+  set_time_limit(6m)
+  tab = racing(year: 14)
+  tab.click("Almanac")
+  expect tab.count(css("dialog circle")) == 13
+  for year in 1..=13 {
+    color = match year {
+      2..=4 => "right"
+      1 | 5..=11 => "left"
+      else => "muted"
+    }
+
+    expect tab.count(css("dialog circle.{color}:nth-of-type({year})")) == 1
+  }
+
+  // The table has the latest summer first, and these columns are its left and right holes.
+  holes = tab.texts(css(".summers tbody td:is(:nth-child(7), :nth-child(8))"))
+  expect holes[..4] == ["23", "30", "20", "38"]
+}

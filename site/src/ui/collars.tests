@@ -56,6 +56,19 @@ test "C puts on a collar that stops a snip, and takes it off again" {
     and tab.texts(css(".blossom p"))[1..] == ["A hole on the left by you"]
 }
 
+test "a hole under a collar is still on the card, and nothing is drunk through it" {
+  set_time_limit(4m)
+
+  // This is the last plot of the second row from the front.
+  tab = paused_with_card(front_left - 1)
+  for key in ["4", "u", "c"] { tab.press(key) }
+  go_on(tab, "10×", 2200ms)
+  expect card(tab)[1] == "13 mm" and shows_collar(tab)
+  expect tab.texts(css(".blossom p"))[1..] == ["A hole on the left by you"]
+  expect tab.texts(css(".summer p"))
+    == ["2 seeds", "1 visit and 6 drops by the front", "0 visits and 0 drops by the side"]
+}
+
 test "a collar that comes off before time goes on leaves the year as it was" {
   set_time_limit(4m)
   tab = paused_with_card(back_right)

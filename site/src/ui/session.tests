@@ -1,5 +1,5 @@
 import test_tabs { BrowserTab, css, open_tab, wait }
-import ../helpers { click_at, open_by_touch, racing, touch, twin_at }
+import ../helpers { click_at, go_on, open_by_touch, racing, touch, twin_at }
 import ../life/world
 
 with test_tabs
@@ -38,6 +38,23 @@ test "the keyboard opens a plant's card, swaps it with a bee's, and shuts it" {
   for key in ["5", "u"] { tab.press(key) }
   tab.click("Stop inspecting")
   expect cards(tab) == (0, 0)
+}
+
+test "a bee's card shuts when another tool is taken up, and by itself when the seeds fly" {
+  set_time_limit(4m)
+  tab = racing()
+  tab.press("b")
+  expect cards(tab) == (0, 1)
+  tab.click("Sow shallow")
+  expect cards(tab) == (0, 0)
+
+  // These stop at 76 s, 77 s and 79 s.
+  tab.press("b")
+  go_on(tab, "10×", 6800ms)
+  go_on(tab, "1×", 1s)
+  expect tab.texts(css(".bee-card :is(h2, .doing)")) == ["Bramble", "Going home"]
+  go_on(tab, "1×", 2s)
+  expect cards(tab) == (0, 0) and tab.attribute("Watch", "aria-pressed") == "true"
 }
 
 test "inspecting changes nothing in the meadow" {

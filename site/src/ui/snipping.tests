@@ -1,6 +1,10 @@
 // Snipping on the page. keys.tests does it by keyboard.
-import test_tabs { BrowserTab, css, open_tab, wait }
-import ../helpers { Sight, color_at, find_sight, front_plot, look, look_ticks, tap }
+import test_tabs { css }
+import ../helpers {
+  Sight, card, click_at, color_at, find_sight, front_plot, inspect, look, look_ticks, paused_at,
+  tap, twin_at,
+}
+import ../life/fixtures { front_left }
 import ../life/layout
 
 with test_tabs
@@ -42,4 +46,19 @@ test "the scissors cut a hole on the side that's tapped" {
     pink = color_at(tab, spot.point(0.85 + radius, layout.hole_height))
     expect pink.r > 200 and pink.g < 110
   }
+}
+
+test "only the keyboard can snip a wilting flower" {
+  set_time_limit(4m)
+  plot = front_left + 1
+  expect twin_at(44).plants[plot]?.stage == :wilting
+  tab = paused_at(44)
+  tab.click("Snip")
+  click_at(tab, 160.0, 680.0)
+  expect tab.texts(css(".amounts"))[3].starts_with("17 on the left")
+
+  inspect(tab, plot)
+  for key in ["4", "u"] { tab.press(key) }
+  expect tab.texts(css(".amounts"))[3].starts_with("18 on the left")
+  expect card(tab).has("A hole on the left by you")
 }

@@ -2,10 +2,11 @@
 import shading { Vec2, vec2 }
 import test_tabs { BrowserTab, css, open_tab, wait }
 import ../helpers {
-  Sight, card, color_at, find_sight, inspect, let_pass, open_meadow, point_at, racing, tap,
+  Sight, card, color_at, find_sight, go_on, inspect, let_pass, open_meadow, paused_at, point_at,
+  racing, tap,
 }
 import ../life/calendar
-import ../life/fixtures { front_left }
+import ../life/fixtures { front_left, front_right }
 import ../life/layout { millimeter }
 import ../life/world { deep_seed, shallow_seed }
 
@@ -176,4 +177,17 @@ test "a seed that's sown in winter waits for spring, and is still the viewer's n
   wait(2s)
   expect tab.texts(css(".date")) == ["Year 2, summer"] and tab.count(css(".waiting")) == 0
   expect card(tab)[..3] == ["Deep plant", "13 mm", "From your sowing"]
+}
+
+test "a late seed waits for spring, unless it's sown on a shoot of the same depth" {
+  set_time_limit(4m)
+  (second_seed, waits) = each(("3", false), ("2", true))
+  tab = paused_at(68)
+  inspect(tab, front_right)
+  for key in ["3", "u"] { tab.press(key) }
+  go_on(tab, "1×", 2s)
+  for key in [second_seed, "u"] { tab.press(key) }
+  expect tab.texts(css(".waiting")) == if waits { ["This seed is waiting for spring."] } else { [] }
+  go_on(tab, "1×", 2s)
+  expect tab.is_visible(css(".blossom")) == not waits
 }

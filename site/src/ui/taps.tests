@@ -1,6 +1,6 @@
 // Which plot a tap on the page is for. aim.tests tries many more places, without a page.
 import test_tabs { BrowserTab, css, wait }
-import ../helpers { card, click_at, lens_on, look, paused_at, view_of }
+import ../helpers { card, click_at, go_on, lens_on, look, paused_at, view_of }
 
 with test_tabs
 
@@ -108,4 +108,25 @@ test "a tap in a green ring opens the card of the plot that it marks" {
     click_at(tab, x, y)
     expect summary(tab) == marked
   }
+}
+
+test "a near miss counts for a seed, a wider one is for the nearest plot, and the sky for none" {
+  set_time_limit(4m)
+  tab = paused_at(87)
+  click_at(tab, 1057.0, 563.0)
+  expect summary(tab)
+    == ["14 mm", "8 seeds", "Here a 13 mm seed is waiting for spring. You can collar it then."]
+  tab.press("escape")
+  click_at(tab, 1075.0, 563.0)
+  expect summary(tab)[..2] == ["12 mm", "10 seeds"]
+  tab.press("escape")
+  click_at(tab, 640.0, 100.0)
+  expect card(tab) == []
+
+  // This stops 8 s into year 2.
+  tab.click("Sow deep")
+  click_at(tab, 640.0, 100.0)
+  go_on(tab, "10×", 1s)
+  go_on(tab, "1×", 1s)
+  expect tab.texts(css(".amounts"))[0] == "37 shallow 0 middling 48 deep"
 }

@@ -38,3 +38,12 @@ test "the seed of any two depths that can cross leaves seedlings, from any plot"
     }
   }
 }
+
+test "the almanac keeps the last 200 summers" {
+  set_time_limit(4m)
+  var world = World(7)
+  world.run(201 * calendar.year)
+  expect world.year == 202
+  expect world.history.map(summer => summer.year) == List.filled_by(200, k => k + 2)
+  expect world.history[0].seeds == 351
+}
