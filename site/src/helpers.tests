@@ -12,7 +12,8 @@ import ./life/world { World }
 import ./rules/flower { Depth }
 import ./rules/meadow { Plot }
 import ./ui/clearing { Area }
-import ./ui/lens { Lens, extent_of }
+import ./ui/lens { Lens }
+import ./ui/rings { extent_of }
 
 // The page has run for this long by the time that `open_meadow` returns, and `look` takes this
 // long.

@@ -1,4 +1,4 @@
-import ../rules/habits { Method, mastery }
+import ../rules/habits { Method }
 import ./fixtures { run_until }
 import ./world { World }
 

@@ -11,6 +11,9 @@ pub const horizon: F32 = 35
 pub const millimeter: F32 = 0.62
 pub const hole_height: F32 = 1.1
 
+// People take the middle of a blossom to be this far above its base, at a scale of 1.
+pub const middle_height: F32 = 3
+
 // `bloom_y` is about where the row's blossoms sit on their stems.
 pub data Row { plots: Size, bloom_y: F32, scale: F32 }
 
@@ -32,6 +35,8 @@ pub data Spot { row: Size, root: Vec2, base: Vec2, tilt: F32, scale: F32 }
 pub fn Spot.point(self, across: F32, up: F32) -> Vec2 {
   @base + vec2(across, -up).rotate(s.direction(@tilt)) * @scale
 }
+
+pub fn Spot.middle(self) -> Vec2 { @point(0, middle_height) }
 
 // Where a seed lies. It's a little behind the root, by an amount that breaks up the rows.
 pub fn Spot.seedbed(self) -> Vec2 { vec2(@root.x, @base.y + (7 + @tilt * 9) * @scale) }

@@ -1,14 +1,16 @@
-import shading { direction }
+import shading { direction, white }
 import ../draw/blossoms { Blossom }
 import ../draw/effects
+import ../draw/motes { Mote }
 import ../draw/stems { Stem }
 import ../life/calendar
 import ../life/fixtures { run_until }
 import ../life/layout { millimeter }
+import ../life/world { deep_seed, shallow_seed }
+import ../rules/flower { Depth }
 import ../rules/meadow
-import ./lens { extent_of }
 
-fn light_of(world: World) -> Light { Light(world.tick, 0, 0.2) }
+pub fn light_of(world: World) -> Light { Light(world.tick, 0, 0.2) }
 
 // A meadow where every plot has an open flower of this depth.
 fn all_in_bloom(depth: Depth) -> World {
@@ -91,7 +93,7 @@ test "a tap on bare ground sows the plot whose flower would stand there" {
 
 // A meadow at some moment, and what the scene is given to draw for it. `inspected` is the plot
 // whose card is open.
-data Picture {
+pub data Picture {
   world: World,
   light: Light,
   stems: List<Stem>,
@@ -102,7 +104,7 @@ data Picture {
 
 // It tries summer, the last wilting, the seeds' flight and landing, the snow and the next spring,
 // in more than one breeze. A few plots were sown late, so that seeds lie among the flowers.
-fn each_picture() -> Picture {
+pub fn each_picture() -> Picture {
   var world = World(each(7, 1, 2))
   tenths = each(400, 700, 750, 800, 838, 845, 855, 870, 910, 930)
   for tick in world.tick..tenths * 6 {
@@ -128,11 +130,11 @@ fn picture_of(take world: World, clock: F32) -> Picture {
   }
 }
 
-fn Picture.stem_on(self, plot: Plot) -> Stem? {
+pub fn Picture.stem_on(self, plot: Plot) -> Stem? {
   @stems.first_where(stem => stem.root == layout.spots[plot].root)
 }
 
-fn Picture.seed_on(self, plot: Plot) -> Mote? {
+pub fn Picture.seed_on(self, plot: Plot) -> Mote? {
   @seeds.first_where(seed => (seed.at - layout.spots[plot].seedbed()).length() < 0.01)
 }
 
@@ -143,7 +145,7 @@ fn may_hide(seed: Mote, at: Vec2) -> Bool {
 }
 
 // The middle and the far end of each pod that's above the snow.
-fn pods_of(stem: Stem) -> List<Vec2> {
+pub fn pods_of(stem: Stem) -> List<Vec2> {
   var places = List<Vec2>()
   for number in 0..min(stem.pods.to_int_clamped(), 10) {
     up = 1 - (1.6 + F32(number / 2) * 1.05) * stem.scale / (stem.root.y - stem.tip.y)
@@ -193,32 +195,6 @@ test "a tap on a seed is for its own plot from the moment that it lands, whateve
   }
 }
 
-// Places on a plot's blossom, or else on its pods or its stalk, or else on its lying seed.
-fn Picture.parts_to_ring(self, plot: Plot) -> List<Vec2> {
-  if @stem_on(plot) is some(stem) {
-    if @blossoms.first_where(blossom => (blossom.base - stem.tip).length() < 0.01) is some(own) {
-      return [own.base, own.base + vec2(0, -own.length / 2).rotate(direction(own.tilt)) * own.scale]
-    }
-
-    return pods_of(stem) + [stem.tip.mix(stem.root, 0.2)]
-  }
-
-  seed = @seed_on(plot) else return []
-  [seed.at - vec2(0, seed.radius), seed.at + vec2(0, seed.radius)]
-}
-
-test "a plot's ring goes round its own blossom, or else its pods or stalk, or else its seed" {
-  set_time_limit(4m)
-  picture = each_picture()
-  for plot in 0..meadow.plot_count {
-    (world, light) = (picture.world, picture.light)
-    aimed = [Aim.inspect(plot), Aim.sow(plot, deep_seed)].map(target => target.mark(world, light))
-    for ring in aimed + marks_of_card(plot, world, light).filter(mark => mark.color == white) {
-      expect picture.parts_to_ring(plot).all(at => (at - ring.at).length() < ring.radius - 0.5)
-    }
-  }
-}
-
 test "a blossom that has faded from sight hides no pods" {
   var world = World(each(7, 1, 2))
   run_until(edit world, calendar.autumn_begins)
@@ -238,22 +214,12 @@ test "a blossom that has faded from sight hides no pods" {
   }
 }
 
-test "the ring round a lying seed is in the part of the meadow that a card brings into view" {
-  var world = World(7)
-  for plot in 0..meadow.plot_count { world.sow(plot, shallow_seed) }
-  for plot in 0..meadow.plot_count {
-    (ring, part) = (Aim.inspect(plot).mark(world, light_of(world)), extent_of(plot, shallow_seed))
-    expect part.low.x < ring.at.x - ring.radius and ring.at.x + ring.radius < part.high.x
-    expect min(ring.at.y + ring.radius, layout.size.y - 0.2) < part.high.y
-  }
-}
-
 // Each green ring that's drawn, with the plot whose seedbed it's round.
 fn Picture.green_rings(self) -> List<(Plot, Mote)> {
-  marks = marks_of_card(@inspected else return [], @world, @light)
+  marks = rings.of_card(@inspected else return [], @world, @light)
   List.filled_by(meadow.plot_count, plot => plot).filter_map(plot => {
-    rings = marks.filter(mark => mark.color != white and mark.at == layout.spots[plot].seedbed())
-    (plot, try rings.max_by(ring => ring.radius))
+    own = marks.filter(mark => mark.color != white and mark.at == layout.spots[plot].seedbed())
+    (plot, try own.max_by(ring => ring.radius))
   })
 }
 
@@ -261,11 +227,11 @@ fn Picture.green_rings(self) -> List<(Plot, Mote)> {
 // were in two of them.
 fn Picture.try_green_rings(self) -> Int {
   var overlaps = 0
-  rings = @green_rings()
-  for (_, ring) in rings {
+  green = @green_rings()
+  for (_, ring) in green {
     for k in 0..=40 {
       at = ring.at + direction(F32(k) * 2.4) * ((ring.radius + 0.14) * (F32(k) / 40.1).sqrt())
-      round_it = rings.filter(((_, other)) => (other.at - at).length() < other.radius + 0.14)
+      round_it = green.filter(((_, other)) => (other.at - at).length() < other.radius + 0.14)
       (nearest, _) = round_it.min_by(((_, other)) => (other.at - at).length()) else panic("one is")
       expect @is_for(nearest, at)
       if round_it.size > 1 { overlaps += 1 }

@@ -6,8 +6,8 @@ import ../helpers {
 }
 import ../life/layout { millimeter }
 import ../rules/meadow { plot_count }
-import ./aim { Aim }
 import ./lens { Lens, focus_of }
+import ./rings
 
 with test_tabs
 
@@ -99,7 +99,7 @@ fn catch_up(tab: BrowserTab, edit sight: Sight, who: Size, speed: Int, rate: Int
 }
 
 fn ring_of(sight: Sight, who: Size) -> List<Vec2> {
-  ring = Aim.watch(who).mark(sight.twin, sight.light())
+  ring = rings.of_aim(:watch(who), sight.twin, sight.light())
   List.filled_by(12, k => ring.at + direction(F32(k) * 0.5236) * ring.radius)
 }
 

@@ -10,6 +10,10 @@ pub fn around(places: [Vec2], margin: F32) -> Area {
   Area { low: low - margin, high: high + margin }
 }
 
+pub fn Area.joined_to(self, other: Area) -> Area {
+  Area { low: @low.min(other.low), high: @high.max(other.high) }
+}
+
 pub fn Area.size(self) -> Vec2 { @high - @low }
 
 // The side of the largest square that fits in it.

@@ -1,5 +1,5 @@
 // Collars, as the page puts them on and shows them.
-import test_tabs { BrowserTab, css, open_tab, wait }
+import test_tabs { BrowserTab, css, wait }
 import ../helpers {
   card, click_at, go_on, holds, inspect, is_collared, lens_on, look, paused_at, paused_with_card,
   racing, sight_of, view_of, windows,

@@ -1,10 +1,9 @@
 // Where the keyboard is aiming a tool. The arrow keys step it from plot to plot.
 import shading { Vec2 }
 import ../life/layout
-import ../life/world { deep_seed, shallow_seed }
 import ../rules/flower { Side }
 import ../rules/meadow { Plot, plot_count }
-import ./aim { Aim, Tool }
+import ./tools { Aim, Tool }
 
 pub table Arrow | columns: Int | rows: Int {
   left          | -1           | 0
@@ -17,15 +16,7 @@ pub data Cursor { plot: Plot, side: Side = :left }
 
 pub fn Cursor.place(self) -> Vec2 { layout.spots[@plot].base }
 
-pub fn Cursor.aim(self, tool: Tool) -> Aim? {
-  match tool {
-    :watch => none
-    :sow_shallow => :sow(@plot, shallow_seed)
-    :sow_deep => :sow(@plot, deep_seed)
-    :snip => :snip(@plot, @side)
-    :inspect => :inspect(@plot)
-  }
-}
+pub fn Cursor.aim(self, tool: Tool) -> Aim? { tool.aimed_at(@plot, @side) }
 
 // It stops at the meadow's edges. The scissors also stop at each side of a flower.
 pub fn Cursor.moved(self, arrow: Arrow, tool: Tool) -> Cursor {

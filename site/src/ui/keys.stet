@@ -1,10 +1,10 @@
 // The keyboard's shortcuts.
 import widgets/shortcuts { Command }
 import ../rules/heredity
-import ./aim { Tool }
 import ./cursor { Arrow }
 import ./session
 import ./stage
+import ./tools { Tool }
 
 const zoom_step = 1.25
 

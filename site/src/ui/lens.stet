@@ -4,8 +4,6 @@ import extra/gestures { Motion }
 import ../draw/grass
 import ../life/forager { Forager }
 import ../life/layout { millimeter }
-import ../rules/flower { Depth }
-import ../rules/meadow { Plot }
 import ./clearing { Area }
 
 const closest: F32 = 5
@@ -134,20 +132,6 @@ fn Lens.on_screen(self, part: Area) -> Area {
 pub fn focus_of(forager: Forager) -> Vec2 {
   :working(job) = forager.task else return forager.body.pose.at
   layout.spots[job.plot].point(0, F32(job.depth) * millimeter / 2 + 3)
-}
-
-// All of a plot's ring, round a blossom or a seed, and of any plant there, however the wind sways
-// it.
-pub fn extent_of(plot: Plot, depth: Depth?) -> Area {
-  spot = layout.spots[plot]
-  (ring, top) = (spot.point(0, 3), F32(depth else 0) * millimeter + 4)
-  reach = vec2(5, 5) * spot.scale
-  places = [ring - reach, ring + reach, spot.point(-4.5, top), spot.point(4.5, top), spot.root]
-  round_seed = [spot.seedbed() - 3 * spot.scale, spot.seedbed() + 3 * spot.scale]
-  box = clearing.around(places[..] + round_seed, 1.5 * spot.scale)
-
-  // The front row's stems run off the bottom of the meadow.
-  Area { ..box, high: box.high.min(vec2(box.high.x, layout.size.y - 0.1)) }
 }
 
 // Spends this many seconds gliding toward the goal, and after a subject if there is one. The

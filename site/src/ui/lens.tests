@@ -1,3 +1,6 @@
+import ../rules/meadow { Plot }
+import ./rings { extent_of }
+
 fn lens_for(width: F64, height: F64) -> Lens {
   var lens = Lens()
   lens.resize(width, height)

@@ -1,5 +1,5 @@
 import shading { Vec2, direction, vec2 }
-import test_tabs { BrowserTab, css, open_tab, wait }
+import test_tabs { BrowserTab, css, wait }
 import extra/gestures { Motion }
 import ../helpers {
   Sight, View, card, drag, find_sight, holds, inspect, lens_on, let_pass, look, press, racing,

@@ -4,7 +4,7 @@ import url
 import ../life/calendar
 import ../life/world { World }
 import ../rules/meadow { Plot }
-import ./aim { Aim, Tool }
+import ./tools { Aim, Tool }
 
 // A hidden tab gets no frames, so a longer gap than this isn't made up.
 const longest_frame = 0.25
@@ -64,8 +64,8 @@ pub fn toggle_collar() {
   if @inspected is some(plot) { @world.toggle_collar(plot) }
 }
 
-pub fn carry_out(target: Aim) {
-  match target {
+pub fn carry_out(aimed: Aim) {
+  match aimed {
     :watch(who) => watch(who)
     :sow(plot, depth) => @world.sow(plot, depth)
     :snip(plot, side) => @world.snip(plot, side)

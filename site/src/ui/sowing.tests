@@ -1,6 +1,6 @@
 // Sowing on the page, by tap and by drag.
 import shading { Vec2, vec2 }
-import test_tabs { BrowserTab, css, open_tab, wait }
+import test_tabs { BrowserTab, css, wait }
 import ../helpers {
   Sight, card, color_at, find_sight, go_on, inspect, let_pass, open_meadow, paused_at, point_at,
   racing, tap,

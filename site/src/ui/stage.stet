@@ -8,11 +8,13 @@ import ../draw/light { Light }
 import ../draw/motes { Mote }
 import ../draw/scene { Scene }
 import ../life/layout
-import ./aim { Aim }
+import ./aim
 import ./clearing { Area }
 import ./cursor { Arrow, Cursor }
-import ./lens { Lens, extent_of, focus_of }
+import ./lens { Lens, focus_of }
+import ./rings
 import ./session
+import ./tools { Aim }
 
 // A drag drops a seed at least this often, in CSS pixels.
 const scatter_gap = 5.0
@@ -94,8 +96,8 @@ fn draw(scene: Scene, canvas: HTMLCanvasElement) {
   camera = @lens.camera()
   light = light_now(camera.size.y / F32(max(canvas.height, 1)))
   var marks =
-    session.inspected.map(plot => aim.marks_of_card(plot, session.world, light)) else List<Mote>()
-  if marked() is some(target) { marks.push(target.mark(session.world, light)) }
+    session.inspected.map(plot => rings.of_card(plot, session.world, light)) else List<Mote>()
+  if marked() is some(aimed) { marks.push(rings.of_aim(aimed, session.world, light)) }
   scene.draw(canvas, camera, session.world, light, marks)
 }
 
@@ -114,13 +116,13 @@ fn aim_at(x: F64, y: F64) -> Aim? {
 }
 
 fn use_tool(x: F64, y: F64) {
-  if aim_at(x, y) is some(target) { carry_out(target) }
+  if aim_at(x, y) is some(aimed) { carry_out(aimed) }
 }
 
-fn carry_out(target: Aim) {
-  session.carry_out(target)
-  if target is :inspect(plot) {
-    @to_reveal = extent_of(plot, session.world.plants[plot]?.depth)
+fn carry_out(aimed: Aim) {
+  session.carry_out(aimed)
+  if aimed is :inspect(plot) {
+    @to_reveal = rings.extent_of(plot, session.world.plants[plot]?.depth)
   }
 }
 
@@ -167,12 +169,12 @@ pub fn press_arrow(arrow: Arrow) {
     @key_cursor = at
 
     // With a card open, the view doesn't follow the ring, but still keeps it in sight.
-    if @is_inspecting { @to_reveal = extent_of(at.plot, none) }
+    if @is_inspecting { @to_reveal = rings.extent_of(at.plot, none) }
   }
 }
 
 pub fn use_tool_at_cursor() {
-  if @key_cursor is some(at) and at.aim(session.tool) is some(target) { carry_out(target) }
+  if @key_cursor is some(at) and at.aim(session.tool) is some(aimed) { carry_out(aimed) }
 }
 
 pub fn zoom(scale: F64) { @lens.nudge(scale: scale) }

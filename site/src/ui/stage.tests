@@ -1,5 +1,5 @@
 import shading { vec2 }
-import test_tabs { BrowserTab, css, open_tab, wait }
+import test_tabs { css, open_tab }
 import ../helpers { color_at, drag, greens_across, let_pass, look, open_meadow }
 
 with test_tabs

@@ -1,7 +1,7 @@
 // The bar along the bottom of the window. Its children go after the tools and the speeds.
 import icons { Icon }
-import ./aim { Tool }
 import ./session { Pace }
+import ./tools { Tool }
 
 pub view Toolbar(children: view()) {
   <footer class="toolbar">

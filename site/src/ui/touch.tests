@@ -1,5 +1,5 @@
 // The page on a touch screen.
-import test_tabs { BoundingBox, BrowserTab, css, open_blank_tab, wait }
+import test_tabs { BoundingBox, BrowserTab, css, wait }
 import ../helpers {
   card, click_at, is_collared, open_by_touch, open_panels, opens_own_card, sight_of, touch, view_of,
   windows,
