@@ -35,8 +35,11 @@ view Panels() {
   <div class="top">
     <div class="corner">
       <Heading/>
-      if session.watched is some(who) { <BeeCard who={who}/> }
-      if session.inspected is some(plot) { <PlantCard plot={plot}/> }
+      match session.card {
+        some(:bee(who)) => <BeeCard who={who}/>
+        some(:plant(plot)) => <PlantCard plot={plot}/>
+        none => {}
+      }
     </div>
     <div class="records">
       if not session.world.history.is_empty() {

@@ -22,11 +22,7 @@ pub view BeeCard(who: Size) {
       <span class="tongue muted">
         "{colony.of(@guest.bee).name} tongue, {@guest.bee.tongue} mm"
       </span>
-      <button
-        class="ghost icon small"
-        aria-label="Stop watching"
-        on.click={session.stop_watching()}
-      >
+      <button class="ghost icon small" aria-label="Stop watching" on.click={session.close_card()}>
         <Icon name={icons.x}/>
       </button>
     </header>

@@ -51,11 +51,15 @@ pub fn press(event: KeyEvent) {
     :collar => session.toggle_collar()
     :zoom_in => stage.zoom(zoom_step)
     :zoom_out => stage.zoom(1.0 / zoom_step)
-    :next_bee => session.watch(session.watched.map(who => (who + 1) % heredity.bee_count) else 0)
+    :next_bee => session.watch(next_bee())
     :close_card => session.close_card()
     :pause => session.set_pace(if session.pace == :paused { :easy } else { :paused })
     :faster => session.set_pace(faster(session.pace))
   }
+}
+
+fn next_bee() -> Size {
+  if session.card is some(:bee(who)) { (who + 1) % heredity.bee_count } else { 0 }
 }
 
 table faster(pace: session.Pace) -> session.Pace {

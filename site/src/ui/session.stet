@@ -16,16 +16,14 @@ pub table Pace | label: Str | speed: F64 {
   racing       | "10×"      | 10.0
 }
 
+// A card is for a bee who's being watched, or for the plot of a plant that's being inspected.
+pub type Card = bee(who: Size) | plant(plot: Plot)
+
 pub var world = World(first_seed())
 
 pub var tool = Tool.watch
 pub var pace = Pace.easy
-
-// The bee whom the view follows.
-pub var watched: Size? = none
-
-// The plot whose card is open. There's never one while a bee is watched.
-pub var inspected: Plot? = none
+pub var card: Card? = none
 
 // The viewer's own seconds, by which the wind blows.
 pub var clock = 0.0
@@ -42,26 +40,28 @@ pub fn pass_time(gap: F64) {
   ticks = @spare_ticks.floor()
   @spare_ticks -= ticks
   @world.run(ticks.to_int_clamped())
-  if @world.tick >= calendar.seeds_fly { stop_watching() }
+  if @world.tick >= calendar.seeds_fly { close_bee_card() }
 }
 
 // It's hard to aim any other tool while the view is chasing a bee.
 pub fn take_up(tool: Tool) {
   @tool = tool
-  if tool != :watch { stop_watching() }
+  if tool != :watch { close_bee_card() }
 }
 
 pub fn set_pace(pace: Pace) { @pace = pace }
 
-pub fn watch(who: Size) { (@tool, @watched, @inspected) = (:watch, who, none) }
+pub fn watch(who: Size) { (@tool, @card) = (:watch, :bee(who)) }
 
-pub fn stop_watching() { @watched = none }
+pub fn close_card() { @card = none }
 
-pub fn close_card() { (@watched, @inspected) = (none, none) }
+fn close_bee_card() {
+  if @card is some(:bee(_)) { close_card() }
+}
 
 // Puts a collar on the plant whose card is open, or takes it off.
 pub fn toggle_collar() {
-  if @inspected is some(plot) { @world.toggle_collar(plot) }
+  if @card is some(:plant(plot)) { @world.toggle_collar(plot) }
 }
 
 pub fn carry_out(aimed: Aim) {
@@ -69,7 +69,7 @@ pub fn carry_out(aimed: Aim) {
     :watch(who) => watch(who)
     :sow(plot, depth) => @world.sow(plot, depth)
     :snip(plot, side) => @world.snip(plot, side)
-    :inspect(plot) => (@watched, @inspected) = (none, plot)
+    :inspect(plot) => @card = :plant(plot)
   }
 }
 

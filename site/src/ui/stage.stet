@@ -36,8 +36,8 @@ var key_cursor: Cursor? = none
 // What the next frame has to bring clear of the panels, by when a plant's card is among them.
 var to_reveal: Area? = none
 
-live is_watching = session.watched is not none
-live is_inspecting = session.inspected is not none
+live is_watching = session.card is some(:bee(_))
+live is_inspecting = session.card is some(:plant(_))
 
 // A browser may take its GPU away, as after a long sleep, and then have none for a while.
 task find_gpu {
@@ -80,7 +80,7 @@ task frame_the_bee {
 
 // The place that the view follows.
 fn subject() -> Vec2? {
-  if session.watched is some(who) { return focus_of(session.world.foragers[who]) }
+  if session.card is some(:bee(who)) { return focus_of(session.world.foragers[who]) }
   if session.tool == :watch { none } else { @key_cursor?.place() }
 }
 
@@ -95,15 +95,15 @@ fn panels() -> List<Area> {
 fn draw(scene: Scene, canvas: HTMLCanvasElement) {
   camera = @lens.camera()
   light = light_now(camera.size.y / F32(max(canvas.height, 1)))
-  var marks =
-    session.inspected.map(plot => rings.of_card(plot, session.world, light)) else List<Mote>()
+  var marks = List<Mote>()
+  if session.card is some(:plant(plot)) { marks = rings.of_card(plot, session.world, light) }
   if marked() is some(aimed) { marks.push(rings.of_aim(aimed, session.world, light)) }
   scene.draw(canvas, camera, session.world, light, marks)
 }
 
 // The bee who's being watched, or else whatever the keyboard or the mouse is aiming at.
 fn marked() -> Aim? {
-  if session.watched is some(who) { return :watch(who) }
+  if session.card is some(:bee(who)) { return :watch(who) }
   if @key_cursor is some(at) { return at.aim(session.tool) }
   (x, y) = try @hover
   aim_at(x, y)
@@ -112,7 +112,8 @@ fn marked() -> Aim? {
 fn light_now(pixel: F32) -> Light { Light(session.world.tick, F32(session.clock), pixel) }
 
 fn aim_at(x: F64, y: F64) -> Aim? {
-  aim.of(session.tool, @lens.place_at(x, y), session.world, light_now(1), session.inspected)
+  inspected = if session.card is some(:plant(plot)) { some(plot) } else { none }
+  aim.of(session.tool, @lens.place_at(x, y), session.world, light_now(1), inspected)
 }
 
 fn use_tool(x: F64, y: F64) {

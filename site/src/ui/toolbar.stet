@@ -5,7 +5,7 @@ import ./tools { Tool }
 
 pub view Toolbar(children: view()) {
   <footer class="toolbar">
-    if session.watched is none { <p class="hint">{session.tool.hint}</p> }
+    if session.card is not some(:bee(_)) { <p class="hint">{session.tool.hint}</p> }
     <div class="panel controls">
       <div class="segmented tools" role="group" aria-label="Tool">
         for tool in Tool.all {
