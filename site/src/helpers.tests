@@ -279,32 +279,39 @@ pub fn holds(outer: BoundingBox, inner: BoundingBox) -> Bool {
     and inner.y + inner.height <= outer.y + outer.height
 }
 
-// The window, as the page lays it out.
-pub data View { canvas: BoundingBox, panels: List<BoundingBox> }
+// The window, as the page lays it out. `clearings` are what its lens would be told of the panels.
+pub data View { canvas: BoundingBox, panels: List<BoundingBox>, clearings: List<Area> }
 
-pub fn view_of(tab: BrowserTab) -> View {
+fn View.of(canvas: BoundingBox, take panels: List<BoundingBox>) -> View {
+  areas = panels.map(box => Area {
+    low: vec2(F32(box.x), F32(box.y)),
+    high: vec2(F32(box.x + box.width), F32(box.y + box.height)),
+  })
+
   View {
-    canvas: tab.bounding_box(css("canvas")),
-    panels: tab.bounding_boxes(css(".panel, .toast, .hint")),
+    canvas,
+    panels,
+    clearings: clearing.between(areas, vec2(F32(canvas.width), F32(canvas.height))),
   }
 }
 
-// A lens that knows of these panels.
+pub fn view_of(tab: BrowserTab) -> View {
+  View.of(tab.bounding_box(css("canvas")), tab.bounding_boxes(css(".panel, .toast, .hint")))
+}
+
+// A twin of the page's lens, before anything has moved it.
 pub fn View.lens(self) -> Lens {
   var lens = Lens()
   lens.resize(@canvas.width, @canvas.height)
-  lens.avoid(@panels.map(box => Area {
-    low: vec2(F32(box.x), F32(box.y)),
-    high: vec2(F32(box.x + box.width), F32(box.y + box.height)),
-  }))
-
   lens
 }
 
-// A twin of the page's lens, once it has brought a plant of this depth clear.
-pub fn lens_on(plot: Plot, depth: Depth?, take lens: Lens) -> Lens {
+// A twin of the page's lens, once it has brought a plant of this depth clear. It starts `from` an
+// unmoved one, unless it's given another.
+pub fn View.lens_on(self, plot: Plot, depth: Depth?, from: Lens? = none) -> Lens {
+  var lens = from else @lens()
   lens.reveal(extent_of(plot, depth))
-  for _ in 0..15 { lens.glide(none, 0.2) }
+  for _ in 0..15 { lens.glide(:plant(@clearings), 0.2) }
   lens
 }
 
@@ -326,13 +333,10 @@ pub fn View.shows(self, places: [Vec2], lens: Lens) -> Bool {
 
 // The window if there were four notes, which is as many as can come at once, of three lines each.
 pub fn with_four_notes(tab: BrowserTab) -> View {
-  var view = view_of(tab)
-  if tab.is_visible(css(".toast")) {
-    note = tab.bounding_box(css(".toast"))
-    view.panels.push(BoundingBox { ..note, height: 4.0 * 75.0 })
-  }
-
-  view
+  view = view_of(tab)
+  if not tab.is_visible(css(".toast")) { return view }
+  notes = BoundingBox { ..tab.bounding_box(css(".toast")), height: 4.0 * 75.0 }
+  View.of(view.canvas, view.panels + [notes])
 }
 
 pub const windows = [

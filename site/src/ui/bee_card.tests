@@ -70,8 +70,8 @@ fn chasing_lens(view: View) -> Lens {
   lens
 }
 
-fn chase(edit lens: Lens, sight: Sight, who: Size, seconds: F32, speed: Int = 1) {
-  lens.glide(focus_of(sight.twin.foragers[who]), seconds, speed: F32(speed))
+fn chase(edit lens: Lens, view: View, sight: Sight, who: Size, seconds: F32, speed: Int = 1) {
+  lens.glide(:bee(focus_of(sight.twin.foragers[who]), view.clearings), seconds, speed: F32(speed))
 }
 
 // Resizes the window, and waits for a frame. The page's frames fall on whole fifths of a second.
@@ -84,10 +84,11 @@ fn resize(tab: BrowserTab, edit sight: Sight, width: Int, height: Int, speed: In
 
 // Lets four seconds pass on the page and for its twins, frame for frame, and draws the last.
 fn catch_up(tab: BrowserTab, edit sight: Sight, who: Size, speed: Int, rate: Int = 5) -> Lens {
-  var lens = chasing_lens(view_of(tab))
+  view = view_of(tab)
+  var lens = chasing_lens(view)
   for _ in 0..4 * rate {
     sight.run(speed * calendar.second / rate)
-    chase(edit lens, sight, who, 1 / F32(rate), speed: speed)
+    chase(edit lens, view, sight, who, 1 / F32(rate), speed: speed)
   }
 
   tab.set_frame_rate(rate)
@@ -220,7 +221,7 @@ test "no panel covers a bee at any flower, whatever the window's size or the zoo
       var lens = chasing_lens(view)
       if zoom is some(scale) { lens.nudge(scale: scale) }
       moments.all(((sight, who)) => {
-        for _ in 0..15 { chase(edit lens, sight, who, 0.2) }
+        for _ in 0..15 { chase(edit lens, view, sight, who, 0.2) }
         view.shows(outline_of(sight, who), lens)
       })
     })
@@ -246,10 +247,10 @@ test "once the view has caught a bee, her ring stays in sight all summer, at any
 
 fn loses_her(view: View, speed: Int) -> Bool {
   var sight = sight_of(7), lens = chasing_lens(view)
-  for _ in 0..15 { chase(edit lens, sight, 0, 0.2) }
+  for _ in 0..15 { chase(edit lens, view, sight, 0, 0.2) }
   while sight.twin.tick < calendar.seeds_fly {
     sight.run(speed)
-    chase(edit lens, sight, 0, 1.0 / 60.0, speed: speed)
+    chase(edit lens, view, sight, 0, 1.0 / 60.0, speed: speed)
     if not view.shows(ring_of(sight, 0), lens) { return true }
   }
 

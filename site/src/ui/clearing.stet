@@ -16,6 +16,8 @@ pub fn Area.joined_to(self, other: Area) -> Area {
 
 pub fn Area.size(self) -> Vec2 { @high - @low }
 
+pub fn Area.middle(self) -> Vec2 { (@low + @high) / 2 }
+
 // The side of the largest square that fits in it.
 pub fn Area.breadth(self) -> F32 { min(@high.x - @low.x, @high.y - @low.y) }
 
@@ -43,20 +45,15 @@ fn Area.without(self, panel: Area) -> List<Area> {
   sides.filter(side => side.breadth() > 0)
 }
 
-// The nearest place that's at least `margin` inside it. Where it's too narrow, that's its middle.
-pub fn Area.nearest_to(self, at: Vec2, margin: F32) -> Vec2 {
-  inset = vec2(margin, margin).min((@high - @low) / 2)
-  at.max(@low + inset).min(@high - inset)
-}
-
 // How many times larger a box could be, and still fit in it.
 pub fn Area.room_for(self, box: Area) -> F32 {
   room = @size() / box.size()
   min(room.x, room.y)
 }
 
-// The least move that takes a box inside it. Where it's too narrow, the box goes to its middle.
-pub fn Area.way_in(self, box: Area) -> Vec2 {
-  (middle, inset) = ((box.low + box.high) / 2, box.size().min(@size()) / 2)
-  middle.max(@low + inset).min(@high - inset) - middle
+// The least move that takes a box of this size inside it, from where the box's middle is now. Where
+// it's too narrow, the box goes to its middle.
+pub fn Area.way_in(self, from: Vec2, size: Vec2) -> Vec2 {
+  inset = size.min(@size()) / 2
+  from.max(@low + inset).min(@high - inset) - from
 }

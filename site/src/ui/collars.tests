@@ -1,8 +1,8 @@
 // Collars, as the page puts them on and shows them.
 import test_tabs { BrowserTab, css, wait }
 import ../helpers {
-  card, click_at, go_on, holds, inspect, is_collared, lens_on, look, paused_at, paused_with_card,
-  racing, sight_of, view_of, windows,
+  card, click_at, go_on, holds, inspect, is_collared, look, paused_at, paused_with_card, racing,
+  sight_of, view_of, windows,
 }
 import ../life/calendar
 import ../life/fixtures { back_right, front_left, front_right }
@@ -139,7 +139,7 @@ test "in every window, Collar can be pressed, and the fullest card can still be 
 // hole, nectar or bee has that color.
 fn band_width(tab: BrowserTab, plot: Plot) -> Int {
   view = view_of(tab)
-  (x, y) = view.pixel_of(layout.spots[plot].point(0, 0.25), lens_on(plot, 13, view.lens()))
+  (x, y) = view.pixel_of(layout.spots[plot].point(0, 0.25), view.lens_on(plot, 13))
   colors = List.filled_by(31, k => tab.color_at(css("canvas"), x + F64(k - 15), y))
   colors.count(color => color.r > 170 and color.g < 50 and color.b < 40)
 }

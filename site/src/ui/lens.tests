@@ -9,6 +9,15 @@ fn lens_for(width: F64, height: F64) -> Lens {
 
 fn is_near(a: Vec2, b: Vec2) -> Bool { (a - b).length() < 0.01 }
 
+// The room that's left in a window of 1280 by 800, with a card down its left side.
+fn beside_card() -> List<Area> {
+  clearing.between([Area { low: vec2(0, 0), high: vec2(320, 800) }], vec2(1280, 800))
+}
+
+fn come_to_rest(edit lens: Lens, subject: Subject) {
+  for _ in 0..30 { lens.glide(subject, 0.2) }
+}
+
 test "a landscape window opens on the whole meadow" {
   lens = lens_for(each(1024.0, 1280.0, 2000.0), 800.0)
   camera = lens.camera()
@@ -43,24 +52,21 @@ test "no gestures can lose the meadow" (width: u8, height: u8, moves: List<(i8, 
 
 test "the view goes past the meadow's edge to keep a bee clear, and comes back when she's let go" {
   var lens = lens_for(1280.0, 800.0)
-  lens.avoid([Area { low: vec2(0, 0), high: vec2(320, 800) }])
   lens.close_in()
-  for _ in 0..30 { lens.glide(vec2(6, 44), 0.2) }
+  come_to_rest(edit lens, :bee(vec2(6, 44), beside_card()))
 
   // There are 16 pixels to a unit, so her elbow room is 224.
   expect is_near(lens.place_at(544.0, 400.0), vec2(6, 44))
 
-  lens.avoid(none)
   lens.draw_back()
-  for _ in 0..30 { lens.glide(none, 0.2) }
+  come_to_rest(edit lens, :meadow(none))
   expect is_near(lens.place_at(0.0, 0.0), vec2(0, 0))
 }
 
-// A window with a card down its left side, which has had time to show a plot's plant.
+// This lens, once it has had time to show a plot's plant beside its card.
 fn showing(plot: Plot, take lens: Lens) -> Lens {
-  lens.avoid([Area { low: vec2(0, 0), high: vec2(320, 800) }])
   lens.reveal(extent_of(plot, 13))
-  for _ in 0..30 { lens.glide(none, 0.2) }
+  come_to_rest(edit lens, :plant(beside_card()))
   lens
 }
 
@@ -74,8 +80,7 @@ test "the view doesn't move for a plant that's clear already, at any zoom" {
 test "the view moves just far enough for a plant under the card, and comes back when that's shut" {
   var lens = showing(0, lens_for(1280.0, 800.0))
   expect is_near(lens.place_at(320.0, 0.0), vec2(extent_of(0, 13).low.x, 0))
-  lens.release()
-  for _ in 0..30 { lens.glide(none, 0.2) }
+  come_to_rest(edit lens, :meadow(none))
   expect is_near(lens.place_at(0.0, 0.0), vec2(0, 0))
 }
 
@@ -83,19 +88,19 @@ test "with a card open the view stays where it's put, and reaches both edges and
   var lens = showing(0, lens_for(1280.0, 800.0))
   for (across, x, edge) in [(20, 1280.0, F32(176)), (-20, 320.0, 0)] {
     lens.nudge(across: across)
-    for _ in 0..30 { lens.glide(vec2(88, 70), 0.2) }
+    come_to_rest(edit lens, :plant(beside_card()))
     expect is_near(lens.place_at(x, 0.0), vec2(edge, 0))
   }
 
   lens.nudge(scale: 10.0)
-  for _ in 0..30 { lens.glide(none, 0.2) }
+  come_to_rest(edit lens, :plant(beside_card()))
   expect is_near(lens.camera().size, layout.size / closest)
 }
 
 test "a plant that's inspected as the view draws back from a bee is clear once it has" {
   var lens = lens_for(1280.0, 800.0)
   lens.close_in()
-  for _ in 0..30 { lens.glide(vec2(6, 44), 0.2) }
+  come_to_rest(edit lens, :bee(vec2(6, 44), []))
   lens.draw_back()
   expect is_near(showing(2, lens).place_at(320.0, 0.0), vec2(extent_of(2, 13).low.x, 0))
 }

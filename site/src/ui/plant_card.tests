@@ -2,8 +2,8 @@ import shading { Vec2, direction, vec2 }
 import test_tabs { BrowserTab, css, wait }
 import extra/gestures { Motion }
 import ../helpers {
-  Sight, View, card, drag, find_sight, holds, inspect, lens_on, let_pass, look, press, racing,
-  sight_of, tap, twin_at, view_of, windows, with_four_notes,
+  Sight, View, card, drag, find_sight, holds, inspect, let_pass, look, press, racing, sight_of, tap,
+  twin_at, view_of, windows, with_four_notes,
 }
 import ../life/fixtures { back_right, four_seeds, front_left, front_right, plots_where }
 import ../life/layout { millimeter }
@@ -118,7 +118,7 @@ test "the plots of a plant's seedlings are marked, until the plant is sown over"
   inspect(tab, front_right - 1)
   let_pass(tab, 3)
   view = view_of(tab)
-  lens = lens_on(front_right - 1, 13, view.lens())
+  lens = view.lens_on(front_right - 1, 13)
   expect plots_where(plot => is_marked(tab, plot, view, lens)) == [87, 88, 89]
   tab.click("Sow deep")
   tab.press("u")
@@ -155,7 +155,7 @@ test "in each corner the plant is clear of every panel, and the card and the too
     let_pass(tab, 3)
 
     (view, depth) = (view_of(tab), sight.twin.plants[plot]?.depth)
-    lens = lens_on(plot, depth, last else view.lens())
+    lens = view.lens_on(plot, depth, from: last)
     last = lens
     expect view.shows(outline_of(plot, depth else 0, sight), lens)
       and has_ring(tab, plot, view, lens)
@@ -204,7 +204,7 @@ test "no panel covers a plant as its card opens, whatever its plot, the window's
       lens.nudge(scale: scale)
       List
         .filled_by(meadow.plot_count, plot => plot)
-        .all(plot => view.shows(outline_of(plot, 15, sight), lens_on(plot, 15, lens)))
+        .all(plot => view.shows(outline_of(plot, 15, sight), view.lens_on(plot, 15, from: lens)))
     })
 
     if not is_always_seen { hidden.push((width, height)) }
@@ -223,7 +223,7 @@ test "the view keeps the keyboard's ring in sight while a card is open, and can 
   press(tab, "right", back_right)
   let_pass(tab, 3)
   view = view_of(tab)
-  var lens = lens_on(back_right, none, lens_on(0, twin_at(8).plants[0]?.depth, view.lens()))
+  var lens = view.lens_on(back_right, none, from: view.lens_on(0, twin_at(8).plants[0]?.depth))
   expect view.shows(ring_of(back_right), lens) and not view.shows(ring_of(0), lens)
 
   // The inspected plant's ring goes with the drag, and stays there.

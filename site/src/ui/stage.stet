@@ -11,7 +11,7 @@ import ../life/layout
 import ./aim
 import ./clearing { Area }
 import ./cursor { Arrow, Cursor }
-import ./lens { Lens, focus_of }
+import ./lens { Lens, Subject, focus_of }
 import ./rings
 import ./session
 import ./tools { Aim }
@@ -33,11 +33,7 @@ var hover: (F64, F64)? = none
 // Where the keyboard is aiming, until a pointer takes over.
 var key_cursor: Cursor? = none
 
-// What the next frame has to bring clear of the panels, by when a plant's card is among them.
-var to_reveal: Area? = none
-
 live is_watching = session.card is some(:bee(_))
-live is_inspecting = session.card is some(:plant(_))
 
 // A browser may take its GPU away, as after a long sleep, and then have none for a while.
 task find_gpu {
@@ -62,9 +58,6 @@ task play {
     seconds = (now - last_frame) / 1000.0
     last_frame = now
     session.pass_time(seconds)
-    @lens.avoid(if @is_watching or @is_inspecting { panels() } else { none })
-    if @to_reveal.take() is some(part) { @lens.reveal(part) }
-    if not @is_inspecting { @lens.release() }
     @lens.glide(subject(), F32(seconds), speed: F32(session.pace.speed))
     graphics.resize_to_display(canvas)
     @lens.resize(F64(canvas.client_width), F64(canvas.client_height))
@@ -78,18 +71,23 @@ task frame_the_bee {
   if @is_watching { @lens.close_in() } else { @lens.draw_back() }
 }
 
-// The place that the view follows.
-fn subject() -> Vec2? {
-  if session.card is some(:bee(who)) { return focus_of(session.world.foragers[who]) }
-  if session.tool == :watch { none } else { @key_cursor?.place() }
+fn subject() -> Subject {
+  match session.card {
+    some(:bee(who)) => :bee(focus_of(session.world.foragers[who]), clearings())
+    some(:plant(_)) => :plant(clearings())
+    none => :meadow(if session.tool == :watch { none } else { @key_cursor?.place() })
+  }
 }
 
-// All that floats over the meadow. The canvas starts at the window's top left corner.
-fn panels() -> List<Area> {
-  document.query_selector_all(".panel, .toast, .hint").map(panel => {
+// The room between all that floats over the meadow. The canvas starts at the window's top left
+// corner.
+fn clearings() -> List<Area> {
+  panels = document.query_selector_all(".panel, .toast, .hint").map(panel => {
     box = panel.get_bounding_client_rect()
     Area { low: vec2(F32(box.left), F32(box.top)), high: vec2(F32(box.right), F32(box.bottom)) }
   })
+
+  clearing.between(panels, @lens.window)
 }
 
 fn draw(scene: Scene, canvas: HTMLCanvasElement) {
@@ -123,7 +121,7 @@ fn use_tool(x: F64, y: F64) {
 fn carry_out(aimed: Aim) {
   session.carry_out(aimed)
   if aimed is :inspect(plot) {
-    @to_reveal = rings.extent_of(plot, session.world.plants[plot]?.depth)
+    @lens.reveal(rings.extent_of(plot, session.world.plants[plot]?.depth))
   }
 }
 
@@ -170,7 +168,7 @@ pub fn press_arrow(arrow: Arrow) {
     @key_cursor = at
 
     // With a card open, the view doesn't follow the ring, but still keeps it in sight.
-    if @is_inspecting { @to_reveal = rings.extent_of(at.plot, none) }
+    if session.card is some(:plant(_)) { @lens.reveal(rings.extent_of(at.plot, none)) }
   }
 }
 

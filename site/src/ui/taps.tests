@@ -1,6 +1,6 @@
 // Which plot a tap on the page is for. aim.tests tries many more places, without a page.
 import test_tabs { BrowserTab, css, wait }
-import ../helpers { card, click_at, go_on, lens_on, look, paused_at, view_of }
+import ../helpers { card, click_at, go_on, look, paused_at, view_of }
 
 with test_tabs
 
@@ -54,7 +54,7 @@ test "a tap on a plant's pods opens its own card, and the white ring goes round 
   wait(3s)
   look_without_mouse(tab)
   view = view_of(tab)
-  (before, after) = (view.lens(), lens_on(86, 14, view.lens()))
+  (before, after) = (view.lens(), view.lens_on(86, 14))
   expect is_ringed(tab, view.pixel_of(before.place_at(912.0, 688.0), after))
   expect not is_ringed(tab, view.pixel_of(before.place_at(909.0, 620.0), after))
 }
