@@ -16,7 +16,7 @@ type Book = almanac | guide
 var open_book: Book? = none
 
 view Page() {
-  <main class="dark" on.keydown={keys.press(event)}>
+  <main class="dark" class.with-card={session.card is not none} on.keydown={keys.press(event)}>
     <Stage/>
     <Panels/>
     <Toolbar>

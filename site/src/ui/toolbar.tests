@@ -53,6 +53,22 @@ test "on a phone, every control is on the screen and below the meadow" {
   }
 }
 
+test "the toolbar floats or goes below the meadow, just as the table in toolbar.css says" {
+  set_time_limit(4m)
+  is_touch = each(false, true)
+  tab = if is_touch { open_panels() } else { open_tab("/") }
+  (widest, highest) = if is_touch { (1200, 760) } else { (800, 480) }
+  for width in [680, 681, widest, widest + 1] {
+    for height in [highest, highest + 1] {
+      tab.resize(width, height)
+      room = F64(height) - tab.bounding_box(css("canvas")).height
+      lines = if room == 0.0 { 0 } else if room < 70.0 { 1 } else { 2 }
+      expect lines
+        == if width <= 680 { 2 } else if width <= widest or height <= highest { 1 } else { 0 }
+    }
+  }
+}
+
 test "all five tools and the rest of the toolbar fit, whatever the window's size" {
   set_time_limit(4m)
   tab = open_tab("/")
