@@ -99,9 +99,9 @@ second.
   no visits, seeds or seedlings. The summer's figures don't change at the moment that you sow.
 - The plant that you sow over still leaves the seed that it has set.
 - Sowing on a seed, a shoot or a bud of the very same depth makes that plant yours in the same way, but
-  doesn't set its growth back. Any other seed is late if it's sown in the last five seconds of summer, or
-  after.
-- **A late seed waits for spring.** None comes up from when the seeds fly until the thaw.
+  doesn't set its growth back. Any other seed waits for spring if it's sown in the last five seconds of
+  summer, or later.
+- **No seed comes up from when the seeds fly until the thaw.**
 
 ### Collars
 
@@ -126,8 +126,8 @@ second.
 ### Figures and accounts
 
 - The figures count the latest plant to come up on each plot.
-- The Almanac has an account of each past summer. It opens on the latest, and stays on the one that you're
-  reading as more are added.
+- The Almanac has an account of each past summer. It opens on the latest, and you can choose any other. It
+  stays on the one that you're reading as more are added.
 - **The books balance.** An account counts each dead blossom once, under its own shape, with all its seeds
   and drops. It's holed if it had any hole when it died, and otherwise whole. The shapes add up to the
   summer's seeds, and to the drops that were drunk by each route. A shape's seeds add up to those eaten,

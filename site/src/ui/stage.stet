@@ -2,7 +2,7 @@
 import browser
 import gpu
 import graphics
-import shading { Vec2, vec2 }
+import shading { vec2 }
 import extra/gestures
 import ../draw/light { Light }
 import ../draw/motes { Mote }

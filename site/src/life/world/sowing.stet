@@ -23,7 +23,7 @@ pub fn World.sow(edit self, plot: Plot, depth: Depth) {
   // It takes nothing from the record of the summer so far.
   claim @this_summer() == (old self).this_summer()
 
-  // A seed, a shoot or a bud of this depth isn't set back, even if it's wild.
+  // A seed, a shoot or a bud of this depth isn't set back, even if the viewer didn't sow it.
   keeps_growing = @plants[plot] is some(young)
     and young.depth == depth
     and young.stage is :seed | :rising | :budding

@@ -93,7 +93,7 @@ fn World.step(edit self) {
 
   // ## Sowing
 
-  // "A late seed waits for spring." None comes up once the seeds have flown.
+  // "No seed comes up from when the seeds fly until the thaw."
   claim every plot: Plot {
     if @tick > calendar.seeds_fly and old @plants[plot]?.stage == :seed {
       @plants[plot]?.stage == :seed
