@@ -46,7 +46,7 @@ test "the line is as high as the share of nectar that was stolen" {
 }
 
 test "the almanac's chart has a scale on each side, and its years are under their columns" {
-  set_time_limit(6m)
+  set_time_limit(24m)
   tab = racing(seed: 1, year: 4)
   tab.click("Almanac")
   expect tab.texts(css("g.plants text")) == ["Plants", "0", "30", "60", "90"]

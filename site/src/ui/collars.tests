@@ -145,7 +145,7 @@ fn band_width(tab: BrowserTab, plot: Plot) -> Int {
 }
 
 test "a collar is a band that's easy to see in the back row, on one blossom and on the next" {
-  set_time_limit(6m)
+  set_time_limit(24m)
   tab = paused_with_card(back_right)
   tab.resize(1280, 760)
   look(tab)

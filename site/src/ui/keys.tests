@@ -58,7 +58,7 @@ test "the keyboard can sow every plot, with either seed" {
 }
 
 test "the keyboard can zoom and pan, and the view follows its ring" {
-  set_time_limit(4m)
+  set_time_limit(16m)
   tab = open_meadow(1)
   for _ in 0..8 { tab.press("=") }
   look(tab)

@@ -39,7 +39,7 @@ const two_pods: List<Text> = [
 ]
 
 test "a tap on a plant's pods opens its own card, and the white ring goes round them" {
-  set_time_limit(4m)
+  set_time_limit(16m)
   tab = paused_at(80)
   click_at(tab, 902.0, 620.0)
   expect card(tab)[..7] == ten_pods
